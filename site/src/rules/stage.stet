@@ -1,0 +1,91 @@
+// A stage is a group or a match. Teams come in by its seats, everyone plays everyone once, and
+// they leave by its places. So a match is just a stage with two seats, whose first place is its
+// winner.
+import json { Json }
+
+pub const max_group_size = 16
+pub const max_rounds = 12
+pub const max_courts = 12
+pub const max_days = 7
+pub const minutes_a_day = 24 * 60
+
+pub type Round = Int where 1 <= it <= max_rounds
+pub type SeatCount = Int where 2 <= it <= max_group_size
+pub type Court = Int where 1 <= it <= max_courts
+pub type Goals = Int where 0 <= it <= 99
+
+// Minutes since midnight on the tournament's first day.
+pub type Minute = Int where 0 <= it < max_days * minutes_a_day
+
+// How far down its round's column a stage is drawn.
+pub type Top = Int where 0 <= it <= 100_000
+
+// One game of a stage, between the teams in two of its seats. Seats and places count from 0.
+pub data Pairing is Json { home: Int, away: Int } where 0 <= home < away
+
+pub data Booking is Json { start: Minute, court: Court }
+pub data Score is Json { home: Goals, away: Goals }
+
+pub type Stage {
+  pub name: Text,
+  pub round: Round,
+  pub top: Top = 0,
+  pub readonly size: SeatCount,
+  pub readonly bookings: Map<Pairing, Booking> = Map(),
+  pub readonly scores: Map<Pairing, Score> = Map(),
+}
+  claim every pairing, _ in @bookings { pairing.away < @size }
+  claim every pairing, _ in @scores { pairing.away < @size }
+
+pub Stage is Json
+
+pub fn Stage.new(name: Str, size: SeatCount, round: Round, top: Top = 0) -> Stage {
+  Stage { name, size, round, top }
+}
+
+// The one game of a match.
+pub const only_game = Pairing { home: 0, away: 1 }
+
+pub fn Pairing.has(self, seat: Int) -> Bool { @home == seat or @away == seat }
+
+pub fn Stage.is_match(self) -> Bool { @size == 2 }
+
+// Every game, in legs in which no seat plays twice. This is the circle method: the seats of a
+// game add up to the same number throughout a leg, and the seat that's left over plays the last.
+pub fn Stage.legs(self) -> List<List<Pairing>> {
+  circle = if @size % 2 == 0 { @size - 1 } else { @size }
+
+  List.filled_by(circle, leg => {
+    var games = List<Pairing>()
+    for home in 0..circle {
+      opposite = (leg - home).floor_mod(circle)
+      away = if opposite == home { circle } else { opposite }
+      if home < away < @size { games.push(Pairing { home, away }) }
+    }
+
+    games
+  })
+}
+
+pub fn Stage.pairings(self) -> List<Pairing> { @legs().flat_map(leg => leg) }
+
+// The same stage with another number of seats. The games of seats that have gone go with them.
+pub fn Stage.resized(self, size: SeatCount) -> Stage {
+  var bookings = @bookings, scores = @scores
+  bookings.retain((pairing, _) => pairing.away < size)
+  scores.retain((pairing, _) => pairing.away < size)
+  Stage { ..self, size, bookings, scores }
+}
+
+// Gives a game a time and a court, or with none, takes them away.
+pub fn Stage.book(edit self, game: Pairing, booking: Booking?) {
+  require game.away < @size
+
+  if booking is some(new) { @bookings[game] = new } else { _ = @bookings.swap_remove(game) }
+}
+
+pub fn Stage.score(edit self, game: Pairing, score: Score?) {
+  require game.away < @size
+
+  if score is some(new) { @scores[game] = new } else { _ = @scores.swap_remove(game) }
+}
