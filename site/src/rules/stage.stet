@@ -17,9 +17,6 @@ pub type Goals = Int where 0 <= it <= 99
 // Minutes since midnight on the tournament's first day.
 pub type Minute = Int where 0 <= it < max_days * minutes_a_day
 
-// How far down its round's column a stage is drawn.
-pub type Top = Int where 0 <= it <= 100_000
-
 // One game of a stage, between the teams in two of its seats. Seats and places count from 0.
 pub data Pairing is Json { home: Int, away: Int } where 0 <= home < away
 
@@ -29,7 +26,7 @@ pub data Score is Json { home: Goals, away: Goals }
 pub type Stage {
   pub name: Text,
   pub round: Round,
-  pub top: Top = 0,
+  pub row: Int = 0,  // The stages of a round are drawn in this order.
   pub readonly size: SeatCount,
   pub readonly bookings: Map<Pairing, Booking> = Map(),
   pub readonly scores: Map<Pairing, Score> = Map(),
@@ -39,8 +36,8 @@ pub type Stage {
 
 pub Stage is Json
 
-pub fn Stage.new(name: Str, size: SeatCount, round: Round, top: Top = 0) -> Stage {
-  Stage { name, size, round, top }
+pub fn Stage.new(name: Str, size: SeatCount, round: Round, row: Int = 0) -> Stage {
+  Stage { name, size, round, row }
 }
 
 // The one game of a match.
