@@ -32,6 +32,7 @@ pub type Plan {
   // Both ends of every wire exist.
   claim every from, to in @wires { has_ends(@teams, @stages, from, to) }
   // No seat or rank gets two teams.
+  // allow(slow-guard): a tournament has a few hundred wires.
   claim every a, end_of_a in @wires {
     every b, end_of_b in @wires { a == b or end_of_a != end_of_b }
   }
@@ -42,25 +43,33 @@ pub Plan is Json
 
 pub fn Plan.new() -> Plan { Plan {} }
 
-pub fn has_ends(teams: Teams, stages: Stages, from: Source, to: Target) -> Bool {
-  has_source = match from {
+pub fn Plan.has_source(self, source: Source) -> Bool { is_source(@teams, @stages, source) }
+pub fn Plan.has_target(self, target: Target) -> Bool { is_target(@teams, @stages, target) }
+
+fn has_ends(teams: Teams, stages: Stages, from: Source, to: Target) -> Bool {
+  is_source(teams, stages, from) and is_target(teams, stages, to)
+}
+
+fn is_source(teams: Teams, stages: Stages, source: Source) -> Bool {
+  match source {
     :team(id) => teams.has(id)
     :place(id, index) => stages.get(id) is some(stage) and 0 <= index < stage.size
   }
+}
 
-  has_target = match to {
+fn is_target(teams: Teams, stages: Stages, target: Target) -> Bool {
+  match target {
     :seat(id, index) => stages.get(id) is some(stage) and 0 <= index < stage.size
     :rank(index) => 0 <= index < teams.size
   }
-
-  has_source and has_target
 }
 
 // A wire between stages goes to a later round. Where there are times, each game of the seat that
 // it fills starts later than each game of the stage that it leaves.
-pub fn runs_forward(stages: Stages, from: Source, to: Target) -> Bool {
+fn runs_forward(stages: Stages, from: Source, to: Target) -> Bool {
   (:place(from_id, _), :seat(to_id, seat)) = (from, to) else return true
-  (some(before), some(after)) = (stages.get(from_id), stages.get(to_id)) else return true
+  before = stages.get(from_id) else return true
+  after = stages.get(to_id) else return true
   before.round < after.round and every _, earlier in before.bookings {
     every game, later in after.bookings { not game.has(seat) or earlier.start < later.start }
   }
@@ -68,12 +77,8 @@ pub fn runs_forward(stages: Stages, from: Source, to: Target) -> Bool {
 
 fn why_backward(stages: Stages, from: Source, to: Target) -> Refusal {
   (:place(from_id, _), :seat(to_id, _)) = (from, to) else return :gone
-  (some(before), some(after)) = (stages.get(from_id), stages.get(to_id)) else return :gone
-  if before.round < after.round {
-    :wrong_time(from_id, to_id)
-  } else {
-    :wrong_round(from_id, to_id)
-  }
+  is_later_round = stages[from_id].round < stages[to_id].round
+  if is_later_round { :wrong_time(from_id, to_id) } else { :wrong_round(from_id, to_id) }
 }
 
 pub fn Plan.can_connect(self, from: Source, to: Target) -> Bool {
@@ -139,5 +144,51 @@ pub fn Plan.feeders(self) -> Map<Target, Source> {
 // The stages as they're drawn: round by round, and from the top down. So each one comes after all
 // that feed it.
 pub fn Plan.in_order(self) -> List<StageId> {
+  claim every id: StageId { result.has(id) == @stages.has(id) }
+  claim every j in 0..result.size {
+    every i in 0..j { @stages[result[i]].round <= @stages[result[j]].round }
+  }
+
   @stages.keys().sorted_by(id => (@stages[id].round, @stages[id].row))
+}
+
+pub fn Plan.places(self, id: StageId) -> List<Source> {
+  require @stages.has(id)
+  claim every source: Source {
+    result.has(source) == (source is :place(of, _) and of == id and @has_source(source))
+  }
+
+  places = List.filled_by(@stages[id].size, index => Source.place(id, index))
+  prove every source: Source {
+    if source is :place(of, index) and of == id and @has_source(source) { places[index] == source }
+  }
+
+  places
+}
+
+pub fn Plan.seats(self, id: StageId) -> List<Target> {
+  require @stages.has(id)
+  claim every target: Target {
+    result.has(target) == (target is :seat(of, _) and of == id and @has_target(target))
+  }
+
+  seats = List.filled_by(@stages[id].size, index => Target.seat(id, index))
+  prove every target: Target {
+    if target is :seat(of, index) and of == id and @has_target(target) { seats[index] == target }
+  }
+
+  seats
+}
+
+pub fn Plan.ranks(self) -> List<Target> {
+  claim every target: Target {
+    result.has(target) == (target is :rank(_) and @has_target(target))
+  }
+
+  ranks = List.filled_by(@teams.size, index => Target.rank(index))
+  prove every target: Target {
+    if target is :rank(index) and @has_target(target) { ranks[index] == target }
+  }
+
+  ranks
 }

@@ -1,0 +1,109 @@
+// Ready-made formats to start from. In each, group rivals can meet again only in a game that
+// settles final places.
+import ./plan { Plan, Source, StageId, Target }
+import ./stage { Round, SeatCount, Stage }
+
+pub table Format | title: Str                       | summary: Str {
+  four_groups    | "Four groups and quarter-finals" | "14 teams, 5 or 6 games each"
+  two_groups     | "Two groups of seven"            | "14 teams, 7 or 8 games each"
+  knockout       | "Knockout for every place"       | "8 teams, 3 games each"
+  blank          | "An empty board"                 | "14 teams, and nothing drawn yet"
+}
+
+const towns: List<Text> = [
+  "Skagen", "Hobro", "Løgstør", "Thisted", "Skive", "Struer", "Lemvig", "Nibe", "Aars", "Sæby",
+  "Brovst", "Hadsund", "Hirtshals", "Nykøbing",
+]
+
+pub fn Format.plan(self) -> Plan {
+  var draft = Draft(if self == :knockout { 8 } else { 14 })
+  match self {
+    :four_groups => draft.four_groups()
+    :two_groups => draft.two_groups()
+    :knockout => draft.knockout()
+    :blank => {}
+  }
+
+  draft.plan
+}
+
+// A plan that's being written down, from its first round to its last.
+type Draft { plan: Plan, ranks_given: Int = 0 }
+
+fn Draft.new(team_count: Int) -> Draft {
+  var plan = Plan()
+  plan.set_teams(Map.of_pairs(List.filled_by(team_count, at => (at + 1, towns[at]))))
+  Draft { plan }
+}
+
+fn Draft.four_groups(edit self) {
+  a = @add("Group A", 1, teams(1, 4))
+  b = @add("Group B", 1, teams(5, 8))
+  c = @add("Group C", 1, teams(9, 11))
+  d = @add("Group D", 1, teams(12, 14))
+  @last_eight(2, [a[0], b[1], c[0], d[1], b[0], a[1], d[0], c[1]])
+  e = @add("Group E", 2, [a[2], b[3], c[2]])
+  f = @add("Group F", 2, [a[3], b[2], d[2]])
+  for place in 0..3 { @decider(3, [e[place], f[place]]) }
+}
+
+fn Draft.two_groups(edit self) {
+  a = @add("Group A", 1, teams(1, 7))
+  b = @add("Group B", 1, teams(8, 14))
+  @last_four("Semi-final", 2, [a[0], b[1], b[0], a[1]])
+  for place in 2..7 { @decider(3, [a[place], b[place]]) }
+}
+
+fn Draft.knockout(edit self) { @last_eight(1, teams(1, 8)) }
+
+// Quarter-finals, whose losers play on for places 5 to 8.
+fn Draft.last_eight(edit self, round: Round, entrants: [Source]) {
+  var winners = List<Source>(), losers = List<Source>()
+  for at in 0..4 {
+    outcomes = @add("Quarter {at + 1}", round, entrants[2 * at..2 * at + 2])
+    winners.push(outcomes[0])
+    losers.push(outcomes[1])
+  }
+
+  @last_four("Semi-final", round + 1, winners)
+  @last_four("5–8 semi", round + 1, losers)
+}
+
+fn Draft.last_four(edit self, name: Str, round: Round, entrants: [Source]) {
+  first = @add("{name} 1", round, entrants[..2])
+  second = @add("{name} 2", round, entrants[2..])
+  @decider(round + 1, [first[0], second[0]])
+  @decider(round + 1, [first[1], second[1]])
+}
+
+// A match for the next two final places.
+fn Draft.decider(edit self, round: Round, entrants: [Source]) {
+  name = match @ranks_given {
+    0 => "Final"
+    2 => "Bronze match"
+    else => "{@ranks_given + 1}th place"
+  }
+
+  for outcome in @add(name, round, entrants) {
+    @wire(outcome, :rank(@ranks_given))
+    @ranks_given += 1
+  }
+}
+
+// Adds a stage with a seat for each entrant, and returns its places.
+fn Draft.add(edit self, name: Str, round: Round, entrants: [Source]) -> List<Source> {
+  id = @plan.stages.size + 1
+  var stages = copy @plan.stages
+  stages[id] = Stage(name, entrants.size, round, row: id)
+  @plan.set_stages(stages) catch _ { panic("a new stage has no wires to turn backward") }
+  for seat, entrant in entrants { @wire(entrant, :seat(id, seat)) }
+  @plan.places(id)
+}
+
+fn Draft.wire(edit self, from: Source, to: Target) {
+  @plan.connect(from, to) catch _ { panic("a format only has wires that run forward") }
+}
+
+fn teams(first: Int, last: Int) -> List<Source> {
+  List.filled_by(last - first + 1, at => Source.team(first + at))
+}

@@ -1,0 +1,36 @@
+// Plans for the tests of other files.
+import random
+import ./loose_ends
+import ./plan { Plan, StageId }
+import ./stage { Stage }
+
+pub fn id_of(plan: Plan, name: Str) -> StageId {
+  plan.stages.keys().first_where(id => plan.stages[id].name == name) else panic("no stage {name}")
+}
+
+// A small plan that's wired at random, round by round. About one wire in `cut_one_in` is then cut.
+pub fn random_plan(seed: u32, cut_one_in: Int = 1000) -> Plan {
+  var rng = random.new(seed), plan = Plan()
+  plan.set_teams(Map.of_pairs(List.filled_by(rng.between(3, 7), id => (id, "Team {id}"))))
+  for round in 1..=rng.between(1, 4) {
+    var waiting = loose_ends.dangling(plan)
+    rng.shuffle(edit waiting)
+    while waiting.size >= 2 and rng.chance(0.8) {
+      id = plan.stages.size + 1
+      size = min(rng.between(2, 4), waiting.size)
+      var stages = copy plan.stages
+      stages[id] = Stage("S{id}", size, round, row: rng.below(9))
+      plan.set_stages(stages)
+      for seat in 0..size { plan.connect(waiting.remove(0), :seat(id, seat)) }
+    }
+  }
+
+  var finishers = loose_ends.dangling(plan)
+  rng.shuffle(edit finishers)
+  for rank, source in finishers { plan.connect(source, :rank(rank)) }
+  for source in plan.wires.keys() {
+    if rng.below(cut_one_in) == 0 { plan.cut(source) }
+  }
+
+  plan
+}
