@@ -1,0 +1,89 @@
+// The fewest and the most games that a team could play, whatever the results.
+import ./loose_ends
+import ./plan { Plan, Source }
+
+// One way through the plan. `steps` starts with a team or a place, and goes on with the place
+// that's taken in each stage after that.
+pub data Route { steps: List<Source>, games: Int }
+
+// What's ahead of whoever leaves by some wire. A route that ends at a dangling place counts the
+// games that it has up to there.
+pub data Outlook { shortest: Route, longest: Route, can_get_stuck: Bool }
+
+// The outlook of every team and every place.
+pub fn outlooks(plan: Plan) -> Map<Source, Outlook> {
+  claim every from, outlook in result { is_exact(plan, from, outlook) }
+  claim every from: Source {
+    if plan.has_source(from) { result.has(from) }
+  }
+
+  // Going backward, all that a wire leads to is known by the time that it's reached.
+  var known = Map<Source, Outlook>()
+  sources = loose_ends.sources(plan)
+  for at, from in reverse sources {
+    invariant every source, outlook in known { is_exact(plan, source, outlook) }
+    invariant every done in at..sources.size { known.has(sources[done]) }
+
+    known[from] = look_ahead(plan, known, from)
+  }
+
+  known
+}
+
+fn look_ahead(plan: Plan, known: Map<Source, Outlook>, from: Source) -> Outlook {
+  proved require every source, outlook in known { is_exact(plan, source, outlook) }
+  claim is_exact(plan, from, result)
+
+  some(:seat(id, _)) = plan.wires.get(from) else {
+    end = Route { steps: [from], games: 0 }
+    return Outlook { shortest: end, longest: end, can_get_stuck: not plan.wires.has(from) }
+  }
+
+  places = plan.places(id)
+  quickest = places.min_by(place => known[place].shortest.games) else panic("a stage has places")
+  slowest = places.max_by(place => known[place].longest.games) else panic("a stage has places")
+  games_here = plan.stages[id].size - 1
+
+  Outlook {
+    shortest: known[quickest].shortest.after(from, games_here),
+    longest: known[slowest].longest.after(from, games_here),
+    can_get_stuck: places.any(place => known[place].can_get_stuck),
+  }
+}
+
+fn Route.after(self, step: Source, games: Int) -> Route {
+  Route { steps: [step] + @steps, games: games + @games }
+}
+
+// Both of the outlook's routes are real, no route has fewer or more games than they do, and unless
+// the outlook warns of it, every route ends in the final ranking.
+spec fn is_exact(plan: Plan, from: Source, outlook: Outlook) -> Bool {
+  is_real(plan, from, outlook.shortest)
+    and is_real(plan, from, outlook.longest)
+    and every steps: List<Source> {
+      if is_route(plan, from, steps) {
+        outlook.shortest.games <= games_along(plan, steps) <= outlook.longest.games
+          and (outlook.can_get_stuck or plan.wires.get(steps[steps.size - 1]) is some(:rank(_)))
+      }
+    }
+}
+
+spec fn is_real(plan: Plan, from: Source, route: Route) -> Bool {
+  is_route(plan, from, route.steps) and route.games == games_along(plan, route.steps)
+}
+
+// A route follows each wire, takes any place in the stage that it comes to, and stops only where
+// no stage follows.
+spec fn is_route(plan: Plan, from: Source, steps: [Source]) -> Bool {
+  if steps.is_empty() or steps[0] != from { return false }
+  some(:seat(id, _)) = plan.wires.get(from) else return steps.size == 1
+  some(:place(of, index)) = steps.get(1) else return false
+  of == id and 0 <= index < plan.stages[id].size and is_route(plan, steps[1], steps[1..])
+}
+
+// In each stage that it passes through, a team plays each of the others once.
+spec fn games_along(plan: Plan, steps: [Source]) -> Int {
+  some(:place(id, _)) = steps.get(1) else return 0
+  stage = plan.stages.get(id) else return 0
+  stage.size - 1 + games_along(plan, steps[1..])
+}
