@@ -2,7 +2,7 @@
 import random
 import ./loose_ends
 import ./plan { Plan, StageId }
-import ./stage { Stage }
+import ./stage { Booking, Court, Pairing, Stage }
 
 pub fn id_of(plan: Plan, name: Str) -> StageId {
   plan.stages.keys().first_where(id => plan.stages[id].name == name) else panic("no stage {name}")
@@ -33,4 +33,12 @@ pub fn random_plan(seed: u32, cut_one_in: Int = 1000) -> Plan {
   }
 
   plan
+}
+
+// Gives one game of the stage with this name a time, which is written as in 1430.
+pub fn book(edit plan: Plan, name: Str, time: Int, seats: (Int, Int) = (0, 1), court: Court = 1) {
+  var stages = copy plan.stages
+  booking = Booking { start: time / 100 * 60 + time % 100, court }
+  stages[id_of(plan, name)].book(Pairing { home: seats.0, away: seats.1 }, booking)
+  plan.set_stages(stages)
 }

@@ -1,0 +1,19 @@
+// What the organizer asks of her format and her timetable.
+import json { Json }
+import ./stage { Court, minutes_a_day }
+
+pub type GamesWanted = Int where 0 <= it <= 30, "Enter a number from 0 to 30."
+pub type GameLength = Int where 5 <= it <= 180, "Enter from 5 to 180 minutes."
+pub type Pause = Int where 0 <= it <= 600, "Enter from 0 to 600 minutes."
+pub type TimeOfDay = Int where 0 <= it < minutes_a_day
+
+pub data Settings is Json {
+  games_wanted: GamesWanted = 5,
+  game_minutes: GameLength = 25,
+  rest_minutes: Pause = 30,
+  // The rest are only used to fill in times.
+  changeover_minutes: Pause = 5,
+  courts: Court = 3,
+  hall_opens: TimeOfDay = 9 * 60,
+  hall_closes: TimeOfDay = 20 * 60,
+}
