@@ -1,0 +1,110 @@
+// All the games in one list, and a way to give each of them a time and a court.
+import ./plan { Plan, Source, StageId, Stages, Target }
+import ./settings { Settings }
+import ./stage { Booking, Minute, Pairing, max_days, minutes_a_day }
+
+pub data Game { stage: StageId, pairing: Pairing }
+
+pub fn Game.seats(self) -> [Target; 2] {
+  [:seat(@stage, @pairing.home), :seat(@stage, @pairing.away)]
+}
+
+pub fn Game.booking(self, plan: Plan) -> Booking? { plan.stages[@stage].bookings.get(@pairing) }
+
+// The games in a good order to play them. The groups of a round take turns, a leg at a time, and
+// the last round goes from the bottom up so that it ends with the final.
+pub fn games(plan: Plan) -> List<Game> {
+  last_round = plan.stages.values().map(stage => stage.round).max()
+  var keyed = List<((Int, Int, Int), Game)>()
+  for id, stage in plan.stages {
+    row = if stage.round == last_round and stage.is_match() { -stage.row } else { stage.row }
+    for leg, pairings in stage.legs() {
+      for pairing in pairings {
+        keyed.push(((stage.round, leg, row), Game { stage: id, pairing }))
+      }
+    }
+  }
+
+  keyed.sorted_by(entry => entry.0).map(entry => entry.1)
+}
+
+// Each game that starts while the one before it on its court is still on, after that one.
+pub fn court_clashes(plan: Plan, settings: Settings) -> List<(Game, Game)> {
+  var booked = games(plan).filter_map(game => (game, try game.booking(plan)))
+  booked.sort_by(((_, booking)) => (booking.court, booking.start))
+
+  var clashes = List<(Game, Game)>()
+  for at in 1..booked.size {
+    ((first, earlier), (second, later)) = (booked[at - 1], booked[at])
+    if earlier.court == later.court and later.start - earlier.start < settings.game_minutes {
+      clashes.push((first, second))
+    }
+  }
+
+  clashes
+}
+
+pub fn without_times(plan: Plan) -> Stages {
+  var stages = plan.stages
+  for id, stage in plan.stages {
+    for pairing, _ in stage.bookings { stages[id].book(pairing, none) }
+  }
+
+  stages
+}
+
+// The plan's stages with a new time for every game, or none if they don't fit in a week. At each
+// throw-off, the courts go to the first games in the list whose teams are sure to be rested.
+pub fn with_times(plan: Plan, settings: Settings) -> Stages? {
+  feeders = plan.feeders()
+  var draft = Draft { stages: without_times(plan), waiting: games(plan) }
+  for start in throw_offs(settings) {
+    cutoff = start - settings.game_minutes - settings.rest_minutes
+    for court in 1..=settings.courts {
+      next = draft.waiting.find_where(game => {
+        game.seats().all(seat => draft.is_rested(seat, feeders.get(seat), cutoff))
+      })
+
+      game = draft.waiting.remove(next else break)
+      draft.stages[game.stage].book(game.pairing, Booking { start, court })
+    }
+  }
+
+  if draft.waiting.is_empty() { draft.stages } else { none }
+}
+
+fn throw_offs(settings: Settings) -> List<Minute> {
+  var starts = List<Minute>()
+  for day in 0..max_days {
+    var time: Int = settings.hall_opens
+    while time + settings.game_minutes <= settings.hall_closes {
+      starts.push(day * minutes_a_day + time)
+      time += settings.game_minutes + settings.changeover_minutes
+    }
+  }
+
+  starts
+}
+
+type Draft { stages: Stages, waiting: List<Game> }
+
+// Whether every game that the team in this seat may have played started by `cutoff`. A seat with no
+// wire yet waits for all the earlier rounds, so that anything can still be wired to it.
+fn Draft.is_rested(self, target: Target, feeder: Source?, cutoff: Int) -> Bool {
+  :seat(id, seat) = target else return true
+  stage = @stages[id]
+  if stage.bookings.any((game, booking) => game.has(seat) and booking.start > cutoff) {
+    return false
+  }
+
+  match feeder {
+    some(:team(_)) => true
+    some(:place(before, _)) => @has_started_all(before, cutoff)
+    none => @stages.all((before, it) => it.round >= stage.round or @has_started_all(before, cutoff))
+  }
+}
+
+fn Draft.has_started_all(self, id: StageId, cutoff: Int) -> Bool {
+  stage = @stages[id]
+  stage.bookings.size == stage.game_count() and stage.bookings.all((_, it) => it.start <= cutoff)
+}

@@ -1,0 +1,44 @@
+import ./formats { Format }
+import ./rest
+import ./samples { book, id_of, random_plan }
+
+fn start_of(stages: Stages, plan: Plan, name: Str) -> Int {
+  stages[id_of(plan, name)].bookings[stage.only_game].start
+}
+
+test "a knockout on two courts goes on into a second day" {
+  plan = Format.knockout.plan()
+  settings = Settings { courts: 2, hall_opens: 600, hall_closes: 715 }
+  stages = with_times(plan, settings) else panic("it fits")
+  names = ["Quarter 2", "Quarter 3", "Semi-final 1", "Semi-final 2", "7th place", "Final"]
+  expect names.map(name => start_of(stages, plan, name)) == [600, 630, 660, 690, 2040, 2070]
+}
+
+test "nothing fits in a hall that closes before a game is over" {
+  expect with_times(Format.knockout.plan(), Settings { hall_opens: 600, hall_closes: 624 }) is none
+}
+
+test "two games clash if they overlap on one court" {
+  var plan = Format.knockout.plan()
+  book(edit plan, "Quarter 1", 900)
+  book(edit plan, "Quarter 2", 910, court: 2)
+  book(edit plan, "Quarter 3", 924)
+  book(edit plan, "Quarter 4", 949)
+  clashes = court_clashes(plan, Settings {})
+  expect clashes.map(((a, b)) => (a.stage, b.stage))
+    == [(id_of(plan, "Quarter 1"), id_of(plan, "Quarter 3"))]
+}
+
+test "times that are filled in pass every check" (seed: u32, settings: Settings) {
+  var plan = random_plan(seed, cut_one_in: 10)
+  plan.set_stages(with_times(plan, settings) else return)
+  expect rest.short_wires(plan, settings) == [] and rest.short_breaks(plan, settings) == []
+  expect court_clashes(plan, settings) == [] and rest.backward_pair(plan) is none
+  for game in games(plan) {
+    booking = game.booking(plan) else panic("every game has a time")
+    expect booking.court <= settings.courts
+    expect settings.hall_opens
+      <= booking.start % minutes_a_day
+      <= settings.hall_closes - settings.game_minutes
+  }
+}
