@@ -1,13 +1,14 @@
 // Ready-made formats to start from. In each, group rivals can meet again only in a game that
 // settles final places.
-import ./plan { Plan, Source, StageId, Target }
-import ./stage { Round, SeatCount, Stage }
+import ./plan { Plan, Source, Target }
+import ./settings { GamesWanted }
+import ./stage { Round, Stage }
 
-pub table Format | title: Str                       | summary: Str {
-  four_groups    | "Four groups and quarter-finals" | "14 teams, 5 or 6 games each"
-  two_groups     | "Two groups of seven"            | "14 teams, 7 or 8 games each"
-  knockout       | "Knockout for every place"       | "8 teams, 3 games each"
-  blank          | "An empty board"                 | "14 teams, and nothing drawn yet"
+pub table Format | title: Str                 | summary: Str                  | games_wanted: GamesWanted {
+  four_groups    | "Four groups"              | "14 teams, 5 or 6 games each" | 5
+  two_groups     | "Two groups of seven"      | "14 teams, 7 or 8 games each" | 7
+  knockout       | "Knockout for every place" | "8 teams, 3 games each"       | 3
+  blank          | "An empty board"           | "14 teams, nothing drawn yet" | 5
 }
 
 const towns: List<Text> = [
