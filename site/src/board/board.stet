@@ -1,0 +1,57 @@
+// The diagram: a column of cards for each round, the final ranking, and the wires between them.
+import browser { HTMLElement, ResizeObserver }
+import extra/gestures
+import extra/zoomable/buttons
+import ./camera
+import ./cards { RankCard, StageCard }
+import ./layout { column_x }
+import ./wires { Wires }
+
+var pointers = gestures.Pointers.new()
+
+fn watch_size(element: HTMLElement) {
+  ResizeObserver(_ => {
+    box = element.get_bounding_client_rect()
+    camera.set_frame(box.width, box.height)
+  }).observe(element)
+}
+
+pub view Board() {
+  <section class="frame" aria-label="Diagram">
+    <div
+      class="board"
+      on.mount={watch_size(element)}
+      on.pointerdown={@pointers.press(event)}
+      on.pointermove={if @pointers.move(event) is some(motion) { camera.follow(motion) }}
+      on.pointerup={@pointers.lift(event)}
+      on.pointercancel={@pointers.cancel(event)}
+      on.wheel.prevent={camera.follow(gestures.wheel(event))}
+    >
+      <Sheet/>
+    </div>
+    <buttons.Buttons
+      can_zoom_in={camera.can_zoom_in}
+      can_zoom_out={camera.can_zoom_out}
+      on.zoom={camera.zoom(value.sqrt())}
+    />
+  </section>
+}
+
+view Sheet() {
+  live place = camera.placement
+
+  <div
+    class="sheet"
+    style.transform="translate({@place.x}px, {@place.y}px) scale({@place.scale})"
+    style.width="{camera.layout.width()}px"
+    style.height="{camera.layout.height()}px"
+  >
+    <Wires/>
+    for round in 1..=camera.layout.rounds {
+      <div class="heading" style.left="{column_x(round)}px"><h2>"Round {round}"</h2></div>
+    }
+    for id, card in camera.layout.cards { <StageCard id={id} card={card}/> }
+    <div class="heading" style.left="{camera.layout.ranking_x()}px"><h2>"Final ranking"</h2></div>
+    for index in 0..camera.layout.rank_count { <RankCard index={index}/> }
+  </div>
+}

@@ -1,0 +1,49 @@
+// Which part of the board is in sight. Until someone pans or zooms, it shows everything.
+import extra/gestures { Motion, Placement }
+import ../desk
+import ./layout { Layout, Point }
+
+const margin = 20.0
+const max_fitted_scale = 1.2
+const max_scale = 2.5
+
+pub live layout = Layout(desk.plan, desk.tournament.rounds)
+
+var frame = (900.0, 700.0)
+var chosen: Placement? = none
+
+live fitted = fit(@layout, @frame.0, @frame.1)
+
+pub live placement = @chosen else @fitted
+pub live can_zoom_in = @placement.scale < max_scale
+pub live can_zoom_out = @chosen is not none
+
+fn fit(layout: Layout, frame_width: F64, frame_height: F64) -> Placement {
+  (width, height) = (F64(layout.width()), F64(layout.height()))
+  room = min((frame_width - 2.0 * margin) / width, (frame_height - 2.0 * margin) / height)
+  scale = room.clamp(0.05, max_fitted_scale)
+  Placement { x: (frame_width - width * scale) / 2.0, y: margin, scale }
+}
+
+pub fn set_frame(width: F64, height: F64) { @frame = (width, height) }
+
+pub fn follow(motion: Motion) {
+  var moved = @placement
+  moved.follow(motion, min_scale: min(@fitted.scale, 0.5), max_scale: max_scale)
+  @chosen = moved
+}
+
+pub fn show_all() { @chosen = none }
+
+// Zooms about the middle of the frame. Zooming out stops at the whole board.
+pub fn zoom(factor: F64) {
+  if @placement.scale * factor <= @fitted.scale { return show_all() }
+  follow(Motion { x: @frame.0 / 2.0, y: @frame.1 / 2.0, scale: factor })
+}
+
+// The point of the board that's drawn at this position in the frame.
+pub fn point_under(x: F64, y: F64) -> Point {
+  (board_x, board_y) = @placement.point_under(x, y)
+  limit = 1_000_000
+  Point { x: board_x.to_int_clamped(-limit, limit), y: board_y.to_int_clamped(-limit, limit) }
+}

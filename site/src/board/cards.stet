@@ -1,0 +1,67 @@
+// The cards for groups, matches and final ranks.
+import ../desk
+import ../rules/plan { Source, StageId, Target }
+import ../rules/stage { Stage }
+import ../words
+import ./camera
+import ./hues
+import ./layout { Card, rank_height }
+
+pub view StageCard(id: StageId, card: Card) {
+  stage = desk.plan.stages.get(id) else return
+
+  <article
+    class="stage"
+    aria-label={stage.name}
+    data-hue={hues.of(id)}
+    style.left="{card.x}px"
+    style.top="{card.y}px"
+    style.height="{card.height}px"
+  >
+    <div class="title"><b>{stage.name}</b><small>{when(stage)}</small></div>
+    <div class="seats">
+      for index in 0..stage.size { <Seat target={:seat(id, index)}/> }
+    </div>
+    <div class="places">
+      for index in 0..stage.size {
+        <Place from={:place(id, index)} label={words.place(stage, index)}/>
+      }
+    </div>
+  </article>
+}
+
+// When a match starts, or a group's first game does.
+fn when(stage: Stage) -> Text {
+  start = stage.bookings.values().map(booking => booking.start).min() else return ""
+  if stage.is_match() { words.time(start) } else { "from {words.time(start)}" }
+}
+
+view Seat(target: Target) {
+  live feeder = desk.feeders.get(target)
+
+  <div class="seat" class.loose={@feeder is none}>
+    if @feeder is some(from) {
+      <span>{words.short_source(desk.plan, from)}</span>
+    } else {
+      <span>"Empty"</span>
+    }
+  </div>
+}
+
+view Place(from: Source, label: Str) {
+  <div class="place" class.loose={not desk.plan.wires.has(from)}>{label}</div>
+}
+
+pub view RankCard(index: Int) {
+  live end = camera.layout.end_of(:rank(index))
+
+  <div
+    class="rank"
+    data-rank={index + 1}
+    style.left="{@end.x}px"
+    style.top="{@end.y - rank_height / 2}px"
+  >
+    <b>"{index + 1}"</b>
+    <Seat target={:rank(index)}/>
+  </div>
+}

@@ -1,0 +1,63 @@
+// What the page calls things.
+import ./rules/plan { Plan, Source, Target }
+import ./rules/stage { Stage, minutes_a_day }
+
+// "1st" for index 0, and so on.
+pub fn ordinal(index: Int) -> Text {
+  number = index + 1
+  ending = match (number % 100 / 10, number % 10) {
+    (1, _) => "th"
+    (_, 1) => "st"
+    (_, 2) => "nd"
+    (_, 3) => "rd"
+    else => "th"
+  }
+
+  "{number}{ending}"
+}
+
+pub fn place(stage: Stage, index: Int) -> Text {
+  if not stage.is_match() { ordinal(index) } else if index == 0 { "Winner" } else { "Loser" }
+}
+
+pub fn source(plan: Plan, from: Source) -> Text {
+  match from {
+    :team(id) => plan.teams[id]
+    :place(id, index) => {
+      stage = plan.stages[id]
+      "{place(stage, index)} {if stage.is_match() { "of" } else { "in" }} {stage.name}"
+    }
+  }
+}
+
+// The same, for where there's little room.
+pub fn short_source(plan: Plan, from: Source) -> Text {
+  :place(id, index) = from else return source(plan, from)
+  stage = plan.stages[id]
+  if stage.is_match() { "{place(stage, index)[..1]} {stage.name}" } else { source(plan, from) }
+}
+
+pub fn target(plan: Plan, to: Target) -> Text {
+  match to {
+    :seat(id, index) => "{plan.stages[id].name}, slot {index + 1}"
+    :rank(index) => "{ordinal(index)} overall"
+  }
+}
+
+pub fn clock(minute: Int) -> Text {
+  "{(minute % minutes_a_day / 60).zero_pad(2)}:{(minute % 60).zero_pad(2)}"
+}
+
+// Only a time after the first day says which day it's on.
+pub fn time(minute: Int) -> Text {
+  if minute < minutes_a_day {
+    clock(minute)
+  } else {
+    "Day {minute / minutes_a_day + 1}, {clock(minute)}"
+  }
+}
+
+expect [0, 1, 2, 3, 10, 11, 12, 20].map(ordinal)
+  == ["1st", "2nd", "3rd", "4th", "11th", "12th", "13th", "21st"]
+
+expect time(545) == "09:05" and time(1440 + 600) == "Day 2, 10:00"

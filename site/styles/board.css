@@ -1,0 +1,121 @@
+/* The diagram. The sizes in pixels here go with those in src/board/layout.stet. */
+
+[data-hue="0"] { --hue: light-dark(#33435c, #b9c6db) }
+[data-hue="1"] { --hue: light-dark(#1f6fd0, #6fb0ff) }
+[data-hue="2"] { --hue: light-dark(#0b8073, #45cdbb) }
+[data-hue="3"] { --hue: light-dark(#8446cf, #c09bff) }
+[data-hue="4"] { --hue: light-dark(#b85a10, #ffab66) }
+[data-hue="5"] { --hue: light-dark(#b93385, #f78fcb) }
+[data-hue="6"] { --hue: light-dark(#5c7d12, #aed15a) }
+
+.frame { position: relative; display: grid; min-width: 0; min-height: 0; height: 100% }
+
+.board {
+  position: relative;
+  overflow: clip;
+  min-width: 0;
+  touch-action: none;
+  user-select: none;
+  cursor: grab;
+  background: radial-gradient(light-dark(#cfd8e6, #2a3240) 1px, transparent 1.2px) 0 0 / 22px 22px
+    light-dark(#f0f4f9, #12161d);
+}
+
+.sheet { position: absolute; transform-origin: 0 0; font-size: 13.5px; line-height: 1.2 }
+
+.heading { position: absolute; top: 4px; display: flex; align-items: center; gap: 4px; width: 200px; height: 30px }
+.heading h2 { margin: 0; font-size: 14px; color: var(--muted-foreground) }
+
+/* Cards */
+
+.stage, .rank {
+  position: absolute;
+  border-radius: 8px;
+  background: var(--card);
+  box-shadow: 0 0 0 1px light-dark(#c5cfde, #3a4454), 0 2px 5px #10203a18;
+}
+
+.stage { display: grid; grid-template: 26px auto / minmax(0, 1fr) 16px 50px; width: 200px }
+
+.stage .title {
+  grid-column: 1 / -1;
+  display: flex;
+  align-items: center;
+  justify-content: space-between;
+  gap: 6px;
+  height: 24px;
+  padding: 0 9px;
+  border-radius: 8px 8px 0 0;
+  white-space: nowrap;
+  color: var(--card);
+  background: var(--hue);
+}
+
+.stage[data-hue="0"] .title { color: var(--foreground); background: light-dark(#e3e9f2, #2b3442) }
+.title b, .seat span { overflow: hidden; text-overflow: ellipsis }
+.title small { font-size: 12px; color: inherit; font-variant-numeric: tabular-nums }
+
+.places { grid-column: 3 }
+
+.seat, .place {
+  position: relative;
+  display: flex;
+  align-items: center;
+  gap: 4px;
+  width: 100%;
+  height: 22px;
+  white-space: nowrap;
+}
+
+.seat { justify-content: space-between; padding: 0 2px 0 11px; color: var(--muted-foreground) }
+.place { justify-content: end; padding: 0 10px 0 0; font-size: 12px; font-weight: 600; color: var(--hue) }
+
+/* The sockets that wires plug into. */
+.seat::before, .place::after {
+  content: "";
+  position: absolute;
+  top: calc(50% - 5px);
+  box-sizing: border-box;
+  width: 10px;
+  height: 10px;
+  border: 2px solid var(--card);
+  border-radius: 50%;
+  background: var(--hue, light-dark(#33435c, #b9c6db));
+}
+
+.seat::before { left: -5px }
+.place::after { right: -5px }
+.seat.loose, .place.loose { color: var(--destructive) }
+
+.seat.loose::before, .place.loose::after {
+  border-color: var(--destructive);
+  background: var(--card);
+  box-shadow: 0 0 0 4px color-mix(in srgb, var(--destructive) 25%, transparent);
+}
+
+.rank { width: 150px; height: 30px }
+.rank .seat { height: 30px; padding: 0 6px 0 38px }
+
+.rank > b {
+  position: absolute;
+  top: 4px;
+  left: 10px;
+  display: grid;
+  place-content: center;
+  width: 22px;
+  height: 22px;
+  border-radius: 50%;
+  font-size: 12px;
+  background: var(--secondary);
+}
+
+.rank[data-rank="1"] > b { color: #3d2c00; background: #f5c842 }
+.rank[data-rank="2"] > b { color: #252b33; background: #c9d1dc }
+.rank[data-rank="3"] > b { color: #3a1d05; background: #e2a672 }
+
+/* Wires */
+
+.wires { position: absolute; inset: 0; width: 100%; height: 100%; overflow: visible }
+.wires path { fill: none }
+.wire .line { stroke: var(--hue); stroke-width: 2 }
+.wire.loser .line { stroke: light-dark(#7b89a0, #7f8ca1); stroke-dasharray: 5 3 }
