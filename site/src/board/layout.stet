@@ -10,6 +10,9 @@ pub const title_height = 26
 pub const row_height = 22
 pub const rank_height = 30
 
+// The most wires cross after the first round, so they get more room there.
+const fan_room = 44
+
 // The room above the cards, for the rounds' headings.
 const top = 44
 const card_padding = 4
@@ -42,7 +45,9 @@ pub fn Layout.new(plan: Plan, rounds: Round) -> Layout {
   Layout { cards, rounds, rank_count: plan.teams.size }
 }
 
-pub fn column_x(round: Int) -> Int { (round - 1) * column_width }
+pub fn column_x(round: Int) -> Int {
+  if round == 1 { 0 } else { (round - 1) * column_width + fan_room }
+}
 
 pub fn Layout.ranking_x(self) -> Int { column_x(@rounds + 1) }
 pub fn Layout.width(self) -> Int { @ranking_x() + ranking_width }
@@ -89,7 +94,7 @@ pub data Gap { round: Round, row: Int, y: Int }
 
 // Where a card that's being moved goes if it's dropped here.
 pub fn Layout.gap_at(self, point: Point, moved: StageId) -> Gap {
-  column = (point.x + (column_width - card_width) / 2).floor_div(column_width)
+  column = (point.x - fan_room + (column_width - card_width) / 2).floor_div(column_width)
   round = (column + 1).clamp(1, @rounds)
   above = @cards
     .filter(

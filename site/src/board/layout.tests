@@ -17,8 +17,8 @@ test "a wire that's dropped between things lands nowhere" {
   layout = Layout(Format.knockout.plan(), 3)
   expect layout.target_at(Point { x: 220, y: 80 }) is none
   expect layout.target_at(Point { x: 100, y: 125 }) is none
-  expect layout.target_at(Point { x: 800, y: 10 }) is none
-  expect layout.target_at(Point { x: 800, y: 420 }) is none
+  expect layout.target_at(Point { x: 850, y: 10 }) is none
+  expect layout.target_at(Point { x: 850, y: 420 }) is none
 }
 
 test "a card is dropped below those whose middles it has passed, not counting itself" {

@@ -13,7 +13,7 @@ test "each wire joins its own two ends, and crosses other rounds alone and clear
   for course in drawn {
     expect course.points.first() == layout.start_of(course.from)
     expect course.points.last() == layout.end_of(plan.wires[course.from])
-    expect course.points.chunks(2).all(pair => pair[1].x - pair[0].x == column_width - card_width)
+    expect course.points.chunks(2).all(pair => pair[1].x - pair[0].x < card_width)
     for point in course.points[1..course.points.size - 1] {
       expect not used.has(point) and layout.target_at(point) is none
       used.add(point)

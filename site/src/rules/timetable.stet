@@ -61,7 +61,9 @@ pub fn with_times(plan: Plan, settings: Settings) -> Stages? {
   for start in throw_offs(settings) {
     cutoff = start - settings.game_minutes - settings.rest_minutes
     for court in 1..=settings.courts {
-      next = draft.waiting.find_where(game => {
+      // The final is held back until everything else has begun.
+      candidates = draft.waiting[..draft.waiting.size - if draft.waiting.size > 1 { 1 } else { 0 }]
+      next = candidates.find_where(game => {
         game.seats().all(seat => draft.is_rested(seat, feeders.get(seat), cutoff))
       })
 

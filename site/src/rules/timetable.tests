@@ -42,3 +42,10 @@ test "times that are filled in pass every check" (seed: u32, settings: Settings)
       <= settings.hall_closes - settings.game_minutes
   }
 }
+
+test "no game starts after the final" {
+  plan = Format.four_groups.plan()
+  stages = with_times(plan, Settings { courts: each(1..=6) }) else panic("it fits")
+  expect stages.values().filter_map(stage => rest.last_start(stage)).max()
+    == start_of(stages, plan, "Final")
+}
