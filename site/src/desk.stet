@@ -1,8 +1,45 @@
-// The tournament that's being worked on, and all that follows from it.
+// The tournament that's being worked on. It's saved in the browser, and only changed through here.
+import storage
+import extra/undo
+import widgets/toasts
+import ./rules/edits { Edit }
 import ./rules/example
+import ./rules/tournament { Tournament, from_text }
+import ./words
 
-pub var tournament = example.limfjord_cup()
+var history = undo.History<Tournament>.new(max_steps: 200)
 
-pub live plan = @tournament.plan
-pub live settings = @tournament.settings
+live saved = storage.slot(
+  "tournament",
+  example.limfjord_cup(),
+  from_text: from_text,
+  on.outside_change: @history.clear(),
+)
+
+pub live current = @saved.value
+pub live plan = @current.plan
+pub live settings = @current.settings
 pub live feeders = @plan.feeders()
+pub live can_undo = @history.can_undo()
+pub live can_redo = @history.can_redo()
+
+// Makes the change as one step that can be undone, or says why not and returns false.
+pub fn change(wanted: Edit) -> ignorable Bool {
+  before = @saved.change(it => replace(edit it, edits.apply(it, wanted))) catch refusal {
+    toasts.show(words.refusal(@plan, refusal), kind: :error, duration: 8s)
+    return false
+  }
+
+  if before != @current { @history.record(before) }
+  true
+}
+
+pub fn undo_change() {
+  var shown = copy @current
+  if @history.undo(edit shown) { @saved.set(shown) }
+}
+
+pub fn redo_change() {
+  var shown = copy @current
+  if @history.redo(edit shown) { @saved.set(shown) }
+}

@@ -1,5 +1,5 @@
 // What the page calls things.
-import ./rules/plan { Plan, Source, Target }
+import ./rules/plan { Plan, Refusal, Source, Target }
 import ./rules/stage { Stage, minutes_a_day }
 
 // "1st" for index 0, and so on.
@@ -41,6 +41,20 @@ pub fn target(plan: Plan, to: Target) -> Text {
   match to {
     :seat(id, index) => "{plan.stages[id].name}, slot {index + 1}"
     :rank(index) => "{ordinal(index)} overall"
+  }
+}
+
+pub fn refusal(plan: Plan, reason: Refusal) -> Text {
+  match reason {
+    :gone => "That's no longer on the board."
+    :wrong_round(from, to) if from == to => "{plan.stages[from].name} can't feed itself."
+    :wrong_round(from, to) => {
+      "{plan.stages[from].name} can't feed {plan.stages[to].name} unless that's in a later round."
+    }
+    :wrong_time(from, to) => {
+      (before, after) = (plan.stages[from].name, plan.stages[to].name)
+      "{before} can't feed {after} unless that starts later. Change or clear a time first."
+    }
   }
 }
 

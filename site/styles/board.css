@@ -119,3 +119,31 @@
 .wires path { fill: none }
 .wire .line { stroke: var(--hue); stroke-width: 2 }
 .wire.loser .line { stroke: light-dark(#7b89a0, #7f8ca1); stroke-dasharray: 5 3 }
+
+/* Drawing a wire */
+
+.sheet, .wires { pointer-events: none }
+.sheet > :not(.wires, .carried) { pointer-events: auto }
+.board button.seat, .board button.place { min-height: 0; border-radius: 4px; cursor: grab }
+.seat.team { color: var(--foreground) }
+.board .seat:hover, .board .place:hover { background: var(--secondary) }
+.board .place[aria-pressed="true"] { color: var(--primary-foreground); background: var(--primary) }
+
+.wiring .seat:not(.open) { opacity: 0.4 }
+.board.wiring .seat.open { cursor: pointer }
+.board.wiring .seat.open.loose { color: var(--success); background: var(--success-soft) }
+.board.wiring .seat.open.aimed { color: var(--primary-foreground); background: var(--primary) }
+.wiring .seat.open::before { border-color: var(--success-mark); box-shadow: none }
+
+.in-hand path { stroke: var(--primary-text); stroke-width: 3.5; stroke-linecap: round }
+.in-hand circle { fill: var(--primary-text) }
+
+.carried {
+  position: absolute;
+  padding: 4px 10px;
+  border-radius: 99px;
+  translate: 10px 10px;
+  white-space: nowrap;
+  color: var(--primary-foreground);
+  background: var(--primary);
+}

@@ -4,10 +4,9 @@ import extra/gestures
 import extra/zoomable/buttons
 import ./camera
 import ./cards { RankCard, StageCard }
+import ./hand
 import ./layout { column_x }
-import ./wires { Wires }
-
-var pointers = gestures.Pointers.new()
+import ./wires { LooseWire, Wires }
 
 fn watch_size(element: HTMLElement) {
   ResizeObserver(_ => {
@@ -21,10 +20,13 @@ pub view Board() {
     <div
       class="board"
       on.mount={watch_size(element)}
-      on.pointerdown={@pointers.press(event)}
-      on.pointermove={if @pointers.move(event) is some(motion) { camera.follow(motion) }}
-      on.pointerup={@pointers.lift(event)}
-      on.pointercancel={@pointers.cancel(event)}
+      class.wiring={hand.wire is not none}
+      on.pointerdown={hand.press(event)}
+      on.pointermove={hand.move(event)}
+      on.pointerup={hand.lift(event)}
+      on.pointercancel={hand.interrupt(event)}
+      on.pointerleave={hand.leave()}
+      on.click={if hand.is_click(event) and event.target_is_self { hand.let_go() }}
       on.wheel.prevent={camera.follow(gestures.wheel(event))}
     >
       <Sheet/>
@@ -53,5 +55,6 @@ view Sheet() {
     for id, card in camera.layout.cards { <StageCard id={id} card={card}/> }
     <div class="heading" style.left="{camera.layout.ranking_x()}px"><h2>"Final ranking"</h2></div>
     for index in 0..camera.layout.rank_count { <RankCard index={index}/> }
+    <LooseWire/>
   </div>
 }

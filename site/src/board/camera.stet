@@ -7,7 +7,7 @@ const margin = 20.0
 const max_fitted_scale = 1.2
 const max_scale = 2.5
 
-pub live layout = Layout(desk.plan, desk.tournament.rounds)
+pub live layout = Layout(desk.plan, desk.current.rounds)
 
 var frame = (900.0, 700.0)
 var chosen: Placement? = none

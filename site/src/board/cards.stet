@@ -4,6 +4,7 @@ import ../rules/plan { Source, StageId, Target }
 import ../rules/stage { Stage }
 import ../words
 import ./camera
+import ./hand
 import ./hues
 import ./layout { Card, rank_height }
 
@@ -36,20 +37,39 @@ fn when(stage: Stage) -> Text {
   if stage.is_match() { words.time(start) } else { "from {words.time(start)}" }
 }
 
+// Dragging a seat takes the wire or the team that's in it somewhere else.
 view Seat(target: Target) {
   live feeder = desk.feeders.get(target)
 
-  <div class="seat" class.loose={@feeder is none}>
-    if @feeder is some(from) {
-      <span>{words.short_source(desk.plan, from)}</span>
-    } else {
-      <span>"Empty"</span>
-    }
-  </div>
+  <button
+    class="plain seat"
+    class.loose={@feeder is none}
+    class.team={@feeder is some(:team(_))}
+    class.open={hand.wire is some(from) and desk.plan.can_connect(from, target)}
+    class.aimed={hand.aimed_at == target}
+    aria-label={words.target(desk.plan, target)}
+    on.pointerdown={if @feeder is some(from) { hand.grab(event, :wire(from)) }}
+    on.pointermove={}
+    on.click={if hand.is_click(event) { hand.plug_in(target) }}
+  >
+    <span>
+      if @feeder is some(from) { {words.short_source(desk.plan, from)} } else { "Empty" }
+    </span>
+  </button>
 }
 
 view Place(from: Source, label: Str) {
-  <div class="place" class.loose={not desk.plan.wires.has(from)}>{label}</div>
+  <button
+    class="plain place"
+    class.loose={not desk.plan.wires.has(from)}
+    aria-label={words.source(desk.plan, from)}
+    aria-pressed={hand.wire == from}
+    on.pointerdown={hand.grab(event, :wire(from))}
+    on.pointermove={}
+    on.click={if hand.is_click(event) { hand.pick_up(from) }}
+  >
+    {label}
+  </button>
 }
 
 pub view RankCard(index: Int) {

@@ -2,6 +2,7 @@
 import ../desk
 import ../words
 import ./camera
+import ./hand
 import ./hues
 import ./routing { Course }
 
@@ -25,4 +26,23 @@ view Wire(course: Course) {
   >
     <path class="line" d={routing.path(course.points)}/>
   </g>
+}
+
+// The wire that's in hand, which follows the pointer over the cards. A team has no wire to show, so
+// its name follows instead.
+pub view LooseWire() {
+  from = hand.wire else return
+  pointer = hand.pointer else return
+
+  if camera.layout.start_of(from) is some(start) {
+    end = if hand.aimed_at is some(to) { camera.layout.end_of(to) } else { pointer }
+    <svg class="wires in-hand" aria-hidden="true">
+      <path d={routing.path([start, end])}/>
+      <circle cx={end.x} cy={end.y} r="5"/>
+    </svg>
+  } else {
+    <div class="carried" style.left="{pointer.x}px" style.top="{pointer.y}px">
+      {words.source(desk.plan, from)}
+    </div>
+  }
 }

@@ -1,0 +1,86 @@
+import test_tabs { css, open_tab }
+import ../helpers { ranking, slots, toast }
+
+with test_tabs
+
+test "a dangling loser is dragged to its rank, which is saved and can be undone" {
+  tab = open_tab("/")
+  expect ranking(tab)[3] == "Empty" and tab.is_disabled("Undo")
+  tab.drag("Loser of Bronze match", "4th overall")
+  expect ranking(tab)[3] == "L Bronze match" and tab.count(css(".wire")) == 50
+  expect tab.count(css(".wiring")) == 0
+  tab.press("ctrl+z")
+  expect ranking(tab)[3] == "Empty"
+  tab.click("Redo")
+  tab.reload()
+  expect ranking(tab)[3] == "L Bronze match"
+}
+
+test "a wire is drawn from the keyboard, and only later slots are offered" {
+  tab = open_tab("/")
+  tab.press_in("Loser of Bronze match", "enter")
+  expect tab.count(css(".stage .seat.open")) == 0 and tab.count(css(".rank .seat.open")) == 14
+  tab.press_in("4th overall", "enter")
+  expect ranking(tab)[3] == "L Bronze match"
+}
+
+test "a wire to an earlier round is refused with a reason, and stays in hand" {
+  tab = open_tab("/")
+  tab.click("Loser of Bronze match")
+  tab.click("Quarter 1, slot 2")
+  expect toast(tab) == "Bronze match can't feed Quarter 1 unless that's in a later round."
+  expect slots(tab, "Quarter 1") == ["1st in Group A", "2nd in Group B"] and tab.is_disabled("Undo")
+  tab.click("4th overall")
+  expect ranking(tab)[3] == "L Bronze match"
+}
+
+test "a wire to a later round that starts earlier is refused too" {
+  tab = open_tab("/")
+  tab.drag("1st in Group F", "Semi-final 1, slot 1")
+  expect toast(tab).starts_with("Group F can't feed Semi-final 1 unless that starts later.")
+  expect tab.is_disabled("Undo")
+}
+
+test "dragging a team onto another swaps them" {
+  tab = open_tab("/")
+  tab.drag("Group A, slot 1", "Group C, slot 2")
+  expect slots(tab, "Group A")[0] == "Sæby" and slots(tab, "Group C")[1] == "Skagen"
+  expect toast(tab) == "Swapped. Sæby now goes to Group A, slot 1."
+}
+
+test "a drag that's ended by Escape, or over nothing, changes nothing" {
+  tab = open_tab("/")
+  tab.hover("Loser of Bronze match")
+  tab.pointer_down()
+  tab.point_at("4th overall", 30.0, 10.0)
+  expect tab.count(css(".in-hand")) == 1
+  tab.press("escape")
+  tab.pointer_up()
+  tab.drag("Winner of Final", css(".top h1"))
+  expect tab.is_disabled("Undo") and tab.count(css(".wiring")) == 0
+}
+
+test "a finger draws a wire, unless it's interrupted or a second finger joins it" {
+  tab = open_tab("/")
+  tab.finger_down("Loser of Bronze match", 20.0, 8.0)
+  tab.finger_move("4th overall", 30.0, 10.0)
+  tab.cancel_touch()
+  tab.finger_down("Loser of Bronze match", 20.0, 8.0)
+  tab.finger_move("4th overall", 30.0, 10.0)
+  tab.finger_down("Winner of Quarter 1", 20.0, 8.0, finger: 2)
+  tab.finger_up()
+  tab.finger_up(finger: 2)
+  expect tab.is_disabled("Undo")
+  tab.finger_down("Loser of Bronze match", 20.0, 8.0)
+  tab.finger_move("4th overall", 30.0, 10.0)
+  tab.finger_up()
+  expect ranking(tab)[3] == "L Bronze match"
+}
+
+test "two tabs share their changes, and neither can undo the other's" {
+  (first, second) = (open_tab("/"), open_tab("/"))
+  first.drag("Loser of Bronze match", "4th overall")
+  second.drag("Group A, slot 1", "Group C, slot 2")
+  expect ranking(second)[3] == "L Bronze match" and slots(first, "Group A")[0] == "Sæby"
+  expect first.is_disabled("Undo")
+}

@@ -1,0 +1,14 @@
+// Steps and questions that several files of page tests share.
+import test_tabs { BrowserTab, css }
+
+// What's written in the slots of a group or a match.
+pub fn slots(tab: BrowserTab, stage: Str) -> List<Text> {
+  tab.texts(css(".stage[aria-label='{stage}'] .seat span"))
+}
+
+pub fn ranking(tab: BrowserTab) -> List<Text> { tab.texts(css(".rank .seat span")) }
+
+// The newest toast, without its button.
+pub fn toast(tab: BrowserTab) -> Text {
+  (tab.texts(css(".toast")).last() else "").replace(" ×", "")
+}
