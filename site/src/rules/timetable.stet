@@ -44,6 +44,10 @@ pub fn court_clashes(plan: Plan, settings: Settings) -> List<(Game, Game)> {
   clashes
 }
 
+pub fn has_times(plan: Plan) -> Bool {
+  plan.stages.any((_, stage) => not stage.bookings.is_empty())
+}
+
 pub fn without_times(plan: Plan) -> Stages {
   var stages = plan.stages
   for id, stage in plan.stages {
