@@ -1,10 +1,18 @@
 // A board on which to wire up a handball tournament, and the checks that go with it.
+import extra/panes { Pane, Panes }
 import widgets/shortcuts
 import widgets/toasts
 import widgets/tooltips
 import ./board/board { Board }
 import ./commands
+import ./panel/panel { SidePanel }
+import ./summary { Summary }
 import ./top_bar { TopBar }
+
+const columns = [
+  Pane { label: "Diagram", least: 320 },
+  Pane { label: "Side panel", size: 330, least: 300, collapses: true },
+]
 
 view Page() {
   var listener = shortcuts.Listener()
@@ -14,7 +22,13 @@ view Page() {
     on.keydown={if @listener.press(event, commands.all) is some(id) { commands.run(id) }}
   >
     <TopBar/>
-    <main><Board/></main>
+    <main>
+      <Panes panes={columns}>
+        view pane(index) {
+          if index == 0 { <div class="work"><Summary/><Board/></div> } else { <SidePanel/> }
+        }
+      </Panes>
+    </main>
     <toasts.ToastList/>
     <tooltips.Tooltips/>
   </div>

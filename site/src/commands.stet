@@ -2,6 +2,7 @@
 import widgets/shortcuts { Command }
 import ./board/hand
 import ./desk
+import ./focus
 
 pub type Action = undo | redo | let_go
 
@@ -16,6 +17,6 @@ pub fn run(wanted: Action) {
   match wanted {
     :undo => desk.undo_change()
     :redo => desk.redo_change()
-    :let_go => {}
+    :let_go => focus.choose(:nothing)
   }
 }

@@ -4,6 +4,8 @@ import extra/undo
 import widgets/toasts
 import ./rules/edits { Edit }
 import ./rules/example
+import ./rules/findings
+import ./rules/outlook
 import ./rules/tournament { Tournament, from_text }
 import ./words
 
@@ -20,6 +22,9 @@ pub live current = @saved.value
 pub live plan = @current.plan
 pub live settings = @current.settings
 pub live feeders = @plan.feeders()
+pub live outlooks = outlook.outlooks(@plan)
+pub live report = findings.report(@plan, @settings)
+pub live late_rematches = findings.rematches_where(@plan, is_early: false)
 pub live can_undo = @history.can_undo()
 pub live can_redo = @history.can_redo()
 

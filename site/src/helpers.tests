@@ -12,3 +12,12 @@ pub fn ranking(tab: BrowserTab) -> List<Text> { tab.texts(css(".rank .seat span"
 pub fn toast(tab: BrowserTab) -> Text {
   (tab.texts(css(".toast")).last() else "").replace(" ×", "")
 }
+
+pub fn findings(tab: BrowserTab) -> List<Text> { tab.texts(css(".check .findings li")) }
+
+// The figures above the board, and then the verdict.
+pub fn summary(tab: BrowserTab) -> List<Text> { tab.texts(css(".summary dd")) }
+
+pub fn is_lit(tab: BrowserTab, wire: Str) -> Bool {
+  tab.count(css(".wire.lit[data-from='{wire}']")) == 1
+}

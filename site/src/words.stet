@@ -1,5 +1,5 @@
 // What the page calls things.
-import ./rules/plan { Plan, Refusal, Source, Target }
+import ./rules/plan { Plan, Refusal, Source, StageId, Target }
 import ./rules/stage { Stage, minutes_a_day }
 
 // "1st" for index 0, and so on.
@@ -20,12 +20,16 @@ pub fn place(stage: Stage, index: Int) -> Text {
   if not stage.is_match() { ordinal(index) } else if index == 0 { "Winner" } else { "Loser" }
 }
 
+pub fn preposition(stage: Stage) -> Text {
+  if stage.is_match() { "of" } else { "in" }
+}
+
 pub fn source(plan: Plan, from: Source) -> Text {
   match from {
     :team(id) => plan.teams[id]
     :place(id, index) => {
       stage = plan.stages[id]
-      "{place(stage, index)} {if stage.is_match() { "of" } else { "in" }} {stage.name}"
+      "{place(stage, index)} {preposition(stage)} {stage.name}"
     }
   }
 }
@@ -42,6 +46,29 @@ pub fn target(plan: Plan, to: Target) -> Text {
     :seat(id, index) => "{plan.stages[id].name}, slot {index + 1}"
     :rank(index) => "{ordinal(index)} overall"
   }
+}
+
+// A seat goes by whatever leads to it, or else by its number.
+pub fn slot(plan: Plan, feeders: Map<Target, Source>, stage: StageId, seat: Int) -> Text {
+  if feeders.get(:seat(stage, seat)) is some(from) { source(plan, from) } else { "Slot {seat + 1}" }
+}
+
+pub fn list(items: [Text], last_word: Str = "and") -> Text {
+  if items.size < 2 { return items.join("") }
+  "{items[..items.size - 1].join(", ")} {last_word} {items[items.size - 1]}"
+}
+
+pub fn range(low: Int, high: Int) -> Text {
+  if low == high { "{low}" } else { "{low}–{high}" }
+}
+
+pub fn games(low: Int, high: Int) -> Text {
+  "{range(low, high)} {if high == 1 and low == 1 { "game" } else { "games" }}"
+}
+
+// Less than no rest means that a team would be due in two games at once.
+pub fn rest(minutes: Int) -> Text {
+  if minutes < 0 { "an overlap of {-minutes} min" } else { "{minutes} min of rest" }
 }
 
 pub fn refusal(plan: Plan, reason: Refusal) -> Text {

@@ -147,3 +147,31 @@
   color: var(--primary-foreground);
   background: var(--primary);
 }
+
+/* What the checks have found, and what's being looked at */
+
+.wire { transition: opacity 0.15s }
+.faded .wire:not(.lit) { opacity: 0.16 }
+.wire.lit .line { stroke-width: 3.5 }
+.wire.short .line { stroke: var(--destructive); stroke-width: 3 }
+.stage.lit { box-shadow: 0 0 0 2.5px var(--ring), 0 4px 14px #10203a40 }
+
+.rest rect { fill: var(--card); stroke: var(--input) }
+.rest text { font-size: 11px; font-weight: 600; text-anchor: middle; dominant-baseline: central; fill: var(--foreground) }
+.rest.short rect { fill: var(--destructive-fill); stroke: none }
+.rest.short text { fill: var(--destructive-foreground) }
+
+.flag {
+  position: absolute;
+  bottom: -10px;
+  left: 50%;
+  z-index: 1;
+  padding: 1px 8px;
+  border-radius: 99px;
+  translate: -50%;
+  font-size: 11px;
+  font-weight: 600;
+  pointer-events: none;
+  color: #432c00;
+  background: #ffc94d;
+}

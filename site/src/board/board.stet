@@ -2,6 +2,7 @@
 import browser { HTMLElement, ResizeObserver }
 import extra/gestures
 import extra/zoomable/buttons
+import ../commands
 import ./camera
 import ./cards { RankCard, StageCard }
 import ./hand
@@ -19,6 +20,7 @@ pub view Board() {
   <section class="frame" aria-label="Diagram">
     <div
       class="board"
+      role="presentation"
       on.mount={watch_size(element)}
       class.wiring={hand.wire is not none}
       on.pointerdown={hand.press(event)}
@@ -26,7 +28,7 @@ pub view Board() {
       on.pointerup={hand.lift(event)}
       on.pointercancel={hand.interrupt(event)}
       on.pointerleave={hand.leave()}
-      on.click={if hand.is_click(event) and event.target_is_self { hand.let_go() }}
+      on.click={if hand.is_click(event) and event.target_is_self { commands.run(:let_go) }}
       on.wheel.prevent={camera.follow(gestures.wheel(event))}
     >
       <Sheet/>

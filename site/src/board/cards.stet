@@ -1,5 +1,6 @@
 // The cards for groups, matches and final ranks.
 import ../desk
+import ../focus
 import ../rules/plan { Source, StageId, Target }
 import ../rules/stage { Stage }
 import ../words
@@ -14,12 +15,16 @@ pub view StageCard(id: StageId, card: Card) {
   <article
     class="stage"
     aria-label={stage.name}
+    class.lit={focus.lit_stages.has(id)}
     data-hue={hues.of(id)}
     style.left="{card.x}px"
     style.top="{card.y}px"
     style.height="{card.height}px"
   >
     <div class="title"><b>{stage.name}</b><small>{when(stage)}</small></div>
+    if desk.report.rematches.any(found => found is :rematch(at, _) and at == id) {
+      <span class="flag">"Early rematch"</span>
+    }
     <div class="seats">
       for index in 0..stage.size { <Seat target={:seat(id, index)}/> }
     </div>

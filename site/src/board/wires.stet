@@ -1,5 +1,7 @@
 // Draws the wires, under the cards.
 import ../desk
+import ../focus
+import ../rules/rest
 import ../words
 import ./camera
 import ./hand
@@ -8,9 +10,15 @@ import ./routing { Course }
 
 live courses = routing.courses(desk.plan, camera.layout)
 
+live lit = if hand.wire is some(from) { Set.of([from]) } else { focus.lit_wires }
+live short_wires = rest.short_wires(desk.plan, desk.settings)
+
 pub view Wires() {
-  <svg class="wires" aria-hidden="true">
+  <svg class="wires" class.faded={not @lit.is_empty()} aria-hidden="true">
     for course in @courses { <Wire course={course}/> }
+    for course in @courses {
+      if @short_wires.has(course.from) { <RestLabel course={course}/> }
+    }
   </svg>
 }
 
@@ -21,10 +29,27 @@ view Wire(course: Course) {
   <g
     class="wire"
     class.loser={hue == 0 and index == 1}
+    class.lit={@lit.has(course.from)}
+    class.short={@short_wires.has(course.from)}
     data-hue={hue}
     data-from={words.source(desk.plan, course.from)}
   >
     <path class="line" d={routing.path(course.points)}/>
+  </g>
+}
+
+// The minutes of rest on a wire, written just before its end.
+view RestLabel(course: Course) {
+  minutes = rest.on_wire(desk.plan, desk.settings, course.from) else return
+  end = course.points[course.points.size - 1]
+
+  <g
+    class="rest"
+    class.short={@short_wires.has(course.from)}
+    transform="translate({end.x - 24} {end.y})"
+  >
+    <rect x="-17" y="-8" width="34" height="16" rx="8"/>
+    <text>"{minutes}′"</text>
   </g>
 }
 

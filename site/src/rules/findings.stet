@@ -26,7 +26,8 @@ pub data Report {
   times: List<Finding>,
 }
 
-pub fn Report.count(self) -> Int { @paths.size + @games.size + @rematches.size + @times.size }
+pub fn Report.all(self) -> List<Finding> { @paths + @games + @rematches + @times }
+pub fn Report.count(self) -> Int { @all().size }
 
 pub fn report(plan: Plan, settings: Settings) -> Report {
   Report {

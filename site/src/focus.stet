@@ -1,0 +1,50 @@
+// What's being looked at: the side panel's tab, and the thing that the board lights up.
+import ./desk
+import ./rules/findings { Finding }
+import ./rules/plan { Source, StageId }
+import ./rules/tracing
+
+pub type Subject = nothing | finding(Finding)
+
+var chosen = Subject.nothing
+
+// A change to the tournament may have removed what was chosen, or mended it.
+pub live subject = if still_exists(@chosen) { @chosen } else { Subject.nothing }
+
+fn still_exists(subject: Subject) -> Bool {
+  match subject {
+    :nothing => true
+    :finding(found) => desk.report.all().has(found) or desk.late_rematches.has(found)
+  }
+}
+
+pub fn choose(wanted: Subject) { @chosen = wanted }
+
+pub fn toggle(wanted: Subject) {
+  @chosen = if @subject == wanted { :nothing } else { wanted }
+}
+
+// If any wires are lit, the others fade.
+pub live lit_wires: Set<Source> = match @subject {
+  :finding(:few_games(teams, _)) =>
+    Set.of(teams.flat_map(id => desk.outlooks[:team(id)].shortest.steps))
+  :finding(:rematch(stage, groups)) =>
+    Set.of(groups.flat_map(group => tracing.between(desk.plan, group, stage).keys()))
+  :finding(:short_wire(from, _)) => Set.of([from])
+  else => Set()
+}
+
+pub live lit_stages: List<StageId> = match @subject {
+  :finding(:dangling(stage, _) | :empty_seats(stage, _)) => [stage]
+  :finding(:rematch(stage, groups)) => groups + [stage]
+  :finding(:short_wire(from, _)) => ends_of(from)
+  :finding(:short_break(short)) => [short.stage]
+  :finding(:clash(first, second)) => [first.stage, second.stage]
+  :finding(:untimed(games)) => games.map(game => game.stage)
+  else => []
+}
+
+fn ends_of(from: Source) -> List<StageId> {
+  (:place(first, _), some(:seat(second, _))) = (from, desk.plan.wires.get(from)) else return []
+  [first, second]
+}

@@ -1,0 +1,114 @@
+// The list of checks. Choosing a finding shows it on the board.
+import icons { Icon }
+import ../board/hand
+import ../desk
+import ../focus
+import ../rules/findings { Finding }
+import ../rules/timetable
+import ../words
+import ./finding_text
+
+pub view Checks() {
+  live stranded = desk.plan.teams.count((id, _) => desk.outlooks[:team(id)].can_get_stuck)
+
+  <Check title="Every team has a path" findings={desk.report.paths}>
+    if @stranded > 0 {
+      "{@stranded} of {desk.plan.teams.size} teams could end up without a final place."
+    } else if desk.report.paths.is_empty() {
+      "Every place, winner and loser leads to exactly one slot or final place."
+    }
+  </Check>
+  <Check title="Enough games" findings={desk.report.games} is_waiting={@stranded > 0}>
+    wanted = words.games(desk.settings.games_wanted, desk.settings.games_wanted)
+    if not desk.report.games.is_empty() {
+      "Everyone should get at least {wanted}."
+    } else if @stranded > 0 {
+      "Everyone should get at least {wanted}. Finish the paths to be sure."
+    } else {
+      "Everyone gets at least {wanted}, whatever the results."
+    }
+  </Check>
+  <Check title="No early rematches" findings={desk.report.rematches}>
+    if desk.report.rematches.is_empty() {
+      "Group rivals can't meet again before the games for final places."
+    } else {
+      "Drop a wire on a taken slot to swap the two."
+    }
+  </Check>
+  <Check
+    title="Rest and courts"
+    findings={desk.report.times}
+    is_waiting={not timetable.has_times(desk.plan)}
+  >
+    if not timetable.has_times(desk.plan) {
+      "Add times to have the breaks checked."
+    } else if desk.report.times.is_empty() {
+      "Every break is at least {desk.settings.rest_minutes} min, whoever goes through."
+    } else {
+      "Every break should be at least {desk.settings.rest_minutes} min."
+    }
+  </Check>
+  if not desk.late_rematches.is_empty() {
+    <details class="late">
+      <summary>"Rematches for final places ({desk.late_rematches.size})"</summary>
+      <Findings findings={desk.late_rematches}/>
+    </details>
+  }
+}
+
+// A check is waiting if it has found nothing, but can't tell yet.
+view Check(title: Str, findings: [Finding], is_waiting: Bool = false, children: view()) {
+  live state: Literal = if not findings.is_empty() {
+    "failed"
+  } else if is_waiting {
+    "waiting"
+  } else {
+    "passed"
+  }
+
+  <section class="check {@state}" aria-label={title}>
+    <span class="mark" role="img" aria-label={@state}>
+      <Icon
+        name={
+          if not findings.is_empty() {
+            icons.triangle_alert
+          } else if is_waiting {
+            icons.ellipsis
+          } else {
+            icons.check
+          }
+        }
+      />
+    </span>
+    <h3>{title}</h3>
+    <p>children()</p>
+    <Findings findings={findings}/>
+  </section>
+}
+
+view Findings(findings: [Finding]) {
+  <ul class="findings">
+    for at, finding in findings key at {
+      <li>
+        <button
+          class="plain"
+          aria-pressed={focus.subject == :finding(finding)}
+          on.click={show(finding)}
+        >
+          {finding_text.sentence(desk.plan, finding)}
+        </button>
+      </li>
+    }
+  </ul>
+}
+
+// A loose end is also picked up, so that the next click can mend it.
+fn show(finding: Finding) {
+  hand.let_go()
+  focus.toggle(:finding(finding))
+  match focus.subject {
+    :finding(:dangling(stage, places)) => hand.pick_up(:place(stage, places[0]))
+    :finding(:unseated(teams)) => hand.pick_up(:team(teams[0]))
+    else => {}
+  }
+}

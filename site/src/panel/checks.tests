@@ -1,0 +1,47 @@
+import test_tabs { css, open_tab }
+import ../helpers { findings, is_lit, ranking, summary }
+
+with test_tabs
+
+const semi_rematch = "Rivals from Group A or Group B could meet again in Semi-final 1."
+const short_rest = "Loser of 5–8 semi 2 could get 5 min of rest before 7th place."
+
+test "the example's mistakes are listed, counted and marked on the board" {
+  tab = open_tab("/")
+  expect findings(tab) == [
+    "Loser of Bronze match leads nowhere.",
+    "Nothing leads to 4th overall.",
+    semi_rematch,
+    "Rivals from Group C or Group D could meet again in Semi-final 2.",
+    short_rest,
+  ]
+  expect summary(tab) == ["14", "39", "5–6", "16:55", "5 to mend"]
+  expect tab.is_visible("14 of 14 teams could end up without a final place.")
+  expect tab.texts(css(".stage:has(.flag) .title b")) == ["Semi-final 1", "Semi-final 2"]
+  expect tab.texts(css(".rest.short")) == ["5′"]
+}
+
+test "choosing a dangling loser picks up its wire" {
+  tab = open_tab("/")
+  tab.click("Loser of Bronze match leads nowhere.")
+  tab.click("4th overall")
+  expect ranking(tab)[3] == "L Bronze match" and findings(tab).size == 3
+  expect tab.texts(css(".check.passed h3")) == ["Every team has a path", "Enough games"]
+}
+
+test "choosing a rematch lights the ways to it, until it's mended" {
+  tab = open_tab("/")
+  tab.click(semi_rematch)
+  ways = [
+    "1st in Group A",
+    "2nd in Group A",
+    "1st in Group B",
+    "2nd in Group B",
+    "Winner of Quarter 1",
+    "Winner of Quarter 3",
+  ]
+  expect ways.all(wire => is_lit(tab, wire)) and tab.count(css(".wire.lit")) == 6
+  tab.drag("Winner of Quarter 2", "Semi-final 1, slot 2")
+  expect tab.count(css(".flag")) == 0 and tab.count(css(".wire.lit")) == 0
+  expect not findings(tab).has(semi_rematch)
+}

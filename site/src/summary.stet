@@ -1,0 +1,28 @@
+// The tournament in a few figures, above the board.
+import ./desk
+import ./rules/rest
+import ./words
+
+live outlooks = desk.plan.teams.keys().map(id => desk.outlooks[:team(id)])
+live fewest = @outlooks.map(outlook => outlook.shortest.games).min() else 0
+live most = @outlooks.map(outlook => outlook.longest.games).max() else 0
+live last_start = desk.plan.stages.values().filter_map(stage => rest.last_start(stage)).max()
+
+pub view Summary() {
+  <dl class="summary">
+    <div><dt>"Teams"</dt><dd>"{desk.plan.teams.size}"</dd></div>
+    <div>
+      <dt>"Games"</dt><dd>"{desk.plan.stages.values().sum(stage => stage.game_count())}"</dd>
+    </div>
+    <div><dt>"Games a team"</dt><dd>{words.range(@fewest, @most)}</dd></div>
+    if @last_start is some(start) {
+      <div><dt>"Last whistle"</dt><dd>{words.time(start + desk.settings.game_minutes)}</dd></div>
+    }
+    <div class="verdict" class.ready={desk.report.count() == 0} role="status">
+      <dt class="sr-only">"Checks"</dt>
+      <dd>
+        if desk.report.count() == 0 { "Nothing to mend" } else { "{desk.report.count()} to mend" }
+      </dd>
+    </div>
+  </dl>
+}

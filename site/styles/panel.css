@@ -1,0 +1,33 @@
+/* The panel beside the board. */
+
+.side-panel { display: flex; flex-direction: column; height: 100%; min-height: 0 }
+.side-panel .content { display: flex; flex: 1; flex-direction: column; gap: 1.1rem; min-height: 0; padding: 1rem; overflow-y: auto }
+.side-panel .content > * { flex: none }
+.side-panel h3 { margin: 0; font-size: 1rem }
+.side-panel p { margin: 0; color: var(--muted-foreground) }
+
+/* Checks */
+
+.check { display: grid; grid-template-columns: auto minmax(0, 1fr); gap: 0.1rem 0.6rem; align-items: center }
+.check p, .check .findings { grid-column: 2 }
+.check .mark { display: grid; place-content: center; width: 1.7rem; height: 1.7rem; border-radius: 50%; background: var(--secondary) }
+.check.passed .mark { color: var(--success); background: var(--success-soft) }
+.check.failed .mark { color: var(--destructive); background: var(--destructive-soft) }
+
+.findings { display: grid; gap: 0.35rem; margin: 0.35rem 0 0; padding: 0; list-style: none }
+.findings:empty { display: none }
+.findings li { margin: 0 }
+
+.findings button {
+  width: 100%;
+  padding: 0.4rem 0.6rem;
+  border: 1px solid var(--border);
+  border-radius: 6px;
+  line-height: 1.3;
+  text-align: start;
+  background: var(--card);
+}
+
+.findings button:hover { background: var(--secondary) }
+.findings button[aria-pressed="true"] { border-color: var(--ring); background: var(--selected) }
+.late summary { color: var(--muted-foreground) }
