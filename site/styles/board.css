@@ -21,10 +21,10 @@
     light-dark(#f0f4f9, #12161d);
 }
 
-.sheet { position: absolute; transform-origin: 0 0; font-size: 13.5px; line-height: 1.2 }
+.sheet { position: absolute; transform-origin: 0 0; font-size: 15px; line-height: 1.2 }
 
 .heading { position: absolute; top: 4px; display: flex; align-items: center; gap: 4px; width: 200px; height: 30px }
-.heading h2 { margin: 0; font-size: 14px; color: var(--muted-foreground) }
+.heading h2 { margin: 0; font-size: 15px; color: var(--muted-foreground) }
 
 /* Cards */
 
@@ -35,7 +35,7 @@
   box-shadow: 0 0 0 1px light-dark(#c5cfde, #3a4454), 0 2px 5px #10203a18;
 }
 
-.stage { display: grid; grid-template: 26px auto / minmax(0, 1fr) 16px 50px; width: 200px }
+.stage { display: grid; grid-template: 30px auto / minmax(0, 1fr) 18px 54px; width: 200px }
 
 .stage .title {
   grid-column: 1 / -1;
@@ -43,7 +43,7 @@
   align-items: center;
   justify-content: space-between;
   gap: 6px;
-  height: 24px;
+  height: 28px;
   padding: 0 9px;
   border-radius: 8px 8px 0 0;
   white-space: nowrap;
@@ -53,7 +53,7 @@
 
 .stage[data-hue="0"] .title { color: var(--foreground); background: light-dark(#e3e9f2, #2b3442) }
 .title b, .seat span { overflow: hidden; text-overflow: ellipsis }
-.title small { font-size: 12px; color: inherit; font-variant-numeric: tabular-nums }
+.title small { font-size: 13px; color: inherit; font-variant-numeric: tabular-nums }
 
 .places { grid-column: 3 }
 
@@ -63,12 +63,12 @@
   align-items: center;
   gap: 4px;
   width: 100%;
-  height: 22px;
+  height: 26px;
   white-space: nowrap;
 }
 
 .seat { justify-content: space-between; padding: 0 2px 0 11px; color: var(--muted-foreground) }
-.place { justify-content: end; padding: 0 10px 0 0; font-size: 12px; font-weight: 600; color: var(--hue) }
+.place { justify-content: end; padding: 0 10px 0 0; font-size: 13px; font-weight: 600; color: var(--hue) }
 
 /* The sockets that wires plug into. */
 .seat::before, .place::after {
@@ -93,19 +93,19 @@
   box-shadow: 0 0 0 4px color-mix(in srgb, var(--destructive) 25%, transparent);
 }
 
-.rank { width: 150px; height: 30px }
-.rank .seat { height: 30px; padding: 0 6px 0 38px }
+.rank { width: 164px; height: 34px }
+.rank .seat { height: 34px; padding: 0 4px 0 40px }
 
 .rank > b {
   position: absolute;
-  top: 4px;
+  top: 5px;
   left: 10px;
   display: grid;
   place-content: center;
-  width: 22px;
-  height: 22px;
+  width: 24px;
+  height: 24px;
   border-radius: 50%;
-  font-size: 12px;
+  font-size: 13px;
   background: var(--secondary);
 }
 
@@ -157,19 +157,19 @@
 .stage.lit { box-shadow: 0 0 0 2.5px var(--ring), 0 4px 14px #10203a40 }
 
 .rest rect { fill: var(--card); stroke: var(--input) }
-.rest text { font-size: 11px; font-weight: 600; text-anchor: middle; dominant-baseline: central; fill: var(--foreground) }
+.rest text { font-size: 12.5px; font-weight: 600; text-anchor: middle; dominant-baseline: central; fill: var(--foreground) }
 .rest.short rect { fill: var(--destructive-fill); stroke: none }
 .rest.short text { fill: var(--destructive-foreground) }
 
 .flag {
   position: absolute;
-  bottom: -10px;
+  bottom: -13px;
   left: 50%;
   z-index: 1;
   padding: 1px 8px;
   border-radius: 99px;
   translate: -50%;
-  font-size: 11px;
+  font-size: 12.5px;
   font-weight: 600;
   pointer-events: none;
   color: #432c00;

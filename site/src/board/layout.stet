@@ -5,10 +5,10 @@ import ../rules/stage { Round }
 
 pub const card_width = 200
 pub const column_width = 256
-pub const ranking_width = 150
-pub const title_height = 26
-pub const row_height = 22
-pub const rank_height = 30
+pub const ranking_width = 164
+pub const title_height = 30
+pub const row_height = 26
+pub const rank_height = 34
 
 // The most wires cross after the first round, so they get more room there.
 const fan_room = 44
@@ -16,10 +16,10 @@ const fan_room = 44
 // The room above the cards, for the rounds' headings.
 const top = 44
 const card_padding = 4
-const card_gap = 14
+const card_gap = 18
 
 // Two ranks take the room of one match, so a column of matches lines up with the ranking.
-const rank_pitch = 44
+const rank_pitch = 52
 
 // How far outside a seat or a rank a wire can be dropped, and still land on it.
 const reach = 24

@@ -4,7 +4,7 @@ import ../rules/plan { Plan, Source }
 import ./layout { Layout, Point, card_width, column_width, column_x }
 
 // Lanes are half a row apart, and line up with the rows.
-const lane_pitch = 11
+const lane_pitch = 13
 const first_lane = 48
 
 // The points are in pairs. Each pair is joined by a curve, and a straight lane leads to the next.
