@@ -2,10 +2,11 @@
 import storage
 import extra/undo
 import widgets/toasts
-import ./rules/edits { Edit }
+import ./rules/edits { Edit, Limit }
 import ./rules/example
 import ./rules/findings
 import ./rules/outlook
+import ./rules/plan { Refusal }
 import ./rules/tournament { Tournament, from_text }
 import ./words
 
@@ -30,8 +31,9 @@ pub live can_redo = @history.can_redo()
 
 // Makes the change as one step that can be undone, or says why not and returns false.
 pub fn change(wanted: Edit) -> ignorable Bool {
-  before = @saved.change(it => replace(edit it, edits.apply(it, wanted))) catch refusal {
-    toasts.show(words.refusal(@plan, refusal), kind: :error, duration: 8s)
+  before = @saved.change(it => replace(edit it, edits.apply(it, wanted))) catch problem {
+    message: Text = match problem { Refusal(refusal) => words.refusal(@plan, refusal); Limit(limit) => limit.message }
+    toasts.show(message, kind: :error, duration: 8s)
     return false
   }
 

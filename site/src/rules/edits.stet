@@ -1,9 +1,27 @@
 // Every way to change a tournament. A change either happens in full or is refused.
-import ./plan { Plan, Refusal, Source, Target }
+import ./drawing
+import ./plan { Plan, Refusal, Source, StageId, Target }
 import ./rest
+import ./stage { Round, SeatCount }
 import ./tournament { Tournament }
 
-pub type Edit = wire(Source, Target) | cut(Source)
+pub type Edit =
+  | wire(Source, Target)
+  | cut(Source)
+  | add_match(Round)
+  | add_group(Round)
+  | rename_stage(StageId, Text)
+  | resize_stage(StageId, SeatCount)
+  | move_stage(StageId, round: Round, row: Int)
+  | remove_stage(StageId)
+  | add_round(after: Int)
+  | remove_round(Round)
+
+// Why an edit can't be made, other than a wire that it would turn backward.
+pub table Limit | message: Str {
+  rounds        | "A tournament can have from 1 to 12 rounds."
+  round_in_use  | "Only an empty round can be removed."
+}
 
 pub fn apply(before: Tournament, change: Edit) -> Tournament {
   claim if succeeds { rest.backward_pair(result.plan) is none }
@@ -18,7 +36,29 @@ fn make(edit cup: Tournament, change: Edit) {
   match change {
     :wire(from, to) => wire(edit cup.plan, from, to)
     :cut(from) => cup.plan.cut(from)
+    :add_match(round) => drawing.add_match(edit cup.plan, round)
+    :add_group(round) => drawing.add_group(edit cup.plan, round)
+    :rename_stage(id, name) => drawing.change_stage(edit cup.plan, id, stage => stage.name = name)
+    :resize_stage(id, size) => drawing.resize(edit cup.plan, id, size)
+    :move_stage(id, round, row) => drawing.move(edit cup.plan, id, round, row)
+    :remove_stage(id) => cup.plan.set_stages(cup.plan.stages.filter((other, _) => other != id))
+    :add_round(after) => add_round(edit cup, after)
+    :remove_round(round) => remove_round(edit cup, round)
   }
+
+  // The round may have been removed in another tab.
+  if cup.plan.stages.any((_, stage) => stage.round > cup.rounds) { fail Refusal.gone }
+}
+
+fn add_round(edit cup: Tournament, after: Int) {
+  cup.rounds = Round.of(cup.rounds + 1) else fail Limit.rounds
+  drawing.shift_rounds(edit cup.plan, after, 1)
+}
+
+fn remove_round(edit cup: Tournament, round: Round) {
+  if cup.plan.stages.any((_, stage) => stage.round == round) { fail Limit.round_in_use }
+  cup.rounds = Round.of(cup.rounds - 1) else fail Limit.rounds
+  drawing.shift_rounds(edit cup.plan, round, -1)
 }
 
 // If something else leads to `to`, the two trade ends. Where that would run backward, the other is

@@ -24,3 +24,48 @@ test "a match with no time can't join a later match to an earlier one" {
   book(edit cup.plan, "Final", 900)
   expect apply(cup, :wire(:place(quarter, 0), :seat(semi, 0))) fails :wrong_time(1, 7)
 }
+
+fn after_all(start: Tournament, changes: [Edit]) -> Tournament {
+  var cup = start
+  for change in changes { cup = apply(cup, change) }
+  cup
+}
+
+fn columns(plan: Plan) -> List<Text> {
+  plan.in_order().map(id => "{plan.stages[id].round}: {plan.stages[id].name}")
+}
+
+test "four new groups share out fourteen teams" {
+  plan = after_all(Tournament("Cup", :blank), List.filled(4, Edit.add_group(1))).plan
+  expect plan.stages.values().map(stage => "{stage.name} of {stage.size}")
+    == ["Group A of 4", "Group B of 4", "Group C of 3", "Group D of 3"]
+  expect plan.wires.size == 14 and plan.wires[:team(14)] == Target.seat(4, 2)
+}
+
+test "only the first round takes in waiting teams, also when a group grows" {
+  cup = after_all(Tournament("Cup", :blank), [:add_match(2), :add_group(1), :resize_stage(2, 7)])
+  expect cup.plan.wires.values() == cup.plan.seats(2)
+}
+
+test "a stage moves up and down its round, but not past one that it's wired to" {
+  cup = Tournament("Cup", :knockout)
+  expect columns(apply(cup, :move_stage(1, 1, 2)).plan)[..4]
+    == ["1: Quarter 2", "1: Quarter 3", "1: Quarter 1", "1: Quarter 4"]
+  expect apply(cup, :move_stage(2, 1, 1)) == cup
+  expect apply(cup, :move_stage(1, 2, 0)) fails Refusal.wrong_round(1, _)
+  expect apply(cup, :move_stage(7, 1, 0)) fails Refusal.wrong_round(_, 7)
+}
+
+test "a round is added between two others, and removed only while it's empty" {
+  cup = Tournament("Cup", :knockout)
+  wider = apply(cup, :add_round(1))
+  expect wider.rounds == 4 and columns(wider.plan)[3..5] == ["1: Quarter 4", "3: Semi-final 1"]
+  expect apply(wider, :remove_round(2)) == cup
+  expect apply(wider, :remove_round(3)) fails Limit.round_in_use
+  expect after_all(cup, List.filled(10, Edit.add_round(0))) fails Limit.rounds
+}
+
+test "removing a match takes its four wires and no others" {
+  cup = Tournament("Cup", :knockout)
+  expect apply(cup, :remove_stage(5)).plan.wires.size == cup.plan.wires.size - 4
+}
