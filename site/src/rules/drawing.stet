@@ -57,7 +57,7 @@ fn unused_name(plan: Plan, name_for: fn(Int) -> Text) -> Text {
 
 pub fn resize(edit plan: Plan, id: StageId, size: SeatCount) {
   seats_before = plan.stages.get(id)?.size else fail Refusal.gone
-  change_stage(edit plan, id, stage => stage = stage.resized(size))
+  change_stage(edit plan, id, stage => stage.resize(size))
   if size > seats_before { seat_waiting_teams(edit plan, id) }
 }
 

@@ -54,7 +54,7 @@ test "a wire goes with its team, its rank or its place" {
   plan.connect(:place(1, 1), :seat(2, 1))
   plan.set_teams(plan.teams.filter((id, _) => id != 1))
   var stages = copy plan.stages
-  stages[1] = stages[1].resized(2)
+  stages[1].resize(2)
   plan.set_stages(stages)
   expect plan.wires.keys() == [Source.place(1, 1)]
 }

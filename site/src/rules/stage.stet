@@ -67,12 +67,11 @@ pub fn Stage.legs(self) -> List<List<Pairing>> {
 
 pub fn Stage.pairings(self) -> List<Pairing> { @legs().flat_map(leg => leg) }
 
-// The same stage with another number of seats. The games of seats that have gone go with them.
-pub fn Stage.resized(self, size: SeatCount) -> Stage {
-  var bookings = @bookings, scores = @scores
-  bookings.retain((pairing, _) => pairing.away < size)
-  scores.retain((pairing, _) => pairing.away < size)
-  Stage { ..self, size, bookings, scores }
+// The games of seats that have gone go with them.
+pub fn Stage.resize(edit self, size: SeatCount) {
+  @bookings.retain((pairing, _) => pairing.away < size)
+  @scores.retain((pairing, _) => pairing.away < size)
+  @size = size
 }
 
 // Gives a game a time and a court, or with none, takes them away.

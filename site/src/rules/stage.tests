@@ -16,7 +16,7 @@ test "a smaller group keeps the times and scores of the seats that stay" {
     stage.score(game, Score { home: 9, away: 7 })
   }
 
-  smaller = stage.resized(3)
-  expect Set.of(smaller.bookings.keys()) == Set.of(smaller.pairings())
-  expect Set.of(smaller.scores.keys()) == Set.of(smaller.pairings())
+  stage.resize(3)
+  expect Set.of(stage.bookings.keys()) == Set.of(stage.pairings())
+  expect Set.of(stage.scores.keys()) == Set.of(stage.pairings())
 }
