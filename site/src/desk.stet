@@ -32,7 +32,11 @@ pub live can_redo = @history.can_redo()
 // Makes the change as one step that can be undone, or says why not and returns false.
 pub fn change(wanted: Edit) -> ignorable Bool {
   before = @saved.change(it => replace(edit it, edits.apply(it, wanted))) catch problem {
-    message: Text = match problem { Refusal(refusal) => words.refusal(@plan, refusal); Limit(limit) => limit.message }
+    message: Text = match problem {
+      Refusal(refusal) => words.refusal(@plan, refusal)
+      Limit(limit) => limit.message
+    }
+
     toasts.show(message, kind: :error, duration: 8s)
     return false
   }

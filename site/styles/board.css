@@ -23,7 +23,7 @@
 
 .sheet { position: absolute; transform-origin: 0 0; font-size: 15px; line-height: 1.2 }
 
-.heading { position: absolute; top: 4px; display: flex; align-items: center; gap: 4px; width: 200px; height: 30px }
+.heading { position: absolute; top: 4px; display: flex; align-items: center; gap: 3px; min-width: 200px; height: 30px; white-space: nowrap }
 .heading h2 { margin: 0; font-size: 15px; color: var(--muted-foreground) }
 
 /* Cards */
@@ -37,13 +37,15 @@
 
 .stage { display: grid; grid-template: 30px auto / minmax(0, 1fr) 18px 54px; width: 200px }
 
-.stage .title {
+.board .stage .title {
   grid-column: 1 / -1;
   display: flex;
   align-items: center;
   justify-content: space-between;
   gap: 6px;
+  width: 100%;
   height: 28px;
+  min-height: 0;
   padding: 0 9px;
   border-radius: 8px 8px 0 0;
   white-space: nowrap;
@@ -51,7 +53,7 @@
   background: var(--hue);
 }
 
-.stage[data-hue="0"] .title { color: var(--foreground); background: light-dark(#e3e9f2, #2b3442) }
+.board .stage[data-hue="0"] .title { color: var(--foreground); background: light-dark(#e3e9f2, #2b3442) }
 .title b, .seat span { overflow: hidden; text-overflow: ellipsis }
 .title small { font-size: 13px; color: inherit; font-variant-numeric: tabular-nums }
 
@@ -123,7 +125,7 @@
 /* Drawing a wire */
 
 .sheet, .wires { pointer-events: none }
-.sheet > :not(.wires, .carried) { pointer-events: auto }
+.heading, .stage, .rank { pointer-events: auto }
 .board button.seat, .board button.place { min-height: 0; border-radius: 4px; cursor: grab }
 .seat.team { color: var(--foreground) }
 .board .seat:hover, .board .place:hover { background: var(--secondary) }
@@ -175,3 +177,47 @@
   color: #432c00;
   background: #ffc94d;
 }
+
+.wire .grip { stroke: transparent; stroke-width: 12; pointer-events: stroke; cursor: pointer }
+.wire:hover .line { stroke-width: 4 }
+
+/* Adding and moving cards */
+
+.heading > button { min-height: 0; height: 26px; gap: 1px; font-size: 13px }
+.heading > .round { margin-right: auto; padding: 0 2px; font-size: 15px; font-weight: 700 }
+.heading > .round svg { width: 13px; height: 13px }
+.heading > .add { padding: 0 5px; color: var(--primary-text) }
+
+.vacant {
+  position: absolute;
+  top: 44px;
+  box-sizing: border-box;
+  width: 200px;
+  margin: 0;
+  padding: 24px 16px;
+  border: 2px dashed light-dark(#c5cfde, #3a4454);
+  border-radius: 8px;
+  text-align: center;
+  color: var(--muted-foreground);
+}
+
+.stage.lifted { opacity: 0.45 }
+.landing { position: absolute; width: 200px; height: 4px; margin-top: -2px; border-radius: 2px; background: var(--primary-text) }
+
+.hint {
+  position: absolute;
+  inset: auto 8.5rem 0.7rem 1rem;
+  display: flex;
+  align-items: center;
+  gap: 0.5rem;
+  width: fit-content;
+  padding: 0.4rem 0.75rem;
+  border-radius: 8px;
+  pointer-events: none;
+  color: var(--muted-foreground);
+  background: light-dark(#f0f4f9e0, #12161de0);
+}
+
+.hint p { margin: 0 }
+.hint button { flex: none; pointer-events: auto }
+.hint.holding { color: var(--foreground); background: var(--popover); box-shadow: 0 0 0 1px var(--ring), 0 4px 14px #10203a30 }

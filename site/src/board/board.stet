@@ -4,9 +4,10 @@ import extra/gestures
 import extra/zoomable/buttons
 import ../commands
 import ./camera
-import ./cards { RankCard, StageCard }
+import ./cards { CardInHand, RankCard, StageCard }
 import ./hand
-import ./layout { column_x }
+import ./hint { Hint }
+import ./rounds { RoundHeading }
 import ./wires { LooseWire, Wires }
 
 fn watch_size(element: HTMLElement) {
@@ -33,6 +34,7 @@ pub view Board() {
     >
       <Sheet/>
     </div>
+    <Hint/>
     <buttons.Buttons
       can_zoom_in={camera.can_zoom_in}
       can_zoom_out={camera.can_zoom_out}
@@ -51,12 +53,11 @@ view Sheet() {
     style.height="{camera.layout.height()}px"
   >
     <Wires/>
-    for round in 1..=camera.layout.rounds {
-      <div class="heading" style.left="{column_x(round)}px"><h2>"Round {round}"</h2></div>
-    }
+    for round in 1..=camera.layout.rounds { <RoundHeading round={round}/> }
     for id, card in camera.layout.cards { <StageCard id={id} card={card}/> }
     <div class="heading" style.left="{camera.layout.ranking_x()}px"><h2>"Final ranking"</h2></div>
     for index in 0..camera.layout.rank_count { <RankCard index={index}/> }
     <LooseWire/>
+    <CardInHand/>
   </div>
 }

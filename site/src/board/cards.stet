@@ -7,7 +7,7 @@ import ../words
 import ./camera
 import ./hand
 import ./hues
-import ./layout { Card, rank_height }
+import ./layout { Card, column_x, rank_height }
 
 pub view StageCard(id: StageId, card: Card) {
   stage = desk.plan.stages.get(id) else return
@@ -16,12 +16,20 @@ pub view StageCard(id: StageId, card: Card) {
     class="stage"
     aria-label={stage.name}
     class.lit={focus.lit_stages.has(id)}
+    class.lifted={hand.card == id}
     data-hue={hues.of(id)}
     style.left="{card.x}px"
     style.top="{card.y}px"
     style.height="{card.height}px"
   >
-    <div class="title"><b>{stage.name}</b><small>{when(stage)}</small></div>
+    <button
+      class="plain title"
+      aria-label="Edit {stage.name}"
+      on.pointerdown={hand.grab(event, :card(id))}
+      on.pointermove={}
+    >
+      <b>{stage.name}</b><small>{when(stage)}</small>
+    </button>
     if desk.report.rematches.any(found => found is :rematch(at, _) and at == id) {
       <span class="flag">"Early rematch"</span>
     }
@@ -88,5 +96,17 @@ pub view RankCard(index: Int) {
   >
     <b>"{index + 1}"</b>
     <Seat target={:rank(index)}/>
+  </div>
+}
+
+// A card that's being moved shows as its name at the pointer, and a line where it will land.
+pub view CardInHand() {
+  id = hand.card else return
+  pointer = hand.pointer else return
+  gap = camera.layout.gap_at(pointer, id)
+
+  <div class="landing" style.left="{column_x(gap.round)}px" style.top="{gap.y}px"></div>
+  <div class="carried" style.left="{pointer.x}px" style.top="{pointer.y}px">
+    {desk.plan.stages[id].name}
   </div>
 }

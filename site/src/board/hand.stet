@@ -1,14 +1,14 @@
-// What the pointer is doing on the board: panning it, or drawing a wire. A wire is drawn either by
-// dragging, or by clicking one end and then the other, which also works from the keyboard.
+// What the pointer is doing on the board: panning it, moving a card or drawing a wire. A wire is
+// drawn either by dragging, or by clicking one end and then the other, as a keyboard can too.
 import extra/gestures
 import widgets/toasts
 import ../desk
-import ../rules/plan { Source, Target }
+import ../rules/plan { Source, StageId, Target }
 import ../words
 import ./camera
 import ./layout { Point }
 
-pub type Grip = wire(Source)
+pub type Grip = wire(Source) | card(StageId)
 
 var pointers = gestures.Pointers.new()
 
@@ -33,6 +33,14 @@ pub live wire = if @wire_in_hand is some(from) and desk.plan.has_source(from) {
 
 pub live aimed_at = if @wire is not none and @pointer is some(point) {
   camera.layout.target_at(point)
+} else {
+  none
+}
+
+pub live is_dragging = @dragged is not none
+
+pub live card = if @dragged is some(:card(id)) and desk.plan.stages.has(id) {
+  some(id)
 } else {
   none
 }
@@ -99,6 +107,10 @@ pub fn plug_in(to: Target) {
 fn drop(piece: Grip, point: Point) {
   match piece {
     :wire(from) => if camera.layout.target_at(point) is some(to) { connect(from, to) }
+    :card(id) => {
+      gap = camera.layout.gap_at(point, id)
+      desk.change(:move_stage(id, gap.round, gap.row))
+    }
   }
 }
 

@@ -84,3 +84,15 @@ test "two tabs share their changes, and neither can undo the other's" {
   expect ranking(second)[3] == "L Bronze match" and slots(first, "Group A")[0] == "Sæby"
   expect first.is_disabled("Undo")
 }
+
+test "a wire that's clicked says where it goes, and can be cut" {
+  tab = open_tab("/")
+  tab.click(css("[data-from='Winner of Final'] .grip"))
+  expect tab.has_text(css(".hint"), "Winner of Final goes to 1st overall.")
+  tab.click("Cut wire")
+  expect ranking(tab)[0] == "Empty"
+  tab.click("Winner of Quarter 1")
+  expect tab.has_text(css(".hint"), "goes to Semi-final 1, slot 1, with 35 min of rest.")
+  tab.press("delete")
+  expect slots(tab, "Semi-final 1") == ["Empty", "W Quarter 3"]
+}

@@ -34,7 +34,16 @@ view Wire(course: Course) {
     data-hue={hue}
     data-from={words.source(desk.plan, course.from)}
   >
-    <path class="line" d={routing.path(course.points)}/>
+    path = routing.path(course.points)
+    <path class="line" d={path}/>
+    <path
+      class="grip"
+      role="presentation"
+      d={path}
+      on.pointerdown={hand.grab(event, :wire(course.from))}
+      on.pointermove={}
+      on.click={if hand.is_click(event) { hand.pick_up(course.from) }}
+    />
   </g>
 }
 
