@@ -4,13 +4,17 @@ import ./board/hand
 import ./desk
 import ./focus
 
-pub type Action = undo | redo | remove | let_go
+pub type Action = undo | redo | cut_wire | remove_stage | let_go
 
-pub const all: List<Command<Action>> = [
+pub live all: List<Command<Action>> = [
   Command { id: :undo, label: "Undo", keys: "mod+z" },
   Command { id: :redo, label: "Redo", keys: "mod+shift+z" },
-  Command { id: :remove, label: "Cut the wire in hand", keys: "delete" },
-  Command { id: :let_go, label: "Let go of a wire or a selection", keys: "escape" },
+  Command {
+    id: if hand.wire is none { :remove_stage } else { :cut_wire },
+    label: "Cut the wire in hand, or remove the chosen card",
+    keys: "delete",
+  },
+  Command { id: :let_go, label: "Let go of a wire or a card", keys: "escape" },
 ]
 
 pub fn run(wanted: Action) {
@@ -19,7 +23,11 @@ pub fn run(wanted: Action) {
   match wanted {
     :undo => desk.undo_change()
     :redo => desk.redo_change()
-    :remove => if held is some(from) { desk.change(:cut(from)) }
+    :cut_wire => if held is some(from) { desk.change(:cut(from)) }
+    :remove_stage => if focus.subject is :stage(id) {
+      focus.choose(:nothing)
+      desk.change(:remove_stage(id))
+    }
     :let_go => focus.choose(:nothing)
   }
 }

@@ -4,7 +4,7 @@ import ./rules/findings { Finding }
 import ./rules/plan { Source, StageId }
 import ./rules/tracing
 
-pub type Subject = nothing | finding(Finding)
+pub type Subject = nothing | stage(StageId) | finding(Finding)
 
 var chosen = Subject.nothing
 
@@ -14,6 +14,7 @@ pub live subject = if still_exists(@chosen) { @chosen } else { Subject.nothing }
 fn still_exists(subject: Subject) -> Bool {
   match subject {
     :nothing => true
+    :stage(id) => desk.plan.stages.has(id)
     :finding(found) => desk.report.all().has(found) or desk.late_rematches.has(found)
   }
 }
@@ -26,6 +27,8 @@ pub fn toggle(wanted: Subject) {
 
 // If any wires are lit, the others fade.
 pub live lit_wires: Set<Source> = match @subject {
+  :stage(id) =>
+    Set.of(desk.plan.places(id) + desk.plan.seats(id).filter_map(seat => desk.feeders.get(seat)))
   :finding(:few_games(teams, _)) =>
     Set.of(teams.flat_map(id => desk.outlooks[:team(id)].shortest.steps))
   :finding(:rematch(stage, groups)) =>
@@ -35,6 +38,7 @@ pub live lit_wires: Set<Source> = match @subject {
 }
 
 pub live lit_stages: List<StageId> = match @subject {
+  :stage(id) => [id]
   :finding(:dangling(stage, _) | :empty_seats(stage, _)) => [stage]
   :finding(:rematch(stage, groups)) => groups + [stage]
   :finding(:short_wire(from, _)) => ends_of(from)

@@ -31,3 +31,14 @@
 .findings button:hover { background: var(--secondary) }
 .findings button[aria-pressed="true"] { border-color: var(--ring); background: var(--selected) }
 .late summary { color: var(--muted-foreground) }
+
+/* One group or match */
+
+.inspector-top { display: flex; gap: 0.25rem; padding: 0.4rem 0.5rem; border-bottom: 1px solid var(--border) }
+.inspector-top input { flex: 1; min-width: 0; font-weight: 700 }
+
+.side-panel section:not(.check) { display: grid; grid-template-columns: minmax(0, 1fr); gap: 0.4rem }
+.field-grid { display: grid; grid-template-columns: repeat(2, minmax(0, 1fr)); gap: 0.6rem; align-items: end }
+.field-grid input, .field-grid select { width: 100%; min-width: 0 }
+.wiring-list label { grid-template-columns: 3.6rem minmax(0, 1fr); align-items: center }
+select.loose { border-color: var(--destructive); color: var(--destructive) }

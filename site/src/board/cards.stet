@@ -27,6 +27,7 @@ pub view StageCard(id: StageId, card: Card) {
       aria-label="Edit {stage.name}"
       on.pointerdown={hand.grab(event, :card(id))}
       on.pointermove={}
+      on.click={if hand.is_click(event) { open(id) }}
     >
       <b>{stage.name}</b><small>{when(stage)}</small>
     </button>
@@ -42,6 +43,11 @@ pub view StageCard(id: StageId, card: Card) {
       }
     </div>
   </article>
+}
+
+fn open(id: StageId) {
+  hand.let_go()
+  focus.choose(:stage(id))
 }
 
 // When a match starts, or a group's first game does.
@@ -63,12 +69,20 @@ view Seat(target: Target) {
     aria-label={words.target(desk.plan, target)}
     on.pointerdown={if @feeder is some(from) { hand.grab(event, :wire(from)) }}
     on.pointermove={}
-    on.click={if hand.is_click(event) { hand.plug_in(target) }}
+    on.click={if hand.is_click(event) { press_seat(target) }}
   >
     <span>
       if @feeder is some(from) { {words.short_source(desk.plan, from)} } else { "Empty" }
     </span>
   </button>
+}
+
+fn press_seat(target: Target) {
+  if hand.wire is not none { return hand.plug_in(target) }
+  match target {
+    :seat(id, _) => open(id)
+    :rank(_) => if desk.feeders.get(target) is some(from) { hand.pick_up(from) }
+  }
 }
 
 view Place(from: Source, label: Str) {

@@ -13,7 +13,7 @@ pub view Hint() {
       <p role="status"><b>{words.source(desk.plan, from)}</b>" {destination(from)}"</p>
       if not hand.is_dragging {
         if desk.plan.wires.has(from) {
-          <button class="small" on.click={commands.run(:remove)}>
+          <button class="small" on.click={commands.run(:cut_wire)}>
             <Icon name={icons.scissors}/>
             if from is :team(_) { "Take out" } else { "Cut wire" }
           </button>

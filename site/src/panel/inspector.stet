@@ -1,0 +1,124 @@
+// All that can be changed about one group or match. Its lists do what dragging does on the board.
+import icons { Icon }
+import ../board/hand
+import ../commands
+import ../desk
+import ../focus
+import ../rules/loose_ends
+import ../rules/plan { Source, StageId, Target }
+import ../rules/stage { Stage, max_group_size }
+import ../words
+import ./fields { Choice, NameField, Picker }
+
+pub view Inspector(id: StageId) {
+  stage = desk.plan.stages.get(id) else return
+
+  <header class="inspector-top">
+    <button class="ghost icon" aria-label="Back" data-tip="Back" on.click={focus.choose(:nothing)}>
+      <Icon name={icons.arrow_left}/>
+    </button>
+    <NameField
+      aria-label="Name"
+      name={stage.name}
+      on.rename={desk.change(:rename_stage(id, value))}
+    />
+    <button
+      class="ghost icon"
+      aria-label="Remove {stage.name}"
+      data-tip="Remove"
+      on.click={commands.run(:remove_stage)}
+    >
+      <Icon name={icons.trash_2}/>
+    </button>
+  </header>
+  <div class="content">
+    <Shape id={id} stage={stage}/>
+    <section class="wiring-list">
+      <h3>"Who comes in"</h3>
+      for seat in 0..stage.size {
+        <label>
+          <span>"Slot {seat + 1}"</span>
+          <ComesFrom to={:seat(id, seat)} label="Slot {seat + 1} is for"/>
+        </label>
+      }
+    </section>
+    <section class="wiring-list">
+      <h3>"Where they go"</h3>
+      for index in 0..stage.size {
+        place = words.place(stage, index)
+        <label>
+          <span>{place}</span><GoesTo from={:place(id, index)} label="{place} goes to"/>
+        </label>
+      }
+    </section>
+  </div>
+}
+
+view Shape(id: StageId, stage: Stage) {
+  <div class="field-grid">
+    <label>
+      "Round"
+      <select
+        value={stage.round}
+        on.change={desk.change(:move_stage(id, value, desk.plan.stages.size))}
+      >
+        for round in 1..=desk.current.rounds { <option value="{round}">"Round {round}"</option> }
+      </select>
+    </label>
+    if not stage.is_match() {
+      <label>
+        "Size"
+        <select value={stage.size} on.change={desk.change(:resize_stage(id, value))}>
+          for size in 3..=max_group_size { <option value="{size}">"{size} teams"</option> }
+        </select>
+      </label>
+    }
+  </div>
+}
+
+view ComesFrom(to: Target, label: Str) {
+  live sources = loose_ends.sources(desk.plan).filter(from => desk.plan.can_connect(from, to))
+  live feeder = desk.feeders.get(to)
+  live choices = @sources.map(from => {
+    Choice {
+      label: words.source(desk.plan, from),
+      is_taken: desk.plan.wires.has(from) and @feeder != from,
+    }
+  })
+
+  fn pick(at: Int?) {
+    if at is some(index) {
+      hand.connect(@sources[index], to)
+    } else if @feeder is some(from) {
+      desk.change(:cut(from))
+    }
+  }
+
+  <Picker
+    label={label}
+    choices={@choices}
+    chosen={@sources.find_where(from => @feeder == from)}
+    nothing="Empty"
+    on.pick={pick(value)}
+  />
+}
+
+view GoesTo(from: Source, label: Str) {
+  live targets = loose_ends.targets(desk.plan).filter(to => desk.plan.can_connect(from, to))
+  live end = desk.plan.wires.get(from)
+  live choices = @targets.map(to => {
+    Choice { label: words.target(desk.plan, to), is_taken: desk.feeders.has(to) and @end != to }
+  })
+
+  fn pick(at: Int?) {
+    if at is some(index) { hand.connect(from, @targets[index]) } else { desk.change(:cut(from)) }
+  }
+
+  <Picker
+    label={label}
+    choices={@choices}
+    chosen={@targets.find_where(to => @end == to)}
+    nothing="Nowhere"
+    on.pick={pick(value)}
+  />
+}

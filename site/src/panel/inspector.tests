@@ -1,0 +1,68 @@
+import test_tabs { css, open_tab }
+import ../helpers { findings, ranking, slots, summary, toast }
+
+with test_tabs
+
+test "a match is renamed, but not to nothing" {
+  tab = open_tab("/")
+  tab.click("Edit Final")
+  tab.type("Name", "  Guldkamp ")
+  tab.press("enter")
+  expect ranking(tab)[..2] == ["W Guldkamp", "L Guldkamp"]
+  tab.type("Name", " ")
+  tab.press("enter")
+  expect tab.value("Name") == "Guldkamp"
+}
+
+test "a name that's half typed goes to its own card when another is opened" {
+  tab = open_tab("/")
+  tab.click("Edit Final")
+  tab.type("Name", "Guldkamp")
+  tab.click("Edit Bronze match")
+  expect ranking(tab)[1..3] == ["L Guldkamp", "W Bronze match"]
+    and tab.value("Name") == "Bronze match"
+}
+
+test "the lists make, swap and cut wires" {
+  tab = open_tab("/")
+  tab.click("Edit Bronze match")
+  tab.type("Loser goes to", "4th overall")
+  tab.type("Winner goes to", "2nd overall")
+  expect ranking(tab)[..4] == ["W Final", "W Bronze match", "L Final", "L Bronze match"]
+  tab.type("Slot 1 is for", "Loser of Semi-final 2")
+  expect slots(tab, "Bronze match") == ["L Semi-final 2", "L Semi-final 1"]
+  tab.type("Slot 2 is for", "Empty")
+  tab.type("Winner goes to", "Nowhere")
+  expect slots(tab, "Bronze match") == ["L Semi-final 2", "Empty"] and ranking(tab)[1] == "Empty"
+}
+
+test "a smaller group lets go of its last team and its last place" {
+  tab = open_tab("/")
+  tab.click("Edit Group A")
+  tab.type("Size", "3 teams")
+  tab.click("Back")
+  expect findings(tab)[0] == "Thisted has nowhere to start."
+    and findings(tab).has("Group F has 1 empty slot.")
+  expect summary(tab)[1..3] == ["36", "0–6"]
+}
+
+test "a round that's refused isn't left showing" {
+  tab = open_tab("/")
+  tab.click("Edit Quarter 1")
+  tab.type("Round", "Round 1")
+  expect toast(tab) == "Group A can't feed Quarter 1 unless that's in a later round."
+  expect tab.value("Round") == "2"
+}
+
+test "Delete removes the open card once, but not from inside its name" {
+  tab = open_tab("/")
+  tab.click("Edit Final")
+  tab.press_in("Name", "delete")
+  expect tab.count(css(".stage")) == 21
+  tab.click("Edit Quarter 1")
+  tab.press("delete")
+  tab.press("delete")
+  expect tab.count(css(".stage")) == 20 and slots(tab, "Semi-final 1")[0] == "Empty"
+  tab.click("Undo")
+  expect slots(tab, "Semi-final 1")[0] == "W Quarter 1"
+}
