@@ -1,11 +1,17 @@
 // What's being looked at: the side panel's tab, and the thing that the board lights up.
 import ./desk
 import ./rules/findings { Finding }
-import ./rules/plan { Source, StageId }
+import ./rules/plan { Source, StageId, TeamId }
 import ./rules/tracing
 
-pub type Subject = nothing | stage(StageId) | finding(Finding)
+pub type Subject = nothing | stage(StageId) | team(TeamId) | finding(Finding)
 
+pub table Tab | label: Str {
+  checks      | "Checks"
+  teams       | "Teams"
+}
+
+pub var tab = Tab.checks
 var chosen = Subject.nothing
 
 // A change to the tournament may have removed what was chosen, or mended it.
@@ -15,10 +21,12 @@ fn still_exists(subject: Subject) -> Bool {
   match subject {
     :nothing => true
     :stage(id) => desk.plan.stages.has(id)
+    :team(id) => desk.plan.teams.has(id)
     :finding(found) => desk.report.all().has(found) or desk.late_rematches.has(found)
   }
 }
 
+pub fn open_tab(wanted: Tab) { (@tab, @chosen) = (wanted, :nothing) }
 pub fn choose(wanted: Subject) { @chosen = wanted }
 
 pub fn toggle(wanted: Subject) {
@@ -29,6 +37,7 @@ pub fn toggle(wanted: Subject) {
 pub live lit_wires: Set<Source> = match @subject {
   :stage(id) =>
     Set.of(desk.plan.places(id) + desk.plan.seats(id).filter_map(seat => desk.feeders.get(seat)))
+  :team(id) => tracing.onward(desk.plan, [:team(id)])
   :finding(:few_games(teams, _)) =>
     Set.of(teams.flat_map(id => desk.outlooks[:team(id)].shortest.steps))
   :finding(:rematch(stage, groups)) =>

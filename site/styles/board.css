@@ -221,3 +221,5 @@
 .hint p { margin: 0 }
 .hint button { flex: none; pointer-events: auto }
 .hint.holding { color: var(--foreground); background: var(--popover); box-shadow: 0 0 0 1px var(--ring), 0 4px 14px #10203a30 }
+
+.seat.lit { font-weight: 700; color: var(--foreground) }

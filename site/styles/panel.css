@@ -42,3 +42,21 @@
 .field-grid input, .field-grid select { width: 100%; min-width: 0 }
 .wiring-list label { grid-template-columns: 3.6rem minmax(0, 1fr); align-items: center }
 select.loose { border-color: var(--destructive); color: var(--destructive) }
+
+/* Teams */
+
+.side-panel [role="tablist"] { flex: none; min-height: 3.25rem; padding: 0 1rem }
+.side-panel [role="tabpanel"] { margin: 0 }
+.side-panel form { display: grid; gap: 0.5rem }
+.inline-field { grid-template-columns: minmax(0, 1fr) 3.5rem; align-items: center }
+
+.teams { display: grid; gap: 2px; margin: 0 -0.4rem; padding: 0; list-style: none }
+.teams li { display: grid; grid-template-columns: minmax(0, 1fr) auto auto; align-items: center; margin: 0; border-radius: 6px }
+.teams li.followed { background: var(--selected) }
+.teams input { min-height: 0; height: 2.1rem; padding: 0 0.4rem }
+.teams input:not(:hover, :focus) { border-color: transparent; background: none; box-shadow: none }
+.teams .games { font-weight: 400 }
+
+.paths { grid-column: 1 / -1; display: grid; grid-template-columns: auto minmax(0, 1fr); gap: 0.3rem 0.6rem; margin: 0; padding: 0.2rem 0.5rem 0.5rem; font-size: 0.9em }
+.paths dt { font-weight: 400; color: var(--muted-foreground) }
+.paths dd { margin: 0 }

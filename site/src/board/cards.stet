@@ -65,6 +65,7 @@ view Seat(target: Target) {
     class.loose={@feeder is none}
     class.team={@feeder is some(:team(_))}
     class.open={hand.wire is some(from) and desk.plan.can_connect(from, target)}
+    class.lit={@feeder is some(from) and focus.lit_wires.has(from)}
     class.aimed={hand.aimed_at == target}
     aria-label={words.target(desk.plan, target)}
     on.pointerdown={if @feeder is some(from) { hand.grab(event, :wire(from)) }}

@@ -1,9 +1,12 @@
 // Every way to change a tournament. A change either happens in full or is refused.
 import ./drawing
-import ./plan { Plan, Refusal, Source, StageId, Target }
+import ./plan { Plan, Refusal, Source, StageId, Target, TeamId }
 import ./rest
+import ./settings { Settings }
 import ./stage { Round, SeatCount }
 import ./tournament { Tournament }
+
+const max_teams = 64
 
 pub type Edit =
   | wire(Source, Target)
@@ -16,11 +19,17 @@ pub type Edit =
   | remove_stage(StageId)
   | add_round(after: Int)
   | remove_round(Round)
+  | add_teams(List<Text>)
+  | rename_team(TeamId, Text)
+  | remove_team(TeamId)
+  | settings(Settings)
 
 // Why an edit can't be made, other than a wire that it would turn backward.
 pub table Limit | message: Str {
   rounds        | "A tournament can have from 1 to 12 rounds."
   round_in_use  | "Only an empty round can be removed."
+  teams         | "A tournament can have at most 64 teams."
+  same_name     | "Two teams can't have the same name."
 }
 
 pub fn apply(before: Tournament, change: Edit) -> Tournament {
@@ -44,6 +53,10 @@ fn make(edit cup: Tournament, change: Edit) {
     :remove_stage(id) => cup.plan.set_stages(cup.plan.stages.filter((other, _) => other != id))
     :add_round(after) => add_round(edit cup, after)
     :remove_round(round) => remove_round(edit cup, round)
+    :add_teams(names) => add_teams(edit cup.plan, names)
+    :rename_team(id, name) => rename_team(edit cup.plan, id, name)
+    :remove_team(id) => cup.plan.set_teams(cup.plan.teams.filter((other, _) => other != id))
+    :settings(settings) => cup.settings = settings
   }
 
   // The round may have been removed in another tab.
@@ -59,6 +72,25 @@ fn remove_round(edit cup: Tournament, round: Round) {
   if cup.plan.stages.any((_, stage) => stage.round == round) { fail Limit.round_in_use }
   cup.rounds = Round.of(cup.rounds - 1) else fail Limit.rounds
   drawing.shift_rounds(edit cup.plan, round, -1)
+}
+
+// New teams take any seats that are empty in the first round.
+fn add_teams(edit plan: Plan, names: [Text]) {
+  if plan.teams.size + names.size > max_teams { fail Limit.teams }
+  for name in names { name_team(edit plan, drawing.unused_id(plan.teams), name) }
+  for id in plan.in_order() { drawing.seat_waiting_teams(edit plan, id) }
+}
+
+fn rename_team(edit plan: Plan, id: TeamId, name: Str) {
+  if not plan.teams.has(id) { fail Refusal.gone }
+  name_team(edit plan, id, name)
+}
+
+fn name_team(edit plan: Plan, id: TeamId, name: Str) {
+  if plan.teams.any((other, taken) => other != id and taken == name) { fail Limit.same_name }
+  var teams = plan.teams
+  teams[id] = name
+  plan.set_teams(teams)
 }
 
 // If something else leads to `to`, the two trade ends. Where that would run backward, the other is
