@@ -9,6 +9,7 @@ pub type Subject = nothing | stage(StageId) | team(TeamId) | finding(Finding)
 pub table Tab | label: Str {
   checks      | "Checks"
   teams       | "Teams"
+  times       | "Times"
 }
 
 pub var tab = Tab.checks

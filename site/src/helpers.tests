@@ -10,7 +10,7 @@ pub fn ranking(tab: BrowserTab) -> List<Text> { tab.texts(css(".rank .seat span"
 
 // The newest toast, without its button.
 pub fn toast(tab: BrowserTab) -> Text {
-  (tab.texts(css(".toast")).last() else "").replace(" ×", "")
+  (tab.texts(css(".toast")).first() else "").replace(" ×", "")
 }
 
 pub fn findings(tab: BrowserTab) -> List<Text> { tab.texts(css(".check .findings li")) }

@@ -60,3 +60,10 @@ select.loose { border-color: var(--destructive); color: var(--destructive) }
 .paths { grid-column: 1 / -1; display: grid; grid-template-columns: auto minmax(0, 1fr); gap: 0.3rem 0.6rem; margin: 0; padding: 0.2rem 0.5rem 0.5rem; font-size: 0.9em }
 .paths dt { font-weight: 400; color: var(--muted-foreground) }
 .paths dd { margin: 0 }
+
+/* Games */
+
+.game-list { display: grid; gap: 0.5rem; margin: 0; padding: 0; list-style: none }
+.game-list li { display: grid; gap: 0.4rem; margin: 0; padding: 0.5rem; border: 1px solid var(--border); border-radius: 8px; background: var(--card) }
+.game-list input, .game-list select { width: 100%; min-width: 0; min-height: 0; height: 2.1rem; padding-block: 0 }
+.when { display: grid; grid-template-columns: 4.6rem minmax(0, 5fr) minmax(0, 6fr); gap: 0.3rem }

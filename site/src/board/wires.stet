@@ -17,7 +17,9 @@ pub view Wires() {
   <svg class="wires" class.faded={not @lit.is_empty()} aria-hidden="true">
     for course in @courses { <Wire course={course}/> }
     for course in @courses {
-      if @short_wires.has(course.from) { <RestLabel course={course}/> }
+      if focus.tab == :times or @lit.has(course.from) or @short_wires.has(course.from) {
+        <RestLabel course={course}/>
+      }
     }
   </svg>
 }
@@ -55,6 +57,7 @@ view RestLabel(course: Course) {
   <g
     class="rest"
     class.short={@short_wires.has(course.from)}
+    data-from={words.source(desk.plan, course.from)}
     transform="translate({end.x - 24} {end.y})"
   >
     <rect x="-17" y="-8" width="34" height="16" rx="8"/>

@@ -9,6 +9,7 @@ import ../rules/plan { Source, StageId, Target }
 import ../rules/stage { Stage, max_group_size }
 import ../words
 import ./fields { Choice, NameField, Picker }
+import ./games { Games }
 
 pub view Inspector(id: StageId) {
   stage = desk.plan.stages.get(id) else return
@@ -51,6 +52,7 @@ pub view Inspector(id: StageId) {
         </label>
       }
     </section>
+    <Games id={id} stage={stage}/>
   </div>
 }
 

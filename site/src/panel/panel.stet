@@ -4,6 +4,7 @@ import ../focus { Tab }
 import ./checks { Checks }
 import ./inspector { Inspector }
 import ./teams { Teams }
+import ./times { Times }
 
 pub view SidePanel() {
   <aside class="side-panel" tabindex="-1">
@@ -25,6 +26,7 @@ view Tabbed() {
     match focus.tab {
       :checks => <Checks/>
       :teams => <Teams/>
+      :times => <Times/>
     }
   </tabs.Panel>
 }

@@ -3,7 +3,8 @@ import ./drawing
 import ./plan { Plan, Refusal, Source, StageId, Target, TeamId }
 import ./rest
 import ./settings { Settings }
-import ./stage { Round, SeatCount }
+import ./stage { Booking, Round, SeatCount, Stage }
+import ./timetable { Game }
 import ./tournament { Tournament }
 
 const max_teams = 64
@@ -23,6 +24,9 @@ pub type Edit =
   | rename_team(TeamId, Text)
   | remove_team(TeamId)
   | settings(Settings)
+  | book(Game, Booking?)
+  | fill_times
+  | clear_times
 
 // Why an edit can't be made, other than a wire that it would turn backward.
 pub table Limit | message: Str {
@@ -30,6 +34,7 @@ pub table Limit | message: Str {
   round_in_use  | "Only an empty round can be removed."
   teams         | "A tournament can have at most 64 teams."
   same_name     | "Two teams can't have the same name."
+  week          | "The games don't fit in a week. Add courts, or keep the hall open for longer."
 }
 
 pub fn apply(before: Tournament, change: Edit) -> Tournament {
@@ -57,6 +62,11 @@ fn make(edit cup: Tournament, change: Edit) {
     :rename_team(id, name) => rename_team(edit cup.plan, id, name)
     :remove_team(id) => cup.plan.set_teams(cup.plan.teams.filter((other, _) => other != id))
     :settings(settings) => cup.settings = settings
+    :book(game, booking) =>
+      change_game(edit cup.plan, game, stage => stage.book(game.pairing, booking))
+    :fill_times =>
+      cup.plan.set_stages(timetable.with_times(cup.plan, cup.settings) else fail Limit.week)
+    :clear_times => cup.plan.set_stages(timetable.without_times(cup.plan))
   }
 
   // The round may have been removed in another tab.
@@ -72,6 +82,11 @@ fn remove_round(edit cup: Tournament, round: Round) {
   if cup.plan.stages.any((_, stage) => stage.round == round) { fail Limit.round_in_use }
   cup.rounds = Round.of(cup.rounds - 1) else fail Limit.rounds
   drawing.shift_rounds(edit cup.plan, round, -1)
+}
+
+fn change_game(edit plan: Plan, game: Game, change: fn(edit Stage)) {
+  if not plan.has_target(:seat(game.stage, game.pairing.away)) { fail Refusal.gone }
+  drawing.change_stage(edit plan, game.stage, change)
 }
 
 // New teams take any seats that are empty in the first round.

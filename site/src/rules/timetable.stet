@@ -1,7 +1,7 @@
 // All the games in one list, and a way to give each of them a time and a court.
 import ./plan { Plan, Source, StageId, Stages, Target }
 import ./settings { Settings }
-import ./stage { Booking, Minute, Pairing, max_days, minutes_a_day }
+import ./stage { Booking, Court, Minute, Pairing, max_days, minutes_a_day }
 
 pub data Game { stage: StageId, pairing: Pairing }
 
@@ -42,6 +42,17 @@ pub fn court_clashes(plan: Plan, settings: Settings) -> List<(Game, Game)> {
   }
 
   clashes
+}
+
+// The first court that's free for a game at this time, or court 1 if they're all in use.
+pub fn free_court(plan: Plan, settings: Settings, start: Minute) -> Court {
+  bookings = plan.stages.values().flat_map(stage => stage.bookings.values())
+  busy = bookings.filter(other => (Int(other.start) - start).abs() < settings.game_minutes)
+  for court in 1..=settings.courts {
+    if busy.all(other => other.court != court) { return court }
+  }
+
+  1
 }
 
 pub fn has_times(plan: Plan) -> Bool {

@@ -1,0 +1,81 @@
+import test_tabs { BrowserTab, css, open_tab }
+import ../helpers { findings, summary, toast }
+
+with test_tabs
+
+const seventh = "Loser of 5–8 semi 1 – Loser of 5–8 semi 2"
+
+fn enter(tab: BrowserTab, field: Str, text: Str) {
+  tab.type(field, text)
+  tab.press("enter")
+}
+
+fn time_findings(tab: BrowserTab) -> List<Text> {
+  tab.texts(css("[aria-label='Rest and courts'] li"))
+}
+
+fn rest_on(tab: BrowserTab, wire: Str) -> List<Text> { tab.texts(css(".rest[data-from='{wire}']")) }
+
+test "each wire shows its rest, counted from the last game of its group" {
+  tab = open_tab("/")
+  tab.click(css("[role=tab]", text: "Times"))
+
+  // Group C's last game is at 11:30, and Quarter 2 is at 13:00.
+  expect rest_on(tab, "1st in Group C") == ["65′"] and tab.count(css(".rest")) == 36
+  enter(tab, "Minutes a game", "40")
+  expect rest_on(tab, "1st in Group C") == ["50′"] and summary(tab)[3] == "17:10"
+  expect rest_on(tab, "Loser of 5–8 semi 2") == ["-10′"]
+}
+
+test "a later time mends a short rest, and a court that's in use is found" {
+  tab = open_tab("/")
+  tab.click("Edit 7th place")
+  enter(tab, "Time of {seventh}", "15.25")
+  tab.click("Back")
+  expect time_findings(tab) == []
+  tab.click("Edit 7th place")
+  enter(tab, "Time of {seventh}", "1620")
+  tab.type("Court of {seventh}", "Court 1")
+  tab.click("Back")
+  expect time_findings(tab) == [
+    "9th place (16:00) and 7th place (16:20) overlap on court 1.",
+    "7th place (16:20) and Final (16:30) overlap on court 1.",
+  ]
+}
+
+test "a time that's before a feeder's, or isn't a time, is refused" {
+  tab = open_tab("/")
+  tab.click("Edit 7th place")
+  enter(tab, "Time of {seventh}", "14:30")
+  expect toast(tab).starts_with("5–8 semi 2 can't feed 7th place unless that starts later.")
+  enter(tab, "Time of {seventh}", "25:00")
+  expect toast(tab) == "Write a time as 9:30 or 1415."
+  expect tab.value("Time of {seventh}") == "15:00" and tab.is_disabled("Undo")
+}
+
+test "a game moves to another day, and can lose its time" {
+  tab = open_tab("/")
+  tab.click("Edit 7th place")
+  tab.type("Day of {seventh}", "Day 2")
+  enter(tab, "Time of {seventh}", "9")
+  expect summary(tab)[3] == "Day 2, 09:25"
+  enter(tab, "Time of {seventh}", "")
+  tab.click("Back")
+  expect time_findings(tab) == ["1 game has no time, so the rest there isn't checked."]
+}
+
+test "times are filled in, cleared, or refused if they can't fit" {
+  tab = open_tab("/")
+  tab.click(css("[role=tab]", text: "Times"))
+  enter(tab, "Minutes of rest", "60")
+  enter(tab, "Opens", "8:15")
+  tab.click("Redo all times")
+  expect tab.count(css(".rest.short")) == 0 and tab.texts("Edit Group A") == ["Group A from 08:15"]
+  tab.click("Clear times")
+  expect tab.count(css(".rest")) == 0 and not tab.is_visible("Last whistle")
+  enter(tab, "Closes", "8:30")
+  tab.click("Fill in times")
+  expect toast(tab).starts_with("The games don't fit in a week.")
+  tab.click(css("[role=tab]", text: "Checks"))
+  expect tab.is_visible("Add times to have the breaks checked.") and findings(tab).size == 4
+}
