@@ -6,8 +6,9 @@ import ./rules/edits { Edit, Limit }
 import ./rules/example
 import ./rules/findings
 import ./rules/outlook
-import ./rules/plan { Refusal }
+import ./rules/plan { Refusal, StageId, Target, TeamId }
 import ./rules/tournament { Tournament, from_text }
+import ./rules/trial { run }
 import ./words
 
 var history = undo.History<Tournament>.new(max_steps: 200)
@@ -26,8 +27,24 @@ pub live feeders = @plan.feeders()
 pub live outlooks = outlook.outlooks(@plan)
 pub live report = findings.report(@plan, @settings)
 pub live late_rematches = findings.rematches_where(@plan, is_early: false)
+pub live trial = run(@plan)
 pub live can_undo = @history.can_undo()
 pub live can_redo = @history.can_redo()
+
+// The team that the trial results have brought to a seat or a rank.
+pub fn team_at(target: Target) -> TeamId? { @trial.riders.get(try @feeders.get(target)) }
+
+// A seat goes by its team, once that's known.
+pub fn slot_name(id: StageId, seat: Int) -> Text {
+  if team_at(:seat(id, seat)) is some(team) {
+    @plan.teams[team]
+  } else {
+    words.slot(@plan, @feeders, id, seat)
+  }
+}
+
+// A stage's scores only count, and only show, once all of its teams are known.
+pub fn has_all_teams(id: StageId) -> Bool { @plan.seats(id).all(seat => team_at(seat) is not none) }
 
 // Makes the change as one step that can be undone, or says why not and returns false.
 pub fn change(wanted: Edit) -> ignorable Bool {

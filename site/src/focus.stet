@@ -10,6 +10,7 @@ pub table Tab | label: Str {
   checks      | "Checks"
   teams       | "Teams"
   times       | "Times"
+  trial       | "Trial"
 }
 
 pub var tab = Tab.checks
@@ -38,7 +39,7 @@ pub fn toggle(wanted: Subject) {
 pub live lit_wires: Set<Source> = match @subject {
   :stage(id) =>
     Set.of(desk.plan.places(id) + desk.plan.seats(id).filter_map(seat => desk.feeders.get(seat)))
-  :team(id) => tracing.onward(desk.plan, [:team(id)])
+  :team(id) => paths_of(id)
   :finding(:few_games(teams, _)) =>
     Set.of(teams.flat_map(id => desk.outlooks[:team(id)].shortest.steps))
   :finding(:rematch(stage, groups)) =>
@@ -56,6 +57,12 @@ pub live lit_stages: List<StageId> = match @subject {
   :finding(:clash(first, second)) => [first.stage, second.stage]
   :finding(:untimed(games)) => games.map(game => game.stage)
   else => []
+}
+
+// The wires that the trial has sent a team along, and all that it could go on to from there.
+fn paths_of(team: TeamId) -> Set<Source> {
+  traveled = desk.trial.riders.filter((_, rider) => rider == team).keys()
+  Set.of(traveled + tracing.onward(desk.plan, traveled[traveled.size - 1..]).keys())
 }
 
 fn ends_of(from: Source) -> List<StageId> {

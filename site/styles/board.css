@@ -223,3 +223,10 @@
 .hint.holding { color: var(--foreground); background: var(--popover); box-shadow: 0 0 0 1px var(--ring), 0 4px 14px #10203a30 }
 
 .seat.lit { font-weight: 700; color: var(--foreground) }
+
+/* Trial results */
+
+.seat b { flex: none; font-variant-numeric: tabular-nums }
+.crossing path { fill: none; stroke: var(--hue); stroke-width: 0.8; opacity: 0.28 }
+.crossing .taken { stroke-width: 1.5; opacity: 0.7 }
+.crossing .taken.lit { stroke-width: 3; opacity: 1 }

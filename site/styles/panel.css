@@ -67,3 +67,11 @@ select.loose { border-color: var(--destructive); color: var(--destructive) }
 .game-list li { display: grid; gap: 0.4rem; margin: 0; padding: 0.5rem; border: 1px solid var(--border); border-radius: 8px; background: var(--card) }
 .game-list input, .game-list select { width: 100%; min-width: 0; min-height: 0; height: 2.1rem; padding-block: 0 }
 .when { display: grid; grid-template-columns: 4.6rem minmax(0, 5fr) minmax(0, 6fr); gap: 0.3rem }
+
+.scoreline { display: grid; grid-template-columns: minmax(0, 1fr) 2.7rem 2.7rem minmax(0, 1fr); gap: 0.3rem; align-items: center }
+.scoreline span { overflow: hidden; text-overflow: ellipsis; white-space: nowrap }
+.scoreline span:last-child { text-align: end }
+.scoreline input { padding-inline: 0; text-align: center; font-weight: 700 }
+.side-panel p.danger { color: var(--destructive) }
+
+.tight :is(th, td) { height: auto; padding: 0.35rem 0.5rem }

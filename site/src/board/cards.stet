@@ -2,9 +2,13 @@
 import ../desk
 import ../focus
 import ../rules/plan { Source, StageId, Target }
-import ../rules/stage { Stage }
+import ../rules/stage { Stage, only_game }
+import ../rules/standings
+import ../rules/timetable { Game }
+import ../rules/trial
 import ../words
 import ./camera
+import ./crossing { Crossing }
 import ./hand
 import ./hues
 import ./layout { Card, column_x, rank_height }
@@ -37,6 +41,7 @@ pub view StageCard(id: StageId, card: Card) {
     <div class="seats">
       for index in 0..stage.size { <Seat target={:seat(id, index)}/> }
     </div>
+    <Crossing id={id} size={stage.size}/>
     <div class="places">
       for index in 0..stage.size {
         <Place from={:place(id, index)} label={words.place(stage, index)}/>
@@ -59,30 +64,55 @@ fn when(stage: Stage) -> Text {
 // Dragging a seat takes the wire or the team that's in it somewhere else.
 view Seat(target: Target) {
   live feeder = desk.feeders.get(target)
+  live team = desk.team_at(target)
+  live label: Text = match (@team, @feeder) {
+    (some(id), _) => desk.plan.teams[id]
+    (none, some(from)) => words.short_source(desk.plan, from)
+    (none, none) => "Empty"
+  }
 
   <button
     class="plain seat"
     class.loose={@feeder is none}
-    class.team={@feeder is some(:team(_))}
+    class.team={@team is not none}
     class.open={hand.wire is some(from) and desk.plan.can_connect(from, target)}
     class.lit={@feeder is some(from) and focus.lit_wires.has(from)}
     class.aimed={hand.aimed_at == target}
     aria-label={words.target(desk.plan, target)}
+    aria-description={@label}
     on.pointerdown={if @feeder is some(from) { hand.grab(event, :wire(from)) }}
     on.pointermove={}
     on.click={if hand.is_click(event) { press_seat(target) }}
   >
-    <span>
-      if @feeder is some(from) { {words.short_source(desk.plan, from)} } else { "Empty" }
-    </span>
+    <span>{@label}</span>
+    if tally(target) is some(number) { <b>"{number}"</b> }
   </button>
+}
+
+// A team's goals in a match, or its points in a group.
+fn tally(target: Target) -> Int? {
+  :seat(id, seat) = target else return none
+  stage = try desk.plan.stages.get(id)
+  if stage.scores.is_empty() or not desk.has_all_teams(id) { return none }
+  line = try standings.standings(stage).first_where(it => it.seat == seat)
+  if stage.is_match() { line.scored } else { line.points }
 }
 
 fn press_seat(target: Target) {
   if hand.wire is not none { return hand.plug_in(target) }
   match target {
+    :seat(id, seat)
+        if focus.tab == :trial and desk.plan.stages[id].is_match() and desk.has_all_teams(id) => {
+      desk.change(
+        :score(Game { stage: id, pairing: only_game }, trial.win_for(desk.plan.stages[id], seat))
+      )
+    }
     :seat(id, _) => open(id)
-    :rank(_) => if desk.feeders.get(target) is some(from) { hand.pick_up(from) }
+    :rank(_) => if desk.team_at(target) is some(team) {
+      focus.toggle(:team(team))
+    } else if desk.feeders.get(target) is some(from) {
+      hand.pick_up(from)
+    }
   }
 }
 

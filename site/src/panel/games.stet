@@ -1,31 +1,89 @@
-// The games of one group or match, each with its time and its court.
+// The games of one group or match, each with its time, its court and its trial score.
 import ../desk
 import ../rules/plan { StageId }
 import ../rules/settings { TimeOfDay }
-import ../rules/stage { Booking, Stage, max_courts, max_days, minutes_a_day }
+import ../rules/stage { Booking, Goals, Score, Stage, max_courts, max_days, minutes_a_day }
+import ../rules/standings
 import ../rules/timetable { Game }
-import ../words
 import ./fields { TimeField }
+import ./results { GroupTable }
 
 pub view Games(id: StageId, stage: Stage) {
+  live can_play = desk.has_all_teams(id)
+
   <section>
     <h3>
       if stage.is_match() { "The game" } else { "Games" }
     </h3>
+    if not @can_play {
+      <p>"Trial scores can be entered once the teams here are known."</p>
+    }
     <ul class="game-list">
-      for pairing in stage.pairings() key pairing { <GameRow game={Game { stage: id, pairing }}/> }
+      for pairing in stage.pairings() key pairing {
+        <GameRow game={Game { stage: id, pairing }} can_play={@can_play}/>
+      }
     </ul>
+    if @can_play and standings.is_drawn_match(stage) {
+      <p class="danger">"A match needs a winner. Add the goals from the shoot-out."</p>
+    }
   </section>
+  if @can_play and not stage.is_match() and not stage.scores.is_empty() {
+    <section><h3>"Trial table"</h3><GroupTable id={id} stage={stage}/></section>
+  }
 }
 
-view GameRow(game: Game) {
-  live home = words.slot(desk.plan, desk.feeders, game.stage, game.pairing.home)
-  live away = words.slot(desk.plan, desk.feeders, game.stage, game.pairing.away)
+view GameRow(game: Game, can_play: Bool) {
+  live home = desk.slot_name(game.stage, game.pairing.home)
+  live away = desk.slot_name(game.stage, game.pairing.away)
 
   <li>
-    <span class="versus">"{@home} – {@away}"</span>
+    if can_play {
+      <Scoreline game={game} home={@home} away={@away}/>
+    } else {
+      <span>"{@home} – {@away}"</span>
+    }
     <When game={game} name="{@home} – {@away}"/>
   </li>
+}
+
+// A score is only saved once it has both sides. Until then, the one side is kept here.
+view Scoreline(game: Game, home: Str, away: Str) {
+  var half: (Goals?, Goals?) = (none, none)
+
+  live saved = desk.plan.stages.get(game.stage)?.scores.get(game.pairing)
+  live shown: (Goals?, Goals?) = if @saved is some(score) {
+    (score.home, score.away)
+  } else {
+    @half
+  }
+
+  fn enter(goals: (Goals?, Goals?)) {
+    whole = if goals is (some(scored), some(conceded)) {
+      some(Score { home: scored, away: conceded })
+    } else {
+      none
+    }
+
+    @half = if whole is none { goals } else { (none, none) }
+    desk.change(:score(game, whole))
+  }
+
+  <div class="scoreline">
+    <span>{home}</span>
+    <input
+      inputmode="numeric"
+      aria-label="Goals for {home} against {away}"
+      value={@shown.0}
+      on.change={enter((value, @shown.1))}
+    />
+    <input
+      inputmode="numeric"
+      aria-label="Goals for {away} against {home}"
+      value={@shown.1}
+      on.change={enter((@shown.0, value))}
+    />
+    <span>{away}</span>
+  </div>
 }
 
 view When(game: Game, name: Str) {

@@ -3,6 +3,7 @@ import widgets/tabs
 import ../focus { Tab }
 import ./checks { Checks }
 import ./inspector { Inspector }
+import ./results { Results }
 import ./teams { Teams }
 import ./times { Times }
 
@@ -27,6 +28,7 @@ view Tabbed() {
       :checks => <Checks/>
       :teams => <Teams/>
       :times => <Times/>
+      :trial => <Results/>
     }
   </tabs.Panel>
 }

@@ -3,9 +3,10 @@ import ./drawing
 import ./plan { Plan, Refusal, Source, StageId, Target, TeamId }
 import ./rest
 import ./settings { Settings }
-import ./stage { Booking, Round, SeatCount, Stage }
+import ./stage { Booking, Round, Score, SeatCount, Stage }
 import ./timetable { Game }
 import ./tournament { Tournament }
+import ./trial
 
 const max_teams = 64
 
@@ -27,6 +28,9 @@ pub type Edit =
   | book(Game, Booking?)
   | fill_times
   | clear_times
+  | score(Game, Score?)
+  | play_out(seed: Int, is_again: Bool)
+  | clear_scores
 
 // Why an edit can't be made, other than a wire that it would turn backward.
 pub table Limit | message: Str {
@@ -67,6 +71,10 @@ fn make(edit cup: Tournament, change: Edit) {
     :fill_times =>
       cup.plan.set_stages(timetable.with_times(cup.plan, cup.settings) else fail Limit.week)
     :clear_times => cup.plan.set_stages(timetable.without_times(cup.plan))
+    :score(game, score) =>
+      change_game(edit cup.plan, game, stage => stage.score(game.pairing, score))
+    :play_out(seed, is_again) => play_out(edit cup.plan, seed, is_again)
+    :clear_scores => cup.plan.set_stages(trial.without_scores(cup.plan))
   }
 
   // The round may have been removed in another tab.
@@ -87,6 +95,11 @@ fn remove_round(edit cup: Tournament, round: Round) {
 fn change_game(edit plan: Plan, game: Game, change: fn(edit Stage)) {
   if not plan.has_target(:seat(game.stage, game.pairing.away)) { fail Refusal.gone }
   drawing.change_stage(edit plan, game.stage, change)
+}
+
+fn play_out(edit plan: Plan, seed: Int, is_again: Bool) {
+  if is_again { plan.set_stages(trial.without_scores(plan)) }
+  plan.set_stages(trial.played_out(plan, seed))
 }
 
 // New teams take any seats that are empty in the first round.

@@ -12,7 +12,7 @@ pub const minutes_a_day = 24 * 60
 pub type Round = Int where 1 <= it <= max_rounds
 pub type SeatCount = Int where 2 <= it <= max_group_size
 pub type Court = Int where 1 <= it <= max_courts
-pub type Goals = Int where 0 <= it <= 99
+pub type Goals = Int where 0 <= it <= 99, "Enter from 0 to 99 goals."
 
 // Minutes since midnight on the tournament's first day.
 pub type Minute = Int where 0 <= it < max_days * minutes_a_day

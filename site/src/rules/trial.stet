@@ -2,11 +2,11 @@
 // change to an early result flows all the way to the final table.
 import random
 import ./plan { Plan, Source, StageId, Stages, Target, TeamId }
-import ./stage { Score }
+import ./stage { Score, Stage, only_game }
 import ./standings
 
 pub data Trial {
-  // Who's known to travel each wire.
+  // Who's known to travel each wire. A team's wires are in the order that it takes them.
   riders: Map<Source, TeamId>,
   // The seat that took each place, for the stages that are over.
   orders: Map<StageId, List<Int>>,
@@ -102,4 +102,23 @@ pub fn played_out(plan: Plan, seed: Int) -> Stages {
   }
 
   stages
+}
+
+// A score by which this seat wins a match. It's the match's own, turned around if need be, unless
+// that's missing or a draw.
+pub fn win_for(stage: Stage, seat: Int) -> Score {
+  claim if seat == 0 { result.home > result.away } else { result.home < result.away }
+
+  old_score = stage.scores.get(only_game)
+  score = if old_score is some(it) and it.home != it.away {
+    it
+  } else {
+    Score { home: 12, away: 10 }
+  }
+
+  if (score.home > score.away) == (seat == 0) {
+    score
+  } else {
+    Score { home: score.away, away: score.home }
+  }
 }
