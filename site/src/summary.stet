@@ -21,7 +21,7 @@ pub view Summary() {
     <div class="verdict" class.ready={desk.report.count() == 0} role="status">
       <dt class="sr-only">"Checks"</dt>
       <dd>
-        if desk.report.count() == 0 { "Nothing to mend" } else { "{desk.report.count()} to mend" }
+        if desk.report.count() == 0 { "Nothing to fix" } else { "{desk.report.count()} to fix" }
       </dd>
     </div>
   </dl>

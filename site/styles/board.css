@@ -35,7 +35,8 @@
   box-shadow: 0 0 0 1px light-dark(#c5cfde, #3a4454), 0 2px 5px #10203a18;
 }
 
-.stage { display: grid; grid-template: 30px auto / minmax(0, 1fr) 18px 54px; width: 200px }
+.stage { display: grid; grid-template: 30px auto / minmax(0, 1fr) 18px 38px; width: 200px }
+.stage[data-hue="0"] { grid-template-columns: minmax(0, 1fr) 18px 57px }
 
 .board .stage .title {
   grid-column: 1 / -1;
@@ -69,8 +70,8 @@
   white-space: nowrap;
 }
 
-.seat { justify-content: space-between; padding: 0 2px 0 11px; color: var(--muted-foreground) }
-.place { justify-content: end; padding: 0 10px 0 0; font-size: 13px; font-weight: 600; color: var(--hue) }
+.seat { justify-content: space-between; padding: 0 3px 0 11px; color: var(--muted-foreground) }
+.place { justify-content: start; padding: 0 0 0 4px; font-size: 13px; font-weight: 600; color: var(--hue) }
 
 /* The sockets that wires plug into. */
 .seat::before, .place::after {
@@ -100,6 +101,8 @@
 
 .rank > b {
   position: absolute;
+  z-index: 1;
+  pointer-events: none;
   top: 5px;
   left: 10px;
   display: grid;

@@ -40,7 +40,7 @@
 .side-panel section:not(.check) { display: grid; grid-template-columns: minmax(0, 1fr); gap: 0.4rem }
 .field-grid { display: grid; grid-template-columns: repeat(2, minmax(0, 1fr)); gap: 0.6rem; align-items: end }
 .field-grid input, .field-grid select { width: 100%; min-width: 0 }
-.wiring-list label { grid-template-columns: 3.6rem minmax(0, 1fr); align-items: center }
+.wiring-list label { display: grid; grid-template-columns: 3.6rem minmax(0, 1fr); align-items: center }
 select.loose { border-color: var(--destructive); color: var(--destructive) }
 
 /* Teams */
@@ -48,7 +48,7 @@ select.loose { border-color: var(--destructive); color: var(--destructive) }
 .side-panel [role="tablist"] { flex: none; min-height: 3.25rem; padding: 0 1rem }
 .side-panel [role="tabpanel"] { margin: 0 }
 .side-panel form { display: grid; gap: 0.5rem }
-.inline-field { grid-template-columns: minmax(0, 1fr) 3.5rem; align-items: center }
+.inline-field { display: grid; grid-template-columns: minmax(0, 1fr) 3.5rem; align-items: center }
 
 .teams { display: grid; gap: 2px; margin: 0 -0.4rem; padding: 0; list-style: none }
 .teams li { display: grid; grid-template-columns: minmax(0, 1fr) auto auto; align-items: center; margin: 0; border-radius: 6px }
@@ -74,4 +74,5 @@ select.loose { border-color: var(--destructive); color: var(--destructive) }
 .scoreline input { padding-inline: 0; text-align: center; font-weight: 700 }
 .side-panel p.danger { color: var(--destructive) }
 
-.tight :is(th, td) { height: auto; padding: 0.35rem 0.5rem }
+.tight table { width: 100%; min-width: 0 !important; table-layout: auto }
+.tight :is(th, td) { width: auto !important; height: auto; padding: 0.3rem 0.4rem }

@@ -1,6 +1,7 @@
 // Draws the wires, under the cards.
 import ../desk
 import ../focus
+import ../rules/plan { Source }
 import ../rules/rest
 import ../words
 import ./camera
@@ -17,11 +18,18 @@ pub view Wires() {
   <svg class="wires" class.faded={not @lit.is_empty()} aria-hidden="true">
     for course in @courses { <Wire course={course}/> }
     for course in @courses {
-      if focus.tab == :times or @lit.has(course.from) or @short_wires.has(course.from) {
+      if shows_rest(course.from) {
         <RestLabel course={course}/>
       }
     }
   </svg>
+}
+
+// A team's paths are too many to label them all.
+fn shows_rest(from: Source) -> Bool {
+  focus.tab == :times
+    or @short_wires.has(from)
+    or (@lit.has(from) and focus.subject is not :team(_))
 }
 
 view Wire(course: Course) {

@@ -15,7 +15,7 @@ test "the example's mistakes are listed, counted and marked on the board" {
     "Rivals from Group C or Group D could meet again in Semi-final 2.",
     short_rest,
   ]
-  expect summary(tab) == ["14", "39", "5–6", "16:55", "5 to mend"]
+  expect summary(tab) == ["14", "39", "5–6", "16:55", "5 to fix"]
   expect tab.is_visible("14 of 14 teams could end up without a final place.")
   expect tab.texts(css(".stage:has(.flag) .title b")) == ["Semi-final 1", "Semi-final 2"]
   expect tab.texts(css(".rest.short")) == ["5′"]

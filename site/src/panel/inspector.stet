@@ -34,6 +34,7 @@ pub view Inspector(id: StageId) {
   </header>
   <div class="content">
     <Shape id={id} stage={stage}/>
+    <Games id={id} stage={stage}/>
     <section class="wiring-list">
       <h3>"Who comes in"</h3>
       for seat in 0..stage.size {
@@ -52,7 +53,6 @@ pub view Inspector(id: StageId) {
         </label>
       }
     </section>
-    <Games id={id} stage={stage}/>
   </div>
 }
 

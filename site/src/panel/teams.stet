@@ -51,8 +51,12 @@ view Team(id: TeamId, name: Str) {
     </button>
     if is_followed {
       <dl class="paths">
-        <dt>"Fewest"</dt><dd>{describe(outlook.shortest)}</dd>
-        <dt>"Most"</dt><dd>{describe(outlook.longest)}</dd>
+        if outlook.shortest.games == outlook.longest.games {
+          <dt>"Every path"</dt><dd>{words.games(outlook.shortest.games, outlook.longest.games)}</dd>
+        } else {
+          <dt>"Fewest"</dt><dd>{describe(outlook.shortest)}</dd>
+          <dt>"Most"</dt><dd>{describe(outlook.longest)}</dd>
+        }
         if tracing.rank_range(desk.plan, :team(id)) is some((best, worst)) {
           <dt>"Can finish"</dt><dd>"{words.ordinal(best)} to {words.ordinal(worst)}"</dd>
         }
