@@ -4,6 +4,7 @@
   <meta charset="utf-8">
   <meta name="viewport" content="width=device-width, initial-scale=1">
   <title>Handball Tournament Wiring</title>
+  <link rel="icon" href="/ball.svg">
   %SCRIPTS%
   %STYLES%
 </head>

@@ -9,8 +9,18 @@
 .app { display: grid; grid-template-rows: auto minmax(0, 1fr); height: 100dvh }
 .app > main { display: grid; min-height: 0 }
 
-.top { display: flex; align-items: center; gap: 0.5rem; padding: 0.5rem 1rem; border-bottom: 1px solid var(--border) }
-.top h1 { margin: 0; font-size: 1.15rem }
+/* The top bar */
+
+.top { display: flex; align-items: center; gap: 0.25rem; padding: 0.45rem 1rem; color: #fff; background: #12305a }
+.top h1 { display: flex; align-items: center; gap: 0.6rem; margin: 0 0.75rem 0 0; font-size: 1rem; font-weight: 400; color: #c3d4ee }
+.top h1 img { width: 1.9rem; max-width: none }
+.top > input { flex: 0 1 18rem; min-width: 0; border-color: transparent; font-size: 1.15rem; font-weight: 700; color: #fff; background: #ffffff14 }
+.top > button { flex: none; color: #fff }
+.top > button:disabled { color: #ffffff59; opacity: 1 }
+.top > button:enabled:is(:hover, [aria-expanded="true"]) { background: #ffffff26 }
+.top > :focus-visible { outline-color: #ffc94d }
+
+/* The figures above the board */
 
 .work { display: grid; grid-template: auto minmax(0, 1fr) / minmax(0, 1fr); height: 100% }
 
@@ -38,3 +48,12 @@
 
 .summary .verdict dd { font-size: 1rem }
 .summary .verdict.ready { color: var(--success); background: var(--success-soft) }
+
+/* Dialogs */
+
+dialog.programme { width: min(56rem, 100vw - 1.5rem); max-width: none }
+.programme .tools { margin-block: 0.75rem }
+
+@media print {
+  .programme .tools { display: none }
+}

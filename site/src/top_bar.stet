@@ -1,11 +1,22 @@
-// The bar along the top of the page.
+// The bar along the top of the page, and the dialogs that it opens.
 import icons { Icon }
 import ./commands
 import ./desk
+import ./panel/fields { NameField }
+import ./programme { Programme }
+
+type Popup = programme
+
+var popup: Popup? = none
 
 pub view TopBar() {
   <header class="top">
-    <h1>{desk.current.name}</h1>
+    <h1><img src="/ball.svg" alt=""/><span>"Handball Tournament Wiring"</span></h1>
+    <NameField
+      aria-label="Tournament's name"
+      name={desk.current.name}
+      on.rename={desk.change(:rename(value))}
+    />
     <button
       class="ghost icon end"
       aria-label="Undo"
@@ -24,5 +35,12 @@ pub view TopBar() {
     >
       <Icon name={icons.redo_2}/>
     </button>
+    <button class="ghost" aria-label="Timetable" on.click={@popup = :programme}>
+      <Icon name={icons.calendar_clock}/><span class="wide-only">"Timetable"</span>
+    </button>
   </header>
+  match @popup {
+    none => {}
+    some(:programme) => <Programme on.close={@popup = none}/>
+  }
 }

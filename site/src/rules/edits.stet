@@ -24,6 +24,7 @@ pub type Edit =
   | add_teams(List<Text>)
   | rename_team(TeamId, Text)
   | remove_team(TeamId)
+  | rename(Text)
   | settings(Settings)
   | book(Game, Booking?)
   | fill_times
@@ -65,6 +66,7 @@ fn make(edit cup: Tournament, change: Edit) {
     :add_teams(names) => add_teams(edit cup.plan, names)
     :rename_team(id, name) => rename_team(edit cup.plan, id, name)
     :remove_team(id) => cup.plan.set_teams(cup.plan.teams.filter((other, _) => other != id))
+    :rename(name) => cup.name = name
     :settings(settings) => cup.settings = settings
     :book(game, booking) =>
       change_game(edit cup.plan, game, stage => stage.book(game.pairing, booking))

@@ -1,0 +1,33 @@
+import test_tabs { css, open_tab, wait }
+
+with test_tabs
+
+test "the timetable lists every game by time and court, without trial teams" {
+  tab = open_tab("/")
+  tab.click(css("[role=tab]", text: "Trial"))
+  tab.click("Play it out")
+  tab.click("Timetable")
+  expect tab.texts(css("dialog tbody tr"))[..4] == [
+    "1 09:00 1 Group A Skagen Thisted",
+    "2 09:00 2 Group A Hobro Løgstør",
+    "3 09:00 3 Group B Skive Nibe",
+    "4 09:30 1 Group B Struer Lemvig",
+  ]
+  tab.type("Search games", "16:30")
+  wait(1s)
+  expect tab.texts(css("dialog tbody tr"))
+    == ["39 16:30 1 Final Winner of Semi-final 1 Winner of Semi-final 2"]
+}
+
+test "the games that are found can be downloaded, under the tournament's name" {
+  tab = open_tab("/")
+  tab.type("Tournament's name", "Påskecup")
+  tab.click("Timetable")
+  tab.type("Search games", "Brovst")
+  wait(1s)
+  tab.click("CSV")
+  file = tab.downloads()[0]
+  expect file.name == "Påskecup timetable.csv"
+  expect file.text().lines()[1..].map(line => line.cut(',').1)
+    == ["09:30,2,Group C,Sæby,Brovst", "11:30,3,Group C,Aars,Brovst"]
+}
