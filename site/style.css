@@ -22,7 +22,7 @@
 
 /* The figures above the board */
 
-.work { display: grid; grid-template: auto minmax(0, 1fr) / minmax(0, 1fr); height: 100% }
+.work { display: flex; flex-direction: column; height: 100% }
 
 .summary {
   display: flex;
@@ -57,3 +57,8 @@ dialog.programme { width: min(56rem, 100vw - 1.5rem); max-width: none }
 @media print {
   .programme .tools { display: none }
 }
+
+dialog.open-dialog { width: min(34rem, 100vw - 1.5rem) }
+.formats { display: grid; grid-template-columns: repeat(auto-fit, minmax(13rem, 1fr)); gap: 0.6rem; margin-block: 1rem }
+.formats button { display: grid; gap: 0.15rem; padding: 0.8rem; border: 1px solid var(--input); border-radius: 8px; text-align: start }
+.formats button:hover { border-color: var(--ring); background: var(--selected) }

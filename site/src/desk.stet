@@ -28,6 +28,7 @@ pub live outlooks = outlook.outlooks(@plan)
 pub live report = findings.report(@plan, @settings)
 pub live late_rematches = findings.rematches_where(@plan, is_early: false)
 pub live trial = run(@plan)
+pub live is_save_unreadable = @saved.is_unreadable
 pub live can_undo = @history.can_undo()
 pub live can_redo = @history.can_redo()
 

@@ -25,4 +25,9 @@ pub view Summary() {
       </dd>
     </div>
   </dl>
+  if desk.is_save_unreadable {
+    <p class="alert warning" role="alert">
+      "What was saved in this browser couldn't be read, so this is the example."
+    </p>
+  }
 }

@@ -2,10 +2,11 @@
 import icons { Icon }
 import ./commands
 import ./desk
+import ./files { OpenDialog }
 import ./panel/fields { NameField }
 import ./programme { Programme }
 
-type Popup = programme
+type Popup = programme | open
 
 var popup: Popup? = none
 
@@ -38,9 +39,16 @@ pub view TopBar() {
     <button class="ghost" aria-label="Timetable" on.click={@popup = :programme}>
       <Icon name={icons.calendar_clock}/><span class="wide-only">"Timetable"</span>
     </button>
+    <button class="ghost" aria-label="New or open" on.click={@popup = :open}>
+      <Icon name={icons.folder_open}/><span class="wide-only">"New or open"</span>
+    </button>
+    <button class="ghost" aria-label="Download" on.click={files.save()}>
+      <Icon name={icons.download}/><span class="wide-only">"Download"</span>
+    </button>
   </header>
   match @popup {
     none => {}
     some(:programme) => <Programme on.close={@popup = none}/>
+    some(:open) => <OpenDialog on.close={@popup = none}/>
   }
 }

@@ -8,7 +8,7 @@
 [data-hue="5"] { --hue: light-dark(#b93385, #f78fcb) }
 [data-hue="6"] { --hue: light-dark(#5c7d12, #aed15a) }
 
-.frame { position: relative; display: grid; min-width: 0; min-height: 0; height: 100% }
+.frame { position: relative; display: grid; flex: 1; min-width: 0; min-height: 0 }
 
 .board {
   position: relative;

@@ -1,5 +1,6 @@
 // Every way to change a tournament. A change either happens in full or is refused.
 import ./drawing
+import ./formats { Format }
 import ./plan { Plan, Refusal, Source, StageId, Target, TeamId }
 import ./rest
 import ./settings { Settings }
@@ -32,6 +33,8 @@ pub type Edit =
   | score(Game, Score?)
   | play_out(seed: Int, is_again: Bool)
   | clear_scores
+  | use_format(Format)
+  | replace(Tournament)
 
 // Why an edit can't be made, other than a wire that it would turn backward.
 pub table Limit | message: Str {
@@ -77,6 +80,9 @@ fn make(edit cup: Tournament, change: Edit) {
       change_game(edit cup.plan, game, stage => stage.score(game.pairing, score))
     :play_out(seed, is_again) => play_out(edit cup.plan, seed, is_again)
     :clear_scores => cup.plan.set_stages(trial.without_scores(cup.plan))
+    :use_format(format) =>
+      cup = Tournament(cup.name, format, teams: cup.plan.teams.values(), settings: cup.settings)
+    :replace(other) => cup = other
   }
 
   // The round may have been removed in another tab.

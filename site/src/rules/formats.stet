@@ -4,11 +4,11 @@ import ./plan { Plan, Source, Target }
 import ./settings { GamesWanted }
 import ./stage { Round, Stage }
 
-pub table Format | title: Str                 | summary: Str                  | games_wanted: GamesWanted {
-  four_groups    | "Four groups"              | "14 teams, 5 or 6 games each" | 5
-  two_groups     | "Two groups of seven"      | "14 teams, 7 or 8 games each" | 7
-  knockout       | "Knockout for every place" | "8 teams, 3 games each"       | 3
-  blank          | "An empty board"           | "14 teams, nothing drawn yet" | 5
+pub table Format | title: Str                 | summary: Str                    | games_wanted: GamesWanted {
+  four_groups    | "Four groups"              | "14 teams, 5 or 6 games each"   | 5
+  two_groups     | "Two groups of seven"      | "14 teams, 7 or 8 games each"   | 7
+  knockout       | "Knockout for every place" | "8 teams, 3 games each"         | 3
+  blank          | "An empty board"           | "Your teams, and nothing drawn" | 5
 }
 
 const towns: List<Text> = [
@@ -16,8 +16,16 @@ const towns: List<Text> = [
   "Brovst", "Hadsund", "Hirtshals", "Nykøbing",
 ]
 
-pub fn Format.plan(self) -> Plan {
-  var draft = Draft(if self == :knockout { 8 } else { 14 })
+// The plan has as many of these teams as it needs, and some towns from Jutland if they're too few.
+pub fn Format.plan(self, teams: [Text] = []) -> Plan {
+  team_count = match self {
+    :four_groups | :two_groups => 14
+    :knockout => 8
+    :blank => if teams.is_empty() { 14 } else { teams.size }
+  }
+
+  names = teams + towns.filter(town => not teams.has(town))
+  var draft = Draft(names[..team_count])
   match self {
     :four_groups => draft.four_groups()
     :two_groups => draft.two_groups()
@@ -31,17 +39,17 @@ pub fn Format.plan(self) -> Plan {
 // A plan that's being written down, from its first round to its last.
 type Draft { plan: Plan, ranks_given: Int = 0 }
 
-fn Draft.new(team_count: Int) -> Draft {
+fn Draft.new(names: [Text]) -> Draft {
   var plan = Plan()
-  plan.set_teams(Map.of_pairs(List.filled_by(team_count, at => (at + 1, towns[at]))))
+  plan.set_teams(Map.of_pairs(List.filled_by(names.size, at => (at + 1, names[at]))))
   Draft { plan }
 }
 
 fn Draft.four_groups(edit self) {
-  a = @add("Group A", 1, teams(1, 4))
-  b = @add("Group B", 1, teams(5, 8))
-  c = @add("Group C", 1, teams(9, 11))
-  d = @add("Group D", 1, teams(12, 14))
+  a = @add("Group A", 1, numbered(1, 4))
+  b = @add("Group B", 1, numbered(5, 8))
+  c = @add("Group C", 1, numbered(9, 11))
+  d = @add("Group D", 1, numbered(12, 14))
   @last_eight(2, [a[0], b[1], c[0], d[1], b[0], a[1], d[0], c[1]])
   e = @add("Group E", 2, [a[2], b[3], c[2]])
   f = @add("Group F", 2, [a[3], b[2], d[2]])
@@ -49,13 +57,13 @@ fn Draft.four_groups(edit self) {
 }
 
 fn Draft.two_groups(edit self) {
-  a = @add("Group A", 1, teams(1, 7))
-  b = @add("Group B", 1, teams(8, 14))
+  a = @add("Group A", 1, numbered(1, 7))
+  b = @add("Group B", 1, numbered(8, 14))
   @last_four("Semi-final", 2, [a[0], b[1], b[0], a[1]])
   for place in 2..7 { @decider(3, [a[place], b[place]]) }
 }
 
-fn Draft.knockout(edit self) { @last_eight(1, teams(1, 8)) }
+fn Draft.knockout(edit self) { @last_eight(1, numbered(1, 8)) }
 
 // Quarter-finals, whose losers play on for places 5 to 8.
 fn Draft.last_eight(edit self, round: Round, entrants: [Source]) {
@@ -105,6 +113,6 @@ fn Draft.wire(edit self, from: Source, to: Target) {
   @plan.connect(from, to) catch _ { panic("a format only has wires that run forward") }
 }
 
-fn teams(first: Int, last: Int) -> List<Source> {
+fn numbered(first: Int, last: Int) -> List<Source> {
   List.filled_by(last - first + 1, at => Source.team(first + at))
 }

@@ -1,0 +1,72 @@
+// Starting over from a format, and keeping a tournament in a file. Opening either can be undone.
+import browser
+import icons { Icon }
+import json
+import uploads { FileButton }
+import widgets/dialog { Dialog }
+import widgets/toasts
+import ./board/camera
+import ./commands
+import ./desk
+import ./rules/edits { Edit }
+import ./rules/example
+import ./rules/formats { Format }
+import ./rules/tournament
+
+const max_file_size = 1_000_000
+
+pub fn save() {
+  Files.download(File([json.encode(desk.current)], "{desk.current.name}.json"))
+}
+
+fn start_over(change: Edit) {
+  commands.run(:let_go)
+  desk.change(change)
+  camera.show_all()
+  toasts.show("Opened. Undo brings back what you had.")
+}
+
+pub view OpenDialog(on.close) {
+  var problem: Text? = none
+
+  fn choose(change: Edit) {
+    start_over(change)
+    on.close()
+  }
+
+  action read(file: File) {
+    restart if running
+
+    text = if Files.size(file) <= max_file_size { await Files.read_text(file) } else { none }
+    if tournament.from_text(text else "") is some(found) {
+      start_over(:replace(found))
+      await on.close()
+    } else {
+      @problem = "{Files.name(file)} isn't a tournament that this page can open."
+    }
+  }
+
+  <Dialog class="open-dialog" aria-label="New or open" on.close={on.close()}>
+    <h2>"Start from a format"</h2>
+    <p>"It keeps your hall and rest settings, and takes as many of your teams as it needs."</p>
+    <div class="formats">
+      for format in Format.all {
+        <button class="plain" aria-label={format.title} on.click={choose(:use_format(format))}>
+          <b>{format.title}</b><small>{format.summary}</small>
+        </button>
+      }
+    </div>
+    if @problem is some(message) { <p class="alert danger" role="alert">{message}</p> }
+    <div class="row">
+      <FileButton
+        accept=".json,application/json"
+        multiple={false}
+        on.files={for file in value { read(file) }}
+      >
+        <Icon name={icons.folder_open}/>"Open a file"
+      </FileButton>
+      <button on.click={choose(:replace(example.limfjord_cup()))}>"Open the example"</button>
+      <button class="ghost end" on.click={on.close()}>"Cancel"</button>
+    </div>
+  </Dialog>
+}

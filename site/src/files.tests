@@ -1,0 +1,67 @@
+import test_tabs { css, open_blank_tab, open_tab, role }
+import ./helpers { findings, ranking, slots, summary }
+
+with test_tabs
+
+test "a format keeps the teams' names, and can be undone" {
+  tab = open_tab("/")
+  tab.click(css("[role=tab]", text: "Teams"))
+  tab.click("Remove Skagen")
+  tab.type("Name of Hobro", "Viborg")
+  tab.click("New or open")
+  tab.click("Two groups of seven")
+  expect summary(tab) == ["14", "51", "7–8", "Nothing to fix"]
+  expect slots(tab, "Group A")[0] == "Viborg" and slots(tab, "Group B")[6] == "Skagen"
+  tab.click("Undo")
+  expect summary(tab)[..2] == ["13", "39"]
+}
+
+test "a small tournament is drawn from an empty board" {
+  tab = open_tab("/")
+  tab.click("New or open")
+  tab.click("An empty board")
+  expect findings(tab)
+    == ["14 teams have nowhere to start.", "Nothing leads to 14 of the final places."]
+  tab.click("Add a group to round 1")
+  tab.click("Add a match to round 2")
+  tab.drag("1st in Group A", "Match 1, slot 1")
+  tab.drag("2nd in Group A", "Match 1, slot 2")
+  tab.drag("Winner of Match 1", "1st overall")
+  expect findings(tab) == [
+    "10 teams have nowhere to start.",
+    "3rd and 4th in Group A lead nowhere.",
+    "Loser of Match 1 leads nowhere.",
+    "Nothing leads to 13 of the final places.",
+    "Rivals from Group A could meet again in Match 1.",
+  ]
+  expect summary(tab) == ["14", "7", "0–4", "5 to fix"]
+}
+
+test "a downloaded tournament opens in another browser, and a damaged one doesn't" {
+  home = open_tab("/")
+  home.drag("Loser of Bronze match", "4th overall")
+  home.click("Download")
+  saved = home.downloads()[0]
+
+  hall = open_tab("/", browser: "hall")
+  hall.add_file(
+    "bad.json",
+    "application/json",
+    saved.text().replace(`"round":1`, `"round":3`).bytes,
+  )
+  hall.add_file(saved.name, "application/json", saved.body)
+  hall.click("New or open")
+  hall.type(css("input[type=file]"), "bad.json")
+  expect hall.texts(css("dialog .alert"))
+    == ["bad.json isn't a tournament that this page can open."]
+  hall.type(css("input[type=file]"), "Limfjord Cup.json")
+  expect ranking(hall)[3] == "L Bronze match" and hall.count(role(:dialog)) == 0
+}
+
+test "saved text that can't be read gives the example, and says so" {
+  tab = open_blank_tab()
+  tab.store(:local, "tournament", "\{oops")
+  tab.visit("/")
+  expect summary(tab)[0] == "14"
+  expect tab.is_visible("What was saved in this browser couldn't be read, so this is the example.")
+}
