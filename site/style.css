@@ -6,8 +6,9 @@
 
 :root { --font-size: 14px }
 
-.app { display: grid; grid-template-rows: auto minmax(0, 1fr); height: 100dvh }
-.app > main { display: grid; min-height: 0 }
+.app { display: grid; grid-template: auto minmax(0, 1fr) / minmax(0, 1fr); height: 100dvh }
+.app > main { display: grid; grid-template: minmax(0, 1fr) / minmax(0, 1fr) }
+.toasts { --toasts-inset: auto 1rem 4rem auto }
 
 /* The top bar */
 
@@ -62,3 +63,22 @@ dialog.open-dialog { width: min(34rem, 100vw - 1.5rem) }
 .formats { display: grid; grid-template-columns: repeat(auto-fit, minmax(13rem, 1fr)); gap: 0.6rem; margin-block: 1rem }
 .formats button { display: grid; gap: 0.15rem; padding: 0.8rem; border: 1px solid var(--input); border-radius: 8px; text-align: start }
 .formats button:hover { border-color: var(--ring); background: var(--selected) }
+
+dialog.help { width: min(40rem, 100vw - 1.5rem) }
+
+@media (width < 1000px) {
+  .top h1 span { position: absolute; width: 1px; height: 1px; overflow: hidden; clip-path: inset(50%) }
+}
+
+@media (width < 640px) {
+  .top { gap: 0; padding-inline: 0.5rem }
+  .top h1 { margin: 0 }
+  .top h1 img { display: none }
+  .top > input { font-size: 1rem }
+  .top > button { width: 2.5rem; min-width: 0; padding: 0 }
+  .summary { flex-wrap: nowrap; gap: 0.8rem; padding: 0.3rem 0.75rem; white-space: nowrap }
+  .summary div { flex-direction: column; gap: 0; line-height: 1.2 }
+  .summary dt { font-size: 0.78rem }
+  .summary dd { font-size: 1rem }
+  .summary .verdict { white-space: normal }
+}

@@ -9,10 +9,22 @@ import ./panel/panel { SidePanel }
 import ./summary { Summary }
 import ./top_bar { TopBar }
 
-const columns = [
+const side_by_side = [
   Pane { label: "Diagram", least: 320 },
-  Pane { label: "Side panel", size: 330, least: 300, collapses: true },
+  Pane { label: "Side panel", size: 330, least: 300 },
 ]
+
+const stacked = [Pane { label: "Diagram", least: 160 }, Pane { label: "Side panel", least: 120 }]
+
+var is_narrow = false
+
+task follow_window {
+  loop {
+    @is_narrow =
+      Window.matches_media("(width < 900px) and (orientation: portrait), (width < 640px)")
+    await Window.wait_for(["resize"])
+  }
+}
 
 view Page() {
   var listener = shortcuts.Listener()
@@ -23,7 +35,11 @@ view Page() {
   >
     <TopBar/>
     <main>
-      <Panes panes={columns}>
+      <Panes
+        panes={if @is_narrow { stacked } else { side_by_side }}
+        is_stacked={@is_narrow}
+        key={@is_narrow}
+      >
         view pane(index) {
           if index == 0 { <div class="work"><Summary/><Board/></div> } else { <SidePanel/> }
         }

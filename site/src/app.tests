@@ -1,4 +1,5 @@
-import test_tabs { css, open_tab }
+import test_tabs { BrowserTab, css, open_tab, wait }
+import ./helpers { ranking }
 
 with test_tabs
 
@@ -9,4 +10,53 @@ test "the example is drawn with its teams, its later slots and its wires" {
   expect tab.texts(css("[aria-label='Group E'] .seat"))
     == ["3rd in Group A", "4th in Group B", "3rd in Group C"]
   expect tab.count(css(".wire")) == 49
+}
+
+fn is_all_in_sight(tab: BrowserTab) -> Bool {
+  frame = tab.bounding_box(css(".board"))
+  tab.bounding_boxes(css(".stage, .rank")).all(box => {
+    frame.x <= box.x
+      and box.x + box.width <= frame.x + frame.width
+      and frame.y <= box.y
+      and box.y + box.height <= frame.y + frame.height
+  })
+}
+
+test "wires are drawn from their places to their slots" {
+  tab = open_tab("/")
+  for (from, to) in [
+    ("4th in Group A", "Group F, slot 1"), ("Loser of 9th place", "10th overall"),
+  ] {
+    wire = tab.bounding_box(css("[data-from='{from}'] .line"))
+    (place, slot) = (tab.bounding_box(from), tab.bounding_box(to))
+    expect (wire.x - place.x - place.width).abs() < 4.0
+      and (wire.y - place.y - place.height / 2.0).abs() < 4.0
+    expect (wire.x + wire.width - slot.x).abs() < 4.0
+      and (wire.y + wire.height - slot.y - slot.height / 2.0).abs() < 4.0
+  }
+}
+
+test "wiring still lands true after a pan and a zoom, and Show all brings everything back" {
+  tab = open_tab("/")
+  expect is_all_in_sight(tab)
+  tab.click("Zoom in")
+  tab.scroll_by(css(".board"), 300.0, -100.0)
+  tab.press_in(css(".board"), "right")
+  expect not is_all_in_sight(tab)
+  tab.drag("Loser of Bronze match", "4th overall")
+  expect ranking(tab)[3] == "L Bronze match"
+  tab.click("Show all")
+  expect is_all_in_sight(tab)
+}
+
+test "on a phone, the panel is under the board and nothing spills" {
+  tab = open_tab("/")
+  tab.resize(390, 800)
+  wait(1s)
+  expect tab.bounding_box(css(".side-panel")).y > tab.bounding_box(css(".board")).y
+  expect is_all_in_sight(tab)
+  for name in ["Checks", "Teams", "Times", "Trial"] {
+    tab.click(css("[role=tab]", text: name))
+    expect not tab.overflows_horizontally(css("html, .top, .summary, .content"))
+  }
 }

@@ -3,10 +3,11 @@ import icons { Icon }
 import ./commands
 import ./desk
 import ./files { OpenDialog }
+import ./help { Help }
 import ./panel/fields { NameField }
 import ./programme { Programme }
 
-type Popup = programme | open
+type Popup = programme | open | help
 
 var popup: Popup? = none
 
@@ -45,10 +46,14 @@ pub view TopBar() {
     <button class="ghost" aria-label="Download" on.click={files.save()}>
       <Icon name={icons.download}/><span class="wide-only">"Download"</span>
     </button>
+    <button class="ghost icon" aria-label="Help" data-tip="Help" on.click={@popup = :help}>
+      <Icon name={icons.circle_question_mark}/>
+    </button>
   </header>
   match @popup {
     none => {}
     some(:programme) => <Programme on.close={@popup = none}/>
+    some(:help) => <Help on.close={@popup = none}/>
     some(:open) => <OpenDialog on.close={@popup = none}/>
   }
 }

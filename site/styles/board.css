@@ -233,3 +233,8 @@
 .crossing path { fill: none; stroke: var(--hue); stroke-width: 0.8; opacity: 0.28 }
 .crossing .taken { stroke-width: 1.5; opacity: 0.7 }
 .crossing .taken.lit { stroke-width: 3; opacity: 1 }
+
+@media (width < 640px) {
+  .hint:not(.holding) { display: none }
+  .hint.holding { inset: auto 0.5rem 0.5rem; z-index: 2; font-size: 0.85rem }
+}

@@ -21,15 +21,17 @@ pub view Board() {
   <section class="frame" aria-label="Diagram">
     <div
       class="board"
-      role="presentation"
+      role="application"
+      aria-label="Board. The arrow keys pan it, and plus and minus zoom."
+      tabindex="0"
+      on.keydown={camera.press_key(event)}
       on.mount={watch_size(element)}
       class.wiring={hand.wire is not none}
       on.pointerdown={hand.press(event)}
       on.pointermove={hand.move(event)}
-      on.pointerup={hand.lift(event)}
+      on.pointerup={if hand.lift(event) and event.target_is_self { commands.run(:let_go) }}
       on.pointercancel={hand.interrupt(event)}
       on.pointerleave={hand.leave()}
-      on.click={if hand.is_click(event) and event.target_is_self { commands.run(:let_go) }}
       on.wheel.prevent={camera.follow(gestures.wheel(event))}
     >
       <Sheet/>

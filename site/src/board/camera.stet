@@ -4,6 +4,9 @@ import ../desk
 import ./layout { Layout, Point }
 
 const margin = 20.0
+
+// The hint and the zoom buttons are along the bottom.
+const bottom_margin = 48.0
 const max_fitted_scale = 1.2
 const max_scale = 2.5
 
@@ -20,7 +23,7 @@ pub live can_zoom_out = @chosen is not none
 
 fn fit(layout: Layout, frame_width: F64, frame_height: F64) -> Placement {
   (width, height) = (F64(layout.width()), F64(layout.height()))
-  room = min((frame_width - 2.0 * margin) / width, (frame_height - 2.0 * margin) / height)
+  room = min((frame_width - 2.0 * margin) / width, (frame_height - margin - bottom_margin) / height)
   scale = room.clamp(0.05, max_fitted_scale)
   Placement { x: (frame_width - width * scale) / 2.0, y: margin, scale }
 }
@@ -31,6 +34,12 @@ pub fn follow(motion: Motion) {
   var moved = @placement
   moved.follow(motion, min_scale: min(@fitted.scale, 0.5), max_scale: max_scale)
   @chosen = moved
+}
+
+pub fn press_key(event: KeyEvent) {
+  motion = gestures.key(event, @frame.0, @frame.1) else return
+  event.prevent_default()
+  if motion.scale == 1.0 { follow(motion) } else { zoom(motion.scale) }
 }
 
 pub fn show_all() { @chosen = none }

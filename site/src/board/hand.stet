@@ -65,14 +65,16 @@ pub fn move(event: PointerEvent) {
   if @grip is none { camera.follow(motion) } else { @picked = none }
 }
 
-pub fn lift(event: PointerEvent) {
-  @pointers.lift(event)
+// Returns whether it was a tap or a click.
+pub fn lift(event: PointerEvent) -> Bool {
+  is_tap = @pointers.lift(event)
   if @dragged is some(piece) and is_inside(event) {
     drop(piece, camera.point_under(event.x, event.y))
   }
 
   @grip = none
   if event.touch { @pointer = none }
+  is_tap
 }
 
 fn is_inside(event: PointerEvent) -> Bool {

@@ -96,3 +96,16 @@ test "a wire that's clicked says where it goes, and can be cut" {
   tab.press("delete")
   expect slots(tab, "Semi-final 1") == ["Empty", "W Quarter 3"]
 }
+
+test "a click on the background lets go of a wire, but a pan doesn't" {
+  tab = open_tab("/")
+  tab.click("Loser of Bronze match")
+  tab.point_at(css(".board"), 60.0, 580.0)
+  tab.pointer_down()
+  tab.point_at(css(".board"), 60.0, 560.0)
+  tab.pointer_up()
+  expect tab.count(css(".wiring")) == 1
+  tab.pointer_down()
+  tab.pointer_up()
+  expect tab.count(css(".wiring")) == 0
+}
