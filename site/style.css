@@ -54,6 +54,7 @@
 
 dialog.programme { width: min(56rem, 100vw - 1.5rem); max-width: none }
 .programme .tools { margin-block: 0.75rem }
+.programme .tight :is(th, td) { padding-inline: 0.75rem }
 
 @media print {
   .programme .tools { display: none }

@@ -21,10 +21,11 @@
     light-dark(#f0f4f9, #12161d);
 }
 
-.sheet { position: absolute; transform-origin: 0 0; font-size: 15px; line-height: 1.2 }
+.sheet { --edge: light-dark(#c5cfde, #3a4454); position: absolute; transform-origin: 0 0; font-size: 15px; line-height: 1.2 }
 
 .heading { position: absolute; top: 4px; display: flex; align-items: center; gap: 3px; min-width: 200px; height: 30px; white-space: nowrap }
-.heading h2 { margin: 0; font-size: 15px; color: var(--muted-foreground) }
+.heading:has(h2) { min-width: 164px }
+.heading h2 { margin: 0 auto 0 0; font-size: 15px }
 
 /* Cards */
 
@@ -32,7 +33,7 @@
   position: absolute;
   border-radius: 8px;
   background: var(--card);
-  box-shadow: 0 0 0 1px light-dark(#c5cfde, #3a4454), 0 2px 5px #10203a18;
+  box-shadow: 0 0 0 1px var(--edge), 0 2px 5px #10203a18;
 }
 
 .stage { display: grid; grid-template: 30px auto / minmax(0, 1fr) 18px 38px; width: 200px }
@@ -159,6 +160,7 @@
 .faded .wire:not(.lit) { opacity: 0.16 }
 .wire.lit .line { stroke-width: 3.5 }
 .wire.short .line { stroke: var(--destructive); stroke-width: 3 }
+.stage:has(.flag) { box-shadow: 0 0 0 2px #ffc94d }
 .stage.lit { box-shadow: 0 0 0 2.5px var(--ring), 0 4px 14px #10203a40 }
 
 .rest rect { fill: var(--card); stroke: var(--input) }
@@ -189,7 +191,8 @@
 .heading > button { min-height: 0; height: 26px; gap: 1px; font-size: 13px }
 .heading > .round { margin-right: auto; padding: 0 2px; font-size: 15px; font-weight: 700 }
 .heading > .round svg { width: 13px; height: 13px }
-.heading > .add { padding: 0 5px; color: var(--primary-text) }
+.heading > .add { padding: 0 4px; border: 1px solid var(--edge); color: var(--primary-text); background: var(--card) }
+.heading > .add:hover { background: var(--selected) }
 
 .vacant {
   position: absolute;
@@ -198,7 +201,7 @@
   width: 200px;
   margin: 0;
   padding: 24px 16px;
-  border: 2px dashed light-dark(#c5cfde, #3a4454);
+  border: 2px dashed var(--edge);
   border-radius: 8px;
   text-align: center;
   color: var(--muted-foreground);
@@ -230,6 +233,7 @@
 /* Trial results */
 
 .seat b { flex: none; font-variant-numeric: tabular-nums }
+.stage:not([data-hue="0"]) .seat b::after { content: " p"; font-size: 12px; font-weight: 400 }
 .crossing path { fill: none; stroke: var(--hue); stroke-width: 0.8; opacity: 0.28 }
 .crossing .taken { stroke-width: 1.5; opacity: 0.7 }
 .crossing .taken.lit { stroke-width: 3; opacity: 1 }

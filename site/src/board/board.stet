@@ -7,7 +7,7 @@ import ./camera
 import ./cards { CardInHand, RankCard, StageCard }
 import ./hand
 import ./hint { Hint }
-import ./rounds { RoundHeading }
+import ./rounds { RankingHeading, RoundHeading }
 import ./wires { LooseWire, Wires }
 
 fn watch_size(element: HTMLElement) {
@@ -57,7 +57,7 @@ view Sheet() {
     <Wires/>
     for round in 1..=camera.layout.rounds { <RoundHeading round={round}/> }
     for id, card in camera.layout.cards { <StageCard id={id} card={card}/> }
-    <div class="heading" style.left="{camera.layout.ranking_x()}px"><h2>"Final ranking"</h2></div>
+    <RankingHeading/>
     for index in 0..camera.layout.rank_count { <RankCard index={index}/> }
     <LooseWire/>
     <CardInHand/>

@@ -9,13 +9,7 @@ pub view RoundHeading(round: Round) {
   live is_full = desk.current.rounds == max_rounds
   live is_empty = desk.plan.stages.all((_, stage) => stage.round != round)
 
-  // A press that reached the board would start to pan it, and the button would lose its click.
-  <div
-    class="heading"
-    role="presentation"
-    style.left="{column_x(round)}px"
-    on.pointerdown={event.stop_propagation()}
-  >
+  <Heading round={round}>
     <Menu class="ghost round">
       view label() { "Round {round}" <Icon name={icons.chevron_down}/> }
       <MenuItem disabled={@is_full} on.click={desk.change(:add_round(round - 1))}>
@@ -45,7 +39,7 @@ pub view RoundHeading(round: Round) {
     >
       "+ Match"
     </button>
-  </div>
+  </Heading>
   if @is_empty {
     <p class="vacant" style.left="{column_x(round)}px">
       if round == 1 {
@@ -55,4 +49,32 @@ pub view RoundHeading(round: Round) {
       }
     </p>
   }
+}
+
+pub view RankingHeading() {
+  live last = desk.current.rounds
+
+  <Heading round={@last + 1}>
+    <h2>"Ranking"</h2>
+    <button
+      class="add"
+      aria-label="Add a last round"
+      disabled={@last == max_rounds}
+      on.click={desk.change(:add_round(@last))}
+    >
+      "+ Round"
+    </button>
+  </Heading>
+}
+
+// A press that reached the board would start to pan it, and the button would lose its click.
+view Heading(round: Int, children: view()) {
+  <div
+    class="heading"
+    role="presentation"
+    style.left="{column_x(round)}px"
+    on.pointerdown={event.stop_propagation()}
+  >
+    children()
+  </div>
 }

@@ -33,4 +33,6 @@ test "a round is added, and removed while it's empty" {
   tab.click("Round 2")
   tab.click("Remove this empty round")
   expect tab.count(css(".vacant")) == 0 and not tab.is_visible("Round 5")
+  tab.click("Add a last round")
+  expect tab.bounding_box(css(".vacant")).x > left_of(tab, "Final")
 }

@@ -28,11 +28,13 @@ pub view Checks() {
       "Everyone gets at least {wanted}, whatever the results."
     }
   </Check>
-  <Check title="No early rematches" findings={desk.report.rematches}>
-    if desk.report.rematches.is_empty() {
-      "Group rivals can't meet again before the games for final places."
-    } else {
+  <Check title="No early rematches" findings={desk.report.rematches} is_waiting={@stranded > 0}>
+    if not desk.report.rematches.is_empty() {
       "Drop a wire on a taken slot to swap the two."
+    } else if @stranded > 0 {
+      "There are none so far. Finish the paths to be sure."
+    } else {
+      "Group rivals can't meet again before the games for final places."
     }
   </Check>
   <Check
