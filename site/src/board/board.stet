@@ -29,7 +29,7 @@ pub view Board() {
       class.wiring={hand.wire is not none}
       on.pointerdown={hand.press(event)}
       on.pointermove={hand.move(event)}
-      on.pointerup={if hand.lift(event) and event.target_is_self { commands.run(:let_go) }}
+      on.pointerup={if hand.lift(event) { commands.run(:let_go) }}
       on.pointercancel={hand.interrupt(event)}
       on.pointerleave={hand.leave()}
       on.wheel.prevent={camera.follow(gestures.wheel(event))}

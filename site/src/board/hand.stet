@@ -14,6 +14,7 @@ var pointers = gestures.Pointers.new()
 
 // What the pointer went down on, and whether it has moved since.
 var grip: Grip? = none
+var began_on_background = false
 var has_moved = false
 
 // A wire that was picked up by a click, and is waiting for a second.
@@ -53,6 +54,7 @@ pub fn grab(event: PointerEvent, piece: Grip) {
 pub fn press(event: PointerEvent) {
   if event.button == 2 { return }
   @pointers.press(event)
+  @began_on_background = event.target_is_self
 
   // A second finger turns the gesture into a pinch.
   if @pointers.count() > 1 { @grip = none } else { @has_moved = false }
@@ -65,7 +67,7 @@ pub fn move(event: PointerEvent) {
   if @grip is none { camera.follow(motion) } else { @picked = none }
 }
 
-// Returns whether it was a tap or a click.
+// Returns whether it was a tap or a click on the background.
 pub fn lift(event: PointerEvent) -> Bool {
   is_tap = @pointers.lift(event)
   if @dragged is some(piece) and is_inside(event) {
@@ -74,7 +76,7 @@ pub fn lift(event: PointerEvent) -> Bool {
 
   @grip = none
   if event.touch { @pointer = none }
-  is_tap
+  is_tap and @began_on_background
 }
 
 fn is_inside(event: PointerEvent) -> Bool {
