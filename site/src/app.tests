@@ -1,5 +1,5 @@
 import test_tabs { BrowserTab, css, open_tab, wait }
-import ./helpers { ranking }
+import ./helpers { ranking, summary }
 
 with test_tabs
 
@@ -59,4 +59,34 @@ test "on a phone, the panel is under the board and nothing spills" {
     tab.click(css("[role=tab]", text: name))
     expect not tab.overflows_horizontally(css("html, .top, .summary, .content"))
   }
+}
+
+test "random clicking and typing never breaks the page" {
+  set_time_limit(180s)
+  open_tab("/").run_random_steps(80)
+}
+
+test "the largest tournament can be drawn, timed and played" {
+  set_time_limit(180s)
+  tab = open_tab("/")
+  tab.click("New or open")
+  tab.click("An empty board")
+  tab.click(css("[role=tab]", text: "Teams"))
+  tab.focus("New teams, one to a line")
+  tab.paste("New teams, one to a line", List.filled_by(50, at => "Hold {at}").join("\n"))
+  tab.click("Add 50 teams")
+  for name in ["A", "B", "C", "D"] {
+    tab.click("Add a group to round 1")
+    tab.click("Edit Group {name}")
+    tab.type("Size", "16 teams")
+  }
+
+  tab.click("Back")
+  tab.click(css("[role=tab]", text: "Times"))
+  tab.type("Courts", "12")
+  tab.click("Fill in times")
+  tab.click(css("[role=tab]", text: "Trial"))
+  tab.click("Play it out")
+  expect summary(tab)[..3] == ["64", "480", "15"] and tab.count(css(".taken")) == 64
+  expect summary(tab)[3].starts_with("Day 2")
 }

@@ -1,3 +1,7 @@
+import json
+import random
+import ./findings
+import ./loose_ends
 import ./samples { book, id_of }
 
 test "a wire that's dropped on a taken slot trades ends with the one that's there" {
@@ -68,4 +72,64 @@ test "a round is added between two others, and removed only while it's empty" {
 test "removing a match takes its four wires and no others" {
   cup = Tournament("Cup", :knockout)
   expect apply(cup, :remove_stage(5)).plan.wires.size == cup.plan.wires.size - 4
+}
+
+// Some of these name things that aren't there, as an edit from a stale tab could.
+fn random_edit(edit rng: random.Rng, cup: Tournament) -> Edit {
+  from = rng.choice(loose_ends.sources(cup.plan)) else Source.team(1)
+  to = rng.choice(loose_ends.targets(cup.plan)) else Target.rank(0)
+  game = Game {
+    stage: rng.between(1, 13),
+    pairing: stage.Pairing { home: 0, away: rng.between(1, 2) },
+  }
+
+  round: Round = rng.between(1, 4)
+  match rng.below(20) {
+    0 => :cut(from)
+    1 => :add_match(round)
+    2 => :add_group(round)
+    3 => :resize_stage(game.stage, rng.between(2, 5))
+    4 => :move_stage(game.stage, round, rng.below(5))
+    5 => :remove_stage(game.stage)
+    6 => :add_round(round - 1)
+    7 => :remove_round(round)
+    8 => :add_teams(["Team {rng.below(4)}"])
+    9 => :remove_team(rng.between(1, 9))
+    10 => :fill_times
+    11 => :play_out(rng.below(100), rng.chance(0.5))
+    12 => :book(game, none)
+    13..=15 => :book(game, Booking { start: rng.between(540, 720), court: 1 })
+    else => :wire(from, to)
+  }
+}
+
+// Follows every path, and expects each game on it to start later than those of earlier stages.
+fn expect_forward(plan: Plan, from: Source, round: Int, latest: Int) {
+  some(:seat(id, seat)) = plan.wires.get(from) else return
+  next = plan.stages[id]
+  expect next.round > round
+  expect next.bookings.all((game, booking) => not game.has(seat) or booking.start > latest)
+  latest_here = next.bookings.values().map(booking => Int(booking.start)).max() else latest
+  for place in plan.places(id) {
+    expect_forward(plan, place, next.round, max(latest, latest_here))
+  }
+}
+
+test "after any edits, paths run forward, the checks work, and it can be saved" (seed: u32) {
+  set_time_limit(120s)
+  var rng = random.new(seed), cup = Tournament("Cup", :knockout)
+  for _ in 0..30 {
+    cup = apply(cup, random_edit(edit rng, cup)) catch _ { continue }
+    for id, _ in cup.plan.stages {
+      latest = rest.last_start(cup.plan.stages[id]).map(start => Int(start)) else -1
+      for place in cup.plan.places(id) {
+        expect_forward(cup.plan, place, cup.plan.stages[id].round, latest)
+      }
+    }
+  }
+
+  is_whole = cup.plan.wires.size == loose_ends.targets(cup.plan).size
+  expect findings.report(cup.plan, cup.settings).paths.is_empty() == is_whole
+  expect trial.run(cup.plan).table.size <= cup.plan.teams.size
+  expect tournament.from_text(json.encode(cup)) == cup
 }
