@@ -32,10 +32,16 @@ pub live wire = if @wire_in_hand is some(from) and desk.plan.has_source(from) {
   none
 }
 
-pub live aimed_at = if @wire is not none and @pointer is some(point) {
-  camera.layout.target_at(point)
+pub live aimed_at = if @wire is some(from) and @pointer is some(point) {
+  landing(from, point)
 } else {
   none
+}
+
+// A wire's own card isn't a target, or a click that slipped would be refused as a loop.
+fn landing(from: Source, point: Point) -> Target? {
+  to = try camera.layout.target_at(point)
+  if from is :place(first, _) and to is :seat(second, _) and first == second { none } else { to }
 }
 
 pub live is_dragging = @dragged is not none
@@ -110,7 +116,7 @@ pub fn plug_in(to: Target) {
 
 fn drop(piece: Grip, point: Point) {
   match piece {
-    :wire(from) => if camera.layout.target_at(point) is some(to) { connect(from, to) }
+    :wire(from) => if landing(from, point) is some(to) { connect(from, to) }
     :card(id) => {
       gap = camera.layout.gap_at(point, id)
       desk.change(:move_stage(id, gap.round, gap.row))

@@ -57,7 +57,8 @@ test "a drag that's ended by Escape, or over nothing, changes nothing" {
   tab.press("escape")
   tab.pointer_up()
   tab.drag("Winner of Final", css(".top h1"))
-  expect tab.is_disabled("Undo") and tab.count(css(".wiring")) == 0
+  tab.drag("Winner of Final", "Loser of Final")
+  expect tab.is_disabled("Undo") and tab.count(css(".wiring")) == 0 and toast(tab) == ""
 }
 
 test "a finger draws a wire, unless it's interrupted or a second finger joins it" {
