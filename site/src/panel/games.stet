@@ -86,40 +86,30 @@ view Scoreline(game: Game, home: Str, away: Str) {
   </div>
 }
 
+// The day can be chosen before there's a time. Otherwise a game that follows one on the second day
+// could never be given a time, since any time on the first would run backward.
 view When(game: Game, name: Str) {
+  var chosen_day = 0
+
   live booking = game.booking(desk.plan)
-  live day = (@booking?.start else 0) / minutes_a_day
+  live day = if @booking is some(now) { now.start / minutes_a_day } else { @chosen_day }
   live time: TimeOfDay? = @booking.map(it => it.start % minutes_a_day)
 
   fn book(wanted: Booking?) { desk.change(:book(game, wanted)) }
 
-  fn set_time(wanted: TimeOfDay?) {
-    clock = wanted else return book(none)
-    start = @day * minutes_a_day + clock
-    book(Booking {
-      start,
-      court: @booking?.court else timetable.free_court(desk.plan, desk.settings, start),
-    })
+  fn set_start(new_day: Int, new_time: TimeOfDay?) {
+    @chosen_day = new_day
+    start = new_day * minutes_a_day + (new_time else return book(none))
+    book(Booking { start, court: @booking?.court else timetable.free_court(desk.plan, desk.settings, start) })
   }
 
   <div class="when">
-    <TimeField aria-label="Time of {name}" time={@time} on.set={set_time(value)}/>
+    <TimeField aria-label="Time of {name}" time={@time} on.set={set_start(@day, value)}/>
+    <select aria-label="Day of {name}" value={@day} on.change={set_start(value, @time)}>
+      for index in 0..max_days { <option value="{index}">"Day {index + 1}"</option> }
+    </select>
     if @booking is some(now) {
-      <select
-        aria-label="Day of {name}"
-        value={@day}
-        on.change={book(Booking {
-          ..now,
-          start: value * minutes_a_day + now.start % minutes_a_day,
-        })}
-      >
-        for index in 0..max_days { <option value="{index}">"Day {index + 1}"</option> }
-      </select>
-      <select
-        aria-label="Court of {name}"
-        value={now.court}
-        on.change={book(Booking { ..now, court: value })}
-      >
+      <select aria-label="Court of {name}" value={now.court} on.change={book(Booking { ..now, court: value })}>
         for court in 1..=max_courts { <option value="{court}">"Court {court}"</option> }
       </select>
     }

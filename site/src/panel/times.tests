@@ -79,3 +79,17 @@ test "times are filled in, cleared, or refused if they can't fit" {
   tab.click(css("[role=tab]", text: "Checks"))
   expect tab.is_visible("Add times to have the breaks checked.") and findings(tab).size == 4
 }
+
+test "a new match that follows one on the second day can be given a time, and gets a free court" {
+  tab = open_tab("/")
+  tab.click("Edit Final")
+  tab.type("Day of Winner of Semi-final 1 – Winner of Semi-final 2", "Day 2")
+  tab.click("Add a last round")
+  tab.click("Add a match to round 5")
+  tab.drag("Winner of Final", "Match 1, slot 1")
+  tab.click("Edit Match 1")
+  tab.type("Day of Winner of Final – Slot 2", "Day 2")
+  enter(tab, "Time of Winner of Final – Slot 2", "16:40")
+  expect rest_on(tab, "Winner of Final") == ["-15′"]
+    and tab.value("Court of Winner of Final – Slot 2") == "2"
+}
