@@ -21,7 +21,7 @@
     light-dark(#f0f4f9, #12161d);
 }
 
-.sheet { --edge: light-dark(#c5cfde, #3a4454); position: absolute; transform-origin: 0 0; font-size: 15px; line-height: 1.2 }
+.sheet { --edge: light-dark(#c5cfde, #3a4454); position: absolute; transform-origin: 0 0; font-size: 15px; line-height: 1.2; print-color-adjust: exact }
 
 .heading { position: absolute; top: 4px; display: flex; align-items: center; gap: 3px; min-width: 200px; height: 30px; white-space: nowrap }
 .heading:has(h2) { min-width: 164px }
@@ -241,4 +241,8 @@
 @media (width < 640px) {
   .hint:not(.holding) { display: none }
   .hint.holding { inset: auto 0.5rem 0.5rem; z-index: 2; font-size: 0.85rem }
+}
+
+@media print {
+  .hint, .heading > .add { display: none }
 }

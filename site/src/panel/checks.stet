@@ -10,28 +10,29 @@ import ./finding_text
 
 pub view Checks() {
   live stranded = desk.plan.teams.count((id, _) => desk.outlooks[:team(id)].can_get_stuck)
+  live is_unfinished = not desk.report.paths.is_empty()
 
   <Check title="Every team has a path" findings={desk.report.paths}>
     if @stranded > 0 {
       "{@stranded} of {desk.plan.teams.size} teams could end up without a final place."
-    } else if desk.report.paths.is_empty() {
+    } else if not @is_unfinished {
       "Every place, winner and loser leads to exactly one slot or final place."
     }
   </Check>
-  <Check title="Enough games" findings={desk.report.games} is_waiting={@stranded > 0}>
+  <Check title="Enough games" findings={desk.report.games} is_waiting={@is_unfinished}>
     wanted = words.games(desk.settings.games_wanted, desk.settings.games_wanted)
     if not desk.report.games.is_empty() {
       "Everyone should get at least {wanted}."
-    } else if @stranded > 0 {
+    } else if @is_unfinished {
       "Everyone should get at least {wanted}. Finish the paths to be sure."
     } else {
       "Everyone gets at least {wanted}, whatever the results."
     }
   </Check>
-  <Check title="No early rematches" findings={desk.report.rematches} is_waiting={@stranded > 0}>
+  <Check title="No early rematches" findings={desk.report.rematches} is_waiting={@is_unfinished}>
     if not desk.report.rematches.is_empty() {
       "Drop a wire on a taken slot to swap the two."
-    } else if @stranded > 0 {
+    } else if @is_unfinished {
       "There are none so far. Finish the paths to be sure."
     } else {
       "Group rivals can't meet again before the games for final places."

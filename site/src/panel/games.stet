@@ -100,7 +100,10 @@ view When(game: Game, name: Str) {
   fn set_start(new_day: Int, new_time: TimeOfDay?) {
     @chosen_day = new_day
     start = new_day * minutes_a_day + (new_time else return book(none))
-    book(Booking { start, court: @booking?.court else timetable.free_court(desk.plan, desk.settings, start) })
+    book(Booking {
+      start,
+      court: @booking?.court else timetable.free_court(desk.plan, desk.settings, start),
+    })
   }
 
   <div class="when">
@@ -109,7 +112,11 @@ view When(game: Game, name: Str) {
       for index in 0..max_days { <option value="{index}">"Day {index + 1}"</option> }
     </select>
     if @booking is some(now) {
-      <select aria-label="Court of {name}" value={now.court} on.change={book(Booking { ..now, court: value })}>
+      <select
+        aria-label="Court of {name}"
+        value={now.court}
+        on.change={book(Booking { ..now, court: value })}
+      >
         for court in 1..=max_courts { <option value="{court}">"Court {court}"</option> }
       </select>
     }

@@ -26,7 +26,7 @@ pub data Score is Json { home: Goals, away: Goals }
 pub type Stage {
   pub name: Text,
   pub round: Round,
-  pub row: Int = 0,  // The stages of a round are drawn in this order.
+  pub row: Size = 0,  // The stages of a round are drawn in this order.
   pub readonly size: SeatCount,
   pub readonly bookings: Map<Pairing, Booking> = Map(),
   pub readonly scores: Map<Pairing, Score> = Map(),
@@ -36,7 +36,7 @@ pub type Stage {
 
 pub Stage is Json
 
-pub fn Stage.new(name: Str, size: SeatCount, round: Round, row: Int = 0) -> Stage {
+pub fn Stage.new(name: Str, size: SeatCount, round: Round, row: Size = 0) -> Stage {
   Stage { name, size, round, row }
 }
 

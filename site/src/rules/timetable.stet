@@ -17,7 +17,12 @@ pub fn games(plan: Plan) -> List<Game> {
   last_round = plan.stages.values().map(stage => stage.round).max()
   var keyed = List<((Int, Int, Int), Game)>()
   for id, stage in plan.stages {
-    row = if stage.round == last_round and stage.is_match() { -stage.row } else { stage.row }
+    row = if stage.round == last_round and stage.is_match() {
+      -Int(stage.row)
+    } else {
+      Int(stage.row)
+    }
+
     for leg, pairings in stage.legs() {
       for pairing in pairings {
         keyed.push(((stage.round, leg, row), Game { stage: id, pairing }))
