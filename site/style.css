@@ -62,10 +62,11 @@ dialog.programme { width: min(56rem, 100vw - 1.5rem); max-width: none }
 
 dialog.open-dialog { width: min(34rem, 100vw - 1.5rem) }
 .formats { display: grid; grid-template-columns: repeat(auto-fit, minmax(13rem, 1fr)); gap: 0.6rem; margin-block: 1rem }
-.formats button { display: grid; gap: 0.15rem; padding: 0.8rem; border: 1px solid var(--input); border-radius: 8px; text-align: start }
+.formats button { display: grid; justify-content: start; gap: 0.15rem; padding: 0.8rem; border: 1px solid var(--input); border-radius: 8px; text-align: start }
 .formats button:hover { border-color: var(--ring); background: var(--selected) }
 
 dialog.help { width: min(40rem, 100vw - 1.5rem) }
+.help ol { display: grid; gap: 0.5rem; padding-left: 1.25rem }
 
 @media (width < 1000px) {
   .top h1 span { position: absolute; width: 1px; height: 1px; overflow: hidden; clip-path: inset(50%) }

@@ -33,7 +33,12 @@ pub live can_undo = @history.can_undo()
 pub live can_redo = @history.can_redo()
 
 // The team that the trial results have brought to a seat or a rank.
-pub fn team_at(target: Target) -> TeamId? { @trial.riders.get(try @feeders.get(target)) }
+pub fn team_at(target: Target) -> TeamId? {
+  match target {
+    :seat(_, _) => @trial.riders.get(try @feeders.get(target))
+    :rank(rank) => @trial.table.get(rank)
+  }
+}
 
 // A seat goes by its team, once that's known.
 pub fn slot_name(id: StageId, seat: Int) -> Text {

@@ -13,7 +13,7 @@ pub view Help(on.close) {
       </li>
       <li>
         <b>"Wire. "</b>
-        "Drag from a place, a winner or a loser to a later slot or to the final ranking, or click one and then the other. Dropping on a taken slot swaps the two, for teams too."
+        "Drag from a place, a winner or a loser to a later slot or to the final ranking, or click one and then the other. Dropping on a taken slot swaps the two if it can, and teams are swapped in the same way."
       </li>
       <li>
         <b>"Check. "</b>

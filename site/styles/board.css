@@ -161,7 +161,7 @@
 .wire.lit .line { stroke-width: 3.5 }
 .wire.short .line { stroke: var(--destructive); stroke-width: 3 }
 .stage:has(.flag) { box-shadow: 0 0 0 2px #ffc94d }
-.stage.lit { box-shadow: 0 0 0 2.5px var(--ring), 0 4px 14px #10203a40 }
+.stage.lit, .rank.lit { box-shadow: 0 0 0 2.5px var(--ring), 0 4px 14px #10203a40 }
 
 .rest rect { fill: var(--card); stroke: var(--input) }
 .rest text { font-size: 12.5px; font-weight: 600; text-anchor: middle; dominant-baseline: central; fill: var(--foreground) }

@@ -41,6 +41,7 @@
 .field-grid { display: grid; grid-template-columns: repeat(2, minmax(0, 1fr)); gap: 0.6rem; align-items: end }
 .field-grid input, .field-grid select { width: 100%; min-width: 0 }
 .wiring-list label { display: grid; grid-template-columns: 3.6rem minmax(0, 1fr); align-items: center }
+.wiring-list label > *, .inline-field > * { grid-column: auto }
 select.loose { border-color: var(--destructive); color: var(--destructive) }
 
 /* Teams */

@@ -98,16 +98,19 @@ fn tally(target: Target) -> Int? {
   if stage.is_match() { line.scored } else { line.points }
 }
 
+// With no wire in hand, a seat opens its card, or in the Trial tab wins its match. A rank follows
+// its team, or picks up its wire if it has no team yet.
 fn press_seat(target: Target) {
   if hand.wire is not none { return hand.plug_in(target) }
   match target {
-    :seat(id, seat)
-        if focus.tab == :trial and desk.plan.stages[id].is_match() and desk.has_all_teams(id) => {
-      desk.change(
-        :score(Game { stage: id, pairing: only_game }, trial.win_for(desk.plan.stages[id], seat))
-      )
+    :seat(id, seat) => {
+      stage = desk.plan.stages[id]
+      if focus.tab != :trial or not stage.is_match() or not desk.has_all_teams(id) {
+        return open(id)
+      }
+
+      desk.change(:score(Game { stage: id, pairing: only_game }, trial.win_for(stage, seat)))
     }
-    :seat(id, _) => open(id)
     :rank(_) => if desk.team_at(target) is some(team) {
       focus.toggle(:team(team))
     } else if desk.feeders.get(target) is some(from) {
@@ -135,6 +138,7 @@ pub view RankCard(index: Int) {
 
   <div
     class="rank"
+    class.lit={focus.subject is :finding(:empty_ranks(ranks)) and ranks.has(index)}
     data-rank={index + 1}
     style.left="{@end.x}px"
     style.top="{@end.y - rank_height / 2}px"

@@ -1,5 +1,6 @@
 // The list of checks. Choosing a finding shows it on the board.
 import icons { Icon }
+import ../board/camera
 import ../board/hand
 import ../desk
 import ../focus
@@ -108,6 +109,7 @@ view Findings(findings: [Finding]) {
 // A loose end is also picked up, so that the next click can mend it.
 fn show(finding: Finding) {
   hand.let_go()
+  camera.show_all()
   focus.toggle(:finding(finding))
   match focus.subject {
     :finding(:dangling(stage, places)) => hand.pick_up(:place(stage, places[0]))

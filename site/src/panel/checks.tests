@@ -45,3 +45,24 @@ test "choosing a rematch lights the ways to it, until it's mended" {
   expect tab.count(css(".flag")) == 0 and tab.count(css(".wire.lit")) == 0
   expect not findings(tab).has(semi_rematch)
 }
+
+test "choosing a finding brings what it's about into sight, and marks it" {
+  tab = open_tab("/")
+  tab.click("Zoom in")
+  tab.click("Nothing leads to 4th overall.")
+  expect tab.texts(css(".rank.lit > b")) == ["4"] and tab.is_disabled("Show all")
+  tab.click(short_rest)
+  expect tab.texts(css(".stage.lit .title b")) == ["5–8 semi 2", "7th place"]
+}
+
+test "rematches for final places are listed apart" {
+  tab = open_tab("/")
+  tab.click("New or open")
+  tab.click("Two groups of seven")
+  tab.click("Rematches for final places (2)")
+  expect findings(tab) == []
+    and tab.texts(css(".late li")) == [
+      "Rivals from Group A or Group B could meet again in Final.",
+      "Rivals from Group A or Group B could meet again in Bronze match.",
+    ]
+}

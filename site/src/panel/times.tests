@@ -93,3 +93,12 @@ test "a new match that follows one on the second day can be given a time, and ge
   expect rest_on(tab, "Winner of Final") == ["-15′"]
     and tab.value("Court of Winner of Final – Slot 2") == "2"
 }
+
+test "a team that plays twice running in its group is found" {
+  tab = open_tab("/")
+  tab.click("Edit Group C")
+  enter(tab, "Time of Aars – Sæby", "10:00")
+  tab.type("Court of Aars – Sæby", "Court 3")
+  tab.click("Back")
+  expect time_findings(tab)[1..] == ["Sæby gets 5 min of rest between games in Group C."]
+}

@@ -20,7 +20,7 @@ fn add_mistakes(edit cup: Tournament) {
 
   // The 7th place match is too soon after one of the matches that feed it.
   var stages = timetable.with_times(plan, cup.settings) else panic("the example fits in a day")
-  stages[id_of(plan, "7th place")].book(only_game, Booking { start: 15 * 60, court: 4 })
+  stages[id_of(plan, "7th place")].book(only_game, Booking { start: 15 * 60, court: 3 })
   plan.set_stages(stages)
 
   // The bronze match's loser goes nowhere.
