@@ -87,3 +87,26 @@ spec fn games_along(plan: Plan, steps: [Source]) -> Int {
   stage = plan.stages.get(id) else return 0
   stage.size - 1 + games_along(plan, steps[1..])
 }
+
+// Whatever the results, a team is never sent back to a round that it has already played in.
+pub proof fn nobody_goes_back(plan: Plan, from: Source, steps: [Source]) {
+  require is_route(plan, from, steps)
+  claim every j in 0..steps.size {
+    every i in 0..j { round_of(plan, steps[i]) < round_of(plan, steps[j]) }
+  }
+
+  if steps.size > 1 { nobody_goes_back(plan, steps[1], steps[1..]) }
+}
+
+// Once nothing dangles, every team gets a final rank, whatever the results.
+pub proof fn nobody_is_stranded(plan: Plan, from: Source, steps: [Source]) {
+  require plan.has_source(from) and is_route(plan, from, steps)
+  require every source: Source { plan.wires.has(source) or not plan.has_source(source) }
+  claim plan.wires.get(steps[steps.size - 1]) is some(:rank(_))
+
+  if steps.size > 1 { nobody_is_stranded(plan, steps[1], steps[1..]) }
+}
+
+spec fn round_of(plan: Plan, step: Source) -> Int {
+  if step is :place(id, _) and plan.stages.get(id) is some(stage) { stage.round } else { 0 }
+}
