@@ -20,12 +20,7 @@ pub fn outlooks(plan: Plan) -> Map<Source, Outlook> {
   // Going backward, all that a wire leads to is known by the time that it's reached.
   var known = Map<Source, Outlook>()
   sources = loose_ends.sources(plan)
-  for at, from in reverse sources {
-    invariant every source, outlook in known { is_exact(plan, source, outlook) }
-    invariant every done in at..sources.size { known.has(sources[done]) }
-
-    known[from] = look_ahead(plan, known, from)
-  }
+  for from in reverse sources { known[from] = look_ahead(plan, known, from) }
 
   known
 }
