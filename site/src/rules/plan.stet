@@ -75,6 +75,24 @@ fn runs_forward(stages: Stages, from: Source, to: Target) -> Bool {
   }
 }
 
+// The claim on Plan and the code that keeps it both call `runs_forward`. This says the harm in
+// other words, so that a slip there would show: no team is due in a game that starts no later than
+// one that decides whether it's in it.
+pub proof fn no_game_feeds_an_earlier_one(
+  plan: Plan,
+  first: StageId,
+  place: Int,
+  second: StageId,
+  seat: Int,
+) {
+  require plan.wires.get(:place(first, place)) == Target.seat(second, seat)
+  claim every _, deciding in plan.stages[first].bookings {
+    every game, next in plan.stages[second].bookings {
+      if game.home == seat or game.away == seat { next.start > deciding.start }
+    }
+  }
+}
+
 fn why_backward(stages: Stages, from: Source, to: Target) -> Refusal {
   (:place(from_id, _), :seat(to_id, _)) = (from, to) else return :gone
   is_later_round = stages[from_id].round < stages[to_id].round

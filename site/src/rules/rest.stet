@@ -30,7 +30,7 @@ pub fn short_wires(plan: Plan, settings: Settings) -> List<Source> {
 spec fn is_rested(before: Stage, after: Stage, seat: Int, settings: Settings) -> Bool {
   every _, played in before.bookings {
     every game, next in after.bookings {
-      if game.has(seat) {
+      if game.home == seat or game.away == seat {
         played.start + settings.game_minutes + settings.rest_minutes <= next.start
       }
     }
