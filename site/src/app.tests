@@ -10,6 +10,8 @@ test "the example is drawn with its teams, its later slots and its wires" {
   expect tab.texts(css("[aria-label='Group E'] .seat"))
     == ["3rd in Group A", "4th in Group B", "3rd in Group C"]
   expect tab.count(css(".wire")) == 49
+  expect tab.count(css(".wire.loser")) == 14
+    and tab.count(css(".wire.loser[data-from^=Loser]")) == 14
 }
 
 fn is_all_in_sight(tab: BrowserTab) -> Bool {

@@ -110,3 +110,13 @@ test "a click on the background lets go of a wire, but a pan doesn't" {
   tab.pointer_up()
   expect tab.count(css(".wiring")) == 0
 }
+
+test "a wire that's dropped on the side panel doesn't land on what's hidden under it" {
+  tab = open_tab("/")
+  tab.click("Zoom in")
+  tab.hover("Loser of Bronze match")
+  tab.pointer_down()
+  tab.point_at("4th overall", 100.0, 10.0)
+  tab.pointer_up()
+  expect tab.is_disabled("Undo")
+}

@@ -66,3 +66,13 @@ test "rematches for final places are listed apart" {
       "Rivals from Group A or Group B could meet again in Bronze match.",
     ]
 }
+
+test "only the teams that could reach a loose end are counted as stranded" {
+  tab = open_tab("/")
+  tab.click("New or open")
+  tab.click("Knockout for every place")
+  tab.click("Loser of Quarter 2")
+  tab.click("Cut wire")
+  expect tab.is_visible("2 of 8 teams could end up without a final place.")
+  expect tab.texts(css(".check.passed")) == []
+}

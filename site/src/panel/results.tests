@@ -84,4 +84,7 @@ test "a drawn match says that it needs a winner" {
   enter_score(tab, finalists[0], finalists[1], 20, 20)
   expect tab.is_visible("A match needs a winner. Add the goals from the shoot-out.")
   expect ranking(tab)[..2] == ["W Final", "L Final"]
+  enter_score(tab, finalists[0], finalists[1], 20, 23)
+  expect tab.texts(css("[aria-label='Final'] .seat b")) == ["20", "23"]
+  expect ranking(tab)[..2] == finalists.reversed()
 }

@@ -43,3 +43,10 @@ test "a match needs a winner" {
   expect finishing_order(played(2, [(0, 1, 8, 8)])) is none
   expect finishing_order(played(2, [(0, 1, 8, 9)])) == [1, 0]
 }
+
+test "goals between level teams count before goal difference in the whole group" {
+  results: [(Int, Int, Goals, Goals)] = [
+    (0, 1, 10, 9), (1, 2, 20, 19), (0, 2, 14, 15), (0, 3, 40, 0), (1, 3, 20, 0), (2, 3, 1, 0),
+  ]
+  expect finishing_order(played(4, results)) == [2, 1, 0, 3]
+}
