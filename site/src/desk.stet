@@ -2,12 +2,12 @@
 import storage
 import extra/undo
 import widgets/toasts
-import ./rules/edits { Edit, Limit }
+import ./rules/edits { Edit }
 import ./rules/example
 import ./rules/findings
 import ./rules/outlook
 import ./rules/plan { Refusal, StageId, Target, TeamId }
-import ./rules/tournament { Tournament, from_text }
+import ./rules/tournament { Limit, Tournament, from_text }
 import ./rules/trial { run }
 import ./words
 

@@ -58,6 +58,20 @@ test "a downloaded tournament opens in another browser, and a damaged one doesn'
   expect ranking(hall)[3] == "L Bronze match" and hall.count(role(:dialog)) == 0
 }
 
+test "saved text with two teams of one name isn't read, but is once they differ" {
+  home = open_tab("/")
+  home.click("Download")
+  saved = home.downloads()[0].text()
+
+  tab = open_blank_tab(browser: "hall")
+  tab.store(:local, "tournament", saved.replace("Hobro", "Skagen"))
+  tab.visit("/")
+  expect slots(tab, "Group A")[..2] == ["Skagen", "Hobro"] and tab.count(css(".alert")) == 1
+  tab.store(:local, "tournament", saved.replace("Hobro", "Viborg"))
+  tab.reload()
+  expect slots(tab, "Group A")[..2] == ["Skagen", "Viborg"] and tab.count(css(".alert")) == 0
+}
+
 test "saved text that can't be read gives the example, and says so" {
   tab = open_blank_tab()
   tab.store(:local, "tournament", "\{oops")

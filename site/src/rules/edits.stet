@@ -6,10 +6,8 @@ import ./rest
 import ./settings { Settings }
 import ./stage { Booking, Round, Score, SeatCount, Stage }
 import ./timetable { Game }
-import ./tournament { Tournament }
+import ./tournament { Limit, Tournament, max_teams }
 import ./trial
-
-const max_teams = 64
 
 pub type Edit =
   | wire(Source, Target)
@@ -36,21 +34,12 @@ pub type Edit =
   | use_format(Format)
   | replace(Tournament)
 
-// Why an edit can't be made, other than a wire that it would turn backward.
-pub table Limit | message: Str {
-  rounds        | "A tournament can have from 1 to 12 rounds."
-  round_in_use  | "Only an empty round can be removed."
-  teams         | "A tournament can have at most 64 teams."
-  same_name     | "Two teams can't have the same name."
-  week          | "The games don't fit in a week. Add courts, or keep the hall open for longer."
-}
-
 pub fn apply(before: Tournament, change: Edit) -> Tournament {
-  claim if succeeds { rest.backward_pair(result.plan) is none }
+  claim if succeeds { tournament.is_sound(result) }
 
   var after = before
   make(edit after, change)
-  if rest.backward_pair(after.plan) is some((from, to)) { fail Refusal.wrong_time(from, to) }
+  after.check_rules()
   after
 }
 
@@ -84,9 +73,6 @@ fn make(edit cup: Tournament, change: Edit) {
       cup = Tournament(cup.name, format, teams: cup.plan.teams.values(), settings: cup.settings)
     :replace(other) => cup = other
   }
-
-  // The round may have been removed in another tab.
-  if cup.plan.stages.any((_, stage) => stage.round > cup.rounds) { fail Refusal.gone }
 }
 
 fn add_round(edit cup: Tournament, after: Int) {
@@ -112,6 +98,7 @@ fn play_out(edit plan: Plan, seed: Int, is_again: Bool) {
 
 // New teams take any seats that are empty in the first round.
 fn add_teams(edit plan: Plan, names: [Text]) {
+  // A long list is refused before the work of adding it.
   if plan.teams.size + names.size > max_teams { fail Limit.teams }
   for name in names { name_team(edit plan, drawing.unused_id(plan.teams), name) }
   for id in plan.in_order() { drawing.seat_waiting_teams(edit plan, id) }
@@ -123,7 +110,6 @@ fn rename_team(edit plan: Plan, id: TeamId, name: Str) {
 }
 
 fn name_team(edit plan: Plan, id: TeamId, name: Str) {
-  if plan.teams.any((other, taken) => other != id and taken == name) { fail Limit.same_name }
   var teams = plan.teams
   teams[id] = name
   plan.set_teams(teams)

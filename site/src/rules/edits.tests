@@ -74,6 +74,27 @@ test "removing a match takes its four wires and no others" {
   expect apply(cup, :remove_stage(5)).plan.wires.size == cup.plan.wires.size - 4
 }
 
+test "the 64th team is added, and the 65th is refused" {
+  full = apply(Tournament("Cup", :blank), :add_teams(List.filled_by(50, at => "Team {at}")))
+  expect full.plan.teams.size == 64
+  expect apply(full, :add_teams(["One more"])) fails Limit.teams
+}
+
+test "no edit gives a blank name, or gives two teams one name" {
+  cup = Tournament("Cup", :knockout)
+  blank = each(Edit.rename(" "), :rename_team(1, ""), :rename_stage(1, " "), :add_teams([""]))
+  expect apply(cup, blank) fails Limit.blank_name
+  expect apply(cup, :rename_team(1, "Hobro ")) fails Limit.same_name
+  expect apply(cup, :add_teams(["Viborg", "Viborg"])) fails Limit.same_name
+  expect apply(cup, :rename_team(2, "Hobro")) == cup
+}
+
+test "a format doesn't fill up with a town that's already a team" {
+  cup = Tournament("Cup", :blank, teams: ["Hobro "])
+  expect apply(cup, :use_format(:knockout)).plan.teams.values()[..3]
+    == ["Hobro ", "Skagen", "Løgstør"]
+}
+
 // Some of these name things that aren't there, as an edit from a stale tab could.
 fn random_edit(edit rng: random.Rng, cup: Tournament) -> Edit {
   from = rng.choice(loose_ends.sources(cup.plan)) else Source.team(1)

@@ -1,5 +1,6 @@
 // Ready-made formats to start from. In each, group rivals can meet again only in a game that
 // settles final places.
+import ./names { are_same }
 import ./plan { Plan, Source, Target }
 import ./settings { GamesWanted }
 import ./stage { Round, Stage }
@@ -24,7 +25,7 @@ pub fn Format.plan(self, teams: [Text] = []) -> Plan {
     :blank => if teams.is_empty() { 14 } else { teams.size }
   }
 
-  names = teams + towns.filter(town => not teams.has(town))
+  names = teams + towns.filter(town => not teams.any(team => are_same(team, town)))
   var draft = Draft(names[..team_count])
   match self {
     :four_groups => draft.four_groups()

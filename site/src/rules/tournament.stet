@@ -1,10 +1,13 @@
 // All that the page saves.
 import json { Json }
 import ./formats { Format }
-import ./plan { Plan }
+import ./names
+import ./plan { Plan, Refusal }
 import ./rest
 import ./settings { Settings }
 import ./stage { Round }
+
+pub const max_teams = 64
 
 // `rounds` is the number of columns on the board, some of which may be empty.
 pub data Tournament is Json { name: Text, plan: Plan, rounds: Round, settings: Settings }
@@ -25,10 +28,59 @@ pub fn Tournament.new(
   }
 }
 
+// Why an edit can't be made, other than a wire that it would turn backward.
+pub table Limit | message: Str {
+  rounds        | "A tournament can have from 1 to 12 rounds."
+  round_in_use  | "Only an empty round can be removed."
+  teams         | "A tournament can have at most 64 teams."
+  same_name     | "Two teams can't have the same name."
+  blank_name    | "A name can't be blank."
+  week          | "The games don't fit in a week. Add courts, or keep the hall open for longer."
+}
+
+// The rules that a tournament keeps, besides the claims on its Plan.
+pub spec fn is_sound(cup: Tournament) -> Bool {
+  plan = cup.plan
+  plan.teams.size <= 64
+    and not names.is_blank(cup.name)
+    and (every _, name in plan.teams { not names.is_blank(name) })
+    and (every a, name in plan.teams {
+      every b, other in plan.teams { a == b or not names.are_same(name, other) }
+    })
+    and (every _, stage in plan.stages {
+      not names.is_blank(stage.name) and stage.round <= cup.rounds
+    })
+    and rest.backward_pair(plan) is none
+}
+
+// Both an edit and saved text have to pass this, so neither lets in what the other refuses.
+pub fn Tournament.check_rules(self) {
+  claim succeeds == is_sound(self)
+
+  (teams, stages) = (@plan.teams, @plan.stages)
+  if teams.size > max_teams { fail Limit.teams }
+  has_blank_name = names.is_blank(@name)
+    or teams.any((_, name) => names.is_blank(name))
+    or stages.any((_, stage) => names.is_blank(stage.name))
+  if has_blank_name { fail Limit.blank_name }
+  for id, name in teams {
+    if teams.any((other, taken) => other != id and names.are_same(name, taken)) {
+      fail Limit.same_name
+    }
+  }
+
+  // The round may have been removed in another tab.
+  if stages.any((_, stage) => stage.round > @rounds) { fail Refusal.gone }
+  if rest.backward_pair(@plan) is some((from, to)) { fail Refusal.wrong_time(from, to) }
+}
+
 // Reads a saved tournament. Reading its plan tests that plan's claims, so only the rest is tested
 // here.
 pub fn from_text(text: Str) -> Tournament? {
+  spec written = json.try_decode<Tournament>(text)
+  claim if written is some(cup) and is_sound(cup) { result == written } else { result is none }
+
   found = try json.try_decode<Tournament>(text)
-  fits_board = found.plan.stages.all((_, stage) => stage.round <= found.rounds)
-  if fits_board and rest.backward_pair(found.plan) is none { found } else { none }
+  found.check_rules() catch _ { return none }
+  found
 }

@@ -13,3 +13,26 @@ test "text that isn't a sound tournament isn't read" {
   book(edit cup.plan, "Final", 900)
   expect from_text(json.encode(cup)) is none
 }
+
+// The saved text of an empty board with teams called "Team 1" and so on.
+fn saved_with_teams(count: Int) -> Text {
+  json.encode(Tournament("Cup", :blank, teams: List.filled_by(count, at => "Team {at + 1}")))
+}
+
+test "a saved tournament can have 64 teams, and no more" {
+  expect from_text(saved_with_teams(64))?.plan.teams.size == 64
+  expect from_text(saved_with_teams(each(65, 70))) is none
+}
+
+test "a saved tournament isn't read if two teams have one name, even with spaces around it" {
+  renamed = saved_with_teams(3).replace("Team 3", "Team 4")
+  expect from_text(renamed)?.plan.teams.values() == ["Team 1", "Team 2", "Team 4"]
+  expect from_text(renamed.replace("Team 4", each("Team 1", " Team 2\u{a0}"))) is none
+}
+
+test "a saved tournament isn't read if it, a team or a card has a blank name" {
+  saved = json.encode(Tournament("Cup", :knockout))
+  name = each(`"Cup"`, `"Skagen"`, `"Quarter 1"`)
+  expect saved.contains(name) and from_text(saved.replace(name, `"Ø"`)) is not none
+  expect from_text(saved.replace(name, each(`""`, `"  "`, `"\t\u00a0"`))) is none
+}
