@@ -1,8 +1,8 @@
 // Every way to change a tournament. A change either happens in full or is refused.
+import ./chronology
 import ./drawing
 import ./formats { Format }
 import ./plan { Plan, Refusal, Source, StageId, Target, TeamId }
-import ./rest
 import ./settings { Settings }
 import ./stage { Booking, Round, Score, SeatCount, Stage }
 import ./timetable { Game }
@@ -123,6 +123,6 @@ fn wire(edit plan: Plan, from: Source, to: Target) {
   if displaced is some(other) and other != from and vacated is some(end) {
     var traded = plan
     traded.connect(other, end) catch _ { return }
-    if rest.backward_pair(traded) is none { plan = traded }
+    if chronology.backward_pair(traded) is none { plan = traded }
   }
 }

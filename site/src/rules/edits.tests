@@ -2,6 +2,7 @@ import json
 import random
 import ./findings
 import ./loose_ends
+import ./rest
 import ./samples { book, id_of }
 
 test "a wire that's dropped on a taken slot trades ends with the one that's there" {

@@ -82,29 +82,3 @@ fn shortest_gap(times: [Minute]) -> Int? {
   if times.size < 2 { return none }
   List.filled_by(times.size - 1, at => Int(times[at + 1]) - times[at]).min()
 }
-
-// A plan keeps times in order along each wire, but that says nothing across a stage that has no
-// time yet. This finds a stage that's no later than one further back on its way, and returns both.
-pub fn backward_pair(plan: Plan) -> (StageId, StageId)? {
-  // For each stage, the latest start on the way to it, and whose that is.
-  var latest = Map<StageId, (Minute, StageId)>()
-  for id in plan.in_order() {
-    if last_start(plan.stages[id]) is some(start) { keep_later(edit latest, id, (start, id)) }
-    (start, owner) = latest.get(id) else continue
-    for place in plan.places(id) {
-      some(:seat(next, seat)) = plan.wires.get(place) else continue
-      if first_start(plan.stages[next], seat) is some(first) and first <= start {
-        return (owner, next)
-      }
-
-      keep_later(edit latest, next, (start, owner))
-    }
-  }
-
-  none
-}
-
-fn keep_later(edit latest: Map<StageId, (Minute, StageId)>, id: StageId, found: (Minute, StageId)) {
-  if latest.get(id) is some(known) and known >= found { return }
-  latest[id] = found
-}

@@ -42,13 +42,3 @@ test "breaks inside a group are checked for each seat" {
   book(edit plan, "Group C", 930, seats: (1, 2))
   expect short_breaks(plan, usual) == [Break { stage: id_of(plan, "Group C"), seat: 1, minutes: 5 }]
 }
-
-test "times can't run backward across a match that has none" {
-  var plan = Format.knockout.plan()
-  book(edit plan, "Quarter 1", 900)
-  book(edit plan, "Quarter 2", 1200)
-  book(edit plan, "Final", 1201)
-  expect backward_pair(plan) is none
-  book(edit plan, "Final", 1200)
-  expect backward_pair(plan) == (id_of(plan, "Quarter 2"), id_of(plan, "Final"))
-}

@@ -1,3 +1,4 @@
+import ./chronology
 import ./formats { Format }
 import ./rest
 import ./samples { book, id_of, random_plan }
@@ -33,7 +34,7 @@ test "times that are filled in pass every check" (seed: u32, settings: Settings)
   var plan = random_plan(seed, cut_one_in: 10)
   plan.set_stages(with_times(plan, settings) else return)
   expect rest.short_wires(plan, settings) == [] and rest.short_breaks(plan, settings) == []
-  expect court_clashes(plan, settings) == [] and rest.backward_pair(plan) is none
+  expect court_clashes(plan, settings) == [] and chronology.backward_pair(plan) is none
   for game in games(plan) {
     booking = game.booking(plan) else panic("every game has a time")
     expect booking.court <= settings.courts

@@ -1,9 +1,9 @@
 // All that the page saves.
 import json { Json }
+import ./chronology
 import ./formats { Format }
 import ./names
 import ./plan { Plan, Refusal }
-import ./rest
 import ./settings { Settings }
 import ./stage { Round }
 
@@ -50,7 +50,7 @@ pub spec fn is_sound(cup: Tournament) -> Bool {
     and (every _, stage in plan.stages {
       not names.is_blank(stage.name) and stage.round <= cup.rounds
     })
-    and rest.backward_pair(plan) is none
+    and chronology.times_run_forward(plan)
 }
 
 // Both an edit and saved text have to pass this, so neither lets in what the other refuses.
@@ -71,7 +71,7 @@ pub fn Tournament.check_rules(self) {
 
   // The round may have been removed in another tab.
   if stages.any((_, stage) => stage.round > @rounds) { fail Refusal.gone }
-  if rest.backward_pair(@plan) is some((from, to)) { fail Refusal.wrong_time(from, to) }
+  if chronology.backward_pair(@plan) is some((from, to)) { fail Refusal.wrong_time(from, to) }
 }
 
 // Reads a saved tournament. Reading its plan tests that plan's claims, so only the rest is tested
