@@ -1,7 +1,7 @@
 // Gathers what all the checks find, in the form that an organizer would want to hear it.
 import ./loose_ends
-import ./outlook
-import ./plan { Plan, Source, StageId, TeamId }
+import ./outlook { games_along, is_route }
+import ./plan { Plan, Source, StageId, Target, TeamId }
 import ./rematches
 import ./rest
 import ./settings { Settings }
@@ -30,6 +30,10 @@ pub fn Report.all(self) -> List<Finding> { @paths + @games + @rematches + @times
 pub fn Report.count(self) -> Int { @all().size }
 
 pub fn report(plan: Plan, settings: Settings) -> Report {
+  claim lists_loose_ends(plan, result.paths)
+  claim result.paths.is_empty() == is_wired(plan)
+  claim lists_short_teams(plan, settings, result.games)
+
   Report {
     paths: paths(plan),
     games: games(plan, settings),
@@ -38,16 +42,52 @@ pub fn report(plan: Plan, settings: Settings) -> Report {
   }
 }
 
-fn paths(plan: Plan) -> List<Finding> {
-  // If nothing is found, every team, place, winner and loser has its wire.
-  claim if result.is_empty() {
-    every from: Source { plan.wires.has(from) or not plan.has_source(from) }
+// Every team, place, winner and loser has its wire, and so has every seat and rank.
+pub spec fn is_wired(plan: Plan) -> Bool {
+  (every from: Source { plan.wires.has(from) or not plan.has_source(from) })
+    and every to: Target { not is_unfilled(plan, to) }
+}
+
+spec fn is_unfilled(plan: Plan, to: Target) -> Bool {
+  plan.has_target(to) and every _, end in plan.wires { end != to }
+}
+
+// Just the teams and places that lead nowhere are named.
+spec fn lists_loose_ends(plan: Plan, found: [Finding]) -> Bool {
+  every from: Source {
+    found.any(finding => names_source(finding, from))
+      == (plan.has_source(from) and not plan.wires.has(from))
   }
+}
+
+spec fn names_source(finding: Finding, from: Source) -> Bool {
+  match (finding, from) {
+    (:unseated(teams), :team(id)) => teams.has(id)
+    (:dangling(stage, places), :place(id, index)) => stage == id and places.has(index)
+    else => false
+  }
+}
+
+fn paths(plan: Plan) -> List<Finding> {
+  claim lists_loose_ends(plan, result)
+  claim result.is_empty() == is_wired(plan)
+
+  dangling(plan) + unfilled(plan)
+}
+
+fn dangling(plan: Plan) -> List<Finding> {
+  claim lists_loose_ends(plan, result)
+  claim result.is_empty()
+    == every from: Source { plan.wires.has(from) or not plan.has_source(from) }
 
   var teams = List<TeamId>(), places = Map<StageId, List<Int>>()
-  dangling = loose_ends.dangling(plan)
-  for at, from in dangling {
-    invariant at == 0 or teams.size > 0 or places.size > 0
+  loose = loose_ends.dangling(plan)
+  for at, from in loose {
+    invariant (at == 0) == (teams.size == 0 and places.size == 0)
+    invariant every id: TeamId { teams.has(id) == loose[..at].has(:team(id)) }
+    invariant every id: StageId, index: Int {
+      (places.get(id) is some(indexes) and indexes.has(index)) == loose[..at].has(:place(id, index))
+    }
 
     match from {
       :team(id) => teams.push(id)
@@ -57,12 +97,17 @@ fn paths(plan: Plan) -> List<Finding> {
 
   var found = places.map((id, indexes) => Finding.dangling(id, indexes))
   if not teams.is_empty() { found.insert(0, :unseated(teams)) }
-  found + unfilled(plan)
+  found
 }
 
 fn unfilled(plan: Plan) -> List<Finding> {
+  claim every finding in result { finding is :empty_seats(_, _) | :empty_ranks(_) }
+  claim result.is_empty() == every to: Target { not is_unfilled(plan, to) }
+
   var seats = Map<StageId, Int>(), ranks = List<Int>()
-  for to in loose_ends.unfilled(plan) {
+  for at, to in loose_ends.unfilled(plan) {
+    invariant (at == 0) == (seats.size == 0 and ranks.size == 0)
+
     match to {
       :seat(id, _) => seats.increment(id)
       :rank(index) => ranks.push(index)
@@ -74,12 +119,60 @@ fn unfilled(plan: Plan) -> List<Finding> {
   found
 }
 
+// A team that's listed could really play that few games, and no fewer. One that isn't listed gets
+// enough games whatever the results, unless it could get stuck.
+spec fn lists_short_teams(plan: Plan, settings: Settings, found: [Finding]) -> Bool {
+  (every finding in found {
+    finding is :few_games(teams, fewest)
+      and fewest < settings.games_wanted
+      and not teams.is_empty()
+      and every id in teams { plan.teams.has(id) and is_fewest(plan, id, fewest) }
+  })
+    and every id, _ in plan.teams {
+      found.any(finding => finding is :few_games(teams, _) and teams.has(id))
+        or gets_at_least(plan, id, settings.games_wanted)
+        or could_get_stuck(plan, id)
+    }
+}
+
+pub spec fn gets_at_least(plan: Plan, team: TeamId, games: Int) -> Bool {
+  every steps: List<Source> {
+    if is_route(plan, :team(team), steps) { games_along(plan, steps) >= games }
+  }
+}
+
+spec fn is_fewest(plan: Plan, team: TeamId, games: Int) -> Bool {
+  gets_at_least(plan, team, games) and not gets_at_least(plan, team, games + 1)
+}
+
+spec fn could_get_stuck(plan: Plan, team: TeamId) -> Bool {
+  any steps: List<Source> {
+    is_route(plan, :team(team), steps) and not plan.wires.has(steps[steps.size - 1])
+  }
+}
+
 // A team whose shortest route stops at a loose end isn't short of games yet, just of wires.
 fn games(plan: Plan, settings: Settings) -> List<Finding> {
+  claim lists_short_teams(plan, settings, result)
+
   outlooks = outlook.outlooks(plan)
   var short = Map<Int, List<TeamId>>()
   for id, _ in plan.teams {
+    invariant every fewest, teams in short {
+      fewest < settings.games_wanted
+        and not teams.is_empty()
+        and every team in teams { plan.teams.has(team) and is_fewest(plan, team, fewest) }
+    }
+
+    invariant every team, _ in plan.teams {
+      _rest.has(team)
+        or (any _, teams in short { teams.has(team) })
+        or gets_at_least(plan, team, settings.games_wanted)
+        or could_get_stuck(plan, team)
+    }
+
     route = outlooks[:team(id)].shortest
+    prove is_fewest(plan, id, route.games)
     is_finished = plan.wires.has(route.steps[route.steps.size - 1])
     if is_finished and route.games < settings.games_wanted {
       short.get_or_insert(route.games, []).push(id)

@@ -1,6 +1,6 @@
 import ./example
 import ./formats { Format }
-import ./samples { book, id_of }
+import ./samples { book, id_of, random_plan }
 
 test "nothing is found in a ready-made format, with or without times" {
   format = each(Format.four_groups, Format.two_groups, Format.knockout)
@@ -37,4 +37,27 @@ test "once one game has a time, the others are found to have none" {
   var plan = Format.knockout.plan()
   book(edit plan, "Final", 1500)
   expect times(plan, Settings {}) is [:untimed(rest_of_them)] and rest_of_them.size == 11
+}
+
+test "a team isn't short of games while its shortest path stops at a loose end" {
+  var plan = Format.knockout.plan()
+  plan.cut(:place(id_of(plan, "Quarter 1"), 1))
+  expect report(plan, Settings { games_wanted: 3 }).games == []
+  expect report(plan, Settings { games_wanted: 4 }).games
+    == [Finding.few_games([3, 4, 5, 6, 7, 8], 3)]
+}
+
+test "each stage's empty seats are counted, and the empty ranks are listed" (seed: u32) {
+  plan = random_plan(seed, cut_one_in: 3)
+  filled = plan.wires.values()
+  var expected = Set<Finding>()
+  for id, stage in plan.stages {
+    empty = stage.size - filled.count(to => to is :seat(of, _) and of == id)
+    if empty > 0 { expected.add(:empty_seats(id, empty)) }
+  }
+
+  ranks = List.filled_by(plan.teams.size, rank => rank).filter(rank => not filled.has(:rank(rank)))
+  if not ranks.is_empty() { expected.add(:empty_ranks(ranks)) }
+  found = report(plan, Settings {}).paths.filter(it => it is :empty_seats(_, _) | :empty_ranks(_))
+  expect Set.of(found) == expected and found.size == expected.size
 }

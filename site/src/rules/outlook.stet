@@ -69,7 +69,7 @@ spec fn is_real(plan: Plan, from: Source, route: Route) -> Bool {
 
 // A route follows each wire, takes any place in the stage that it comes to, and stops only where
 // no stage follows.
-spec fn is_route(plan: Plan, from: Source, steps: [Source]) -> Bool {
+pub spec fn is_route(plan: Plan, from: Source, steps: [Source]) -> Bool {
   if steps.is_empty() or steps[0] != from { return false }
   some(:seat(id, _)) = plan.wires.get(from) else return steps.size == 1
   some(:place(of, index)) = steps.get(1) else return false
@@ -77,7 +77,7 @@ spec fn is_route(plan: Plan, from: Source, steps: [Source]) -> Bool {
 }
 
 // In each stage that it passes through, a team plays each of the others once.
-spec fn games_along(plan: Plan, steps: [Source]) -> Int {
+pub spec fn games_along(plan: Plan, steps: [Source]) -> Int {
   some(:place(id, _)) = steps.get(1) else return 0
   stage = plan.stages.get(id) else return 0
   stage.size - 1 + games_along(plan, steps[1..])
