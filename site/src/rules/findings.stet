@@ -2,7 +2,7 @@
 import ./loose_ends
 import ./outlook { games_along, is_route }
 import ./plan { Plan, Source, StageId, Target, TeamId }
-import ./rematches
+import ./rematches { could_meet, would_be_early }
 import ./rest
 import ./settings { Settings }
 import ./timetable { Game }
@@ -33,6 +33,7 @@ pub fn report(plan: Plan, settings: Settings) -> Report {
   claim lists_loose_ends(plan, result.paths)
   claim result.paths.is_empty() == is_wired(plan)
   claim lists_short_teams(plan, settings, result.games)
+  claim lists_rematches(plan, true, result.rematches)
 
   Report {
     paths: paths(plan),
@@ -182,13 +183,48 @@ fn games(plan: Plan, settings: Settings) -> List<Finding> {
   short.keys().sorted().map(fewest => Finding.few_games(short[fewest], fewest))
 }
 
+// Of the rematches that are early, or of those that aren't, all are named, and none of the other
+// kind.
+spec fn lists_rematches(plan: Plan, is_early: Bool, found: [Finding]) -> Bool {
+  every group, rivals in plan.stages {
+    every stage, _ in plan.stages {
+      is_named = names_rematch(found, group, stage)
+      if would_be_early(plan, group, stage) != is_early {
+        not is_named
+      } else {
+        is_named or rivals.size == 2 or not could_meet(plan, group, stage)
+      }
+    }
+  }
+}
+
+spec fn names_rematch(found: [Finding], group: StageId, stage: StageId) -> Bool {
+  found.any(it => it is :rematch(at, groups) and at == stage and groups.has(group))
+}
+
 pub fn rematches_where(plan: Plan, is_early: Bool) -> List<Finding> {
+  claim lists_rematches(plan, is_early, result)
+
   var groups = Map<StageId, List<StageId>>()
-  for found in rematches.rematches(plan) {
+  all = rematches.rematches(plan)
+  for at, found in all {
+    invariant every stage: StageId, group: StageId {
+      (groups.get(stage) is some(named) and named.has(group))
+        == all[..at].has(rematches.Rematch { group, stage, is_early })
+    }
+
     if found.is_early == is_early { groups.get_or_insert(found.stage, []).push(found.group) }
   }
 
-  plan.in_order().filter_map(stage => Finding.rematch(stage, try groups.get(stage)))
+  listed = plan.in_order().filter_map(stage => Finding.rematch(stage, try groups.get(stage)))
+  prove every it in all {
+    if it.is_early == is_early { names_rematch(listed, it.group, it.stage) }
+  } by {
+    prove all.has(rematches.Rematch { group: it.group, stage: it.stage, is_early })
+    prove listed.has(:rematch(it.stage, groups[it.stage]))
+  }
+
+  listed
 }
 
 // Times are optional, but once some games have them, the rest need them too.

@@ -13,6 +13,8 @@ pub data Rematch { group: StageId, stage: StageId, is_early: Bool }
 type Reach = nobody | one(by: Source) | several
 
 pub fn rematches(plan: Plan) -> List<Rematch> {
+  claim every found in result { is_described(plan, found) }
+
   // None is missed.
   claim every group, rivals in plan.stages {
     every stage, _ in plan.stages {
@@ -25,6 +27,7 @@ pub fn rematches(plan: Plan) -> List<Rematch> {
   var found = List<Rematch>()
   groups = plan.in_order().filter(id => not plan.stages[id].is_match())
   for at, group in groups {
+    invariant every it in found { is_described(plan, it) }
     invariant every done in 0..at {
       every stage, _ in plan.stages {
         if could_meet(plan, groups[done], stage) {
@@ -41,7 +44,30 @@ pub fn rematches(plan: Plan) -> List<Rematch> {
   found
 }
 
+spec fn is_described(plan: Plan, found: Rematch) -> Bool {
+  plan.stages.has(found.stage) and found.is_early == would_be_early(plan, found.group, found.stage)
+}
+
+// A wire goes on from the stage to another, or two wires come to it straight from the group.
+pub spec fn would_be_early(plan: Plan, group: StageId, stage: StageId) -> Bool {
+  (any from, to in plan.wires { from is :place(of, _) and of == stage and to is :seat(_, _) })
+    or any a, _ in plan.wires {
+      any b, _ in plan.wires {
+        a != b and joins(plan, a, group, stage) and joins(plan, b, group, stage)
+      }
+    }
+}
+
+spec fn joins(plan: Plan, wire: Source, group: StageId, stage: StageId) -> Bool {
+  wire is :place(of, _)
+    and of == group
+    and plan.wires.get(wire) is some(:seat(id, _))
+    and id == stage
+}
+
 fn is_early(plan: Plan, group: StageId, stage: StageId) -> Bool {
+  claim result == would_be_early(plan, group, stage)
+
   plays_on = plan.places(stage).any(place => leads_to(plan, place) is not none)
   plays_on or plan.places(group).count(place => leads_to(plan, place) == stage) >= 2
 }
@@ -52,6 +78,7 @@ fn leads_to(plan: Plan, from: Source) -> StageId? {
 
 // The later stages in which two teams from this group could meet.
 fn meeting_places(plan: Plan, group: StageId) -> List<StageId> {
+  claim every stage in result { plan.stages.has(stage) }
   claim every stage, _ in plan.stages {
     if could_meet(plan, group, stage) { result.has(stage) }
   }
@@ -119,7 +146,7 @@ fn bottleneck(plan: Plan, group: StageId, known: Map<StageId, Reach>, from: Sour
 }
 
 // Two teams from the group can both get to the stage, without ever needing the same wire.
-spec fn could_meet(plan: Plan, group: StageId, stage: StageId) -> Bool {
+pub spec fn could_meet(plan: Plan, group: StageId, stage: StageId) -> Bool {
   any a: List<Source>, b: List<Source> {
     arrives(plan, group, a, stage)
       and arrives(plan, group, b, stage)

@@ -1,3 +1,4 @@
+import ./findings
 import ./formats { Format }
 import ./samples { id_of, random_plan }
 
@@ -33,33 +34,112 @@ test "a placement match straight after the group is early" {
   expect named(plan, true) == ["Group A in 13th place"]
 }
 
-// Moves two teams through the plan together, trying every pair of places that they could take.
-fn add_meetings(plan: Plan, a: Source, b: Source, edit found: Set<StageId>) {
-  first = leads_to(plan, a) else return
-  second = leads_to(plan, b) else return
+// A team in the middle of the tournament: the wire that it's on, and the stages that it has played
+// in since it left its group.
+data Rival { wire: Source, played: Int = 0 }
+
+// What one set of results leads to, when it brings two rivals together.
+data Meeting { stage: StageId, came_straight: Bool, plays_on: Bool }
+
+fn next_stage(plan: Plan, rival: Rival) -> StageId? {
+  some(:seat(id, _)) = plan.wires.get(rival.wire) else return none
+  id
+}
+
+// Every pair of places that two teams could take in a stage, after playing `a` and `b` stages.
+fn outcomes(plan: Plan, stage: StageId, a: Int, b: Int) -> List<(Rival, Rival)> {
+  var pairs = List<(Rival, Rival)>()
+  for first in 0..plan.stages[stage].size {
+    for second in 0..plan.stages[stage].size {
+      if first == second { continue }
+      pairs.push(
+        (
+          Rival { wire: :place(stage, first), played: a },
+          Rival { wire: :place(stage, second), played: b },
+        )
+      )
+    }
+  }
+
+  pairs
+}
+
+// Moves two teams through the plan together, trying every result. It shares no code with the
+// search.
+fn add_meetings(plan: Plan, a: Rival, b: Rival, edit found: Set<Meeting>) {
+  first = next_stage(plan, a) else return
+  second = next_stage(plan, b) else return
   if first == second {
-    found.add(first)
-    add_meetings_after(plan, first, edit found)
+    for (next_a, next_b) in outcomes(plan, first, a.played + 1, b.played + 1) {
+      found.add(Meeting {
+        stage: first,
+        came_straight: a.played == 0 and b.played == 0,
+        plays_on: next_stage(plan, next_a) is not none or next_stage(plan, next_b) is not none,
+      })
+
+      add_meetings(plan, next_a, next_b, edit found)
+    }
   } else if plan.stages[first].round <= plan.stages[second].round {
-    for place in plan.places(first) { add_meetings(plan, place, b, edit found) }
+    for index in 0..plan.stages[first].size {
+      add_meetings(plan, Rival { wire: :place(first, index), played: a.played + 1 }, b, edit found)
+    }
   } else {
     add_meetings(plan, b, a, edit found)
   }
 }
 
-fn add_meetings_after(plan: Plan, stage: StageId, edit found: Set<StageId>) {
-  for a in plan.places(stage) {
-    for b in plan.places(stage) {
-      if a != b { add_meetings(plan, a, b, edit found) }
+fn meetings_after(plan: Plan, group: StageId) -> List<Meeting> {
+  var found = Set<Meeting>()
+  for (a, b) in outcomes(plan, group, 0, 0) { add_meetings(plan, a, b, edit found) }
+  found.keys()
+}
+
+// A rematch is early if some results make it so.
+fn tried_rematches(plan: Plan) -> Set<Rematch> {
+  var found = Set<Rematch>()
+  for group, rivals in plan.stages {
+    if rivals.size == 2 { continue }
+    meetings = meetings_after(plan, group)
+    for meeting in meetings {
+      is_early = meetings.any(it => it.stage == meeting.stage and (it.came_straight or it.plays_on))
+      found.add(Rematch { group, stage: meeting.stage, is_early })
     }
   }
+
+  found
+}
+
+fn shown_rematches(plan: Plan, is_early: Bool) -> List<Rematch> {
+  findings.rematches_where(plan, is_early).flat_map(finding => {
+    :rematch(stage, groups) = finding else panic("only rematches are listed")
+    groups.map(group => Rematch { group, stage, is_early })
+  })
 }
 
 test "meeting places agree with trying every result" (seed: u32) {
   plan = random_plan(seed, cut_one_in: 12)
   for group, _ in plan.stages {
-    var found = Set<StageId>()
-    add_meetings_after(plan, group, edit found)
-    expect Set.of(meeting_places(plan, group)) == found
+    expect Set.of(meeting_places(plan, group))
+      == Set.of(meetings_after(plan, group).map(it => it.stage))
   }
+}
+
+test "the rematches that are shown, early or not, agree with trying every result" (seed: u32) {
+  plan = random_plan(seed, cut_one_in: 12)
+  (shown, tried) =
+    (shown_rematches(plan, true) + shown_rematches(plan, false), tried_rematches(plan))
+  expect Set.of(shown) == tried and shown.size == tried.size
+}
+
+test "the random plans have rematches that are early for each reason alone, and some that aren't" {
+  var kinds = Set<(Bool, Bool)>()
+  for seed in 0..100 {
+    plan = random_plan(u32(seed), cut_one_in: 12)
+    for found in tried_rematches(plan) {
+      here = meetings_after(plan, found.group).filter(it => it.stage == found.stage)
+      kinds.add((here.any(it => it.came_straight), here.any(it => it.plays_on)))
+    }
+  }
+
+  expect kinds.size == 4
 }
