@@ -35,6 +35,22 @@ pub fn random_plan(seed: u32, cut_one_in: Int = 1000) -> Plan {
   plan
 }
 
+// Gives most games a time in their round's three hours, on one of two courts.
+pub fn with_random_times(take plan: Plan, seed: u32) -> Plan {
+  var rng = random.new(seed), stages = copy plan.stages
+  for _, edit stage in stages {
+    for pairing in stage.pairings() {
+      start = stage.round * 180 + rng.below(36) * 5
+      if rng.chance(0.9) {
+        stage.book(pairing, Booking { start, court: rng.between(1, 2) })
+      }
+    }
+  }
+
+  plan.set_stages(stages)
+  plan
+}
+
 // Gives one game of the stage with this name a time, which is written as in 1430.
 pub fn book(edit plan: Plan, name: Str, time: Int, seats: (Int, Int) = (0, 1), court: Court = 1) {
   var stages = copy plan.stages

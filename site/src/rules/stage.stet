@@ -51,18 +51,42 @@ pub fn Stage.game_count(self) -> Int { @size * (@size - 1) / 2 }
 // Every game, in legs in which no seat plays twice. This is the circle method: the seats of a
 // game add up to the same number throughout a leg, and the seat that's left over plays the last.
 pub fn Stage.legs(self) -> List<List<Pairing>> {
-  circle = if @size % 2 == 0 { @size - 1 } else { @size }
+  claim every game: Pairing { result.any(leg => leg.has(game)) == (game.away < @size) }
 
-  List.filled_by(circle, leg => {
-    var games = List<Pairing>()
-    for home in 0..circle {
-      opposite = (leg - home).floor_mod(circle)
-      away = if opposite == home { circle } else { opposite }
-      if home < away < @size { games.push(Pairing { home, away }) }
+  circle = if @size % 2 == 0 { @size - 1 } else { @size }
+  legs = List.filled_by(circle, leg => games_of_leg(@size, circle, leg))
+  prove every game: Pairing {
+    if game.away < @size { legs[leg_of(circle, game)].has(game) }
+  }
+
+  legs
+}
+
+fn games_of_leg(size: SeatCount, circle: Int, leg: Int) -> List<Pairing> {
+  proved require 0 <= leg < circle and size - 1 <= circle <= size
+  claim every game in result { game.away < size }
+  claim every game: Pairing {
+    if game.away < size and leg_of(circle, game) == leg { result.has(game) }
+  }
+
+  var games = List<Pairing>()
+  for home in 0..circle {
+    invariant every game in games { game.away < size }
+    invariant every game: Pairing {
+      if game.home < home and game.away < size and leg_of(circle, game) == leg { games.has(game) }
     }
 
-    games
-  })
+    opposite = (leg - home).floor_mod(circle)
+    away = if opposite == home { circle } else { opposite }
+    if home < away < size { games.push(Pairing { home, away }) }
+  }
+
+  games
+}
+
+spec fn leg_of(circle: Int, game: Pairing) -> Int {
+  sum = game.home + if game.away == circle { game.home } else { game.away }
+  if sum < circle { sum } else { sum - circle }
 }
 
 pub fn Stage.pairings(self) -> List<Pairing> { @legs().flat_map(leg => leg) }

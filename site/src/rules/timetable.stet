@@ -1,7 +1,7 @@
 // All the games in one list, and a way to give each of them a time and a court.
 import ./plan { Plan, Source, StageId, Stages, Target }
 import ./settings { Settings }
-import ./stage { Booking, Court, Minute, Pairing, max_days, minutes_a_day }
+import ./stage { Booking, Court, Minute, Pairing, Stage, max_days, minutes_a_day }
 
 pub data Game { stage: StageId, pairing: Pairing }
 
@@ -11,35 +11,89 @@ pub fn Game.seats(self) -> [Target; 2] {
 
 pub fn Game.booking(self, plan: Plan) -> Booking? { plan.stages[@stage].bookings.get(@pairing) }
 
+// Any two seats of a stage have a game.
+pub spec fn is_game(plan: Plan, game: Game) -> Bool {
+  plan.stages.get(game.stage) is some(stage) and game.pairing.away < stage.size
+}
+
 // The games in a good order to play them. The groups of a round take turns, a leg at a time, and
 // the last round goes from the bottom up so that it ends with the final.
 pub fn games(plan: Plan) -> List<Game> {
+  claim every game: Game { result.has(game) == is_game(plan, game) }
+
   last_round = plan.stages.values().map(stage => stage.round).max()
-  var keyed = List<((Int, Int, Int), Game)>()
+  var keyed = List<KeyedGame>()
   for id, stage in plan.stages {
+    invariant every game: Game {
+      keyed.any(entry => entry.1 == game) == (is_game(plan, game) and not _rest.has(game.stage))
+    }
+
     row = if stage.round == last_round and stage.is_match() {
       -Int(stage.row)
     } else {
       Int(stage.row)
     }
 
-    for leg, pairings in stage.legs() {
-      for pairing in pairings {
-        keyed.push(((stage.round, leg, row), Game { stage: id, pairing }))
-      }
-    }
+    keyed.extend(keyed_games(id, stage, row))
   }
 
   keyed.sorted_by(entry => entry.0).map(entry => entry.1)
 }
 
+// A game with its round, its leg and its row.
+type KeyedGame = ((Int, Int, Int), Game)
+
+fn keyed_games(id: StageId, stage: Stage, row: Int) -> List<KeyedGame> {
+  claim every game: Game {
+    result.any(entry => entry.1 == game) == (game.stage == id and game.pairing.away < stage.size)
+  }
+
+  var keyed = List<KeyedGame>()
+  legs = stage.legs()
+  for leg, pairings in legs {
+    invariant every game: Game {
+      keyed.any(entry => entry.1 == game)
+        == (game.stage == id and legs[..leg].any(done => done.has(game.pairing)))
+    }
+
+    keyed.extend(
+      pairings.map(pairing => ((Int(stage.round), Int(leg), row), Game { stage: id, pairing }))
+    )
+  }
+
+  keyed
+}
+
+// Two games that are on one court at the same time.
+pub spec fn overlap(plan: Plan, settings: Settings, a: Game, b: Game) -> Bool {
+  is_game(plan, a)
+    and is_game(plan, b)
+    and plan.stages[a.stage].bookings.get(a.pairing) is some(first)
+    and plan.stages[b.stage].bookings.get(b.pairing) is some(second)
+    and first.court == second.court
+    and first.start <= second.start < first.start + settings.game_minutes
+}
+
 // Each game that starts while the one before it on its court is still on, after that one.
 pub fn court_clashes(plan: Plan, settings: Settings) -> List<(Game, Game)> {
-  var booked = games(plan).filter_map(game => (game, try game.booking(plan)))
-  booked.sort_by(((_, booking)) => (booking.court, booking.start))
+  claim every clash in result { overlap(plan, settings, clash.0, clash.1) }
+  claim if result.is_empty() {
+    every a: Game, b: Game { a == b or not overlap(plan, settings, a, b) }
+  }
 
+  booked = by_court(plan)
   var clashes = List<(Game, Game)>()
   for at in 1..booked.size {
+    invariant every clash in clashes { overlap(plan, settings, clash.0, clash.1) }
+    invariant if clashes.is_empty() {
+      every j in 0..min(at, booked.size) {
+        every i in 0..j {
+          booked[i].1.court < booked[j].1.court
+            or booked[i].1.start + settings.game_minutes <= booked[j].1.start
+        }
+      }
+    }
+
     ((first, earlier), (second, later)) = (booked[at - 1], booked[at])
     if earlier.court == later.court and later.start - earlier.start < settings.game_minutes {
       clashes.push((first, second))
@@ -47,6 +101,28 @@ pub fn court_clashes(plan: Plan, settings: Settings) -> List<(Game, Game)> {
   }
 
   clashes
+}
+
+spec fn is_booked(plan: Plan, game: Game, booking: Booking) -> Bool {
+  plan.stages.get(game.stage) is some(stage) and stage.bookings.get(game.pairing) == booking
+}
+
+// The games that have times, court by court, and each court's from first to last.
+fn by_court(plan: Plan) -> List<(Game, Booking)> {
+  claim every entry in result { is_booked(plan, entry.0, entry.1) }
+  claim every game: Game, booking: Booking {
+    if is_booked(plan, game, booking) { result.has((game, booking)) }
+  }
+
+  claim every j in 0..result.size {
+    every i in 0..j {
+      (result[i].1.court, result[i].1.start) <= (result[j].1.court, result[j].1.start)
+    }
+  }
+
+  var booked = games(plan).filter_map(game => (game, try game.booking(plan)))
+  booked.sort_by(((_, booking)) => (booking.court, booking.start))
+  booked
 }
 
 // The first court that's free for a game at this time, or court 1 if they're all in use.

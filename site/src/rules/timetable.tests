@@ -1,7 +1,7 @@
 import ./chronology
 import ./formats { Format }
 import ./rest
-import ./samples { book, id_of, random_plan }
+import ./samples { book, id_of, random_plan, with_random_times }
 
 fn start_of(stages: Stages, plan: Plan, name: Str) -> Int {
   stages[id_of(plan, name)].bookings[stage.only_game].start
@@ -28,6 +28,12 @@ test "two games clash if they overlap on one court" {
   clashes = court_clashes(plan, Settings {})
   expect clashes.map(((a, b)) => (a.stage, b.stage))
     == [(id_of(plan, "Quarter 1"), id_of(plan, "Quarter 3"))]
+}
+
+test "a game is only said to clash with another" (seed: u32) {
+  plan = with_random_times(random_plan(seed), seed)
+  expect Set.of(games(plan)).size == games(plan).size
+  expect court_clashes(plan, Settings {}).all(((a, b)) => a != b)
 }
 
 test "times that are filled in pass every check" (seed: u32, settings: Settings) {
