@@ -1,4 +1,4 @@
-import test_tabs { css, open_tab }
+import test_tabs { BrowserTab, css, open_tab }
 import ../helpers { findings, is_lit, ranking, summary }
 
 with test_tabs
@@ -75,4 +75,45 @@ test "only the teams that could reach a loose end are counted as stranded" {
   tab.click("Cut wire")
   expect tab.is_visible("2 of 8 teams could end up without a final place.")
   expect tab.texts(css(".check.passed")) == []
+}
+
+fn enter(tab: BrowserTab, panel: Str, field: Str, text: Str) {
+  tab.click(css("[role=tab]", text: panel))
+  tab.type(field, text)
+  tab.press("enter")
+  tab.click(css("[role=tab]", text: "Checks"))
+}
+
+// The verdict above the board, and then the checks that have failed.
+fn verdict(tab: BrowserTab) -> List<Text> {
+  tab.texts(css(".verdict dd")) + tab.texts(css(".check.failed h3"))
+}
+
+test "each check alone is enough to take away Nothing to fix" {
+  tab = open_tab("/")
+  tab.click("New or open")
+  tab.click("Two groups of seven")
+  expect verdict(tab) == ["Nothing to fix"]
+
+  // Only the teams that miss the semi-finals play as few as 7 games, and any team could.
+  enter(tab, "Teams", "Games that everyone should get", "8")
+  expect verdict(tab) == ["1 to fix", "Enough games"]
+  tab.click("Undo")
+  tab.drag("2nd in Group A", "Semi-final 1, slot 2")
+  expect verdict(tab) == ["2 to fix", "No early rematches"]
+  tab.click("Undo")
+  tab.click("Loser of Final")
+  tab.click("Cut wire")
+  expect verdict(tab) == ["2 to fix", "Every team has a path"]
+  tab.click("Undo")
+
+  tab.click(css("[role=tab]", text: "Times"))
+  tab.click("Fill in times")
+  tab.click(css("[role=tab]", text: "Checks"))
+  expect verdict(tab) == ["Nothing to fix"] and tab.count(css(".check.passed")) == 4
+  tab.click("Edit Final")
+  tab.type("Time of Winner of Semi-final 1 – Winner of Semi-final 2", "")
+  tab.press("enter")
+  tab.click("Back")
+  expect verdict(tab) == ["1 to fix", "Rest and courts"]
 }

@@ -3,9 +3,11 @@ import ./loose_ends
 import ./outlook { games_along, is_route }
 import ./plan { Plan, Source, StageId, Target, TeamId }
 import ./rematches { could_meet, would_be_early }
-import ./rest
+import ./rest { is_rest_on, is_short_break, is_short_wire, is_spaced }
 import ./settings { Settings }
-import ./timetable { Game }
+import ./stage { Pairing }
+import ./timetable { Game, is_game, overlap }
+import ./verdict
 
 pub type Finding =
   | unseated(List<TeamId>)
@@ -27,13 +29,37 @@ pub data Report {
 }
 
 pub fn Report.all(self) -> List<Finding> { @paths + @games + @rematches + @times }
-pub fn Report.count(self) -> Int { @all().size }
+
+// The page says "Nothing to fix" when this is 0.
+pub fn Report.count(self) -> Int {
+  claim result == @paths.size + @games.size + @rematches.size + @times.size
+
+  @all().size
+}
 
 pub fn report(plan: Plan, settings: Settings) -> Report {
   claim lists_loose_ends(plan, result.paths)
   claim result.paths.is_empty() == is_wired(plan)
   claim lists_short_teams(plan, settings, result.games)
   claim lists_rematches(plan, true, result.rematches)
+  claim lists_bad_times(plan, settings, result.times)
+
+  // What the page promises when a check has found nothing.
+  claim if result.paths.is_empty() and result.games.is_empty() {
+    verdict.everyone_plays_enough(plan, settings)
+  } by {
+    no_short_teams(plan, settings)
+  }
+
+  claim if result.rematches.is_empty() { verdict.no_rematch_is_early(plan) } by {
+    no_early_rematches(plan)
+  }
+
+  claim if result.times.is_empty() and is_timed(plan) {
+    verdict.everyone_is_rested(plan, settings) and verdict.no_court_is_shared(plan, settings)
+  } by {
+    no_bad_times(plan, settings)
+  }
 
   Report {
     paths: paths(plan),
@@ -44,7 +70,7 @@ pub fn report(plan: Plan, settings: Settings) -> Report {
 }
 
 // Every team, place, winner and loser has its wire, and so has every seat and rank.
-pub spec fn is_wired(plan: Plan) -> Bool {
+spec fn is_wired(plan: Plan) -> Bool {
   (every from: Source { plan.wires.has(from) or not plan.has_source(from) })
     and every to: Target { not is_unfilled(plan, to) }
 }
@@ -136,7 +162,7 @@ spec fn lists_short_teams(plan: Plan, settings: Settings, found: [Finding]) -> B
     }
 }
 
-pub spec fn gets_at_least(plan: Plan, team: TeamId, games: Int) -> Bool {
+spec fn gets_at_least(plan: Plan, team: TeamId, games: Int) -> Bool {
   every steps: List<Source> {
     if is_route(plan, :team(team), steps) { games_along(plan, steps) >= games }
   }
@@ -227,8 +253,54 @@ pub fn rematches_where(plan: Plan, is_early: Bool) -> List<Finding> {
   listed
 }
 
+// Each finding is true, and once any game has a time, none is left out. A game that overlaps two
+// others may be listed with just one of them.
+spec fn lists_bad_times(plan: Plan, settings: Settings, found: [Finding]) -> Bool {
+  if not is_timed(plan) { return found.is_empty() }
+
+  (every finding in found { is_bad_time(plan, settings, finding) })
+    and (every from: Source {
+      if is_short_wire(plan, settings, from) {
+        found.any(it => it is :short_wire(wire, _) and wire == from)
+      }
+    })
+    and (every id, stage in plan.stages {
+      every seat in 0..stage.size {
+        is_spaced(stage, seat, settings.game_minutes + settings.rest_minutes)
+          or found.any(it => it is :short_break(short) and short.stage == id and short.seat == seat)
+      }
+    })
+    and (every a: Game, b: Game {
+      if a != b and overlap(plan, settings, a, b) { found.any(it => it is :clash(_, _)) }
+    })
+    and every game: Game {
+      if lacks_time(plan, game) { found.any(it => it is :untimed(games) and games.has(game)) }
+    }
+}
+
+spec fn is_bad_time(plan: Plan, settings: Settings, finding: Finding) -> Bool {
+  match finding {
+    :short_wire(from, minutes) =>
+      minutes < settings.rest_minutes and is_rest_on(plan, settings, from, minutes)
+    :short_break(short) => is_short_break(plan, settings, short)
+    :clash(first, second) => overlap(plan, settings, first, second)
+    :untimed(games) => not games.is_empty() and every game in games { lacks_time(plan, game) }
+    else => false
+  }
+}
+
+spec fn is_timed(plan: Plan) -> Bool {
+  any _, stage in plan.stages { stage.bookings.size > 0 }
+}
+
+spec fn lacks_time(plan: Plan, game: Game) -> Bool {
+  is_game(plan, game) and not plan.stages[game.stage].bookings.has(game.pairing)
+}
+
 // Times are optional, but once some games have them, the rest need them too.
 fn times(plan: Plan, settings: Settings) -> List<Finding> {
+  claim lists_bad_times(plan, settings, result)
+
   if not timetable.has_times(plan) { return [] }
 
   var found = rest.short_wires(plan, settings).map(from => {
@@ -239,8 +311,64 @@ fn times(plan: Plan, settings: Settings) -> List<Finding> {
   })
 
   found.extend(rest.short_breaks(plan, settings).map(it => Finding.short_break(it)))
-  found.extend(timetable.court_clashes(plan, settings).map(((a, b)) => Finding.clash(a, b)))
+  clashes = timetable.court_clashes(plan, settings).map(((a, b)) => Finding.clash(a, b))
+  found.extend(clashes)
   untimed = timetable.games(plan).filter(game => game.booking(plan) is none)
   if not untimed.is_empty() { found.push(:untimed(untimed)) }
+  prove if not clashes.is_empty() { found.has(clashes[0]) and clashes[0] is :clash(_, _) }
   found
+}
+
+proof fn no_short_teams(plan: Plan, settings: Settings) {
+  require is_wired(plan) and lists_short_teams(plan, settings, [])
+  claim verdict.everyone_plays_enough(plan, settings)
+
+  prove every team, _ in plan.teams {
+    every steps: List<Source> {
+      if is_route(plan, :team(team), steps) {
+        plan.wires.get(steps[steps.size - 1]) is some(:rank(_))
+      }
+    }
+  } by {
+    outlook.nobody_is_stranded(plan, :team(team), steps)
+  }
+}
+
+proof fn no_early_rematches(plan: Plan) {
+  require lists_rematches(plan, true, [])
+  claim verdict.no_rematch_is_early(plan)
+}
+
+proof fn no_bad_times(plan: Plan, settings: Settings) {
+  require is_timed(plan) and lists_bad_times(plan, settings, [])
+  claim verdict.everyone_is_rested(plan, settings)
+  claim verdict.no_court_is_shared(plan, settings)
+
+  prove every id, _ in plan.stages {
+    every pairing: Pairing { not lacks_time(plan, Game { stage: id, pairing }) }
+  }
+
+  prove every _, stage in plan.stages {
+    every game, _ in stage.bookings {
+      is_spaced(stage, game.home, settings.game_minutes + settings.rest_minutes)
+        and is_spaced(stage, game.away, settings.game_minutes + settings.rest_minutes)
+    }
+  }
+
+  prove every from, _ in plan.wires { not is_short_wire(plan, settings, from) }
+  prove every first_id, first in plan.stages {
+    every second_id, second in plan.stages {
+      every a, _ in first.bookings {
+        every b, _ in second.bookings {
+          (first_id, a) == (second_id, b)
+            or not overlap(
+              plan,
+              settings,
+              Game { stage: first_id, pairing: a },
+              Game { stage: second_id, pairing: b },
+            )
+        }
+      }
+    }
+  }
 }

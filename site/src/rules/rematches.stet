@@ -58,7 +58,7 @@ pub spec fn would_be_early(plan: Plan, group: StageId, stage: StageId) -> Bool {
     }
 }
 
-spec fn joins(plan: Plan, wire: Source, group: StageId, stage: StageId) -> Bool {
+pub spec fn joins(plan: Plan, wire: Source, group: StageId, stage: StageId) -> Bool {
   wire is :place(of, _)
     and of == group
     and plan.wires.get(wire) is some(:seat(id, _))

@@ -7,11 +7,7 @@ import ./stage { Minute, Pairing, Stage }
 // could take any place, so this counts from the group's last game, to the first game of the seat
 // that the wire fills. It's none unless both ends have a time.
 pub fn on_wire(plan: Plan, settings: Settings, from: Source) -> Int? {
-  claim if from is :place(from_id, _) and plan.wires.get(from) is some(:seat(to_id, seat)) {
-    is_least_rest(plan.stages[from_id], plan.stages[to_id], seat, settings, result)
-  } else {
-    result is none
-  }
+  claim is_rest_on(plan, settings, from, result)
 
   :place(from_id, _) = from else return none
   some(:seat(to_id, seat)) = plan.wires.get(from) else return none
@@ -20,9 +16,17 @@ pub fn on_wire(plan: Plan, settings: Settings, from: Source) -> Int? {
     - settings.game_minutes
 }
 
+pub spec fn is_rest_on(plan: Plan, settings: Settings, from: Source, minutes: Int?) -> Bool {
+  if from is :place(from_id, _) and plan.wires.get(from) is some(:seat(to_id, seat)) {
+    is_least_rest(plan.stages[from_id], plan.stages[to_id], seat, settings, minutes)
+  } else {
+    minutes is none
+  }
+}
+
 // No game before the wire and game after it have less rest between them, and some two have just
 // that.
-pub spec fn is_least_rest(
+spec fn is_least_rest(
   before: Stage,
   after: Stage,
   seat: Int,
@@ -48,18 +52,21 @@ pub spec fn is_least_rest(
 
 // The wires on which some team could get less rest than it should.
 pub fn short_wires(plan: Plan, settings: Settings) -> List<Source> {
-  claim every from, to in plan.wires {
-    if from is :place(from_id, _) and to is :seat(to_id, seat) {
-      result.has(from) != is_rested(plan.stages[from_id], plan.stages[to_id], seat, settings)
-    }
-  }
+  claim every from: Source { result.has(from) == is_short_wire(plan, settings, from) }
 
   plan.wires.keys()
     .filter(from => on_wire(plan, settings, from) is some(rest) and rest < settings.rest_minutes)
 }
 
+// Some team that travels this wire could get too little rest.
+pub spec fn is_short_wire(plan: Plan, settings: Settings, from: Source) -> Bool {
+  from is :place(from_id, _)
+    and plan.wires.get(from) is some(:seat(to_id, seat))
+    and not is_rested(plan.stages[from_id], plan.stages[to_id], seat, settings)
+}
+
 // Whichever game a team played in the one stage, it has its rest before every game in its new seat.
-pub spec fn is_rested(before: Stage, after: Stage, seat: Int, settings: Settings) -> Bool {
+spec fn is_rested(before: Stage, after: Stage, seat: Int, settings: Settings) -> Bool {
   every _, played in before.bookings {
     every game, next in after.bookings {
       if game.home == seat or game.away == seat {

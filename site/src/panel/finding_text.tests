@@ -1,0 +1,11 @@
+import ../rules/findings
+import ../rules/samples { random_plan, with_random_times }
+import ../rules/settings { Settings }
+
+// The claims on the report are about calls that return, so this looks for one that doesn't.
+test "any plan gets a report, and each finding in it can be said" (seed: u32, settings: Settings) {
+  plan = with_random_times(random_plan(seed, cut_one_in: 6), seed)
+  for finding in findings.report(plan, settings).all() {
+    expect sentence(plan, finding).ends_with(".")
+  }
+}

@@ -1,0 +1,85 @@
+// What "Nothing to fix" promises, said from the teams' side. `findings.report` claims it. The times
+// are stated without the helpers that the checks and their claims use, so a slip in one would show.
+import ./outlook { games_along, is_route }
+import ./plan { Plan, Source }
+import ./rematches { could_meet, joins }
+import ./settings { Settings }
+import ./stage { Pairing, Stage }
+
+// Whatever the results, each team gets enough games and then a final place.
+pub spec fn everyone_plays_enough(plan: Plan, settings: Settings) -> Bool {
+  every team, _ in plan.teams {
+    every steps: List<Source> {
+      if is_route(plan, :team(team), steps) {
+        games_along(plan, steps) >= settings.games_wanted
+          and plan.wires.get(steps[steps.size - 1]) is some(:rank(_))
+      }
+    }
+  }
+}
+
+// Rivals can only meet again where nobody plays on, and never straight from their group.
+pub spec fn no_rematch_is_early(plan: Plan) -> Bool {
+  every group, rivals in plan.stages {
+    every id, _ in plan.stages {
+      if rivals.size > 2 and could_meet(plan, group, id) {
+        every from, to in plan.wires {
+          (if from is :place(of, _) and of == id { to is :rank(_) })
+            and every other, _ in plan.wires {
+              other == from or not (joins(plan, from, group, id) and joins(plan, other, group, id))
+            }
+        }
+      }
+    }
+  }
+}
+
+// Every game has a time. A team has its whole break between any two of its games in a group, and
+// between any game of one stage and any of its games in the next.
+pub spec fn everyone_is_rested(plan: Plan, settings: Settings) -> Bool {
+  (every _, stage in plan.stages {
+    every game: Pairing {
+      if game.away < stage.size { stage.bookings.has(game) }
+    }
+  })
+    and (every _, stage in plan.stages { rests_within(stage, settings) })
+    and every from, to in plan.wires {
+      if from is :place(before, _) and to is :seat(after, seat) {
+        every _, played in plan.stages[before].bookings {
+          every game, next in plan.stages[after].bookings {
+            if game.home == seat or game.away == seat {
+              next.start - (played.start + settings.game_minutes) >= settings.rest_minutes
+            }
+          }
+        }
+      }
+    }
+}
+
+spec fn rests_within(stage: Stage, settings: Settings) -> Bool {
+  every a, played in stage.bookings {
+    every b, next in stage.bookings {
+      shares_a_team = a.home == b.home or a.home == b.away or a.away == b.home or a.away == b.away
+      if a != b and shares_a_team and played.start <= next.start {
+        next.start - (played.start + settings.game_minutes) >= settings.rest_minutes
+      }
+    }
+  }
+}
+
+// A game is over before the next one on its court starts.
+pub spec fn no_court_is_shared(plan: Plan, settings: Settings) -> Bool {
+  every first_id, first in plan.stages {
+    every second_id, second in plan.stages {
+      every a, played in first.bookings {
+        every b, next in second.bookings {
+          if (first_id, a) != (second_id, b)
+              and played.court == next.court
+              and played.start <= next.start {
+            played.start + settings.game_minutes <= next.start
+          }
+        }
+      }
+    }
+  }
+}
