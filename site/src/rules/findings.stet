@@ -1,5 +1,5 @@
 // Gathers what all the checks find, in the form that an organizer would want to hear it.
-import ./loose_ends
+import ./loose_ends { is_unfilled, is_wired }
 import ./outlook { games_along, is_route }
 import ./plan { Plan, Source, StageId, Target, TeamId }
 import ./rematches { could_meet, would_be_early }
@@ -67,16 +67,6 @@ pub fn report(plan: Plan, settings: Settings) -> Report {
     rematches: rematches_where(plan, is_early: true),
     times: times(plan, settings),
   }
-}
-
-// Every team, place, winner and loser has its wire, and so has every seat and rank.
-spec fn is_wired(plan: Plan) -> Bool {
-  (every from: Source { plan.wires.has(from) or not plan.has_source(from) })
-    and every to: Target { not is_unfilled(plan, to) }
-}
-
-spec fn is_unfilled(plan: Plan, to: Target) -> Bool {
-  plan.has_target(to) and every _, end in plan.wires { end != to }
 }
 
 // Just the teams and places that lead nowhere are named.

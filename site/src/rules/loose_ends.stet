@@ -56,3 +56,13 @@ pub fn unfilled(plan: Plan) -> List<Target> {
   feeders = plan.feeders()
   targets(plan).filter(target => not feeders.has(target))
 }
+
+// Every team, place, winner and loser has its wire, and so has every seat and rank.
+pub spec fn is_wired(plan: Plan) -> Bool {
+  (every from: Source { plan.wires.has(from) or not plan.has_source(from) })
+    and every to: Target { not is_unfilled(plan, to) }
+}
+
+pub spec fn is_unfilled(plan: Plan, to: Target) -> Bool {
+  plan.has_target(to) and every _, end in plan.wires { end != to }
+}

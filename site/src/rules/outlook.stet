@@ -102,6 +102,6 @@ pub proof fn nobody_is_stranded(plan: Plan, from: Source, steps: [Source]) {
   if steps.size > 1 { nobody_is_stranded(plan, steps[1], steps[1..]) }
 }
 
-spec fn round_of(plan: Plan, step: Source) -> Int {
+pub spec fn round_of(plan: Plan, step: Source) -> Int {
   if step is :place(id, _) and plan.stages.get(id) is some(stage) { stage.round } else { 0 }
 }

@@ -164,7 +164,9 @@ pub fn Plan.feeders(self) -> Map<Target, Source> {
 pub fn Plan.in_order(self) -> List<StageId> {
   claim every id: StageId { result.has(id) == @stages.has(id) }
   claim every j in 0..result.size {
-    every i in 0..j { @stages[result[i]].round <= @stages[result[j]].round }
+    every i in 0..j {
+      result[i] != result[j] and @stages[result[i]].round <= @stages[result[j]].round
+    }
   }
 
   @stages.keys().sorted_by(id => (@stages[id].round, @stages[id].row))

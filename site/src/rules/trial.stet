@@ -1,61 +1,122 @@
 // Sends the teams along the wires by their trial results. A score belongs to a game's seats, so a
 // change to an early result flows all the way to the final table.
 import random
+import ./loose_ends { is_unfilled, is_wired }
+import ./outlook { round_of }
 import ./plan { Plan, Source, StageId, Stages, Target, TeamId }
 import ./stage { Score, Stage, only_game }
-import ./standings
+import ./standings { is_decided, is_order }
+
+part trial_claims
+
+type Riders = Map<Source, TeamId>
+type Orders = Map<StageId, List<Int>>
 
 pub data Trial {
   // Who's known to travel each wire. A team's wires are in the order that it takes them.
-  riders: Map<Source, TeamId>,
+  riders: Riders,
   // The seat that took each place, for the stages that are over.
-  orders: Map<StageId, List<Int>>,
+  orders: Orders,
   // The team at each final rank that's settled.
   table: Map<Int, TeamId>,
 }
 
 pub fn run(plan: Plan) -> Trial {
   claim has_no_team_twice(result.table)
+  claim follows_the_wires(plan, result)
+  claim if is_ready_to_finish(plan) { is_complete(plan, result.table) } by {
+    everyone_finishes(plan, result)
+  }
 
   feeders = plan.feeders()
   var field = Field(plan)
-  var riders = field.waiting, orders = Map<StageId, List<Int>>()
-  for id in plan.in_order() {
-    wires_in = plan.seats(id).filter_map(seat => feeders.get(seat))
-    has_everyone = wires_in.count(from => field.waiting.has(from)) == plan.stages[id].size
-    if not has_everyone { continue }
-    order = standings.finishing_order(plan.stages[id]) else continue
-    for index, seat in order {
-      riders[:place(id, index)] = field.move(wires_in[seat], :place(id, index))
-    }
+  var riders = field.waiting, orders = Orders()
+  stages = plan.in_order()
+  for at, id in stages {
+    invariant has_known_riders(plan, riders, orders)
+    invariant is_in_step(plan, field.waiting, riders, orders)
+    invariant every over, _ in orders { stages[..at].has(over) }
+    invariant every done in 0..at { is_played_right(plan, riders, orders, stages[done]) }
 
+    wires_in = field.entrants(plan, feeders, id) else continue
+    order = standings.finishing_order(plan.stages[id]) else continue
+    spec before = (riders, orders)
+    field.play(edit riders, id, wires_in, order)
     orders[id] = order
+    proof one_more_stage(plan, before.0, before.1, riders, orders, id, wires_in)
   }
 
   Trial { riders, orders, table: field.final_table(plan) }
 }
 
-spec fn has_no_team_twice(table: Map<Int, TeamId>) -> Bool {
-  every a, team in table {
-    every b, other in table { a == b or team != other }
-  }
-}
-
 // The wire that each team is on now.
-type Field { waiting: Map<Source, TeamId> }
+type Field { waiting: Riders }
   claim every a, team in @waiting {
     every b, other in @waiting { a == b or team != other }
   }
 
 fn Field.new(plan: Plan) -> Field {
-  var waiting = Map<Source, TeamId>()
+  claim every from, team in result.waiting { from == Source.team(team) and plan.teams.has(team) }
+  claim every id, _ in plan.teams { result.waiting.get(:team(id)) == id }
+
+  var waiting = Riders()
   for id, _ in plan.teams {
-    invariant every from, team in waiting { from == Source.team(team) }
+    invariant every from, team in waiting { from == Source.team(team) and plan.teams.has(team) }
+    invariant every team, _ in plan.teams { _rest.has(team) or waiting.has(:team(team)) }
 
     waiting[:team(id)] = id
   }
 
   Field { waiting }
+}
+
+// The wire into each of a stage's seats, if a team is waiting on every one.
+fn Field.entrants(self, plan: Plan, feeders: Map<Target, Source>, id: StageId) -> List<Source>? {
+  proved require plan.stages.has(id)
+  proved require every from, to in plan.wires { feeders.get(to) == from }
+  proved require every to, from in feeders { plan.wires.get(from) == to }
+  claim (result is none) != has_everyone(plan, @waiting, id)
+  claim if result is some(wires) { are_entrants(plan, @waiting, id, wires) }
+
+  var wires = List<Source>()
+  for seat in 0..plan.stages[id].size {
+    invariant wires.size == seat
+    invariant every done, from in wires {
+      plan.wires.get(from) == Target.seat(id, done) and @waiting.has(from)
+    }
+
+    from = try feeders.get(:seat(id, seat))
+    if not @waiting.has(from) { return none }
+    wires.push(from)
+  }
+
+  wires
+}
+
+// Moves a stage's teams from the wires into it to the places that they took.
+fn Field.play(edit self, edit riders: Riders, id: StageId, wires_in: [Source], order: [Int]) {
+  proved require every seat in order { 0 <= seat < wires_in.size }
+  proved require every from in wires_in { not is_place_in(from, id, order.size) }
+  proved require every from, team in @waiting { riders.get(from) == team }
+  claim has_moved(old riders, riders, id, wires_in, order)
+  claim every from, team in @waiting { riders.get(from) == team }
+  claim every from, _ in riders {
+    @waiting.has(from)
+      or wires_in.has(from)
+      or ((old riders).has(from) and not (old @waiting).has(from))
+  }
+
+  for index, seat in order {
+    invariant has_moved(old riders, riders, id, wires_in, order[..index])
+    invariant every from, team in @waiting { riders.get(from) == team }
+    invariant every from, _ in riders {
+      @waiting.has(from)
+        or wires_in.has(from)
+        or ((old riders).has(from) and not (old @waiting).has(from))
+    }
+
+    riders[:place(id, index)] = @move(wires_in[seat], :place(id, index))
+  }
 }
 
 fn Field.move(edit self, from: Source, to: Source) -> TeamId {
@@ -66,12 +127,19 @@ fn Field.move(edit self, from: Source, to: Source) -> TeamId {
 
 fn Field.final_table(self, plan: Plan) -> Map<Int, TeamId> {
   claim has_no_team_twice(result)
+  claim is_table_of(plan, @waiting, result)
 
   var table = Map<Int, TeamId>()
   for from, team in @waiting {
     invariant every rank, ranked in table {
       any last, rider in @waiting {
         rider == ranked and plan.wires.get(last) == Target.rank(rank)
+      }
+    }
+
+    invariant every last, rider in @waiting {
+      if not _rest.has(last) and plan.wires.get(last) is some(:rank(rank)) {
+        table.get(rank) == rider
       }
     }
 

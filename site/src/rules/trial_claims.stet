@@ -1,0 +1,200 @@
+// What the claims on a trial mean, and then the steps of their proofs.
+part of trial
+
+spec fn has_no_team_twice(table: Map<Int, TeamId>) -> Bool {
+  every a, team in table {
+    every b, other in table { a == b or team != other }
+  }
+}
+
+// Each team starts on its own wire, each stage sends its teams on by their places, and a rank has
+// just the team that its wire brings.
+spec fn follows_the_wires(plan: Plan, trial: Trial) -> Bool {
+  has_known_riders(plan, trial.riders, trial.orders)
+    and (every id, _ in plan.stages { is_played_right(plan, trial.riders, trial.orders, id) })
+    and is_table_of(plan, trial.riders, trial.table)
+}
+
+spec fn has_known_riders(plan: Plan, riders: Riders, orders: Orders) -> Bool {
+  (every id, _ in plan.teams { riders.get(:team(id)) == id }) and every from, team in riders {
+    plan.teams.has(team) and plan.has_source(from) and if from is :place(id, _) { orders.has(id) }
+  }
+}
+
+// A stage is over once it has all of its teams and its scores. Each place then goes to the team in
+// the seat that took it.
+spec fn is_played_right(plan: Plan, riders: Riders, orders: Orders, id: StageId) -> Bool {
+  stage = plan.stages[id]
+  order = orders.get(id) else return not (is_decided(stage) and has_everyone(plan, riders, id))
+  is_decided(stage)
+    and is_order(stage, order)
+    and has_everyone(plan, riders, id)
+    and every from, to in plan.wires {
+      every index, seat in order {
+        if to == Target.seat(id, seat) { riders.get(:place(id, index)) == riders.get(from) }
+      }
+    }
+}
+
+spec fn has_everyone(plan: Plan, riders: Riders, id: StageId) -> Bool {
+  every seat in 0..plan.stages[id].size {
+    any from, to in plan.wires { to == Target.seat(id, seat) and riders.has(from) }
+  }
+}
+
+spec fn is_table_of(plan: Plan, riders: Riders, table: Map<Int, TeamId>) -> Bool {
+  (every from, to in plan.wires {
+    if to is :rank(rank) { table.get(rank) == riders.get(from) }
+  })
+    and every rank, _ in table {
+      any _, to in plan.wires { to == Target.rank(rank) }
+    }
+}
+
+// Nothing is loose, and every stage has its scores.
+spec fn is_ready_to_finish(plan: Plan) -> Bool {
+  is_wired(plan) and every _, stage in plan.stages { is_decided(stage) }
+}
+
+// No rank is left without a team, and no team without a rank.
+spec fn is_complete(plan: Plan, table: Map<Int, TeamId>) -> Bool {
+  (every rank in 0..plan.teams.size { table.get(rank) is some(team) and plan.teams.has(team) })
+    and every team, _ in plan.teams { is_ranked(table, team) }
+}
+
+spec fn is_ranked(table: Map<Int, TeamId>, team: TeamId) -> Bool {
+  any _, ranked in table { ranked == team }
+}
+
+// A team waits on a wire until the stage that it leads to is over.
+spec fn is_in_step(plan: Plan, waiting: Riders, riders: Riders, orders: Orders) -> Bool {
+  (every from, team in waiting { riders.get(from) == team }) and every from, _ in riders {
+    waiting.has(from) or (plan.wires.get(from) is some(:seat(id, _)) and orders.has(id))
+  }
+}
+
+spec fn are_entrants(plan: Plan, riders: Riders, id: StageId, wires: [Source]) -> Bool {
+  wires.size == plan.stages[id].size and every seat, from in wires {
+    plan.wires.get(from) == Target.seat(id, seat) and riders.has(from)
+  }
+}
+
+// Each place has the team of the seat that took it, and nothing else has changed.
+spec fn has_moved(
+  before: Riders,
+  after: Riders,
+  id: StageId,
+  wires_in: [Source],
+  order: [Int],
+) -> Bool {
+  (every index, seat in order {
+    after.has(:place(id, index)) and after.get(:place(id, index)) == before.get(wires_in[seat])
+  })
+    and every from: Source {
+      is_place_in(from, id, order.size) or after.get(from) == before.get(from)
+    }
+}
+
+spec fn is_place_in(from: Source, id: StageId, size: Int) -> Bool {
+  from is :place(of, index) and of == id and 0 <= index < size
+}
+
+// Playing a stage gets that one right, and changes nothing for those that came before it.
+proof fn one_more_stage(
+  plan: Plan,
+  before: Riders,
+  old_orders: Orders,
+  riders: Riders,
+  orders: Orders,
+  id: StageId,
+  wires_in: [Source],
+) {
+  require plan.stages.has(id)
+    and is_decided(plan.stages[id])
+    and has_known_riders(plan, before, old_orders)
+  require orders.has(id) and is_order(plan.stages[id], orders[id])
+  require every other: StageId { other == id or orders.get(other) == old_orders.get(other) }
+  require are_entrants(plan, before, id, wires_in)
+    and has_moved(before, riders, id, wires_in, orders[id])
+  claim has_known_riders(plan, riders, orders)
+  claim is_played_right(plan, riders, orders, id)
+  claim every other, stage in plan.stages {
+    if other != id
+        and stage.round <= plan.stages[id].round
+        and is_played_right(plan, before, old_orders, other) {
+      is_played_right(plan, riders, orders, other)
+    }
+  } by {
+    prove has_everyone(plan, riders, other) == has_everyone(plan, before, other)
+  }
+
+  prove every from, team in riders { plan.teams.has(team) } by {
+    if from is :place(_, index) and is_place_in(from, id, orders[id].size) {
+      prove before.get(wires_in[orders[id][index]]) == team
+    }
+  }
+
+  prove every from, to in plan.wires {
+    if to is :seat(next, _) and plan.stages[next].round <= plan.stages[id].round {
+      riders.get(from) == before.get(from)
+    }
+  }
+
+  prove every from, to in plan.wires {
+    if to is :seat(of, seat) and of == id { from == wires_in[seat] }
+  }
+
+  prove every seat in 0..plan.stages[id].size {
+    plan.wires.get(wires_in[seat]) == Target.seat(id, seat) and riders.has(wires_in[seat])
+  }
+
+  prove has_everyone(plan, riders, id)
+}
+
+proof fn everyone_finishes(plan: Plan, trial: Trial) {
+  require is_ready_to_finish(plan) and follows_the_wires(plan, trial)
+  claim is_complete(plan, trial.table)
+
+  prove every from, _ in plan.wires { trial.riders.has(from) } by { has_a_rider(plan, trial, from) }
+  prove every rank in 0..plan.teams.size {
+    any _, to in plan.wires { to == Target.rank(rank) }
+  } by {
+    prove not is_unfilled(plan, :rank(rank))
+  }
+
+  prove every team, _ in plan.teams { is_ranked(trial.table, team) } by {
+    rider_finishes(plan, trial, :team(team), team)
+  }
+}
+
+proof fn has_a_rider(plan: Plan, trial: Trial, from: Source) {
+  require is_ready_to_finish(plan) and follows_the_wires(plan, trial) and plan.has_source(from)
+  claim trial.riders.has(from)
+  decreases round_of(plan, from)
+
+  :place(id, index) = from else return
+  prove every earlier, to in plan.wires {
+    if to is :seat(of, _) and of == id { trial.riders.has(earlier) }
+  } by {
+    has_a_rider(plan, trial, earlier)
+  }
+
+  prove every seat in 0..plan.stages[id].size { not is_unfilled(plan, :seat(id, seat)) }
+  prove has_everyone(plan, trial.riders, id)
+  prove is_played_right(plan, trial.riders, trial.orders, id)
+  prove not is_unfilled(plan, :seat(id, trial.orders[id][index]))
+}
+
+proof fn rider_finishes(plan: Plan, trial: Trial, from: Source, team: TeamId) {
+  require is_ready_to_finish(plan) and follows_the_wires(plan, trial)
+  require trial.riders.get(from) == team
+  claim is_ranked(trial.table, team)
+  decreases stage.max_rounds - round_of(plan, from)
+
+  some(:seat(id, seat)) = plan.wires.get(from) else return
+  has_a_rider(plan, trial, :place(id, 0))
+  prove is_played_right(plan, trial.riders, trial.orders, id)
+  prove trial.orders[id].has(seat)
+  index = trial.orders[id].find(seat) else return
+  rider_finishes(plan, trial, :place(id, index), team)
+}
