@@ -38,7 +38,9 @@ fn add(edit plan: Plan, name: Str, size: SeatCount, round: Round) {
   id = unused_id(plan.stages)
   last_row = plan.stages.values().map(stage => stage.row).max() else 0
   var stages = copy plan.stages
-  stages[id] = Stage(name, size, round, row: last_row + 1)
+
+  // A file may have used the very last row. Of two stages in one row, the newer is drawn lower.
+  stages[id] = Stage(name, size, round, row: Size.of(last_row + 1) else last_row)
   plan.set_stages(stages)
   seat_waiting_teams(edit plan, id)
 }

@@ -96,6 +96,12 @@ test "a format doesn't fill up with a town that's already a team" {
     == ["Hobro ", "Skagen", "Løgstør"]
 }
 
+test "a card is added at the bottom, even below the last row that a file can give" {
+  saved = json.encode(Tournament("Cup", :knockout)).replace(`"row":1,`, "\"row\":{1 << 56},")
+  cup = tournament.from_text(saved) else panic("it keeps the rules")
+  expect columns(apply(cup, :add_match(1)).plan)[3..5] == ["1: Quarter 1", "1: Match 1"]
+}
+
 // Some of these name things that aren't there, as an edit from a stale tab could.
 fn random_edit(edit rng: random.Rng, cup: Tournament) -> Edit {
   from = rng.choice(loose_ends.sources(cup.plan)) else Source.team(1)
