@@ -1,4 +1,5 @@
 // The tournament that's being worked on. It's saved in the browser, and only changed through here.
+import json
 import storage
 import extra/undo
 import widgets/toasts
@@ -31,6 +32,9 @@ pub live trial = run(@plan)
 pub live is_save_unreadable = @saved.is_unreadable
 pub live can_undo = @history.can_undo()
 pub live can_redo = @history.can_redo()
+
+// Whatever the page has come to show, by an edit, an undo or a file, a reload would read it back.
+tested claim from_text(json.encode(@current)) == @current
 
 // The team that the trial results have brought to a seat or a rank.
 pub fn team_at(target: Target) -> TeamId? {
