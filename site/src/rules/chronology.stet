@@ -47,6 +47,7 @@ pub fn backward_pair(plan: Plan) -> (StageId, StageId)? {
   var latest = Latest()
   order = plan.in_order()
   for at, id in order {
+    // The first makes a pair that's found a real one, and the second means that none is missed.
     invariant are_on_the_way(plan, latest)
     invariant every done in 0..at { is_passed_on(plan, latest, order[done]) }
 

@@ -53,9 +53,7 @@ pub fn report(plan: Plan, settings: Settings) -> Report {
     no_short_teams(plan, settings)
   }
 
-  claim if result.rematches.is_empty() { verdict.no_rematch_is_early(plan) } by {
-    no_early_rematches(plan)
-  }
+  claim if result.rematches.is_empty() { verdict.no_rematch_is_early(plan) }
 
   claim if result.times.is_empty() and is_timed(plan) {
     verdict.everyone_is_rested(plan, settings) and verdict.no_court_is_shared(plan, settings)

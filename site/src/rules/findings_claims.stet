@@ -127,11 +127,6 @@ proof fn no_short_teams(plan: Plan, settings: Settings) {
   }
 }
 
-proof fn no_early_rematches(plan: Plan) {
-  require lists_rematches(plan, true, [])
-  claim verdict.no_rematch_is_early(plan)
-}
-
 proof fn no_bad_times(plan: Plan, settings: Settings) {
   require is_timed(plan) and lists_bad_times(plan, settings, [])
   claim verdict.everyone_is_rested(plan, settings)

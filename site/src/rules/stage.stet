@@ -71,7 +71,6 @@ fn games_of_leg(size: SeatCount, circle: Int, leg: Int) -> List<Pairing> {
 
   var games = List<Pairing>()
   for home in 0..circle {
-    invariant every game in games { game.away < size }
     invariant every game: Pairing {
       if game.home < home and game.away < size and leg_of(circle, game) == leg { games.has(game) }
     }

@@ -84,7 +84,6 @@ pub fn court_clashes(plan: Plan, settings: Settings) -> List<(Game, Game)> {
   booked = by_court(plan)
   var clashes = List<(Game, Game)>()
   for at in 1..booked.size {
-    invariant every clash in clashes { overlap(plan, settings, clash.0, clash.1) }
     invariant if clashes.is_empty() {
       every j in 0..min(at, booked.size) {
         every i in 0..j {

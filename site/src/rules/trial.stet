@@ -60,12 +60,7 @@ fn Field.new(plan: Plan) -> Field {
   claim every id, _ in plan.teams { result.waiting.get(:team(id)) == id }
 
   var waiting = Riders()
-  for id, _ in plan.teams {
-    invariant every from, team in waiting { from == Source.team(team) and plan.teams.has(team) }
-    invariant every team, _ in plan.teams { _rest.has(team) or waiting.has(:team(team)) }
-
-    waiting[:team(id)] = id
-  }
+  for id, _ in plan.teams { waiting[:team(id)] = id }
 
   Field { waiting }
 }
@@ -109,11 +104,6 @@ fn Field.play(edit self, edit riders: Riders, id: StageId, wires_in: [Source], o
   for index, seat in order {
     invariant has_moved(old riders, riders, id, wires_in, order[..index])
     invariant every from, team in @waiting { riders.get(from) == team }
-    invariant every from, _ in riders {
-      @waiting.has(from)
-        or wires_in.has(from)
-        or ((old riders).has(from) and not (old @waiting).has(from))
-    }
 
     riders[:place(id, index)] = @move(wires_in[seat], :place(id, index))
   }

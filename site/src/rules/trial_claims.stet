@@ -124,8 +124,6 @@ proof fn one_more_stage(
         and is_played_right(plan, before, old_orders, other) {
       is_played_right(plan, riders, orders, other)
     }
-  } by {
-    prove has_everyone(plan, riders, other) == has_everyone(plan, before, other)
   }
 
   prove every from, team in riders { plan.teams.has(team) } by {
@@ -180,7 +178,6 @@ proof fn has_a_rider(plan: Plan, trial: Trial, from: Source) {
   }
 
   prove every seat in 0..plan.stages[id].size { not is_unfilled(plan, :seat(id, seat)) }
-  prove has_everyone(plan, trial.riders, id)
   prove is_played_right(plan, trial.riders, trial.orders, id)
   prove not is_unfilled(plan, :seat(id, trial.orders[id][index]))
 }
