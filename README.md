@@ -31,32 +31,63 @@ empty board.
 **Every group place, winner and loser leads to exactly one later slot or final ranking.** While
 you're drawing, one may lead nowhere, and the page then reports it.
 - Proved: nothing ever leads to two places, no slot or rank gets two wires, and both ends of every
-  wire exist. That includes a saved or opened tournament, which isn't read otherwise.
-- Proved: the path check finds nothing only if every team and outcome has its wire. Every path then
-  ends in the final ranking.
+  wire exist. A saved or opened tournament is checked for this as it's read.
+- Proved: the report names just the teams and outcomes that lead nowhere, and the path check finds
+  nothing exactly when they, and every slot and rank, have their wires.
+- Only tested: which empty slots and ranks it lists.
 
 **No match feeds an earlier one.** A wire, a move or a time that would break this is refused.
 - Proved: a wire between cards goes to a later round, so no team is sent back. Where both ends have
   times, the games of the slot that it fills start later than all the games that decide it.
-- Times also can't run backward across a card that has none. That's checked on every change, by code
-  that's only tested.
+- The same goes for times along a whole path, across cards that have none. That's checked on every
+  change, and the check is proved to refuse just the tournaments that break it.
 
 **Rest is checked along every wire, whichever team travels it.** Any team in a group could take any
 place, so its rest is counted from the end of the group's last game.
-- Proved: a wire is picked out as short exactly when some timed game before it and some timed game
-  of its slot are too close together.
-- Only tested: the minutes that are shown, the warning about games that have no time, breaks inside
-  a group, court clashes, and that filled-in times pass all these checks.
+- Proved: the report lists a wire exactly when some timed game before it and some timed game of its
+  slot are too close together, and the minutes are the least rest between two such games. The same
+  goes for a slot's games inside a group.
+- Proved: once any game has a time, the report lists just the games that have none. If two games
+  overlap on a court, it reports a clash.
+- Only tested: which clashes are listed when there are several, that a game never clashes with
+  itself, and that filled-in times pass all these checks.
 
-Also proved:
-- A team's fewest and most games are exact. Some path has each, and no path has fewer or more.
-- The search for rematches misses no card where two teams from one group could meet. That it reports
-  no impossible ones is only tested, against trying every result, and so is which ones are early.
-- No team is in the final table twice. That each gets the right place is only tested.
+**"Nothing to fix" can be trusted.** It's proved that when the report is empty:
+- Every team gets enough games and a final place, whatever the results.
+- Group rivals can meet again only where nobody plays on, and never straight from their group.
+- If any game has a time, all do, every break on a wire or in a group is long enough, and no court
+  has two games at once. With no times at all, it says nothing about rest.
 
-The claims are in site/src/rules. They're about calls that return, and none is about what's drawn.
-Page tests read back the findings, figures, tables and wires, and try dragging, touch, undo, files
-and two tabs at once.
+**Games and rematches.**
+- Proved: a team's fewest and most games are exact. Some path has each, and no path has fewer or
+  more. A team that's reported could really play that few, and one that could play too few is
+  reported, unless it could also come to a loose end.
+- Proved: every card where two teams from one group could meet is listed, among the early rematches
+  if it's early and among the others if it isn't.
+- Only tested: that no impossible rematch is listed. The test compares both lists with trying every
+  result, on random formats of up to 7 teams.
+
+**Trial results flow to the final table.**
+- Proved: a card is played once it has all of its teams and scores, and a match isn't drawn. Each of
+  its teams takes one place, and none is behind a team with fewer points. Each rank gets just the
+  team that its wire brings, and no team is in the table twice.
+- Proved: once nothing is loose and every card is decided, every rank has a team and every team a
+  rank.
+- Only tested: how teams that are level on points are split, against a plain ranking, and the games,
+  goals and points that the tables show.
+
+**A file can't hold what an edit would refuse.** A tournament has at most 64 teams, no two with one
+name, and neither it, a team nor a card has a blank name. Space around a name doesn't count.
+- These are checked on every change and whenever saved text or a file is read, by the check that
+  also covers times. It's proved that both go through it, that it refuses just the tournaments that
+  break a rule, and that text which decodes to any other is read.
+- Only tested: what counts as blank or as the same name, and that each edit does what was asked.
+  Page tests also check after every event that a reload would read back what's shown.
+
+The claims are in site/src/rules, and verdict.stet has what "Nothing to fix" means. They're about
+calls that return, so that the checks never panic is only tested. They stop at the report and the
+trial, and none is about what's drawn or how a finding is worded. Page tests read back the verdict,
+findings, figures, tables and wires, and try dragging, touch, undo, files and two tabs at once.
 
 ## What was decided where the brief is silent
 
@@ -70,11 +101,14 @@ and two tabs at once.
 - A game that starts after its feeder does, but before that's over, is allowed and reported.
 - The hall's hours and courts only guide filled-in times, and times set by hand may be outside them.
 - The limits are 64 teams, 16 in a group, 12 rounds, 12 courts and 7 days.
+- A file that breaks a rule isn't opened, and isn't mended. If what's saved in the browser breaks
+  one, the page says so and shows the example.
 
 ## The code
 
-In site/src, rules/ has the rules as plain functions, starting from plan.stet. desk.stet holds the
-saved tournament, board/ draws the diagram, and panel/ is the side panel.
+In site/src, rules/ has the rules as plain functions, starting from plan.stet. A file that ends in
+_claims.stet is only for proofs. desk.stet holds the saved tournament, board/ draws the diagram, and
+panel/ is the side panel.
 
 It uses Stet's look, icons, dialogs, menus, tabs, toasts, tooltips, shortcuts, file button, panes,
 data tables, undo, gestures and zoom buttons. These parts were left:
