@@ -79,8 +79,8 @@ place, so its rest is counted from the end of the group's last game.
 **A file can't hold what an edit would refuse.** A tournament has at most 64 teams, no two with one
 name, and neither it, a team nor a card has a blank name. Space around a name doesn't count.
 - These are checked on every change and whenever saved text or a file is read, by the check that
-  also covers times. It's proved that both go through it, that it refuses just the tournaments that
-  break a rule, and that text which decodes to any other is read.
+  also covers times. It's proved that neither lets a breach through, that the check refuses nothing
+  else, and that text which decodes to a sound tournament is read.
 - Only tested: what counts as blank or as the same name, and that each edit does what was asked.
   Page tests also check after every event that a reload would read back what's shown.
 

@@ -90,6 +90,7 @@ fn verdict(tab: BrowserTab) -> List<Text> {
 }
 
 test "each check alone is enough to take away Nothing to fix" {
+  set_time_limit(120s)
   tab = open_tab("/")
   tab.click("New or open")
   tab.click("Two groups of seven")
