@@ -16,6 +16,16 @@ test "a format keeps the teams' names, and can be undone" {
   expect summary(tab)[..2] == ["13", "39"]
 }
 
+test "a format is held to the games that were asked for" {
+  tab = open_tab("/")
+  tab.click(css("[role=tab]", text: "Teams"))
+  tab.type("Games that everyone should get", "7")
+  tab.click("New or open")
+  tab.click("Four groups")
+  expect summary(tab) == ["14", "39", "5–6", "2 to fix"]
+  expect tab.value("Games that everyone should get") == "7"
+}
+
 test "a small tournament is drawn from an empty board" {
   tab = open_tab("/")
   tab.click("New or open")
