@@ -37,6 +37,15 @@ pub type Edit =
 pub fn apply(before: Tournament, change: Edit) -> Tournament {
   claim if succeeds { tournament.is_sound(result) }
 
+  // The checks go by what the organizer asked for, so no other edit may change that.
+  claim if succeeds {
+    result.settings == match change {
+      :settings(chosen) => chosen
+      :replace(opened) => opened.settings
+      else => before.settings
+    }
+  }
+
   var after = before
   make(edit after, change)
   after.check_rules()
