@@ -48,7 +48,7 @@ pub view OpenDialog(on.close) {
 
   <Dialog class="open-dialog" aria-label="New or open" on.close={on.close()}>
     <h2>"Start from a format"</h2>
-    <p>"It keeps your hall and rest settings, and takes as many of your teams as it needs."</p>
+    <p>"It keeps your settings, and takes as many of your teams as it needs."</p>
     <div class="formats">
       for format in Format.all {
         <button class="plain" aria-label={format.title} on.click={choose(:use_format(format))}>

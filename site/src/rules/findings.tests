@@ -3,8 +3,9 @@ import ./formats { Format }
 import ./samples { book, id_of, random_plan }
 
 test "nothing is found in a ready-made format, with or without times" {
-  format = each(Format.four_groups, Format.two_groups, Format.knockout)
-  settings = Settings { games_wanted: format.games_wanted }
+  (format, games_wanted) =
+    each((Format.four_groups, 5), (Format.two_groups, 7), (Format.knockout, 3))
+  settings = Settings { games_wanted }
   var plan = format.plan()
   expect report(plan, settings).count() == 0
   plan.set_stages(timetable.with_times(plan, settings) else panic("it fits"))

@@ -2,14 +2,13 @@
 // settles final places.
 import ./names { are_same }
 import ./plan { Plan, Source, Target }
-import ./settings { GamesWanted }
 import ./stage { Round, Stage }
 
-pub table Format | title: Str                 | summary: Str                    | games_wanted: GamesWanted {
-  four_groups    | "Four groups"              | "14 teams, 5 or 6 games each"   | 5
-  two_groups     | "Two groups of seven"      | "14 teams, 7 or 8 games each"   | 7
-  knockout       | "Knockout for every place" | "8 teams, 3 games each"         | 3
-  blank          | "An empty board"           | "Your teams, and nothing drawn" | 5
+pub table Format | title: Str                 | summary: Str {
+  four_groups    | "Four groups"              | "14 teams, 5 or 6 games each"
+  two_groups     | "Two groups of seven"      | "14 teams, 7 or 8 games each"
+  knockout       | "Knockout for every place" | "8 teams, 3 games each"
+  blank          | "An empty board"           | "Your teams, and nothing drawn"
 }
 
 const towns: List<Text> = [

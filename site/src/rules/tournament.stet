@@ -20,12 +20,7 @@ pub fn Tournament.new(
 ) -> Tournament {
   plan = format.plan(teams: teams)
   rounds = plan.stages.values().map(stage => stage.round).max() else 3
-  Tournament {
-    name,
-    plan,
-    rounds,
-    settings: Settings { ..settings, games_wanted: format.games_wanted },
-  }
+  Tournament { name, plan, rounds, settings }
 }
 
 // Why an edit can't be made, other than a wire that it would turn backward.
