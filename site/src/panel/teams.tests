@@ -20,6 +20,20 @@ test "each team shows its games, and those that get too few are found" {
     == "Aars, Sæby, Brovst, Hadsund, Hirtshals and Nykøbing could play only 5 games."
 }
 
+test "teams that could finish with too few games are still found while a wire is loose" {
+  tab = open_teams()
+  tab.type("Games that everyone should get", "6")
+  tab.click(css("[role=tab]", text: "Checks"))
+  tab.click("Winner of Final")
+  tab.click("Cut wire")
+  short = "Aars, Sæby, Brovst, Hadsund, Hirtshals and Nykøbing could play only 5 games."
+  expect findings(tab).has(short)
+
+  // The ways that are lit are those that end in the ranking.
+  tab.click(short)
+  expect is_lit(tab, "Loser of Final") and is_lit(tab, "1st in Group C")
+}
+
 test "following a team shows its shortest and longest paths" {
   tab = open_teams()
   tab.drag("3rd in Group C", "14th overall")
