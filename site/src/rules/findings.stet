@@ -137,7 +137,6 @@ fn games(plan: Plan, settings: Settings) -> List<Finding> {
       _rest.has(team)
         or (any _, teams in short { teams.has(team) })
         or gets_at_least(plan, team, settings.games_wanted)
-        or could_get_stuck(plan, team)
     }
 
     route = outlooks[:team(id)].shortest

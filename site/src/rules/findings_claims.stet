@@ -17,8 +17,8 @@ spec fn names_source(finding: Finding, from: Source) -> Bool {
   }
 }
 
-// A team that's listed could really play that few games, and no fewer. One that isn't listed gets
-// enough games whatever the results, unless it could get stuck.
+// A team that's listed could really finish with that few games, and no fewer. One that isn't listed
+// can't finish with too few.
 spec fn lists_short_teams(plan: Plan, settings: Settings, found: [Finding]) -> Bool {
   (every finding in found {
     finding is :few_games(teams, fewest)
@@ -29,24 +29,21 @@ spec fn lists_short_teams(plan: Plan, settings: Settings, found: [Finding]) -> B
     and every id, _ in plan.teams {
       found.any(finding => finding is :few_games(teams, _) and teams.has(id))
         or gets_at_least(plan, id, settings.games_wanted)
-        or could_get_stuck(plan, id)
     }
 }
 
+// The team plays this many games on every route that brings it to the final ranking.
 spec fn gets_at_least(plan: Plan, team: TeamId, games: Int) -> Bool {
   every steps: List<Source> {
-    if is_route(plan, :team(team), steps) { games_along(plan, steps) >= games }
+    if is_route(plan, :team(team), steps)
+        and plan.wires.get(steps[steps.size - 1]) is some(:rank(_)) {
+      games_along(plan, steps) >= games
+    }
   }
 }
 
 spec fn is_fewest(plan: Plan, team: TeamId, games: Int) -> Bool {
   gets_at_least(plan, team, games) and not gets_at_least(plan, team, games + 1)
-}
-
-spec fn could_get_stuck(plan: Plan, team: TeamId) -> Bool {
-  any steps: List<Source> {
-    is_route(plan, :team(team), steps) and not plan.wires.has(steps[steps.size - 1])
-  }
 }
 
 // Of the rematches that are early, or of those that aren't, all are named, and none of the other
