@@ -42,9 +42,10 @@ test "a small tournament is drawn from an empty board" {
     "3rd and 4th in Group A lead nowhere.",
     "Loser of Match 1 leads nowhere.",
     "Nothing leads to 13 of the final places.",
+    "Skagen, Hobro, Løgstør and Thisted could play only 4 games.",
     "Rivals from Group A could meet again in Match 1.",
   ]
-  expect summary(tab) == ["14", "7", "0–4", "5 to fix"]
+  expect summary(tab) == ["14", "7", "0–4", "6 to fix"]
 }
 
 test "a downloaded tournament opens in another browser, and a damaged one doesn't" {

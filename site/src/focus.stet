@@ -40,8 +40,7 @@ pub live lit_wires: Set<Source> = match @subject {
   :stage(id) =>
     Set.of(desk.plan.places(id) + desk.plan.seats(id).filter_map(seat => desk.feeders.get(seat)))
   :team(id) => paths_of(id)
-  :finding(:few_games(teams, _)) =>
-    Set.of(teams.flat_map(id => desk.outlooks[:team(id)].shortest.steps))
+  :finding(:few_games(teams, _)) => Set.of(teams.flat_map(id => shortest_finish(id)))
   :finding(:rematch(stage, groups)) =>
     Set.of(groups.flat_map(group => tracing.between(desk.plan, group, stage).keys()))
   :finding(:short_wire(from, _)) => Set.of([from])
@@ -57,6 +56,10 @@ pub live lit_stages: List<StageId> = match @subject {
   :finding(:clash(first, second)) => [first.stage, second.stage]
   :finding(:untimed(games)) => games.map(game => game.stage)
   else => []
+}
+
+fn shortest_finish(team: TeamId) -> List<Source> {
+  desk.outlooks[:team(team)].shortest_finished?.steps else panic("a short team can finish")
 }
 
 // The wires that the trial has sent a team along, and all that it could go on to from there.

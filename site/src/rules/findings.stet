@@ -120,7 +120,7 @@ fn unfilled(plan: Plan) -> List<Finding> {
   found
 }
 
-// A team whose shortest route stops at a loose end isn't short of games yet, just of wires.
+// A route that stops at a loose end isn't short of games yet, just of wires.
 fn games(plan: Plan, settings: Settings) -> List<Finding> {
   claim lists_short_teams(plan, settings, result)
 
@@ -139,12 +139,9 @@ fn games(plan: Plan, settings: Settings) -> List<Finding> {
         or gets_at_least(plan, team, settings.games_wanted)
     }
 
-    route = outlooks[:team(id)].shortest
+    route = outlooks[:team(id)].shortest_finished else continue
     prove is_fewest(plan, id, route.games)
-    is_finished = plan.wires.has(route.steps[route.steps.size - 1])
-    if is_finished and route.games < settings.games_wanted {
-      short.get_or_insert(route.games, []).push(id)
-    }
+    if route.games < settings.games_wanted { short.get_or_insert(route.games, []).push(id) }
   }
 
   short.keys().sorted().map(fewest => Finding.few_games(short[fewest], fewest))

@@ -40,12 +40,12 @@ test "once one game has a time, the others are found to have none" {
   expect times(plan, Settings {}) is [:untimed(rest_of_them)] and rest_of_them.size == 11
 }
 
-test "a team isn't short of games while its shortest path stops at a loose end" {
+test "only the paths that reach the ranking can be short of games" {
   var plan = Format.knockout.plan()
   plan.cut(:place(id_of(plan, "Quarter 1"), 1))
   expect report(plan, Settings { games_wanted: 3 }).games == []
   expect report(plan, Settings { games_wanted: 4 }).games
-    == [Finding.few_games([3, 4, 5, 6, 7, 8], 3)]
+    == [Finding.few_games([1, 2, 3, 4, 5, 6, 7, 8], 3)]
 }
 
 test "each stage's empty seats are counted, and the empty ranks are listed" (seed: u32) {

@@ -1,14 +1,14 @@
 // The fewest and the most games that a team could play, whatever the results.
 import ./loose_ends
-import ./plan { Plan, Source }
+import ./plan { Plan, Source, StageId }
 
 // One way through the plan. `steps` starts with a team or a place, and goes on with the place
 // that's taken in each stage after that.
 pub data Route { steps: List<Source>, games: Int }
 
 // What's ahead of whoever leaves by some wire. A route that ends at a dangling place counts the
-// games that it has up to there.
-pub data Outlook { shortest: Route, longest: Route, can_get_stuck: Bool }
+// games that it has up to there, but only one that ends in the final ranking is finished.
+pub data Outlook { shortest: Route, longest: Route, shortest_finished: Route?, can_get_stuck: Bool }
 
 // The outlook of every team and every place.
 pub fn outlooks(plan: Plan) -> Map<Source, Outlook> {
@@ -31,7 +31,13 @@ fn look_ahead(plan: Plan, known: Map<Source, Outlook>, from: Source) -> Outlook 
 
   some(:seat(id, _)) = plan.wires.get(from) else {
     end = Route { steps: [from], games: 0 }
-    return Outlook { shortest: end, longest: end, can_get_stuck: not plan.wires.has(from) }
+    is_ranked = plan.wires.has(from)
+    return Outlook {
+      shortest: end,
+      longest: end,
+      shortest_finished: if is_ranked { end } else { none },
+      can_get_stuck: not is_ranked,
+    }
   }
 
   places = plan.places(id)
@@ -42,25 +48,56 @@ fn look_ahead(plan: Plan, known: Map<Source, Outlook>, from: Source) -> Outlook 
   Outlook {
     shortest: known[quickest].shortest.after(from, games_here),
     longest: known[slowest].longest.after(from, games_here),
+    shortest_finished: shortest_finish(plan, known, from, id),
     can_get_stuck: places.any(place => known[place].can_get_stuck),
   }
+}
+
+// The shortest finished route from a wire that leads into this stage.
+fn shortest_finish(plan: Plan, known: Map<Source, Outlook>, from: Source, id: StageId) -> Route? {
+  proved require plan.wires.get(from) is some(:seat(next, _)) and next == id
+  proved require every source, outlook in known {
+    is_shortest_finish(plan, source, outlook.shortest_finished)
+  }
+
+  claim is_shortest_finish(plan, from, result)
+
+  finished = plan.places(id).filter_map(place => known[place].shortest_finished)
+  (try finished.min_by(route => route.games)).after(from, plan.stages[id].size - 1)
 }
 
 fn Route.after(self, step: Source, games: Int) -> Route {
   Route { steps: [step] + @steps, games: games + @games }
 }
 
-// Both of the outlook's routes are real, no route has fewer or more games than they do, and unless
-// the outlook warns of it, every route ends in the final ranking.
+// The shortest and the longest route are real, no route has fewer or more games than they do, and
+// unless the outlook warns of it, every route ends in the final ranking.
 spec fn is_exact(plan: Plan, from: Source, outlook: Outlook) -> Bool {
   is_real(plan, from, outlook.shortest)
     and is_real(plan, from, outlook.longest)
+    and is_shortest_finish(plan, from, outlook.shortest_finished)
     and every steps: List<Source> {
       if is_route(plan, from, steps) {
         outlook.shortest.games <= games_along(plan, steps) <= outlook.longest.games
-          and (outlook.can_get_stuck or plan.wires.get(steps[steps.size - 1]) is some(:rank(_)))
+          and (outlook.can_get_stuck or is_finished(plan, steps))
       }
     }
+}
+
+// It's real and finished, and no finished route has fewer games. It's none only if there's none.
+spec fn is_shortest_finish(plan: Plan, from: Source, found: Route?) -> Bool {
+  (if found is some(route) {
+    is_real(plan, from, route) and is_finished(plan, route.steps)
+  })
+    and every steps: List<Source> {
+      if is_route(plan, from, steps) and is_finished(plan, steps) {
+        found is some(route) and route.games <= games_along(plan, steps)
+      }
+    }
+}
+
+spec fn is_finished(plan: Plan, steps: [Source]) -> Bool {
+  steps.size > 0 and plan.wires.get(steps[steps.size - 1]) is some(:rank(_))
 }
 
 spec fn is_real(plan: Plan, from: Source, route: Route) -> Bool {

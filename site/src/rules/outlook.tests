@@ -37,6 +37,7 @@ test "outlooks agree with trying every route" (seed: u32) {
     ends = endings(plan, from)
     expect ends.map(end => end.0).min() == outlook.shortest.games
     expect ends.map(end => end.0).max() == outlook.longest.games
+    expect ends.filter(end => end.1).map(end => end.0).min() == outlook.shortest_finished?.games
     expect ends.any(end => not end.1) == outlook.can_get_stuck
   }
 }
