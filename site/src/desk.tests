@@ -1,12 +1,15 @@
 import test_tabs { BrowserTab, css, open_tab }
-import ./helpers { slots }
+import ./helpers { slots, toast }
 
 with test_tabs
 
+fn stored(tab: BrowserTab) -> Text {
+  tab.stored(:local, "tournament") else panic("something has been saved")
+}
+
 // Another tab renames Hobro, and this one misses it, as a tab that the browser has frozen does.
 fn miss_a_change(tab: BrowserTab) {
-  text = tab.stored(:local, "tournament") else panic("something has been saved")
-  tab.store(:local, "tournament", text.replace("Hobro", "Viborg"), is_heard: false)
+  tab.store(:local, "tournament", stored(tab).replace("Hobro", "Viborg"), is_heard: false)
 }
 
 test "Undo doesn't erase a change from another tab that this one missed" {
@@ -16,4 +19,41 @@ test "Undo doesn't erase a change from another tab that this one missed" {
   tab.click("Undo")
   tab.reload()
   expect slots(tab, "Group A")[1] == "Viborg"
+}
+
+type Deed = undo | redo | change_a_setting | remove_a_card | start_over
+
+fn carry_out(tab: BrowserTab, deed: Deed) {
+  match deed {
+    :undo => tab.click("Undo")
+    :redo => tab.click("Redo")
+    :change_a_setting => {
+      tab.click(css("[role=tab]", text: "Times"))
+      tab.type("Courts", "5")
+    }
+    :remove_a_card => {
+      tab.click("Edit Final")
+      tab.click("Remove Final")
+    }
+    :start_over => {
+      tab.click("New or open")
+      tab.click("Open the example")
+    }
+  }
+}
+
+test "a tab that's behind saves nothing, but says so and catches up" {
+  set_time_limit(120s)
+  tab = open_tab("/")
+  tab.drag("Loser of Bronze match", "4th overall")
+  tab.click("Add a match to round 4")
+  tab.click("Undo")
+  miss_a_change(tab)
+  theirs = stored(tab)
+  carry_out(tab, each(Deed.all))
+  expect stored(tab) == theirs and slots(tab, "Group A")[1] == "Viborg"
+  expect toast(tab).starts_with("This was changed in another tab.")
+  expect tab.is_disabled("Undo") and tab.is_disabled("Redo")
+  tab.click("Add a match to round 4")
+  expect stored(tab).contains("Viborg") and stored(tab).contains("Match 2")
 }
