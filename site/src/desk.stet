@@ -58,7 +58,8 @@ pub fn has_all_teams(id: StageId) -> Bool { @plan.seats(id).all(seat => team_at(
 
 // Makes the change as one step that can be undone, or says why not and returns false.
 pub fn change(wanted: Edit) -> ignorable Bool {
-  before = @saved.change(it => replace(edit it, edits.apply(it, wanted))) catch problem {
+  before = copy @current
+  after = edits.apply(before, wanted) catch problem {
     message: Text = match problem {
       Refusal(refusal) => words.refusal(@plan, refusal)
       Limit(limit) => limit.message
@@ -68,16 +69,34 @@ pub fn change(wanted: Edit) -> ignorable Bool {
     return false
   }
 
-  if before != @current { @history.record(before) }
+  if not save(after) { return false }
+  if before != after { @history.record(before) }
   true
 }
 
 pub fn undo_change() {
   var shown = copy @current
-  if @history.undo(edit shown) { @saved.set(shown) }
+  if @history.undo(edit shown) { save(shown) }
 }
 
 pub fn redo_change() {
   var shown = copy @current
-  if @history.redo(edit shown) { @saved.set(shown) }
+  if @history.redo(edit shown) { save(shown) }
+}
+
+// A tab that was frozen may have missed what another saved. Then it only catches up, since the
+// change was made to a tournament that's no longer there.
+fn save(after: Tournament) -> ignorable Bool {
+  shown = copy @current
+  is_up_to_date = @saved.change(newest => {
+    is_same = newest == shown
+    if is_same { newest = copy after }
+    is_same
+  })
+
+  if not is_up_to_date {
+    toasts.show("This was changed in another tab. Have a look, and try again.", kind: :warning)
+  }
+
+  is_up_to_date
 }

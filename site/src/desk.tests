@@ -55,5 +55,19 @@ test "a tab that's behind saves nothing, but says so and catches up" {
   expect toast(tab).starts_with("This was changed in another tab.")
   expect tab.is_disabled("Undo") and tab.is_disabled("Redo")
   tab.click("Add a match to round 4")
-  expect stored(tab).contains("Viborg") and stored(tab).contains("Match 2")
+  expect stored(tab).contains("Viborg") and stored(tab).contains("Match 1")
+}
+
+test "while the browser can't save, changes still add up and can be undone" {
+  tab = open_tab("/")
+  tab.click("Add a match to round 4")
+  tab.set_storage_full(true)
+  tab.click("Add a match to round 4")
+  tab.click("Add a match to round 4")
+  tab.click("Undo")
+  expect tab.count(css(".stage")) == 23 and not stored(tab).contains("Match 2")
+  expect tab.has_text(css("body"), "Your changes couldn't be saved on this device.")
+  tab.set_storage_full(false)
+  tab.click("Redo")
+  expect stored(tab).contains("Match 3")
 }

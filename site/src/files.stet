@@ -21,7 +21,7 @@ pub fn save() {
 
 fn start_over(change: Edit) {
   commands.run(:let_go)
-  desk.change(change)
+  if not desk.change(change) { return }
   camera.show_all()
   toasts.show("Opened. Undo brings back what you had.")
 }
