@@ -1,5 +1,8 @@
-import test_tabs { BrowserTab, css, open_tab, wait }
+import json
+import test_tabs { BrowserTab, css, open_blank_tab, open_tab, wait }
 import ../helpers { ranking }
+import ../rules/edits
+import ../rules/example
 
 with test_tabs
 
@@ -32,4 +35,54 @@ test "a list of new teams is kept while another part of the panel is looked at" 
   tab.click("Edit Group A")
   tab.click("Back")
   expect tab.value("New teams, one to a line") == "Viborg\nIkast"
+}
+
+// One field of each kind, what to click to get to it, and something to type in it.
+data Entry { opener: Text, field: Text, text: Text }
+
+fn entries() -> List<Entry> {
+  (card, teams, times) = (
+    css("[data-hue='3'] .title"),
+    css("[role=tab]", text: "Teams"),
+    css("[role=tab]", text: "Times"),
+  )
+  [
+    Entry { opener: card, field: "Tournament's name", text: "Påskecup" },
+    Entry { opener: card, field: "Name", text: "Pulje C" },
+    Entry { opener: card, field: "Time of Aars – Sæby", text: "10:05" },
+    Entry { opener: card, field: "Goals for Aars against Sæby", text: "31" },
+    Entry { opener: teams, field: css(".teams li:first-child input"), text: "Viborg" },
+    Entry { opener: teams, field: "Games that everyone should get", text: "7" },
+    Entry { opener: teams, field: "New teams, one to a line", text: "Ikast" },
+    Entry { opener: times, field: "Minutes of rest", text: "45" },
+    Entry { opener: times, field: "Opens", text: "08:15" },
+  ]
+}
+
+type Interruption = touch | turn | reload
+
+test "what's typed in any field is there at the next visit, whatever interrupted it" {
+  set_time_limit(180s)
+  interruption = each(Interruption.all)
+  tab = open_blank_tab()
+  played = edits.apply(example.limfjord_cup(), :play_out(1, false))
+  tab.store(:local, "tournament", json.encode(played))
+  tab.visit("/")
+  for entry in entries() {
+    tab.click(entry.opener)
+    tab.type(entry.field, entry.text)
+    match interruption {
+      :touch => tap_the_background(tab)
+      :turn => {
+        tab.resize(800, 1280)
+        tab.resize(1280, 800)
+      }
+      :reload => {}
+    }
+
+    tab.reload()
+    tab.click(entry.opener)
+    expect tab.value(entry.field) == entry.text
+    tab.reload()
+  }
 }
