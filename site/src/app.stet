@@ -5,6 +5,7 @@ import widgets/toasts
 import widgets/tooltips
 import ./board/board { Board }
 import ./commands
+import ./panel/fields
 import ./panel/panel { SidePanel }
 import ./summary { Summary }
 import ./top_bar { TopBar }
@@ -18,11 +19,22 @@ const stacked = [Pane { label: "Diagram", least: 160 }, Pane { label: "Side pane
 
 var is_narrow = false
 
+// The panes stay as the layout changes, so that a field keeps its text. Only their sizes start
+// over.
+var pane_sizes: List<Int> = []
+
 task follow_window {
   loop {
-    @is_narrow =
-      Window.matches_media("(width < 900px) and (orientation: portrait), (width < 640px)")
+    fits_one = Window.matches_media("(width < 900px) and (orientation: portrait), (width < 640px)")
+    if fits_one != @is_narrow { (@is_narrow, @pane_sizes) = (fits_one, []) }
     await Window.wait_for(["resize"])
+  }
+}
+
+task keep_typing_on_leaving {
+  loop {
+    await Window.wait_for(["beforeunload", "pagehide"])
+    fields.finish_typing()
   }
 }
 
@@ -38,7 +50,7 @@ view Page() {
       <Panes
         panes={if @is_narrow { stacked } else { side_by_side }}
         is_stacked={@is_narrow}
-        key={@is_narrow}
+        sizes={edit @pane_sizes}
       >
         view pane(index) {
           if index == 0 { <div class="work"><Summary/><Board/></div> } else { <SidePanel/> }

@@ -63,6 +63,16 @@ test "on a phone, the panel is under the board and nothing spills" {
   }
 }
 
+test "a width that was given to the panel doesn't become its height when the tablet is turned" {
+  tab = open_tab("/")
+  tab.press_in(css("[role=separator]"), "home")
+  expect tab.bounding_box(css(".work")).width < 330.0
+  tab.resize(800, 1280)
+  wait(1s)
+  expect (tab.bounding_box(css(".work")).height - tab.bounding_box(css(".side-panel")).height).abs()
+    < 2.0
+}
+
 test "random clicking and typing never breaks the page" {
   set_time_limit(180s)
   open_tab("/").run_random_steps(80)

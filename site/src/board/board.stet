@@ -3,6 +3,7 @@ import browser { HTMLElement, ResizeObserver }
 import extra/gestures
 import extra/zoomable/buttons
 import ../commands
+import ../panel/fields
 import ./camera
 import ./cards { CardInHand, RankCard, StageCard }
 import ./hand
@@ -17,6 +18,12 @@ fn watch_size(element: HTMLElement) {
   }).observe(element)
 }
 
+// A mouse leaves a field as it's pressed, but a finger only after it's lifted, which is too late.
+fn press(event: PointerEvent) {
+  if event.touch or event.pen { fields.finish_typing() }
+  hand.press(event)
+}
+
 pub view Board() {
   <section class="frame" aria-label="Diagram">
     <div
@@ -27,7 +34,7 @@ pub view Board() {
       on.keydown={camera.press_key(event)}
       on.mount={watch_size(element)}
       class.wiring={hand.wire is not none}
-      on.pointerdown={hand.press(event)}
+      on.pointerdown={press(event)}
       on.pointermove={hand.move(event)}
       on.pointerup={if hand.lift(event) { commands.run(:let_go) }}
       on.pointercancel={hand.interrupt(event)}

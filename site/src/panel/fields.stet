@@ -1,9 +1,15 @@
 // Fields that several parts of the page use. Each reports a value once it's complete, and goes
 // back to what it showed if that value isn't taken.
+import browser
 import unicode
 import widgets/toasts
 import ../rules/settings { TimeOfDay }
 import ../words
+
+// A field only reports its text when it's left, and says nothing if it's taken away first.
+pub fn finish_typing() {
+  if document.active_element is some(field) { field.blur() }
+}
 
 pub view NameField(name: Str, on.rename: Text, ...input) {
   <input

@@ -1,5 +1,6 @@
 // The teams, each with the games that it could play. Following one lights up all its paths.
 import icons { Icon }
+import storage
 import unicode
 import ../board/hand
 import ../desk
@@ -86,14 +87,18 @@ fn describe(route: Route) -> Text {
   "{words.games(route.games, route.games)}: {places.join(" → ")}"
 }
 
+// A list that's half typed is saved too, until its teams are added.
+live draft = storage.slot("new teams", Text(""))
+
 view NewTeams() {
-  var typed = ""
-
   live names =
-    @typed.lines().map(line => Text(unicode.trim(line))).filter(name => not name.is_empty())
+    @draft.value.lines().map(line => Text(unicode.trim(line))).filter(name => not name.is_empty())
 
-  <form on.submit={if desk.change(:add_teams(@names)) { @typed = "" }}>
-    <label>"New teams, one to a line" <textarea rows="2" value={edit @typed}></textarea></label>
+  <form on.submit={if desk.change(:add_teams(@names)) { @draft.set("") }}>
+    <label>
+      "New teams, one to a line"
+      <textarea rows="2" value={@draft.value} on.input={@draft.set(value)}></textarea>
+    </label>
     <button disabled={@names.is_empty()}>
       if @names.size > 1 { "Add {@names.size} teams" } else { "Add team" }
     </button>
