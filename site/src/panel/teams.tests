@@ -70,3 +70,10 @@ test "a name that's taken is refused, and what was typed for new teams stays" {
   tab.press("enter")
   expect slots(tab, "Group A")[1] == "Hobro IK"
 }
+
+test "a club's long name isn't cut short" {
+  tab = open_teams()
+  tab.type("Name of Skagen", "Bjerringbro-Silkeborg Håndbold U15 Drenge 1")
+  tab.press("enter")
+  expect slots(tab, "Group A")[0] == "Bjerringbro-Silkeborg Håndbold U15 Drenge 1"
+}
