@@ -86,3 +86,18 @@ test "what's typed in any field is there at the next visit, whatever interrupted
     tab.reload()
   }
 }
+
+test "each field for a name takes all of it, however long, and the page still fits a phone" {
+  name = "Håndboldklubben ".repeat(each(3, 20)) + "2"
+  tab = open_tab("/")
+  tab.resize(390, 800)
+  tab.click(css("[role=tab]", text: "Teams"))
+  for field in [Text("Tournament's name"), css(".teams li:first-child input"), "Name"] {
+    if field == "Name" { tab.click("Edit Group A") }
+    tab.type(field, "")
+    tab.paste(field, name)
+    tab.press("enter")
+    expect tab.value(field) == name
+    expect not tab.overflows_horizontally(css("html, .top, .summary, .content"))
+  }
+}
