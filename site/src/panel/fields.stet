@@ -13,7 +13,6 @@ pub fn finish_typing() {
 
 pub view NameField(name: Str, on.rename: Text, ...input) {
   <input
-    maxlength="40"
     autocomplete="off"
     value={name}
     on.change={if not unicode.trim(value).is_empty() { on.rename(unicode.trim(value)) }}
