@@ -118,3 +118,11 @@ test "each check alone is enough to take away Nothing to fix" {
   tab.click("Back")
   expect verdict(tab) == ["1 to fix", "Rest and courts"]
 }
+
+test "cutting a wire that has too little rest doesn't pass the check of rest" {
+  tab = open_tab("/")
+  tab.click("Loser of 5–8 semi 2")
+  tab.click("Cut wire")
+  expect tab.texts(css(".check.waiting[aria-label='Rest and courts'] p"))
+    == ["Every break should be at least 30 min. Finish the paths to be sure."]
+}
