@@ -126,3 +126,25 @@ test "cutting a wire that has too little rest doesn't pass the check of rest" {
   expect tab.texts(css(".check.waiting[aria-label='Rest and courts'] p"))
     == ["Every break should be at least 30 min. Finish the paths to be sure."]
 }
+
+test "no check is ticked while any kind of wire is missing" {
+  tab = open_tab("/")
+  tab.click("New or open")
+  tab.click("Four groups")
+  tab.click(css("[role=tab]", text: "Times"))
+  tab.click("Fill in times")
+  tab.click(css("[role=tab]", text: "Checks"))
+  for (card, list, nothing) in [
+    ("Group A", "Slot 1 is for", "Empty"),
+    ("Group C", "3rd goes to", "Nowhere"),
+    ("Quarter 1", "Winner goes to", "Nowhere"),
+    ("Final", "Loser goes to", "Nowhere"),
+  ] {
+    expect tab.count(css(".check.passed")) == tab.count(css(".check"))
+    tab.click("Edit {card}")
+    tab.type(list, nothing)
+    tab.click("Back")
+    expect tab.texts(css(".check.passed h3")) == []
+    tab.click("Undo")
+  }
+}
