@@ -42,14 +42,16 @@ pub view Checks() {
   <Check
     title="Rest and courts"
     findings={desk.report.times}
-    is_waiting={not timetable.has_times(desk.plan)}
+    is_waiting={@is_unfinished or not timetable.has_times(desk.plan)}
   >
     if not timetable.has_times(desk.plan) {
       "Add times to have the breaks checked."
-    } else if desk.report.times.is_empty() {
-      "Every break is at least {desk.settings.rest_minutes} min, whoever goes through."
-    } else {
+    } else if not desk.report.times.is_empty() {
       "Every break should be at least {desk.settings.rest_minutes} min."
+    } else if @is_unfinished {
+      "Every break should be at least {desk.settings.rest_minutes} min. Finish the paths to be sure."
+    } else {
+      "Every break is at least {desk.settings.rest_minutes} min, whoever goes through."
     }
   </Check>
   if not desk.late_rematches.is_empty() {
