@@ -1,4 +1,4 @@
-import test_tabs { css, open_tab }
+import test_tabs { BrowserTab, css, open_tab }
 import ../helpers { findings, ranking, slots, summary, toast }
 
 with test_tabs
@@ -44,6 +44,21 @@ test "a smaller group lets go of its last team and its last place" {
   expect findings(tab)[0] == "Thisted has nowhere to start."
     and findings(tab).has("Group F has 1 empty slot.")
   expect summary(tab)[1..3] == ["36", "0–6"]
+}
+
+// The cards of the last round, from the top down.
+fn deciders(tab: BrowserTab) -> List<Text> {
+  names: List<Text> = ["Final", "Bronze match", "5th place", "7th place"]
+  names.sorted_by(
+    name => tab.bounding_box("Edit {name}").y.to_int() else panic("it's on the screen")
+  )
+}
+
+test "a card is moved up its round from the keyboard" {
+  tab = open_tab("/")
+  tab.press_in("Edit Bronze match", "enter")
+  tab.press_in("Position", "up")
+  expect deciders(tab) == ["Bronze match", "Final", "5th place", "7th place"]
 }
 
 test "a round that's refused isn't left showing" {
