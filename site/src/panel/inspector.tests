@@ -61,6 +61,21 @@ test "a card is moved up its round from the keyboard" {
   expect deciders(tab) == ["Bronze match", "Final", "5th place", "7th place"]
 }
 
+test "the lists put a card anywhere that dragging can" {
+  set_time_limit(120s)
+  tab = open_tab("/")
+  tab.click("Edit 9th place")
+  for (round, cards) in [(3, 7), (4, 5)] {
+    tab.type("Round", "Round {round}")
+    for position in 1..=cards {
+      tab.type("Position", "{position} of {cards}")
+      moved = tab.bounding_box(css(".stage[aria-label='9th place']"))
+      column = tab.bounding_boxes(css(".stage")).filter(box => box.x == moved.x)
+      expect column.size == cards and column.count(box => box.y < moved.y) == position - 1
+    }
+  }
+}
+
 test "a round that's refused isn't left showing" {
   tab = open_tab("/")
   tab.click("Edit Quarter 1")
