@@ -4,6 +4,7 @@ import ../board/hand
 import ../commands
 import ../desk
 import ../focus
+import ../rules/drawing
 import ../rules/loose_ends
 import ../rules/plan { Source, StageId, Target }
 import ../rules/stage { Stage, max_group_size }
@@ -57,6 +58,8 @@ pub view Inspector(id: StageId) {
 }
 
 view Shape(id: StageId, stage: Stage) {
+  live column = drawing.stages_in(desk.plan, stage.round)
+
   <div class="field-grid">
     <label>
       "Round"
@@ -65,6 +68,15 @@ view Shape(id: StageId, stage: Stage) {
         on.change={desk.change(:move_stage(id, value, desk.plan.stages.size))}
       >
         for round in 1..=desk.current.rounds { <option value="{round}">"Round {round}"</option> }
+      </select>
+    </label>
+    <label>
+      "Position"
+      <select
+        value={@column.find(id)}
+        on.change={if value is some(row) { desk.change(:move_stage(id, stage.round, row)) }}
+      >
+        for row in 0..@column.size { <option value="{row}">"{row + 1} of {@column.size}"</option> }
       </select>
     </label>
     if not stage.is_match() {

@@ -75,10 +75,15 @@ pub fn seat_waiting_teams(edit plan: Plan, id: StageId) {
   for at, team in waiting_teams(plan) { plan.connect(:team(team), empty.get(at) else break) }
 }
 
+// The stages of one round, from the top down.
+pub fn stages_in(plan: Plan, round: Round) -> List<StageId> {
+  plan.in_order().filter(id => plan.stages[id].round == round)
+}
+
 // Puts a stage in a round, with `row` of the others there above it.
 pub fn move(edit plan: Plan, id: StageId, round: Round, row: Int) {
   if not plan.stages.has(id) { fail Refusal.gone }
-  before = plan.in_order().filter(other => plan.stages[other].round == round)
+  before = stages_in(plan, round)
   var column = before.filter(other => other != id)
   column.insert(row.clamp(0, column.size), id)
   if column == before { return }
