@@ -1,4 +1,5 @@
 import ./samples { book }
+import ./stage { SeatCount, Stage }
 
 test "a tournament reads back as it was saved" {
   saved = Tournament("Cup", each(Format.all))
@@ -35,4 +36,15 @@ test "a saved tournament isn't read if it, a team or a card has a blank name" {
   name = each(`"Cup"`, `"Skagen"`, `"Quarter 1"`)
   expect saved.contains(name) and from_text(saved.replace(name, `"Ø"`)) is not none
   expect from_text(saved.replace(name, each(`""`, `"  "`, `"\t\u00a0"`))) is none
+}
+
+// An empty board with this many cards of one size, and no wires.
+fn with_cards(count: Int, size: SeatCount) -> Tournament {
+  var cup = Tournament("Cup", :blank)
+  cup.plan.set_stages(Map.of_pairs(List.filled_by(count, id => (id, Stage("S{id}", size, 1)))))
+  cup
+}
+
+test "a file with thousands of groups isn't read" {
+  expect from_text(json.encode(with_cards(12_000, 16))) is none
 }
