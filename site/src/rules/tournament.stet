@@ -37,6 +37,7 @@ pub table Limit | message: Str {
 pub spec fn is_sound(cup: Tournament) -> Bool {
   plan = cup.plan
   plan.teams.size <= 64
+    and plan.stages.values().sum(stage => Int(stage.size)) <= 1000
     and not names.is_blank(cup.name)
     and (every _, name in plan.teams { not names.is_blank(name) })
     and (every a, name in plan.teams {
