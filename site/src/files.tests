@@ -1,5 +1,6 @@
 import test_tabs { css, open_blank_tab, open_tab, role }
 import ./helpers { findings, ranking, slots, summary }
+import ./rules/stage { Booking, Score, Stage }
 
 with test_tabs
 
@@ -89,4 +90,18 @@ test "saved text that can't be read gives the example, and says so" {
   tab.visit("/")
   expect summary(tab)[0] == "14"
   expect tab.is_visible("What was saved in this browser couldn't be read, so this is the example.")
+}
+
+test "the tournament with the most games is small enough to be opened once it's downloaded" {
+  var group = Stage("Group", 16, 1)
+  for game in group.pairings() {
+    group.book(game, Booking { start: 10_000, court: 12 })
+    group.score(game, Score { home: 99, away: 99 })
+  }
+
+  var cup = tournament.Tournament("Cup", :blank)
+  cup.plan.set_stages(Map.of_pairs(List.filled_by(62, id => (id, group))))
+
+  // A fifth is left for the wires and the names.
+  expect json.encode(cup).size < max_file_size * 4 / 5
 }

@@ -9,6 +9,9 @@ import ./stage { Round }
 
 pub const max_teams = 64
 
+// It takes 768 for every team to play in every round, and the rest are room to draw in.
+const max_seats = 1000
+
 // `rounds` is the number of columns on the board, some of which may be empty.
 pub data Tournament is Json { name: Text, plan: Plan, rounds: Round, settings: Settings }
 
@@ -28,6 +31,7 @@ pub table Limit | message: Str {
   rounds        | "A tournament can have from 1 to 12 rounds."
   round_in_use  | "Only an empty round can be removed."
   teams         | "A tournament can have at most 64 teams."
+  seats         | "The groups and matches can have at most 1,000 slots in all."
   same_name     | "Two teams can't have the same name."
   blank_name    | "A name can't be blank."
   week          | "The games don't fit in a week. Add courts, or keep the hall open for longer."
@@ -55,6 +59,7 @@ pub fn Tournament.check_rules(self) {
 
   (teams, stages) = (@plan.teams, @plan.stages)
   if teams.size > max_teams { fail Limit.teams }
+  if stages.values().sum(stage => Int(stage.size)) > max_seats { fail Limit.seats }
   has_blank_name = names.is_blank(@name)
     or teams.any((_, name) => names.is_blank(name))
     or stages.any((_, stage) => names.is_blank(stage.name))

@@ -48,3 +48,9 @@ fn with_cards(count: Int, size: SeatCount) -> Tournament {
 test "a file with thousands of groups isn't read" {
   expect from_text(json.encode(with_cards(12_000, 16))) is none
 }
+
+test "a tournament can have 1,000 slots, and no more" {
+  full = with_cards(500, 2)
+  expect from_text(json.encode(full)) == full
+  expect with_cards(143, 7).check_rules() fails Limit.seats
+}
