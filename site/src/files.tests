@@ -92,6 +92,16 @@ test "saved text that can't be read gives the example, and says so" {
   expect tab.is_visible("What was saved in this browser couldn't be read, so this is the example.")
 }
 
+test "saved text that can't be read can still be downloaded after the example has been changed" {
+  tab = open_blank_tab()
+  tab.store(:local, "tournament", "\{oops")
+  tab.visit("/")
+  tab.click("Add a match to round 4")
+  tab.click("New or open")
+  tab.click("Download what couldn't be read")
+  expect tab.downloads().map(file => file.text()) == ["\{oops"]
+}
+
 test "the tournament with the most games is small enough to be opened once it's downloaded" {
   var group = Stage("Group", 16, 1)
   for game in group.pairings() {
