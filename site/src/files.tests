@@ -1,4 +1,4 @@
-import test_tabs { css, open_blank_tab, open_tab, role }
+import test_tabs { BrowserTab, css, open_blank_tab, open_tab, role }
 import ./helpers { findings, ranking, slots, summary }
 import ./rules/stage { Booking, Score, Stage }
 
@@ -100,6 +100,28 @@ test "saved text that can't be read can still be downloaded after the example ha
   tab.click("New or open")
   tab.click("Download what couldn't be read")
   expect tab.downloads().map(file => file.text()) == ["\{oops"]
+}
+
+fn rescued(tab: BrowserTab) -> Text? {
+  tab.click("New or open")
+  is_offered = tab.is_visible("Download what couldn't be read")
+  if is_offered { tab.click("Download what couldn't be read") }
+  tab.click("Cancel")
+  if is_offered { tab.downloads().last()?.text() } else { none }
+}
+
+test "whatever was saved is either shown or offered as it was, before and after a change" {
+  set_time_limit(120s)
+  sound = json.encode(tournament.Tournament("Cup", :knockout))
+  text = each(sound, sound[..500], sound.replace("Hobro", "Skagen"), sound.replace("plan", "draw"))
+  expected = if text == sound { none } else { some(text) }
+  tab = open_blank_tab()
+  tab.store(:local, "tournament", text)
+  tab.visit("/")
+  expect rescued(tab) == expected
+  tab.click("Add a last round")
+  tab.reload()
+  expect rescued(tab) == expected
 }
 
 test "the tournament with the most games is small enough to be opened once it's downloaded" {
