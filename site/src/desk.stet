@@ -36,6 +36,11 @@ pub live can_redo = @history.can_redo()
 // Whatever the page has come to show, by an edit, an undo or a file, a reload would read it back.
 tested claim from_text(json.encode(@current)) == @current
 
+// The last saved text that couldn't be read. The slot sets it aside when it saves over it.
+pub fn unread_text() -> Text? {
+  Storage.get(:local, if @is_save_unreadable { "tournament" } else { "tournament.unread" })
+}
+
 // The team that the trial results have brought to a seat or a rank.
 pub fn team_at(target: Target) -> TeamId? {
   match target {

@@ -28,6 +28,7 @@ fn start_over(change: Edit) {
 
 pub view OpenDialog(on.close) {
   var problem: Text? = none
+  var unread = desk.unread_text()
 
   fn choose(change: Edit) {
     start_over(change)
@@ -66,6 +67,11 @@ pub view OpenDialog(on.close) {
         <Icon name={icons.folder_open}/>"Open a file"
       </FileButton>
       <button on.click={choose(:replace(example.limfjord_cup()))}>"Open the example"</button>
+      if @unread is some(text) {
+        <button on.click={Files.download(File([text], "Unread tournament.json"))}>
+          "Download what couldn't be read"
+        </button>
+      }
       <button class="ghost end" on.click={on.close()}>"Cancel"</button>
     </div>
   </Dialog>

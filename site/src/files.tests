@@ -89,7 +89,9 @@ test "saved text that can't be read gives the example, and says so" {
   tab.store(:local, "tournament", "\{oops")
   tab.visit("/")
   expect summary(tab)[0] == "14"
-  expect tab.is_visible("What was saved in this browser couldn't be read, so this is the example.")
+  expect tab.texts(css(".alert")) == [
+    "What was saved in this browser couldn't be read, so this is the example. You can download it from New or open.",
+  ]
 }
 
 test "saved text that can't be read can still be downloaded after the example has been changed" {

@@ -27,7 +27,8 @@ pub view Summary() {
   </dl>
   if desk.is_save_unreadable {
     <p class="alert warning" role="alert">
-      "What was saved in this browser couldn't be read, so this is the example."
+      "What was saved in this browser couldn't be read, so this is the example. "
+      "You can download it from New or open."
     </p>
   }
 }
