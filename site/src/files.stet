@@ -57,6 +57,9 @@ pub view OpenDialog(on.close) {
         </button>
       }
     </div>
+    <p class="muted">
+      "What you open takes the place of {desk.current.name}. Undo brings that back, but not after you leave the page, so download it first if you want to keep it."
+    </p>
     if @problem is some(message) { <p class="alert danger" role="alert">{message}</p> }
     <div class="row">
       <FileButton
