@@ -108,7 +108,8 @@ pub fn Plan.connect(edit self, from: Source, to: Target) {
   claim succeeds == (old self).can_connect(from, to)
   claim if fails { identical(self, old self) } else { @wires.get(from) == to }
   claim every other, end in old @wires { other == from or end == to or @wires.get(other) == end }
-  claim every other, _ in @wires { other == from or (old @wires).has(other) }
+  claim every other, end in @wires { other == from or (old @wires).get(other) == end }
+  claim identical(@teams, old @teams) and identical(@stages, old @stages)
 
   if not has_ends(@teams, @stages, from, to) { fail Refusal.gone }
   if not runs_forward(@stages, from, to) { fail why_backward(@stages, from, to) }
@@ -118,7 +119,11 @@ pub fn Plan.connect(edit self, from: Source, to: Target) {
 
 pub fn Plan.cut(edit self, from: Source) {
   claim not @wires.has(from)
-  claim every other, end in old @wires { other == from or @wires.get(other) == end }
+  claim every other: Source {
+    other == from or @wires.get(other) == (old @wires).get(other)
+  }
+
+  claim identical(@teams, old @teams) and identical(@stages, old @stages)
 
   @wires.swap_remove(from)
 }
@@ -126,6 +131,8 @@ pub fn Plan.cut(edit self, from: Source) {
 // Adds, renames or removes teams. A wire goes only if its team or its rank has gone.
 pub fn Plan.set_teams(edit self, take teams: Teams) {
   claim every from, to in old @wires { @wires.has(from) == has_ends(@teams, @stages, from, to) }
+  claim every from, to in @wires { (old @wires).get(from) == to }
+  claim identical(@teams, old teams) and identical(@stages, old @stages)
 
   @wires = @wires.filter((from, to) => has_ends(teams, @stages, from, to))
   @teams = teams
@@ -140,6 +147,8 @@ pub fn Plan.set_stages(edit self, stages: Stages) {
 
   claim if fails { identical(self, old self) } else { identical(@stages, stages) }
   claim every from, to in old @wires { @wires.has(from) == has_ends(@teams, @stages, from, to) }
+  claim every from, to in @wires { (old @wires).get(from) == to }
+  claim identical(@teams, old @teams)
 
   kept = @wires.filter((from, to) => has_ends(@teams, stages, from, to))
   for from, to in kept {
