@@ -9,7 +9,7 @@ pub fn id_of(plan: Plan, name: Str) -> StageId {
 }
 
 // A small plan that's wired at random, round by round. About one wire in `cut_one_in` is then cut.
-pub fn random_plan(seed: u32, cut_one_in: Int = 1000) -> Plan {
+pub fn random_plan(seed: u32, cut_one_in: Int? = 1000) -> Plan {
   var rng = random.new(seed), plan = Plan()
   plan.set_teams(Map.of_pairs(List.filled_by(rng.between(3, 7), id => (id, "Team {id}"))))
   for round in 1..=rng.between(1, 4) {
@@ -29,7 +29,7 @@ pub fn random_plan(seed: u32, cut_one_in: Int = 1000) -> Plan {
   rng.shuffle(edit finishers)
   for rank, source in finishers { plan.connect(source, :rank(rank)) }
   for source in plan.wires.keys() {
-    if rng.below(cut_one_in) == 0 { plan.cut(source) }
+    if cut_one_in is some(odds) and rng.below(odds) == 0 { plan.cut(source) }
   }
 
   plan

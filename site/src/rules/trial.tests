@@ -43,7 +43,7 @@ fn destination(plan: Plan, from: Source) -> Int? {
 test "once everything is wired and played, each team has the rank that its own wires lead to" (
   seed: u32,
 ) {
-  var plan = random_plan(seed, cut_one_in: 1_000_000)
+  var plan = random_plan(seed, cut_one_in: none)
   plan.set_stages(played_out(plan, seed))
   table = final_table(plan)
   for team, _ in plan.teams {
