@@ -13,12 +13,34 @@ experimental, and it has only been tried in Chromium.
     stet test           # runs the tests, most of the page's in Chromium
     stet release        # writes the site to site/dist
 
+## Open questions for the owner
+
+The brief doesn't settle these. Each says what the page does today, and then the alternative.
+
+1. With no times at all, the verdict can be "Nothing to fix", and only the Checks tab says that rest
+   is unchecked. Should the verdict say so too, or wait for times?
+2. Opening a format or a file replaces the one tournament that's kept, and Undo ends with the visit.
+   The dialog says so. Should the page keep the one before, or several?
+3. A browser that's killed can lose the last minute of changes. Stet has storage that outlasts that,
+   but what people have saved would have to be moved to it. Is that worth doing?
+4. Two cards can have one name, which makes a timetable ambiguous. Teams can be "Hobro" and "hobro",
+   or two spellings of "Århus" that look alike, and a name of only zero-width characters isn't
+   blank. Should those be refused? A save that has them would then no longer open.
+5. A rematch is never early where nobody plays on, unless both come straight from their group. That
+   includes a last-round group, and a card whose places aren't wired yet. Is that strict enough?
+6. Swapping two teams leaves the trial scores with their slots. Should it clear them?
+7. Adding a team fills empty first-round slots with whoever has waited longest, even a team that was
+   taken out on purpose. Should only the new team be placed?
+8. The hall can't close at or after midnight, and trying it gets "The games don't fit in a week".
+   Should it be able to?
+
 ## Using it
 
 It opens on a 14-team cup with a few mistakes to fix. **New or open** has other formats, and an
 empty board.
 
 - **Draw** with the buttons above each round. Drag a card's title to move it, or click it to edit.
+  The editor's lists move it too.
 - **Wire** by dragging from a place to a slot, by clicking one and then the other, or from the lists
   in a card's editor. Dropping on a taken slot swaps the two wires, if neither would run backward.
 - **Checks** lists what's wrong. Click a finding to see it on the board.
@@ -34,7 +56,8 @@ you're drawing, one may lead nowhere, and the page then reports it.
   wire exist. A saved or opened tournament is checked for this as it's read.
 - Proved: the report names just the teams and outcomes that lead nowhere, and the path check finds
   nothing exactly when they, and every slot and rank, have their wires.
-- Only tested: which empty slots and ranks it lists.
+- Only tested: which empty slots and ranks it lists, and that no team is wrongly said to risk a
+  loose end. While a wire is missing, no check gets a tick.
 
 **No match feeds an earlier one.** A wire, a move or a time that would break this is refused.
 - Proved: a wire between cards goes to a later round, so no team is sent back. Where both ends have
@@ -60,8 +83,12 @@ place, so its rest is counted from the end of the group's last game.
 
 **Games and rematches.**
 - Proved: a team's fewest and most games are exact. Some path has each, and no path has fewer or
-  more. A team that's reported could really play that few, and one that could play too few is
-  reported, unless it could also come to a loose end.
+  more. An empty slot counts as an opponent, and a path that stops at a loose end counts its games
+  up to there.
+- Proved: a team is reported exactly when it could reach the final ranking with too few games, even
+  while other wires are loose, and the number given is the fewest that it could finish with.
+- Proved: no edit changes the games that were asked for, or any other setting, except changing them
+  or opening a file or the example. So a ready-made format is held to the organizer's number.
 - Proved: every card where two teams from one group could meet is listed, among the early rematches
   if it's early and among the others if it isn't.
 - Only tested: that no impossible rematch is listed. The test compares both lists with trying every
@@ -76,13 +103,21 @@ place, so its rest is counted from the end of the group's last game.
 - Only tested: how teams that are level on points are split, against a plain ranking, and the games,
   goals and points that the tables show.
 
-**A file can't hold what an edit would refuse.** A tournament has at most 64 teams, no two with one
-name, and neither it, a team nor a card has a blank name. Space around a name doesn't count.
+**A file can't hold what an edit would refuse.** A tournament has at most 1,000 slots and 64 teams,
+no two with one name, and neither it, a team nor a card has a blank name. Space around a name
+doesn't count.
 - These are checked on every change and whenever saved text or a file is read, by the check that
   also covers times. It's proved that neither lets a breach through, that the check refuses nothing
   else, and that text which decodes to a sound tournament is read.
 - Only tested: what counts as blank or as the same name, and that each edit does what was asked.
   Page tests also check after every event that a reload would read back what's shown.
+
+**Work isn't lost.** This is only tested, and questions 2 and 3 are its exceptions.
+- What's typed in a field is kept through a touch on the board, a turn of the screen or a reload,
+  and so is a list of teams that haven't been added yet. Half a score isn't kept, and Escape drops
+  what's being typed in a card's editor.
+- A tab that has missed another's change saves nothing over it. It says so, and catches up.
+- If the browser can't save, the page says so, and changes last until it's closed.
 
 The claims are in site/src/rules, and verdict.stet has what "Nothing to fix" means. They're about
 calls that return, so that the checks never panic is only tested. They stop at the report and the
@@ -100,9 +135,9 @@ findings, figures, tables and wires, and try dragging, touch, undo, files and tw
   table at once.
 - A game that starts after its feeder does, but before that's over, is allowed and reported.
 - The hall's hours and courts only guide filled-in times, and times set by hand may be outside them.
-- The limits are 64 teams, 16 in a group, 12 rounds, 12 courts and 7 days.
+- The limits are 64 teams, 16 in a group, 1,000 slots in all, 12 rounds, 12 courts and 7 days.
 - A file that breaks a rule isn't opened, and isn't mended. If what's saved in the browser breaks
-  one, the page says so and shows the example.
+  one, the page says so and shows the example, and **New or open** offers it as a download.
 
 ## The code
 
