@@ -29,7 +29,7 @@ The brief doesn't settle these. Each says what the page does today, and then the
 5. A rematch is never early where nobody plays on, unless both come straight from their group. That
    includes a last-round group, and a card whose places aren't wired yet. Is that strict enough?
 6. Swapping two teams leaves the trial scores with their slots. Should it clear them?
-7. Adding a team fills empty first-round slots with whoever has waited longest, even a team that was
+7. Adding a team fills empty first-round slots from all the teams that have none, even one that was
    taken out on purpose. Should only the new team be placed?
 8. The hall can't close at or after midnight, and trying it gets "The games don't fit in a week".
    Should it be able to?

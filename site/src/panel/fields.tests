@@ -19,6 +19,14 @@ test "a name is kept when a finger on the background closes its card" {
   expect ranking(tab)[0] == "W Guldkamp" and tab.is_visible("Checks")
 }
 
+test "Escape closes a card, and drops the name that was being typed" {
+  tab = open_tab("/")
+  tab.click("Edit Final")
+  tab.type("Name", "Guldkamp")
+  tab.press("escape")
+  expect ranking(tab)[0] == "W Final" and tab.is_visible("Checks")
+}
+
 test "a name is kept when the tablet is turned" {
   tab = open_tab("/")
   tab.click("Edit Final")
