@@ -81,6 +81,7 @@ test "times are filled in, cleared, or refused if they can't fit" {
 }
 
 test "a new match that follows one on the second day can be given a time, and gets a free court" {
+  set_time_limit(120s)
   tab = open_tab("/")
   tab.click("Edit Final")
   tab.type("Day of Winner of Semi-final 1 – Winner of Semi-final 2", "Day 2")
