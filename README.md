@@ -13,27 +13,6 @@ experimental, and it has only been tried in Chromium.
     stet test           # runs the tests, most of the page's in Chromium
     stet release        # writes the site to site/dist
 
-## Open questions for the owner
-
-The brief doesn't settle these. Each says what the page does today, and then the alternative.
-
-1. With no times at all, the verdict can be "Nothing to fix", and only the Checks tab says that rest
-   is unchecked. Should the verdict say so too, or wait for times?
-2. Opening a format or a file replaces the one tournament that's kept, and Undo ends with the visit.
-   The dialog says so. Should the page keep the one before, or several?
-3. A browser that's killed can lose the last minute of changes. Stet has storage that outlasts that,
-   but what people have saved would have to be moved to it. Is that worth doing?
-4. Two cards can have one name, which makes a timetable ambiguous. Teams can be "Hobro" and "hobro",
-   or two spellings of "Århus" that look alike, and a name of only zero-width characters isn't
-   blank. Should those be refused? A save that has them would then no longer open.
-5. A rematch is never early where nobody plays on, unless both come straight from their group. That
-   includes a last-round group, and a card whose places aren't wired yet. Is that strict enough?
-6. Swapping two teams leaves the trial scores with their slots. Should it clear them?
-7. Adding a team fills empty first-round slots from all the teams that have none, even one that was
-   taken out on purpose. Should only the new team be placed?
-8. The hall can't close at or after midnight, and trying it gets "The games don't fit in a week".
-   Should it be able to?
-
 ## Using it
 
 It opens on a 14-team cup with a few mistakes to fix. **New or open** has other formats, and an
@@ -112,7 +91,7 @@ doesn't count.
 - Only tested: what counts as blank or as the same name, and that each edit does what was asked.
   Page tests also check after every event that a reload would read back what's shown.
 
-**Work isn't lost.** This is only tested, and questions 2 and 3 are its exceptions.
+**Work isn't lost.** This is only tested, and a browser that's killed is the exception.
 - What's typed in a field is kept through a touch on the board, a turn of the screen or a reload,
   and so is a list of teams that haven't been added yet. Half a score isn't kept, and Escape drops
   what's being typed in a card's editor.
@@ -126,16 +105,35 @@ findings, figures, tables and wires, and try dragging, touch, undo, files and tw
 
 ## What was decided where the brief is silent
 
+- When nothing is found and no game has a time, the verdict is "Wiring is fine, rest not checked",
+  and isn't green. Missing times are no finding while there are none at all.
+- **New or open** lists the last five tournaments that were replaced by opening something, newest
+  first, and identical ones once. The list outlasts a reload. Choosing one opens it whole, takes it
+  off the list, and puts the one that it replaces on. If the browser can't keep the list, the page
+  says so.
+- A browser that's killed can lose the last minute of changes.
+- Cards may share a name, but each shared name is a finding. It counts in the verdict, and holds
+  back no other check's tick. Two teams can't share one.
+- Names are the same only if they're spelled alike, apart from the space around them. So "Hobro" and
+  "hobro" differ, as do two spellings of "Århus" that look alike, and a name of only zero-width
+  characters isn't blank.
+- New teams take the empty slots of the first round, in the order typed, and no other team is placed
+  with them. Drawing or enlarging a first-round card fills it from all the teams that have no slot.
+- As the hall's closing time, 0:00 and 24:00 both mean the end of the day, and show as 24:00. A
+  filled-in game may end exactly then. Where the hours leave no room for one game, filling in times
+  changes nothing, and says why.
 - A rematch is early if a team plays on after it, or if both come straight from their group. Other
-  rematches are listed apart, and aren't faults. Only groups make rivals.
+  rematches are listed apart, and aren't faults, even in a last-round group or a card whose places
+  aren't wired yet. Only groups make rivals.
 - A group is a single round robin, and results aren't carried into a later group. A win gives 2
   points and a draw 1. Level teams are split by their games with each other (points, goal difference,
   goals), then by goal difference and goals in all games, and last by slot. A match needs a winner.
 - A score belongs to a game's slots and not its teams, so changing an early result changes the final
-  table at once.
+  table at once, and swapping two teams leaves the scores where they are.
 - A game that starts after its feeder does, but before that's over, is allowed and reported.
 - The hall's hours and courts only guide filled-in times, and times set by hand may be outside them.
 - The limits are 64 teams, 16 in a group, 1,000 slots in all, 12 rounds, 12 courts and 7 days.
+  The hall must close by 24:00 on the day that it opens.
 - A file that breaks a rule isn't opened, and isn't mended. If what's saved in the browser breaks
   one, the page says so and shows the example, and **New or open** offers it as a download.
 
