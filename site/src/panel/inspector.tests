@@ -96,3 +96,22 @@ test "Delete removes the open card once, but not from inside its name" {
   tab.click("Undo")
   expect slots(tab, "Semi-final 1")[0] == "W Quarter 1"
 }
+
+// What's written in every slot and final place.
+fn wiring(tab: BrowserTab) -> List<Text> { tab.texts(css(".seat span")) }
+
+test "looking through a list changes no wire, and Enter makes one change" {
+  tab = open_tab("/")
+  example = wiring(tab)
+  tab.click("Edit Quarter 1")
+  tab.focus("Winner goes to")
+  for key in ["down", "down", "escape"] { tab.press(key) }
+  expect wiring(tab) == example and tab.is_disabled("Undo")
+
+  // It opens at the wire's own slot. After that come the free 4th place, and then the taken slots.
+  for key in ["down", "down", "down", "down", "enter"] { tab.press(key) }
+  expect slots(tab, "Semi-final 1") == ["W Quarter 2", "W Quarter 3"]
+  expect slots(tab, "Semi-final 2") == ["W Quarter 1", "W Quarter 4"] and ranking(tab)[3] == "Empty"
+  tab.click("Undo")
+  expect wiring(tab) == example and tab.is_disabled("Undo")
+}
