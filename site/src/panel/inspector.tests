@@ -115,3 +115,28 @@ test "looking through a list changes no wire, and Enter makes one change" {
   tab.click("Undo")
   expect wiring(tab) == example and tab.is_disabled("Undo")
 }
+
+type Exit = escape | tab | click_elsewhere
+
+// The size is among them because a smaller group loses wires.
+test "no keys in a list that can change wires do so, however it's left without a choice" {
+  set_time_limit(180s)
+  list = each("Slot 2 is for", "2nd goes to", "Size")
+  tab = open_tab("/")
+  tab.click("Edit Group A")
+  (example, shown) = (wiring(tab), tab.texts(list))
+  for exit in Exit.all {
+    tab.focus(list)
+    for key in "delete left right up up down home end pageup pagedown s 3 delete".words() {
+      tab.press(key)
+    }
+
+    match exit {
+      :escape => tab.press("escape")
+      :tab => tab.press("tab")
+      :click_elsewhere => tab.click(css(".top h1"))
+    }
+
+    expect tab.is_disabled("Undo") and wiring(tab) == example and tab.texts(list) == shown
+  }
+}
