@@ -1,5 +1,5 @@
 import test_tabs { BrowserTab, css, open_tab, wait }
-import ./helpers { ranking, summary }
+import ./helpers { pick, ranking, summary }
 
 with test_tabs
 
@@ -90,7 +90,7 @@ test "the largest tournament can be drawn, timed and played" {
   for name in ["A", "B", "C", "D"] {
     tab.click("Add a group to round 1")
     tab.click("Edit Group {name}")
-    tab.type("Size", "16 teams")
+    pick(tab, "Size", "16 teams")
   }
 
   tab.click("Back")

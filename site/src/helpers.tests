@@ -1,5 +1,5 @@
 // Steps and questions that several files of page tests share.
-import test_tabs { BrowserTab, css }
+import test_tabs { BrowserTab, css, role }
 
 // What's written in the slots of a group or a match.
 pub fn slots(tab: BrowserTab, stage: Str) -> List<Text> {
@@ -20,4 +20,10 @@ pub fn summary(tab: BrowserTab) -> List<Text> { tab.texts(css(".summary dd")) }
 
 pub fn is_lit(tab: BrowserTab, wire: Str) -> Bool {
   tab.count(css(".wire.lit[data-from='{wire}']")) == 1
+}
+
+// Picks from one of the lists that change wires, with the pointer.
+pub fn pick(tab: BrowserTab, list: Str, option: Str) {
+  tab.click(list)
+  tab.click(role(:option, option))
 }

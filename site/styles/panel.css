@@ -39,10 +39,12 @@
 
 .side-panel section:not(.check) { display: grid; grid-template-columns: minmax(0, 1fr); gap: 0.4rem }
 .field-grid { display: grid; grid-template-columns: repeat(2, minmax(0, 1fr)); gap: 0.6rem; align-items: end }
-.field-grid input, .field-grid select { width: 100%; min-width: 0 }
+.field-grid input, .field-grid select, .picker { width: 100%; min-width: 0 }
 .wiring-list label { display: grid; grid-template-columns: 3.6rem minmax(0, 1fr); align-items: center }
 .wiring-list label > *, .inline-field > * { grid-column: auto }
-select.loose { border-color: var(--destructive); color: var(--destructive) }
+.picker > span { overflow: hidden; text-overflow: ellipsis; white-space: nowrap }
+.taken-choices > small { display: block; padding: 0.5rem 0.6rem 0.2rem; font-weight: 600; color: var(--muted-foreground) }
+.picker.loose { border-color: var(--destructive); color: var(--destructive) }
 
 /* Teams */
 

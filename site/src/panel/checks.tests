@@ -1,5 +1,5 @@
 import test_tabs { BrowserTab, css, open_tab }
-import ../helpers { findings, is_lit, ranking, summary }
+import ../helpers { findings, is_lit, pick, ranking, summary }
 
 with test_tabs
 
@@ -128,6 +128,7 @@ test "cutting a wire that has too little rest doesn't pass the check of rest" {
 }
 
 test "no check is ticked while any kind of wire is missing" {
+  set_time_limit(120s)
   tab = open_tab("/")
   tab.click("New or open")
   tab.click("Four groups")
@@ -142,7 +143,7 @@ test "no check is ticked while any kind of wire is missing" {
   ] {
     expect tab.count(css(".check.passed")) == tab.count(css(".check"))
     tab.click("Edit {card}")
-    tab.type(list, nothing)
+    pick(tab, list, nothing)
     tab.click("Back")
     expect tab.texts(css(".check.passed h3")) == []
     tab.click("Undo")

@@ -2,6 +2,7 @@
 // back to what it showed if that value isn't taken.
 import browser
 import unicode
+import widgets/menus
 import widgets/toasts
 import ../rules/settings { TimeOfDay }
 import ../words
@@ -21,21 +22,52 @@ pub view NameField(name: Str, on.rename: Text, ...input) {
 }
 
 // `is_taken` marks a choice that's in use somewhere else.
-pub data Choice { label: Text, is_taken: Bool }
+pub data Choice { label: Text, is_taken: Bool = false }
 
-// A list to choose from, with the free choices first. It reports a position, or none for `nothing`.
-pub view Picker(label: Str, choices: [Choice], chosen: Int?, nothing: Str, on.pick: Int?) {
-  <select aria-label={label} class.loose={chosen is none} value={chosen} on.change={on.pick(value)}>
-    <option value="">{nothing}</option>
-    for at, choice in choices key at {
-      if not choice.is_taken { <option value="{at}">{choice.label}</option> }
-    }
-    <optgroup label="Already wired">
-      for at, choice in choices key at {
-        if choice.is_taken { <option value="{at}">{choice.label}</option> }
+// A list that reports a choice only at Enter or a click, where a <select> reports each option that
+// the keys pass. It has the free choices first, and reports a position, or none for `nothing`.
+pub view Picker(label: Str, choices: [Choice], chosen: Int?, nothing: Str? = none, on.pick: Int?) {
+  // As in any field, Delete mustn't reach the shortcut that removes the card or cuts a wire.
+  <div role="presentation" on.keydown={if event.key == "Delete" { event.stop_propagation() }}>
+    <menus.Select
+      aria-label={label}
+      class="picker"
+      class.loose={chosen is none}
+    >
+      view label() {
+        <span>
+          if chosen is some(at) { {choices[at].label} } else if nothing is some(text) { {text} }
+        </span>
       }
-    </optgroup>
-  </select>
+      if nothing is some(text) {
+        <Option text={text} is_chosen={chosen is none} on.pick={on.pick(none)}/>
+      }
+      for at, choice in choices key at {
+        if choice.is_taken { continue }
+        <Option text={choice.label} is_chosen={chosen == at} on.pick={on.pick(at)}/>
+      }
+      if choices.any(choice => choice.is_taken) {
+        <div class="taken-choices" role="group" aria-label="Already wired">
+          <small aria-hidden="true">"Already wired"</small>
+          for at, choice in choices key at {
+            if not choice.is_taken { continue }
+            <Option text={choice.label} is_chosen={chosen == at} on.pick={on.pick(at)}/>
+          }
+        </div>
+      }
+    </menus.Select>
+  </div>
+}
+
+// A space may be part of a name that's being typed, however slowly, so it doesn't pick.
+view Option(text: Str, is_chosen: Bool, on.pick) {
+  <menus.Option
+    selected={is_chosen}
+    on.click={on.pick()}
+    on.keydown.space.prevent={}
+  >
+    {text}
+  </menus.Option>
 }
 
 // The browser's own time field reports every half-typed time, and those would be refused for

@@ -12,6 +12,8 @@ import ../words
 import ./fields { Choice, NameField, Picker }
 import ./games { Games }
 
+const group_sizes: List<Int> = List.filled_by(max_group_size - 2, at => at + 3)
+
 pub view Inspector(id: StageId) {
   stage = desk.plan.stages.get(id) else return
 
@@ -80,14 +82,19 @@ view Shape(id: StageId, stage: Stage) {
       </select>
     </label>
     if not stage.is_match() {
-      <label>
-        "Size"
-        <select value={stage.size} on.change={desk.change(:resize_stage(id, value))}>
-          for size in 3..=max_group_size { <option value="{size}">"{size} teams"</option> }
-        </select>
-      </label>
+      <label>"Size" <GroupSize id={id} size={stage.size}/></label>
     }
   </div>
+}
+
+// A smaller group loses wires, so this is a Picker too.
+view GroupSize(id: StageId, size: Int) {
+  <Picker
+    label="Size"
+    choices={group_sizes.map(it => Choice { label: "{it} teams" })}
+    chosen={group_sizes.find(size)}
+    on.pick={if value is some(at) { desk.change(:resize_stage(id, group_sizes[at])) }}
+  />
 }
 
 view ComesFrom(to: Target, label: Str) {

@@ -1,5 +1,5 @@
 import test_tabs { BrowserTab, css, open_tab }
-import ../helpers { findings, ranking, slots, summary, toast }
+import ../helpers { findings, pick, ranking, slots, summary, toast }
 
 with test_tabs
 
@@ -26,20 +26,20 @@ test "a name that's half typed goes to its own card when another is opened" {
 test "the lists make, swap and cut wires" {
   tab = open_tab("/")
   tab.click("Edit Bronze match")
-  tab.type("Loser goes to", "4th overall")
-  tab.type("Winner goes to", "2nd overall")
+  pick(tab, "Loser goes to", "4th overall")
+  pick(tab, "Winner goes to", "2nd overall")
   expect ranking(tab)[..4] == ["W Final", "W Bronze match", "L Final", "L Bronze match"]
-  tab.type("Slot 1 is for", "Loser of Semi-final 2")
+  pick(tab, "Slot 1 is for", "Loser of Semi-final 2")
   expect slots(tab, "Bronze match") == ["L Semi-final 2", "L Semi-final 1"]
-  tab.type("Slot 2 is for", "Empty")
-  tab.type("Winner goes to", "Nowhere")
+  pick(tab, "Slot 2 is for", "Empty")
+  pick(tab, "Winner goes to", "Nowhere")
   expect slots(tab, "Bronze match") == ["L Semi-final 2", "Empty"] and ranking(tab)[1] == "Empty"
 }
 
 test "a smaller group lets go of its last team and its last place" {
   tab = open_tab("/")
   tab.click("Edit Group A")
-  tab.type("Size", "3 teams")
+  pick(tab, "Size", "3 teams")
   tab.click("Back")
   expect findings(tab)[0] == "Thisted has nowhere to start."
     and findings(tab).has("Group F has 1 empty slot.")
@@ -127,16 +127,27 @@ test "no keys in a list that can change wires do so, however it's left without a
   (example, shown) = (wiring(tab), tab.texts(list))
   for exit in Exit.all {
     tab.focus(list)
-    for key in "delete left right up up down home end pageup pagedown s 3 delete".words() {
+    for key in "delete left right up up down home end space pageup pagedown s 3 delete".words() {
       tab.press(key)
     }
 
     match exit {
       :escape => tab.press("escape")
       :tab => tab.press("tab")
-      :click_elsewhere => tab.click(css(".top h1"))
+      :click_elsewhere => tab.click(css(".floating-backdrop"))
     }
 
     expect tab.is_disabled("Undo") and wiring(tab) == example and tab.texts(list) == shown
   }
+}
+
+test "a name is typed to find it in a list, and the list then shows the new wire" {
+  tab = open_tab("/")
+  tab.click("Edit Quarter 1")
+  tab.press_in("Winner goes to", "space")
+  for key in "1 0 t h space o".words() { tab.press(key) }
+  expect tab.texts("Winner goes to") == ["Semi-final 1, slot 1"] and tab.is_disabled("Undo")
+  tab.press("enter")
+  expect ranking(tab)[9] == "W Quarter 1" and tab.texts("Winner goes to") == ["10th overall"]
+  expect tab.is_focused("Winner goes to")
 }
