@@ -1,5 +1,5 @@
 import test_tabs { BrowserTab, css, open_tab }
-import ../helpers { findings, is_lit, ranking, slots, summary, toast }
+import ../helpers { findings, is_lit, pick, ranking, slots, summary, toast }
 
 with test_tabs
 
@@ -76,4 +76,17 @@ test "a club's long name isn't cut short" {
   tab.type("Name of Skagen", "Bjerringbro-Silkeborg Håndbold U15 Drenge 1")
   tab.press("enter")
   expect slots(tab, "Group A")[0] == "Bjerringbro-Silkeborg Håndbold U15 Drenge 1"
+}
+
+test "a new team gets the slot that was emptied for it" {
+  tab = open_tab("/")
+  tab.click("Edit Group A")
+  pick(tab, "Slot 2 is for", "Empty")
+  tab.click("Back")
+  tab.click(css("[role=tab]", text: "Teams"))
+  tab.type("New teams, one to a line", "Viborg")
+  tab.click("Add team")
+  expect slots(tab, "Group A") == ["Skagen", "Viborg", "Løgstør", "Thisted"]
+  tab.click(css("[role=tab]", text: "Checks"))
+  expect findings(tab)[0] == "Hobro has nowhere to start."
 }
