@@ -46,10 +46,20 @@ pub fn apply(before: Tournament, change: Edit) -> Tournament {
     }
   }
 
+  // Adding teams leaves all that was there wired as it was, and a team that was taken out stays
+  // out.
+  claim if succeeds and change is :add_teams(_) { keeps_wires(before.plan, result.plan) }
+
   var after = before
   make(edit after, change)
   after.check_rules()
   after
+}
+
+spec fn keeps_wires(before: Plan, after: Plan) -> Bool {
+  every from: Source {
+    if before.has_source(from) { after.wires.get(from) == before.wires.get(from) }
+  }
 }
 
 fn make(edit cup: Tournament, change: Edit) {

@@ -3,7 +3,7 @@ import random
 import ./findings
 import ./loose_ends
 import ./rest
-import ./samples { book, id_of }
+import ./samples { book, id_of, random_plan }
 
 test "a wire that's dropped on a taken slot trades ends with the one that's there" {
   cup = Tournament("Cup", :knockout)
@@ -50,6 +50,35 @@ test "four new groups share out fourteen teams" {
 test "only the first round takes in waiting teams, also when a group grows" {
   cup = after_all(Tournament("Cup", :blank), [:add_match(2), :add_group(1), :resize_stage(2, 7)])
   expect cup.plan.wires.values() == cup.plan.seats(2)
+}
+
+test "new teams take the first round's empty slots in the order typed" (seed: u32) {
+  // A removed team's id is used again, so ids aren't in the order typed.
+  drawn = Tournament {
+    ..Tournament("Cup", :blank),
+    plan: random_plan(seed, cut_one_in: 3),
+    rounds: 4,
+  }
+
+  before = apply(drawn, :remove_team(1))
+  typed: List<Text> = ["Viborg", "Ikast", "Aalborg"]
+  plan = apply(before, :add_teams(typed)).plan
+  empty =
+    loose_ends.unfilled(before.plan).filter(to => to is :seat(id, _) and plan.stages[id].round == 1)
+  var expected = before.plan.wires
+  for id, name in plan.teams {
+    if typed.find(name) is some(at) and at < empty.size { expected[:team(id)] = empty[at] }
+  }
+
+  expect plan.wires == expected
+}
+
+test "a first-round card that's drawn or enlarged takes any team that has no slot" {
+  cup = after_all(Tournament("Cup", :knockout), [:add_teams(["Viborg"]), :cut(:team(2))])
+  drawn = apply(cup, :add_match(1)).plan
+  expect [drawn.wires[:team(2)], drawn.wires[:team(9)]] == drawn.seats(13)
+  enlarged = apply(cup, :resize_stage(2, 4)).plan
+  expect [enlarged.wires[:team(2)], enlarged.wires[:team(9)]] == enlarged.seats(2)[2..]
 }
 
 test "a stage moves up and down its round, but not past one that it's wired to" {
@@ -160,4 +189,38 @@ test "after any edits, paths run forward, the checks work, and it can be saved" 
   expect findings.report(cup.plan, cup.settings).paths.is_empty() == is_whole
   expect trial.run(cup.plan).table.size <= cup.plan.teams.size
   expect tournament.from_text(json.encode(cup)) == cup
+}
+
+test "an edit of names, times, scores, settings or the layout changes no wire" (seed: u32) {
+  set_time_limit(120s)
+  var rng = random.new(seed), cup = Tournament("Cup", :knockout)
+  cup.plan.cut(:team(2))
+  others: List<Edit> = [
+    :rename("Julecup"),
+    :rename_team(1, "Viborg"),
+    :rename_stage(1, "Kvart 1"),
+    :clear_times,
+    :clear_scores,
+    :settings(Settings { courts: 1 }),
+    :score(Game { stage: 1, pairing: stage.only_game }, Score { home: 2, away: 1 }),
+  ]
+  for _ in 0..20 {
+    change = if rng.chance(0.3) {
+      others[rng.below(others.size)]
+    } else {
+      random_edit(edit rng, cup)
+    }
+
+    after = apply(cup, change) catch _ { continue }
+    may_rewire = change is :wire(_, _)
+      | :cut(_)
+      | :add_match(1)
+      | :add_group(1)
+      | :resize_stage(_, _)
+      | :remove_stage(_)
+      | :add_teams(_)
+      | :remove_team(_)
+    expect may_rewire or after.plan.wires == cup.plan.wires
+    cup = after
+  }
 }
