@@ -68,7 +68,7 @@ fn waiting_teams(plan: Plan) -> List<TeamId> {
 }
 
 // A stage in the first round fills its empty seats with teams that have nowhere to start.
-pub fn seat_waiting_teams(edit plan: Plan, id: StageId) {
+fn seat_waiting_teams(edit plan: Plan, id: StageId) {
   if plan.stages[id].round > 1 { return }
   feeders = plan.feeders()
   empty = plan.seats(id).filter(seat => not feeders.has(seat))

@@ -2,6 +2,7 @@
 import ./chronology
 import ./drawing
 import ./formats { Format }
+import ./loose_ends
 import ./plan { Plan, Refusal, Source, StageId, Target, TeamId }
 import ./settings { Settings }
 import ./stage { Booking, Round, Score, SeatCount, Stage }
@@ -115,12 +116,18 @@ fn play_out(edit plan: Plan, seed: Int, is_again: Bool) {
   plan.set_stages(trial.played_out(plan, seed))
 }
 
-// New teams take any seats that are empty in the first round.
+// The new teams, and no others, take any seats that are empty in the first round.
 fn add_teams(edit plan: Plan, names: [Text]) {
+  claim keeps_wires(old plan, plan)
+
   // A long list is refused before the work of adding it.
   if plan.teams.size + names.size > max_teams { fail Limit.teams }
-  for name in names { name_team(edit plan, drawing.unused_id(plan.teams), name) }
-  for id in plan.in_order() { drawing.seat_waiting_teams(edit plan, id) }
+  empty = loose_ends.unfilled(plan).filter(to => to is :seat(id, _) and plan.stages[id].round == 1)
+  for at, name in names {
+    id = drawing.unused_id(plan.teams)
+    name_team(edit plan, id, name)
+    if empty.get(at) is some(seat) { plan.connect(:team(id), seat) }
+  }
 }
 
 fn rename_team(edit plan: Plan, id: TeamId, name: Str) {

@@ -63,8 +63,8 @@ test "new teams take the first round's empty slots in the order typed" (seed: u3
   before = apply(drawn, :remove_team(1))
   typed: List<Text> = ["Viborg", "Ikast", "Aalborg"]
   plan = apply(before, :add_teams(typed)).plan
-  empty =
-    loose_ends.unfilled(before.plan).filter(to => to is :seat(id, _) and plan.stages[id].round == 1)
+  seats = drawing.stages_in(plan, 1).flat_map(id => plan.seats(id))
+  empty = seats.filter(seat => not before.plan.wires.values().has(seat))
   var expected = before.plan.wires
   for id, name in plan.teams {
     if typed.find(name) is some(at) and at < empty.size { expected[:team(id)] = empty[at] }
