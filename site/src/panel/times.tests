@@ -103,3 +103,30 @@ test "a team that plays twice running in its group is found" {
   tab.click("Back")
   expect time_findings(tab)[1..] == ["Sæby gets 5 min of rest between games in Group C."]
 }
+
+const too_short =
+  "The hall isn't open long enough for one game. It must close by 24:00 on the day that it opens."
+
+fn starts(tab: BrowserTab) -> List<Text> { tab.texts(css(".stage .title small")) }
+
+test "a hall closes at midnight, and a game may end just then" {
+  set_time_limit(120s)
+  tab = open_tab("/")
+  tab.click("New or open")
+  tab.click("Knockout for every place")
+  tab.click(css("[role=tab]", text: "Times"))
+  enter(tab, "Minutes a game", "60")
+  enter(tab, "Opens", "23:00")
+  enter(tab, "Closes", each("0:00", "24:00"))
+  expect tab.value("Closes") == "24:00"
+  tab.reload()
+  tab.click(css("[role=tab]", text: "Times"))
+  expect tab.value("Closes") == "24:00"
+  tab.click("Fill in times")
+  filled = starts(tab)
+  expect filled.size == 12 and filled.all(start => start.ends_with("23:00"))
+  expect filled.filter(start => start.starts_with("Day")).max() == "Day 5, 23:00"
+  enter(tab, "Minutes a game", "61")
+  tab.click("Redo all times")
+  expect toast(tab) == too_short and starts(tab) == filled
+}
