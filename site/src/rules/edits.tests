@@ -4,6 +4,7 @@ import ./findings
 import ./loose_ends
 import ./rest
 import ./samples { book, id_of, random_plan }
+import ./settings { TimeOfDay }
 
 test "a wire that's dropped on a taken slot trades ends with the one that's there" {
   cup = Tournament("Cup", :knockout)
@@ -222,5 +223,27 @@ test "an edit of names, times, scores, settings or the layout changes no wire" (
       | :remove_team(_)
     expect may_rewire or after.plan.wires == cup.plan.wires
     cup = after
+  }
+}
+
+// What filling in times does with a single match: when it starts, or else why it can't.
+fn fill_one_match(settings: Settings) -> Text {
+  cup = apply(Tournament("Cup", :blank, settings: settings), :add_match(1))
+  filled = apply(cup, :fill_times) catch Limit(limit) { return limit.message }
+  "Starts at {filled.plan.stages[1].bookings[stage.only_game].start}"
+}
+
+test "a game is filled in just when the hall is open long enough for it" (drawn: Settings) {
+  length = drawn.game_minutes
+  (closes, end) = each(
+    (drawn.hall_closes, if drawn.hall_closes == 0 { 1440 } else { drawn.hall_closes }),
+    (0, 1440),
+  )
+  opens = TimeOfDay.of(each(Int(drawn.hall_opens), end - length, end - length + 1, end)) else return
+  outcome = fill_one_match(Settings { ..drawn, hall_opens: opens, hall_closes: closes })
+  if opens + length <= end {
+    expect outcome == "Starts at {opens}"
+  } else {
+    expect outcome.starts_with("The hall isn't open long enough for one game.")
   }
 }
