@@ -71,13 +71,18 @@ view Option(text: Str, is_chosen: Bool, on.pick) {
 }
 
 // The browser's own time field reports every half-typed time, and those would be refused for
-// running backward. This one waits until it's left. It reports none if it was emptied.
-pub view TimeField(time: TimeOfDay?, on.set: TimeOfDay?, ...input) {
-  live shown = if time is some(minute) { words.clock(minute) } else { "" }
+// running backward. This one waits until it's left. It reports none if it was emptied. As a
+// closing time, midnight can also be typed as 24:00, and shows so.
+pub view TimeField(time: TimeOfDay?, is_closing: Bool = false, on.set: TimeOfDay?, ...input) {
+  live shown: Text = match time {
+    none => ""
+    some(0) if is_closing => "24:00"
+    some(minute) => words.clock(minute)
+  }
 
   fn enter(text: Str) {
     if text.is_blank() { return on.set(none) }
-    minute = read_time(text) else return toasts.show("Write a time as 9:30 or 1415.", kind: :error)
+    minute = read_time(text, is_closing: is_closing) else return toasts.show("Write a time as 9:30 or 1415.", kind: :error)
     on.set(minute)
   }
 
@@ -92,7 +97,7 @@ pub view TimeField(time: TimeOfDay?, on.set: TimeOfDay?, ...input) {
 }
 
 // Reads "9:30", the Danish "9.30", "930" or just "9".
-fn read_time(text: Str) -> TimeOfDay? {
+fn read_time(text: Str, is_closing: Bool = false) -> TimeOfDay? {
   spelled = text.trim().replace(".", ":").replace(",", ":")
   (hours, minutes) = match spelled.split(':').list() {
     [digits] if digits.size <= 2 => (try digits.parse_digits(10), 0)
@@ -104,8 +109,11 @@ fn read_time(text: Str) -> TimeOfDay? {
     else => return none
   }
 
+  if is_closing and hours == 24 and minutes == 0 { return 0 }
   if hours < 24 and minutes < 60 { hours * 60 + minutes } else { none }
 }
 
 expect read_time(each("9:30", "09.30", " 930", "0930")) == 570 and read_time("14") == 840
 expect read_time(each("24:00", "9:60", "9:3", "-1", "noon", "1:2:3", ":30", "12345")) is none
+expect read_time(each("24:00", "24", "2400", "24.00", "0:00"), is_closing: true) == 0
+expect read_time(each("24:01", "25:00"), is_closing: true) is none

@@ -49,6 +49,7 @@ pub view Times() {
         "Closes"
         <TimeField
           time={@now.hall_closes}
+          is_closing={true}
           on.set={if value is some(time) { set(Settings { ..@now, hall_closes: time }) }}
         />
       </label>

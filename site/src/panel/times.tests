@@ -5,6 +5,9 @@ with test_tabs
 
 const seventh = "Loser of 5–8 semi 1 – Loser of 5–8 semi 2"
 
+const too_short =
+  "The hall isn't open long enough for one game. It must close by 24:00 on the day that it opens."
+
 fn enter(tab: BrowserTab, field: Str, text: Str) {
   tab.type(field, text)
   tab.press("enter")
@@ -48,7 +51,7 @@ test "a time that's before a feeder's, or isn't a time, is refused" {
   tab.click("Edit 7th place")
   enter(tab, "Time of {seventh}", "14:30")
   expect toast(tab).starts_with("5–8 semi 2 can't feed 7th place unless that starts later.")
-  enter(tab, "Time of {seventh}", "25:00")
+  enter(tab, "Time of {seventh}", each("24:00", "25:00"))
   expect toast(tab) == "Write a time as 9:30 or 1415."
   expect tab.value("Time of {seventh}") == "15:00" and tab.is_disabled("Undo")
 }
@@ -74,6 +77,9 @@ test "times are filled in, cleared, or refused if they can't fit" {
   tab.click("Clear times")
   expect tab.count(css(".rest")) == 0 and not tab.is_visible("Last whistle")
   enter(tab, "Closes", "8:30")
+  tab.click("Fill in times")
+  expect toast(tab) == too_short
+  enter(tab, "Closes", "8:40")
   tab.click("Fill in times")
   expect toast(tab).starts_with("The games don't fit in a week.")
   tab.click(css("[role=tab]", text: "Checks"))
@@ -103,9 +109,6 @@ test "a team that plays twice running in its group is found" {
   tab.click("Back")
   expect time_findings(tab)[1..] == ["Sæby gets 5 min of rest between games in Group C."]
 }
-
-const too_short =
-  "The hall isn't open long enough for one game. It must close by 24:00 on the day that it opens."
 
 fn starts(tab: BrowserTab) -> List<Text> { tab.texts(css(".stage .title small")) }
 

@@ -82,8 +82,7 @@ fn make(edit cup: Tournament, change: Edit) {
     :settings(settings) => cup.settings = settings
     :book(game, booking) =>
       change_game(edit cup.plan, game, stage => stage.book(game.pairing, booking))
-    :fill_times =>
-      cup.plan.set_stages(timetable.with_times(cup.plan, cup.settings) else fail Limit.week)
+    :fill_times => fill_times(edit cup.plan, cup.settings)
     :clear_times => cup.plan.set_stages(timetable.without_times(cup.plan))
     :score(game, score) =>
       change_game(edit cup.plan, game, stage => stage.score(game.pairing, score))
@@ -109,6 +108,11 @@ fn remove_round(edit cup: Tournament, round: Round) {
 fn change_game(edit plan: Plan, game: Game, change: fn(edit Stage)) {
   if not plan.has_target(:seat(game.stage, game.pairing.away)) { fail Refusal.gone }
   drawing.change_stage(edit plan, game.stage, change)
+}
+
+fn fill_times(edit plan: Plan, settings: Settings) {
+  if not settings.ends_in_time(settings.hall_opens) { fail Limit.hours }
+  plan.set_stages(timetable.with_times(plan, settings) else fail Limit.week)
 }
 
 fn play_out(edit plan: Plan, seed: Int, is_again: Bool) {

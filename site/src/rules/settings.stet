@@ -15,5 +15,10 @@ pub data Settings is Json {
   changeover_minutes: Pause = 5,
   courts: Court = 3,
   hall_opens: TimeOfDay = 9 * 60,
-  hall_closes: TimeOfDay = 20 * 60,
+  hall_closes: TimeOfDay = 20 * 60,  // 0 is the midnight that ends the day.
+}
+
+// Whether a game that starts at this minute of a day is over by the time that the hall closes.
+pub fn Settings.ends_in_time(self, start: Int) -> Bool {
+  start + @game_minutes <= if @hall_closes == 0 { minutes_a_day } else { @hall_closes }
 }

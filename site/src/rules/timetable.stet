@@ -174,7 +174,7 @@ fn throw_offs(settings: Settings) -> List<Minute> {
   var starts = List<Minute>()
   for day in 0..max_days {
     var time: Int = settings.hall_opens
-    while time + settings.game_minutes <= settings.hall_closes {
+    while settings.ends_in_time(time) {
       starts.push(day * minutes_a_day + time)
       time += settings.game_minutes + settings.changeover_minutes
     }

@@ -44,9 +44,8 @@ test "times that are filled in pass every check" (seed: u32, settings: Settings)
   for game in games(plan) {
     booking = game.booking(plan) else panic("every game has a time")
     expect booking.court <= settings.courts
-    expect settings.hall_opens
-      <= booking.start % minutes_a_day
-      <= settings.hall_closes - settings.game_minutes
+    closes = if settings.hall_closes == 0 { 24 * 60 } else { settings.hall_closes }
+    expect settings.hall_opens <= booking.start % minutes_a_day <= closes - settings.game_minutes
   }
 }
 

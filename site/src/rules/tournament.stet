@@ -34,6 +34,7 @@ pub table Limit | message: Str {
   seats         | "The groups and matches can have at most 1,000 slots in all."
   same_name     | "Two teams can't have the same name."
   blank_name    | "A name can't be blank."
+  hours         | "The hall isn't open long enough for one game. It must close by 24:00 on the day that it opens."
   week          | "The games don't fit in a week. Add courts, or keep the hall open for longer."
 }
 
