@@ -23,3 +23,27 @@ test "zoomed in, Tab keeps the focus in view at the same zoom" {
     expect holds(board, tab.bounding_box(css(":focus"))) and sheet_width(tab) == width
   }
 }
+
+// With a wire in hand, the hint along the bottom is at its largest.
+test "every control on the board comes clear into view, forward and back, on any screen" {
+  set_time_limit(180s)
+  (width, height) = each((1280, 800), (390, 800))
+  tab = open_tab("/")
+  tab.resize(width, height)
+  tab.click("New or open")
+  tab.click("Knockout for every place")
+  tab.press_in("Winner of Quarter 1", "enter")
+  for _ in 0..3 { tab.press_in("Zoom in", "enter") }
+  (board, zoom) = (tab.bounding_box(css(".board")), sheet_width(tab))
+  covers =
+    tab.bounding_boxes(css(".hint")) + ["Zoom in", "Show all"].map(it => tab.bounding_box(it))
+  controls = tab.count(css(".board button"))
+  tab.focus(css(".board"))
+  for key in List.filled(controls, Text("tab")) + List.filled(controls - 1, Text("shift+tab")) {
+    tab.press(key)
+    focused = tab.bounding_box(css(".board :focus"))
+    expect holds(board, focused) and not covers.any(cover => cover.overlaps(focused))
+  }
+
+  expect sheet_width(tab) == zoom
+}
