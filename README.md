@@ -24,6 +24,7 @@ empty board.
   in a card's editor. Dropping on a taken slot swaps the two wires, if neither would run backward.
   Looking through a list changes nothing: Enter or a click chooses, and Escape or leaving it doesn't.
   The same goes for a group's size, since a smaller group loses wires.
+- **Tab** goes through the board's controls, and pans each into view at the same zoom.
 - **Checks** lists what's wrong. Click a finding to see it on the board.
 - **Teams** gives each team's games, and lights up its paths.
 - **Times** fills in a timetable and shows the rest on each wire. **Timetable** prints it.

@@ -24,6 +24,23 @@ fn press(event: PointerEvent) {
   hand.press(event)
 }
 
+// The board doesn't scroll, so the browser can't show what gets the keyboard's focus. A press
+// mustn't move things from under the pointer, and a menu keeps itself in the window.
+fn show_focus() {
+  focused = document.query_selector(".sheet :focus-visible:not(.floating-panel *)") else return
+  board = focused.closest(".board") else panic("the sheet is on the board")
+  (box, frame) = (focused.get_bounding_client_rect(), board.get_bounding_client_rect())
+
+  // The hint and the zoom buttons lie over the foot of the board.
+  var floor = frame.bottom
+  for cover in document.query_selector_all(".board ~ *") {
+    over = cover.get_bounding_client_rect()
+    if over.height > 0.0 { floor = min(floor, over.top) }
+  }
+
+  camera.bring_into_view(box.x - frame.x, box.y - frame.y, box.width, box.height, floor - frame.y)
+}
+
 pub view Board() {
   <section class="frame" aria-label="Diagram">
     <div
@@ -32,6 +49,7 @@ pub view Board() {
       aria-label="Board. The arrow keys pan it, and plus and minus zoom."
       tabindex="0"
       on.keydown={camera.press_key(event)}
+      on.focusin={show_focus()}
       on.mount={watch_size(element)}
       class.wiring={hand.wire is not none}
       on.pointerdown={press(event)}

@@ -56,3 +56,23 @@ pub fn point_under(x: F64, y: F64) -> Point {
   limit = 1_000_000
   Point { x: board_x.to_int_clamped(-limit, limit), y: board_y.to_int_clamped(-limit, limit) }
 }
+
+// Pans until a box in the frame is in sight above `floor`, and keeps the zoom. If it's in sight
+// already, the board stays as it is, and goes on fitting the window.
+pub fn bring_into_view(x: F64, y: F64, width: F64, height: F64, floor: F64) {
+  (dx, dy) = (shift(x, width, @frame.0), shift(y, height, floor))
+  if dx == 0.0 and dy == 0.0 { return }
+  @chosen = Placement { ..@placement, x: @placement.x + dx, y: @placement.y + dy }
+}
+
+// How far something has to move to lie between 0 and `room`. If it's too large, its start shows.
+fn shift(start: F64, size: F64, room: F64) -> F64 {
+  if 0.0 <= start and start + size <= room { return 0.0 }
+  gap = ((room - size) / 2.0).clamp(0.0, margin)
+  if start < 0.0 or size > room { gap - start } else { room - gap - size - start }
+}
+
+expect [0.0, 300.0, -50.0, 350.0].map(start => shift(start, 100.0, 400.0))
+  == [0.0, 0.0, 70.0, -70.0]
+
+expect shift(90.0, 500.0, 400.0) == -90.0

@@ -47,3 +47,19 @@ test "every control on the board comes clear into view, forward and back, on any
 
   expect sheet_width(tab) == zoom
 }
+
+test "the board stays still for a focus that's in view, a press of the pointer and a menu" {
+  tab = open_tab("/")
+  tab.press_in("Edit Group D", "tab")
+  expect tab.is_disabled("Show all")
+
+  // Group A is now partly out of sight.
+  tab.scroll_by(css(".board"), 60.0, 0.0)
+  panned = tab.bounding_box(css(".sheet"))
+  expect tab.bounding_box("Edit Group A").x < 0.0
+  tab.click("Edit Group A")
+  expect tab.bounding_box(css(".sheet")) == panned
+  tab.press_in("Round 2", "enter")
+  tab.press("down")
+  expect tab.is_focused("Add a round after") and tab.bounding_box(css(".sheet")) == panned
+}
