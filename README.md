@@ -57,11 +57,14 @@ place, so its rest is counted from the end of the group's last game.
 - Only tested: which clashes are listed when there are several, that a game never clashes with
   itself, and that filled-in times pass all these checks.
 
-**"Nothing to fix" can be trusted.** It's proved that when the report is empty:
+**"Nothing to fix" can be trusted.** It's proved that with that verdict:
 - Every team gets enough games and a final place, whatever the results.
 - Group rivals can meet again only where nobody plays on, and never straight from their group.
-- If any game has a time, all do, every break on a wire or in a group is long enough, and no court
-  has two games at once. With no times at all, it says nothing about rest.
+- Every game has a time, every break on a wire or in a group is long enough, and no court has two
+  games at once.
+
+It's also proved that "Wiring is fine, rest not checked" is the verdict just when nothing is found
+and no game has a time, and that the first two promises hold then too.
 
 **Games and rematches.**
 - Proved: a team's fewest and most games are exact. Some path has each, and no path has fewer or

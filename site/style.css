@@ -48,6 +48,7 @@
 }
 
 .summary .verdict dd { font-size: 1rem }
+.summary .verdict.unchecked { color: var(--foreground); background: var(--secondary) }
 .summary .verdict.ready { color: var(--success); background: var(--success-soft) }
 
 /* Dialogs */
@@ -83,4 +84,5 @@ dialog.help { width: min(40rem, 100vw - 1.5rem) }
   .summary dt { font-size: 0.78rem }
   .summary dd { font-size: 1rem }
   .summary .verdict { white-space: normal }
+  .summary .verdict.unchecked dd { font-size: 0.85rem }
 }

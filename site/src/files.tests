@@ -11,7 +11,7 @@ test "a format keeps the teams' names, and can be undone" {
   tab.type("Name of Hobro", "Viborg")
   tab.click("New or open")
   tab.click("Two groups of seven")
-  expect summary(tab) == ["14", "51", "7–8", "Nothing to fix"]
+  expect summary(tab) == ["14", "51", "7–8", "Wiring is fine, rest not checked"]
   expect slots(tab, "Group A")[0] == "Viborg" and slots(tab, "Group B")[6] == "Skagen"
   tab.click("Undo")
   expect summary(tab)[..2] == ["13", "39"]

@@ -7,6 +7,7 @@ live outlooks = desk.plan.teams.keys().map(id => desk.outlooks[:team(id)])
 live fewest = @outlooks.map(outlook => outlook.shortest.games).min() else 0
 live most = @outlooks.map(outlook => outlook.longest.games).max() else 0
 live last_start = desk.plan.stages.values().filter_map(stage => rest.last_start(stage)).max()
+live verdict = desk.report.verdict_on(desk.plan)
 
 pub view Summary() {
   <dl class="summary">
@@ -18,10 +19,14 @@ pub view Summary() {
     if @last_start is some(start) {
       <div><dt>"Last whistle"</dt><dd>{words.time(start + desk.settings.game_minutes)}</dd></div>
     }
-    <div class="verdict" class.ready={desk.report.count() == 0} role="status">
+    <div class="verdict" class.ready={@verdict == :ready} class.unchecked={@verdict == :rest_unchecked} role="status">
       <dt class="sr-only">"Checks"</dt>
       <dd>
-        if desk.report.count() == 0 { "Nothing to fix" } else { "{desk.report.count()} to fix" }
+        match @verdict {
+          :to_fix(count) => "{count} to fix"
+          :rest_unchecked => "Wiring is fine, rest not checked"
+          :ready => "Nothing to fix"
+        }
       </dd>
     </div>
   </dl>

@@ -5,6 +5,7 @@ with test_tabs
 
 const semi_rematch = "Rivals from Group A or Group B could meet again in Semi-final 1."
 const short_rest = "Loser of 5–8 semi 2 could get 5 min of rest before 7th place."
+const rest_unchecked = "Wiring is fine, rest not checked"
 
 test "the example's mistakes are listed, counted and marked on the board" {
   tab = open_tab("/")
@@ -94,7 +95,7 @@ test "each check alone is enough to take away Nothing to fix" {
   tab = open_tab("/")
   tab.click("New or open")
   tab.click("Two groups of seven")
-  expect verdict(tab) == ["Nothing to fix"]
+  expect verdict(tab) == [rest_unchecked]
 
   // Only the teams that miss the semi-finals play as few as 7 games, and any team could.
   enter(tab, "Teams", "Games that everyone should get", "8")
@@ -117,6 +118,20 @@ test "each check alone is enough to take away Nothing to fix" {
   tab.press("enter")
   tab.click("Back")
   expect verdict(tab) == ["1 to fix", "Rest and courts"]
+}
+
+test "the verdict is only green while there are times" {
+  tab = open_tab("/")
+  tab.click("New or open")
+  tab.click("Four groups")
+  expect verdict(tab) == [rest_unchecked] and tab.count(css(".ready")) == 0 and findings(tab) == []
+  tab.click(css("[role=tab]", text: "Times"))
+  tab.click("Fill in times")
+  expect verdict(tab) == ["Nothing to fix"] and tab.count(css(".ready")) == 1
+  tab.click("Clear times")
+  expect verdict(tab) == [rest_unchecked] and tab.count(css(".ready")) == 0
+  tab.resize(320, 700)
+  expect not tab.overflows_horizontally(css("html, .summary"))
 }
 
 test "cutting a wire that has too little rest doesn't pass the check of rest" {

@@ -32,11 +32,31 @@ pub data Report {
 
 pub fn Report.all(self) -> List<Finding> { @paths + @games + @rematches + @times }
 
-// The page says "Nothing to fix" when this is 0.
 pub fn Report.count(self) -> Int {
   claim result == @paths.size + @games.size + @rematches.size + @times.size
 
   @all().size
+}
+
+// The page says "Nothing to fix" for `ready`.
+pub type Verdict = to_fix(count: Int) | rest_unchecked | ready
+
+pub fn Report.verdict_on(self, plan: Plan) -> Verdict {
+  claim match result {
+    :to_fix(count) => count == @count() and count > 0
+    :rest_unchecked => @count() == 0 and not is_timed(plan)
+    :ready => @count() == 0 and is_timed(plan)
+  }
+
+  count = @count()
+  if count > 0 { :to_fix(count) } else if timetable.has_times(plan) { :ready } else { :rest_unchecked }
+}
+
+// An organizer who's told that she's done has no game without a time, and no break unchecked.
+pub proof fn ready_can_be_trusted(plan: Plan, settings: Settings) {
+  require report(plan, settings).verdict_on(plan) == :ready
+  claim verdict.everyone_is_rested(plan, settings) and verdict.no_court_is_shared(plan, settings)
+  claim verdict.everyone_plays_enough(plan, settings) and verdict.no_rematch_is_early(plan)
 }
 
 pub fn report(plan: Plan, settings: Settings) -> Report {

@@ -1,5 +1,5 @@
-// What "Nothing to fix" promises, said from the teams' side. `findings.report` claims it. The times
-// are stated without the helpers that the checks and their claims use, so a slip in one would show.
+// What "Nothing to fix" promises, said from the teams' side. findings.stet claims it. The times are
+// stated without the helpers that the checks and their claims use, so a slip in one would show.
 import ./outlook { games_along, is_route }
 import ./plan { Plan, Source }
 import ./rematches { could_meet, joins }
