@@ -62,9 +62,12 @@ place, so its rest is counted from the end of the group's last game.
 - Group rivals can meet again only where nobody plays on, and never straight from their group.
 - Every game has a time, every break on a wire or in a group is long enough, and no court has two
   games at once.
+- No two cards have one name.
 
 It's also proved that "Wiring is fine, rest not checked" is the verdict just when nothing is found
-and no game has a time, and that the first two promises hold then too.
+and no game has a time, and that the promises about games and rematches hold then too. Two cards are
+proved to be reported together just when they have the same name. That each shared name is listed
+once, with the right count, is only tested.
 
 **Games and rematches.**
 - Proved: a team's fewest and most games are exact. Some path has each, and no path has fewer or

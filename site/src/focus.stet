@@ -55,6 +55,7 @@ pub live lit_stages: List<StageId> = match @subject {
   :finding(:short_break(short)) => [short.stage]
   :finding(:clash(first, second)) => [first.stage, second.stage]
   :finding(:untimed(games)) => games.map(game => game.stage)
+  :finding(:shared_name(stages)) => stages
   else => []
 }
 

@@ -19,7 +19,12 @@ pub view Summary() {
     if @last_start is some(start) {
       <div><dt>"Last whistle"</dt><dd>{words.time(start + desk.settings.game_minutes)}</dd></div>
     }
-    <div class="verdict" class.ready={@verdict == :ready} class.unchecked={@verdict == :rest_unchecked} role="status">
+    <div
+      class="verdict"
+      class.ready={@verdict == :ready}
+      class.unchecked={@verdict == :rest_unchecked}
+      role="status"
+    >
       <dt class="sr-only">"Checks"</dt>
       <dd>
         match @verdict {

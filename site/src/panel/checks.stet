@@ -54,6 +54,11 @@ pub view Checks() {
       "Every break is at least {desk.settings.rest_minutes} min, whoever goes through."
     }
   </Check>
+  if not desk.report.names.is_empty() {
+    <Check title="Every card has its own name" findings={desk.report.names}>
+      "The timetable can't tell cards of one name apart."
+    </Check>
+  }
   if not desk.late_rematches.is_empty() {
     <details class="late">
       <summary>"Rematches for final places ({desk.late_rematches.size})"</summary>

@@ -164,3 +164,31 @@ test "no check is ticked while any kind of wire is missing" {
     tab.click("Undo")
   }
 }
+
+test "two cards of one name are a finding, which leaves the other checks their ticks" {
+  set_time_limit(120s)
+  shared = "2 cards are named Quarter 1."
+  tab = open_tab("/")
+  tab.click("New or open")
+  tab.click("Four groups")
+  tab.click(css("[role=tab]", text: "Times"))
+  tab.click("Fill in times")
+  tab.click("Edit Quarter 2")
+  tab.type("Name", "Quarter 1")
+  tab.click("Back")
+  tab.click(css("[role=tab]", text: "Checks"))
+  for _ in 0..2 {
+    expect verdict(tab) == ["1 to fix", "Every card has its own name"] and findings(tab) == [shared]
+    expect tab.count(css(".check.passed")) == 4
+    tab.reload()
+  }
+
+  tab.click("Zoom in")
+  tab.click(shared)
+  expect tab.texts(css(".stage.lit .title b")) == ["Quarter 1", "Quarter 1"]
+  expect tab.is_disabled("Show all")
+  tab.click(css(".stage.lit + .stage.lit .title"))
+  tab.type("Name", "quarter 1")
+  tab.click("Back")
+  expect verdict(tab) == ["Nothing to fix"]
+}

@@ -29,11 +29,7 @@ pub data Choice { label: Text, is_taken: Bool = false }
 pub view Picker(label: Str, choices: [Choice], chosen: Int?, nothing: Str? = none, on.pick: Int?) {
   // As in any field, Delete mustn't reach the shortcut that removes the card or cuts a wire.
   <div role="presentation" on.keydown={if event.key == "Delete" { event.stop_propagation() }}>
-    <menus.Select
-      aria-label={label}
-      class="picker"
-      class.loose={chosen is none}
-    >
+    <menus.Select aria-label={label} class="picker" class.loose={chosen is none}>
       view label() {
         <span>
           if chosen is some(at) { {choices[at].label} } else if nothing is some(text) { {text} }
@@ -61,11 +57,7 @@ pub view Picker(label: Str, choices: [Choice], chosen: Int?, nothing: Str? = non
 
 // A space may be part of a name that's being typed, however slowly, so it doesn't pick.
 view Option(text: Str, is_chosen: Bool, on.pick) {
-  <menus.Option
-    selected={is_chosen}
-    on.click={on.pick()}
-    on.keydown.space.prevent={}
-  >
+  <menus.Option selected={is_chosen} on.click={on.pick()} on.keydown.space.prevent={}>
     {text}
   </menus.Option>
 }
@@ -82,7 +74,8 @@ pub view TimeField(time: TimeOfDay?, is_closing: Bool = false, on.set: TimeOfDay
 
   fn enter(text: Str) {
     if text.is_blank() { return on.set(none) }
-    minute = read_time(text, is_closing: is_closing) else return toasts.show("Write a time as 9:30 or 1415.", kind: :error)
+    minute = read_time(text, is_closing: is_closing)
+      else return toasts.show("Write a time as 9:30 or 1415.", kind: :error)
     on.set(minute)
   }
 

@@ -1,5 +1,6 @@
 // Says each finding in a sentence.
 import ../rules/findings { Finding }
+import ../rules/names
 import ../rules/plan { Plan, TeamId }
 import ../rules/timetable { Game }
 import ../words
@@ -38,6 +39,7 @@ pub fn sentence(plan: Plan, finding: Finding) -> Text {
     :untimed(games) => {
       "{words.games(games.size, games.size)} {verb(games.size, "has", "have")} no time, so the rest there isn't checked."
     }
+    :shared_name(ids) => "{ids.size} cards are named {names.as_shown(plan.stages[ids[0]].name)}."
   }
 }
 

@@ -1,4 +1,5 @@
 // Adding, resizing and moving the groups and matches on the board.
+import ./names
 import ./plan { Plan, Refusal, StageId, TeamId }
 import ./stage { Round, SeatCount, Stage }
 
@@ -53,7 +54,7 @@ pub fn unused_id<T>(items: Map<Int, T>) -> Int {
 
 fn unused_name(plan: Plan, name_for: fn(Int) -> Text) -> Text {
   var number = 1
-  while plan.stages.any((_, stage) => stage.name == name_for(number)) { number += 1 }
+  while plan.stages.any((_, stage) => names.are_same(stage.name, name_for(number))) { number += 1 }
   name_for(number)
 }
 

@@ -126,6 +126,11 @@ test "a format doesn't fill up with a town that's already a team" {
     == ["Hobro ", "Skagen", "Løgstør"]
 }
 
+test "a new card doesn't get a name that's in use" {
+  cup = after_all(Tournament("Cup", :knockout), [:rename_stage(1, "Match 1 "), :add_match(1)])
+  expect cup.plan.stages[13].name == "Match 2"
+}
+
 test "a card is added at the bottom, even below the last row that a file can give" {
   saved = json.encode(Tournament("Cup", :knockout)).replace(`"row":1,`, "\"row\":{1 << 56},")
   cup = tournament.from_text(saved) else panic("it keeps the rules")

@@ -1,5 +1,6 @@
 // Gathers what all the checks find, in the form that an organizer would want to hear it.
 import ./loose_ends { is_unfilled, is_wired }
+import ./names
 import ./outlook { games_along, is_route }
 import ./plan { Plan, Source, StageId, Target, TeamId }
 import ./rematches { could_meet, would_be_early }
@@ -22,18 +23,20 @@ pub type Finding =
   | short_break(rest.Break)
   | clash(Game, Game)
   | untimed(List<Game>)
+  | shared_name(List<StageId>)
 
 pub data Report {
   paths: List<Finding>,
   games: List<Finding>,
   rematches: List<Finding>,
   times: List<Finding>,
+  names: List<Finding>,
 }
 
-pub fn Report.all(self) -> List<Finding> { @paths + @games + @rematches + @times }
+pub fn Report.all(self) -> List<Finding> { @paths + @games + @rematches + @times + @names }
 
 pub fn Report.count(self) -> Int {
-  claim result == @paths.size + @games.size + @rematches.size + @times.size
+  claim result == @paths.size + @games.size + @rematches.size + @times.size + @names.size
 
   @all().size
 }
@@ -49,7 +52,13 @@ pub fn Report.verdict_on(self, plan: Plan) -> Verdict {
   }
 
   count = @count()
-  if count > 0 { :to_fix(count) } else if timetable.has_times(plan) { :ready } else { :rest_unchecked }
+  if count > 0 {
+    :to_fix(count)
+  } else if timetable.has_times(plan) {
+    :ready
+  } else {
+    :rest_unchecked
+  }
 }
 
 // An organizer who's told that she's done has no game without a time, and no break unchecked.
@@ -57,6 +66,7 @@ pub proof fn ready_can_be_trusted(plan: Plan, settings: Settings) {
   require report(plan, settings).verdict_on(plan) == :ready
   claim verdict.everyone_is_rested(plan, settings) and verdict.no_court_is_shared(plan, settings)
   claim verdict.everyone_plays_enough(plan, settings) and verdict.no_rematch_is_early(plan)
+  claim verdict.no_name_is_shared(plan)
 }
 
 pub fn report(plan: Plan, settings: Settings) -> Report {
@@ -65,6 +75,7 @@ pub fn report(plan: Plan, settings: Settings) -> Report {
   claim lists_short_teams(plan, settings, result.games)
   claim lists_rematches(plan, true, result.rematches)
   claim lists_bad_times(plan, settings, result.times)
+  claim lists_shared_names(plan, result.names)
 
   // What the page promises when a check has found nothing.
   claim if result.paths.is_empty() and result.games.is_empty() {
@@ -86,6 +97,7 @@ pub fn report(plan: Plan, settings: Settings) -> Report {
     games: games(plan, settings),
     rematches: rematches_where(plan, is_early: true),
     times: times(plan, settings),
+    names: shared_names(plan),
   }
 }
 
@@ -211,5 +223,28 @@ fn times(plan: Plan, settings: Settings) -> List<Finding> {
   untimed = timetable.games(plan).filter(game => game.booking(plan) is none)
   if not untimed.is_empty() { found.push(:untimed(untimed)) }
   prove if not clashes.is_empty() { found.has(clashes[0]) and clashes[0] is :clash(_, _) }
+  found
+}
+
+fn shared_names(plan: Plan) -> List<Finding> {
+  claim lists_shared_names(plan, result)
+
+  var named = Map<Text, List<StageId>>()
+  for id, stage in plan.stages {
+    invariant every name, ids in named {
+      every card in ids {
+        plan.stages.has(card) and names.as_shown(plan.stages[card].name) == name
+      }
+    }
+
+    invariant every card, it in plan.stages {
+      _rest.has(card) or (named.get(names.as_shown(it.name)) is some(ids) and ids.has(card))
+    }
+
+    named.get_or_insert(names.as_shown(stage.name), []).push(id)
+  }
+
+  found = named.values().filter(ids => ids.size > 1).map(ids => Finding.shared_name(ids))
+  prove every _, ids in named { ids.size < 2 or found.has(:shared_name(ids)) }
   found
 }

@@ -1,3 +1,4 @@
+import random
 import ./example
 import ./formats { Format }
 import ./samples { book, id_of, random_plan }
@@ -23,6 +24,7 @@ test "the example has the mistakes that were put in it, and no others" {
       :rematch(id_of(plan, "Semi-final 2"), [3, 4]),
     ],
     times: [:short_wire(:place(id_of(plan, "5–8 semi 2"), 1), 5)],
+    names: [],
   }
 }
 
@@ -61,4 +63,21 @@ test "each stage's empty seats are counted, and the empty ranks are listed" (see
   if not ranks.is_empty() { expected.add(:empty_ranks(ranks)) }
   found = report(plan, Settings {}).paths.filter(it => it is :empty_seats(_, _) | :empty_ranks(_))
   expect Set.of(found) == expected and found.size == expected.size
+}
+
+test "each name that cards share is found once, with all of those cards" (seed: u32) {
+  // Each spelling comes with a number for the name that it is.
+  spellings = [("Final", 0), (" Final\u{a0}", 0), ("final", 1), ("Pulje A", 2), ("PuljeA", 3)]
+  var rng = random.new(seed), plan = random_plan(seed), stages = copy plan.stages
+  var cards = List.filled(4, List<StageId>())
+  for id, edit stage in stages {
+    (spelling, name) = spellings[rng.below(spellings.size)]
+    stage.name = spelling
+    cards[name].push(id)
+  }
+
+  plan.set_stages(stages)
+  expected = cards.filter(ids => ids.size > 1).map(ids => Finding.shared_name(ids))
+  found = report(plan, Settings {}).names
+  expect Set.of(found) == Set.of(expected) and found.size == expected.size
 }

@@ -109,6 +109,17 @@ spec fn lacks_time(plan: Plan, game: Game) -> Bool {
   is_game(plan, game) and not plan.stages[game.stage].bookings.has(game.pairing)
 }
 
+// Two cards are in one finding just when they have the same name.
+spec fn lists_shared_names(plan: Plan, found: [Finding]) -> Bool {
+  every a, first in plan.stages {
+    every b, second in plan.stages {
+      a == b
+        or names.are_same(first.name, second.name)
+          == found.any(it => it is :shared_name(ids) and ids.has(a) and ids.has(b))
+    }
+  }
+}
+
 proof fn no_short_teams(plan: Plan, settings: Settings) {
   require is_wired(plan) and lists_short_teams(plan, settings, [])
   claim verdict.everyone_plays_enough(plan, settings)

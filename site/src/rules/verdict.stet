@@ -1,5 +1,6 @@
 // What "Nothing to fix" promises, said from the teams' side. findings.stet claims it. The times are
 // stated without the helpers that the checks and their claims use, so a slip in one would show.
+import ./names
 import ./outlook { games_along, is_route }
 import ./plan { Plan, Source }
 import ./rematches { could_meet, joins }
@@ -81,5 +82,12 @@ pub spec fn no_court_is_shared(plan: Plan, settings: Settings) -> Bool {
         }
       }
     }
+  }
+}
+
+// A name in the timetable means just one card.
+pub spec fn no_name_is_shared(plan: Plan) -> Bool {
+  every a, first in plan.stages {
+    every b, second in plan.stages { a == b or not names.are_same(first.name, second.name) }
   }
 }
