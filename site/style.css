@@ -64,7 +64,12 @@ dialog.programme { width: min(56rem, 100vw - 1.5rem); max-width: none }
 dialog.open-dialog { width: min(34rem, 100vw - 1.5rem) }
 .formats { display: grid; grid-template-columns: repeat(auto-fit, minmax(13rem, 1fr)); gap: 0.6rem; margin-block: 1rem }
 .formats button { display: grid; justify-content: start; gap: 0.15rem; padding: 0.8rem; border: 1px solid var(--input); border-radius: 8px; text-align: start }
-.formats button:hover { border-color: var(--ring); background: var(--selected) }
+.replaced { display: grid; gap: 0.3rem; margin-block: 0.6rem 1rem; padding: 0; list-style: none }
+.replaced li { min-width: 0; margin: 0 }
+.replaced button { display: flex; align-items: baseline; justify-content: space-between; gap: 1rem; width: 100%; padding: 0.5rem 0.8rem; border: 1px solid var(--input); border-radius: 8px; text-align: start }
+.replaced b { overflow: hidden; text-overflow: ellipsis; white-space: nowrap }
+.replaced small { flex: none }
+.formats button:hover, .replaced button:hover { border-color: var(--ring); background: var(--selected) }
 
 dialog.help { width: min(40rem, 100vw - 1.5rem) }
 .help ol { display: grid; gap: 0.5rem; padding-left: 1.25rem }

@@ -8,6 +8,7 @@ import ./rules/example
 import ./rules/findings
 import ./rules/outlook
 import ./rules/plan { Refusal, StageId, Target, TeamId }
+import ./rules/shelf { Shelf }
 import ./rules/tournament { Limit, Tournament, from_text }
 import ./rules/trial { run }
 import ./words
@@ -21,6 +22,9 @@ live saved = storage.slot(
   on.outside_change: @history.clear(),
 )
 
+live shelved = storage.slot("replaced tournaments", Shelf())
+
+pub live replaced = @shelved.value.cups
 pub live current = @saved.value
 pub live plan = @current.plan
 pub live settings = @current.settings
@@ -61,8 +65,9 @@ pub fn slot_name(id: StageId, seat: Int) -> Text {
 // A stage's scores only count, and only show, once all of its teams are known.
 pub fn has_all_teams(id: StageId) -> Bool { @plan.seats(id).all(seat => team_at(seat) is not none) }
 
-// Makes the change as one step that can be undone, or says why not and returns false.
-pub fn change(wanted: Edit) -> ignorable Bool {
+// Makes the change as one step that can be undone, or says why not and returns false. A
+// tournament that's replaced goes on the shelf.
+pub fn change(wanted: Edit, is_from_shelf: Bool = false) -> ignorable Bool {
   before = copy @current
   after = edits.apply(before, wanted) catch problem {
     message: Text = match problem {
@@ -75,6 +80,10 @@ pub fn change(wanted: Edit) -> ignorable Bool {
   }
 
   if not save(after) { return false }
+  if wanted is :use_format(_) | :replace(_) {
+    shelve(before, taken: if is_from_shelf { copy after } else { none })
+  }
+
   if before != after { @history.record(before) }
   true
 }
@@ -87,6 +96,10 @@ pub fn undo_change() {
 pub fn redo_change() {
   var shown = copy @current
   if @history.redo(edit shown) { save(shown) }
+}
+
+fn shelve(leaving: Tournament, taken: Tournament? = none) {
+  @shelved.change(it => it.put(leaving, taken: taken))
 }
 
 // A tab that was frozen may have missed what another saved. Then it only catches up, since the

@@ -52,6 +52,7 @@ test "a tab that's behind saves nothing, but says so and catches up" {
   theirs = stored(tab)
   carry_out(tab, each(Deed.all))
   expect stored(tab) == theirs and slots(tab, "Group A")[1] == "Viborg"
+  expect tab.stored(:local, "replaced tournaments") is none
   expect toast(tab).starts_with("This was changed in another tab.")
   expect tab.is_disabled("Undo") and tab.is_disabled("Redo")
   tab.click("Add a match to round 4")

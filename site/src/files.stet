@@ -1,4 +1,5 @@
-// Starting over from a format, and keeping a tournament in a file. Opening either can be undone.
+// Starting over from a format, going back to a tournament that was replaced, and keeping one in a
+// file. Opening any of them can be undone.
 import browser
 import icons { Icon }
 import json
@@ -19,9 +20,9 @@ pub fn save() {
   Files.download(File([json.encode(desk.current)], "{desk.current.name}.json"))
 }
 
-fn start_over(change: Edit) {
+fn start_over(change: Edit, is_from_shelf: Bool = false) {
   commands.run(:let_go)
-  if not desk.change(change) { return }
+  if not desk.change(change, is_from_shelf: is_from_shelf) { return }
   camera.show_all()
   toasts.show("Opened. Undo brings back what you had.")
 }
@@ -30,8 +31,8 @@ pub view OpenDialog(on.close) {
   var problem: Text? = none
   var unread = desk.unread_text()
 
-  fn choose(change: Edit) {
-    start_over(change)
+  fn choose(change: Edit, is_from_shelf: Bool = false) {
+    start_over(change, is_from_shelf: is_from_shelf)
     on.close()
   }
 
@@ -57,8 +58,22 @@ pub view OpenDialog(on.close) {
         </button>
       }
     </div>
+    if not desk.replaced.is_empty() {
+      <h2>"Recently replaced"</h2>
+      <ul class="replaced">
+        for at, cup in desk.replaced key at {
+          teams = cup.plan.teams.size.with_noun("team", "teams")
+          games = cup.plan.game_count().with_noun("game", "games")
+          <li>
+            <button class="plain" on.click={choose(:replace(cup), is_from_shelf: true)}>
+              <b>{cup.name}</b>" "<small>"{teams}, {games}"</small>
+            </button>
+          </li>
+        }
+      </ul>
+    }
     <p class="muted">
-      "What you open takes the place of {desk.current.name}. Undo brings that back, but not after you leave the page, so download it first if you want to keep it."
+      "What you open takes the place of {desk.current.name}, which is then listed here, even after a reload. This browser keeps only the last five, so download any that you want to keep for good."
     </p>
     if @problem is some(message) { <p class="alert danger" role="alert">{message}</p> }
     <div class="row">

@@ -139,3 +139,55 @@ test "the tournament with the most games is small enough to be opened once it's 
   // A fifth is left for the wires and the names.
   expect json.encode(cup).size < max_file_size * 4 / 5
 }
+
+fn open(tab: BrowserTab, choice: Str) {
+  tab.click("New or open")
+  tab.click(choice)
+}
+
+// The button for a replaced tournament, counting from 1.
+fn replaced_at(position: Int) -> Text { css(".replaced li:nth-child({position}) button") }
+
+fn replaced(tab: BrowserTab) -> List<Text> {
+  tab.click("New or open")
+  listed = tab.texts(css(".replaced li"))
+  tab.click("Cancel")
+  listed
+}
+
+test "what was replaced is listed after a reload, and opens whole" {
+  set_time_limit(120s)
+  tab = open_tab("/")
+  expect replaced(tab) == []
+  tab.type("Tournament's name", "Julecup")
+  open(tab, "Knockout for every place")
+  open(tab, "Two groups of seven")
+  tab.reload()
+  expect replaced(tab) == ["Julecup 8 teams, 12 games", "Julecup 14 teams, 39 games"]
+  open(tab, replaced_at(2))
+  expect summary(tab) == ["14", "39", "5–6", "16:55", "5 to fix"]
+  expect replaced(tab) == ["Julecup 14 teams, 51 games", "Julecup 8 teams, 12 games"]
+}
+
+test "a file and the example replace too, and identical tournaments are listed once" {
+  set_time_limit(120s)
+  tab = open_tab("/")
+  text = json.encode(tournament.Tournament("Påskecup", :knockout))
+  tab.add_file("cup.json", "application/json", text.bytes)
+  for _ in 0..2 {
+    tab.click("New or open")
+    tab.type(css("input[type=file]"), "cup.json")
+    open(tab, "Open the example")
+  }
+
+  expect replaced(tab) == ["Påskecup 8 teams, 12 games", "Limfjord Cup 14 teams, 39 games"]
+}
+
+test "two tabs add to one list" {
+  set_time_limit(120s)
+  (first, second) = (open_tab("/"), open_tab("/"))
+  second.click("New or open")
+  open(first, "Knockout for every place")
+  second.click("An empty board")
+  expect replaced(first) == ["Limfjord Cup 8 teams, 12 games", "Limfjord Cup 14 teams, 39 games"]
+}

@@ -12,9 +12,7 @@ live verdict = desk.report.verdict_on(desk.plan)
 pub view Summary() {
   <dl class="summary">
     <div><dt>"Teams"</dt><dd>"{desk.plan.teams.size}"</dd></div>
-    <div>
-      <dt>"Games"</dt><dd>"{desk.plan.stages.values().sum(stage => stage.game_count())}"</dd>
-    </div>
+    <div><dt>"Games"</dt><dd>"{desk.plan.game_count()}"</dd></div>
     <div><dt>"Games a team"</dt><dd>{words.range(@fewest, @most)}</dd></div>
     if @last_start is some(start) {
       <div><dt>"Last whistle"</dt><dd>{words.time(start + desk.settings.game_minutes)}</dd></div>
