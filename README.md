@@ -118,8 +118,8 @@ findings, figures, tables and wires, and try dragging, touch, undo, files and tw
   and isn't green. Missing times are no finding while there are none at all.
 - **New or open** lists the last five tournaments that were replaced by opening something, newest
   first, and identical ones once. The list outlasts a reload. Choosing one opens it whole, takes it
-  off the list, and puts the one that it replaces on. If the browser can't keep the list, the page
-  says so.
+  off the list, and puts the one that it replaces on. Undoing that choice trades the two back. If
+  the browser can't keep the list, the page says so.
 - A browser that's killed can lose the last minute of changes.
 - Cards may share a name, but each shared name is a finding. It counts in the verdict, and holds
   back no other check's tick. Two teams can't share one.

@@ -13,7 +13,12 @@ import ./rules/tournament { Limit, Tournament, from_text }
 import ./rules/trial { run }
 import ./words
 
-var history = undo.History<Tournament>.new(max_steps: 200)
+// How a tournament came to be on the desk, which decides what happens to the one before it.
+type Arrival = edited | opened | unshelved
+type Step { cup: Tournament, arrival: Arrival }
+
+var history = undo.History<Step>.new(max_steps: 200)
+var arrival = Arrival.edited
 
 live saved = storage.slot(
   "tournament",
@@ -79,32 +84,41 @@ pub fn change(wanted: Edit, is_from_shelf: Bool = false) -> ignorable Bool {
     return false
   }
 
-  if not save(after) { return false }
-  if wanted is :use_format(_) | :replace(_) {
-    shelve(before, taken: if is_from_shelf { copy after } else { none })
+  how: Arrival = if is_from_shelf {
+    :unshelved
+  } else if wanted is :use_format(_) | :replace(_) {
+    :opened
+  } else {
+    :edited
   }
 
-  if before != after { @history.record(before) }
+  if not save(after, how) { return false }
+  if before != after {
+    @history.record(Step { cup: before, arrival: @arrival })
+    @arrival = how
+  }
+
   true
 }
 
+// One that came off the shelf goes back on, or a reload would lose it along with Redo.
 pub fn undo_change() {
-  var shown = copy @current
-  if @history.undo(edit shown) { save(shown) }
+  var step = Step { cup: @current, arrival: @arrival }
+  if not @history.undo(edit step) { return }
+  save(step.cup, if @arrival == :unshelved { :unshelved } else { :edited })
+  @arrival = step.arrival
 }
 
 pub fn redo_change() {
-  var shown = copy @current
-  if @history.redo(edit shown) { save(shown) }
-}
-
-fn shelve(leaving: Tournament, taken: Tournament? = none) {
-  @shelved.change(it => it.put(leaving, taken: taken))
+  var step = Step { cup: @current, arrival: @arrival }
+  if not @history.redo(edit step) { return }
+  save(step.cup, step.arrival)
+  @arrival = step.arrival
 }
 
 // A tab that was frozen may have missed what another saved. Then it only catches up, since the
 // change was made to a tournament that's no longer there.
-fn save(after: Tournament) -> ignorable Bool {
+fn save(after: Tournament, how: Arrival) -> ignorable Bool {
   shown = copy @current
   is_up_to_date = @saved.change(newest => {
     is_same = newest == shown
@@ -114,7 +128,14 @@ fn save(after: Tournament) -> ignorable Bool {
 
   if not is_up_to_date {
     toasts.show("This was changed in another tab. Have a look, and try again.", kind: :warning)
+    return false
   }
 
-  is_up_to_date
+  match how {
+    :edited => {}
+    :opened => @shelved.change(it => it.put(shown))
+    :unshelved => @shelved.change(it => it.put(shown, taken: copy after))
+  }
+
+  true
 }

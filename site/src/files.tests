@@ -140,6 +140,9 @@ test "the tournament with the most games is small enough to be opened once it's 
   expect json.encode(cup).size < max_file_size * 4 / 5
 }
 
+const with_8 = "Limfjord Cup 8 teams, 12 games"
+const with_14 = "Limfjord Cup 14 teams, 39 games"
+
 fn open(tab: BrowserTab, choice: Str) {
   tab.click("New or open")
   tab.click(choice)
@@ -180,7 +183,7 @@ test "a file and the example replace too, and identical tournaments are listed o
     open(tab, "Open the example")
   }
 
-  expect replaced(tab) == ["Påskecup 8 teams, 12 games", "Limfjord Cup 14 teams, 39 games"]
+  expect replaced(tab) == ["Påskecup 8 teams, 12 games", with_14]
 }
 
 test "two tabs add to one list" {
@@ -189,5 +192,27 @@ test "two tabs add to one list" {
   second.click("New or open")
   open(first, "Knockout for every place")
   second.click("An empty board")
-  expect replaced(first) == ["Limfjord Cup 8 teams, 12 games", "Limfjord Cup 14 teams, 39 games"]
+  expect replaced(first) == [with_8, with_14]
+}
+
+test "one that's chosen from the list goes back on it at Undo, and comes off again at Redo" {
+  set_time_limit(120s)
+  tab = open_tab("/")
+  open(tab, "Knockout for every place")
+  open(tab, replaced_at(1))
+  tab.click("Add a last round")
+  tab.click("Undo")
+  expect replaced(tab) == [with_8]
+  tab.click("Undo")
+  expect summary(tab)[0] == "8" and replaced(tab) == [with_14]
+  tab.click("Redo")
+  expect summary(tab)[0] == "14" and replaced(tab) == [with_8]
+
+  // Undoing a format lists nothing, and redoing it replaces what's there once more.
+  tab.click("Undo")
+  tab.click("Undo")
+  expect summary(tab)[0] == "14" and replaced(tab) == [with_14]
+  tab.click("Redo")
+  tab.reload()
+  expect summary(tab)[0] == "8" and replaced(tab) == [with_14]
 }
