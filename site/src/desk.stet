@@ -27,7 +27,7 @@ live saved = storage.slot(
   on.outside_change: @history.clear(),
 )
 
-live shelved = storage.slot("replaced tournaments", Shelf())
+live shelved = storage.slot("replaced tournaments", Shelf(), shows_notice: false)
 
 pub live replaced = @shelved.value.cups
 pub live current = @saved.value
@@ -39,6 +39,7 @@ pub live report = findings.report(@plan, @settings)
 pub live late_rematches = findings.rematches_where(@plan, is_early: false)
 pub live trial = run(@plan)
 pub live is_save_unreadable = @saved.is_unreadable
+pub live is_shelf_unsaved = @shelved.has_failed
 pub live can_undo = @history.can_undo()
 pub live can_redo = @history.can_redo()
 
@@ -132,9 +133,14 @@ fn save(after: Tournament, how: Arrival) -> ignorable Bool {
   }
 
   match how {
-    :edited => {}
+    :edited => if @shelved.has_failed and not @saved.has_failed { @shelved.change(_ => {}) }
     :opened => @shelved.change(it => it.put(shown))
-    :unshelved => @shelved.change(it => it.put(shown, taken: copy after))
+    :unshelved => {
+      @shelved.change(it => it.put(shown, taken: copy after))
+
+      // A browser that's nearly full may only have room for it now that it's off the shelf.
+      if @saved.has_failed { @saved.set(after) }
+    }
   }
 
   true

@@ -27,6 +27,14 @@ fn start_over(change: Edit, is_from_shelf: Bool = false) {
   toasts.show("Opened. Undo brings back what you had.")
 }
 
+pub view ShelfWarning() {
+  if desk.is_shelf_unsaved {
+    <p class="alert warning" role="alert">
+      "This browser couldn't keep the list of replaced tournaments. Before you leave the page, open and download any that you want to keep."
+    </p>
+  }
+}
+
 pub view OpenDialog(on.close) {
   var problem: Text? = none
   var unread = desk.unread_text()
@@ -73,8 +81,11 @@ pub view OpenDialog(on.close) {
       </ul>
     }
     <p class="muted">
-      "What you open takes the place of {desk.current.name}, which is then listed here, even after a reload. This browser keeps only the last five, so download any that you want to keep for good."
+      "What you open takes the place of {desk.current.name}, which is then listed here"
+      if not desk.is_shelf_unsaved { ", even after a reload" }
+      ". The list has only the last five, so download any that you want to keep for good."
     </p>
+    <ShelfWarning/>
     if @problem is some(message) { <p class="alert danger" role="alert">{message}</p> }
     <div class="row">
       <FileButton

@@ -216,3 +216,37 @@ test "one that's chosen from the list goes back on it at Undo, and comes off aga
   tab.reload()
   expect summary(tab)[0] == "8" and replaced(tab) == [with_14]
 }
+
+test "the page says when the list can't be kept, and keeps it once there's room" {
+  set_time_limit(120s)
+  warning = "This browser couldn't keep the list of replaced tournaments."
+  tab = open_tab("/")
+  tab.set_storage_full(true)
+  open(tab, "Knockout for every place")
+  expect tab.has_text(css(".work"), warning)
+  tab.click("New or open")
+  expect tab.has_text(css("dialog"), warning) and not tab.has_text(css("dialog"), "after a reload")
+  expect tab.texts(css(".replaced li")) == [with_14]
+  tab.click("Cancel")
+
+  tab.set_storage_full(false)
+  tab.click("Add a last round")
+  expect not tab.has_text(css(".work"), warning)
+  tab.reload()
+  tab.click("New or open")
+  expect tab.texts(css(".replaced li")) == [with_14]
+  expect tab.has_text(css("dialog"), "which is then listed here, even after a reload.")
+}
+
+test "a larger tournament is chosen from the list in a browser that's nearly full" {
+  set_time_limit(120s)
+  tab = open_tab("/")
+  open(tab, "Knockout for every place")
+
+  // Chromium has room for 5 Mi characters. The example is over 3,000 longer than the knockout.
+  used = ["tournament", "replaced tournaments"].sum(key => tab.stored(:local, key)?.size else 0)
+  tab.store(:local, "ballast", "x".repeat(5 * 1024 * 1024 - used - 1500))
+  open(tab, replaced_at(1))
+  tab.reload()
+  expect summary(tab)[0] == "14" and replaced(tab) == [with_8]
+}

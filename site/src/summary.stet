@@ -1,5 +1,6 @@
 // The tournament in a few figures, above the board.
 import ./desk
+import ./files { ShelfWarning }
 import ./rules/rest
 import ./words
 
@@ -39,4 +40,5 @@ pub view Summary() {
       "You can download it from New or open."
     </p>
   }
+  <ShelfWarning/>
 }
