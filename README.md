@@ -15,15 +15,14 @@ experimental, and it has only been tried in Chromium.
 
 ## Using it
 
-It opens on a 14-team cup with a few mistakes to fix. **New or open** has other formats, and an
-empty board.
+It opens on a 14-team cup with a few mistakes to fix. **New or open** has other formats, an empty
+board, and the tournaments that you've replaced.
 
 - **Draw** with the buttons above each round. Drag a card's title to move it, or click it to edit.
   The editor's lists move it too.
 - **Wire** by dragging from a place to a slot, by clicking one and then the other, or from the lists
   in a card's editor. Dropping on a taken slot swaps the two wires, if neither would run backward.
-  Looking through a list changes nothing: Enter or a click chooses, and Escape or leaving it doesn't.
-  The same goes for a group's size, since a smaller group loses wires.
+  In those lists, and in that of a group's size, only Enter or a click chooses.
 - **Tab** goes through the board's controls, and pans each into view at the same zoom.
 - **Checks** lists what's wrong. Click a finding to see it on the board.
 - **Teams** gives each team's games, and lights up its paths.
@@ -41,6 +40,12 @@ you're drawing, one may lead nowhere, and the page then reports it.
 - Only tested: which empty slots and ranks it lists, and that no team is wrongly said to risk a
   loose end. While a wire is missing, no check gets a tick.
 
+**No wire changes unless you choose to change something.**
+- Proved: adding teams leaves all that was there wired as it was, and a team that was taken out stays
+  out.
+- Only tested: which slots the new teams get, that edits of names, times, scores, settings and
+  layout change no wire, and that looking through a list, or leaving it, changes none.
+
 **No match feeds an earlier one.** A wire, a move or a time that would break this is refused.
 - Proved: a wire between cards goes to a later round, so no team is sent back. Where both ends have
   times, the games of the slot that it fills start later than all the games that decide it.
@@ -55,7 +60,7 @@ place, so its rest is counted from the end of the group's last game.
 - Proved: once any game has a time, the report lists just the games that have none. If two games
   overlap on a court, it reports a clash.
 - Only tested: which clashes are listed when there are several, that a game never clashes with
-  itself, and that filled-in times pass all these checks.
+  itself, and that filled-in times pass all these checks and keep to the hall's hours.
 
 **"Nothing to fix" can be trusted.** It's proved that with that verdict:
 - Every team gets enough games and a final place, whatever the results.
@@ -76,7 +81,8 @@ once, with the right count, is only tested.
 - Proved: a team is reported exactly when it could reach the final ranking with too few games, even
   while other wires are loose, and the number given is the fewest that it could finish with.
 - Proved: no edit changes the games that were asked for, or any other setting, except changing them
-  or opening a file or the example. So a ready-made format is held to the organizer's number.
+  or opening a file, the example or a replaced tournament. So a ready-made format is held to the
+  organizer's number.
 - Proved: every card where two teams from one group could meet is listed, among the early rematches
   if it's early and among the others if it isn't.
 - Only tested: that no impossible rematch is listed. The test compares both lists with trying every
@@ -100,7 +106,11 @@ doesn't count.
 - Only tested: what counts as blank or as the same name, and that each edit does what was asked.
   Page tests also check after every event that a reload would read back what's shown.
 
-**Work isn't lost.** This is only tested, and a browser that's killed is the exception.
+**Work isn't lost,** except by a browser that's killed, or from the end of a full list of replaced
+tournaments. Only the first of these points is proved, and the rest are tested.
+- That list has at most five, and no two alike. One that's put on it comes first, and no other leaves
+  it but one that's chosen, or the fifth when a sixth comes.
+- Whatever you replace by opening something is put on that list, and is there after a reload.
 - What's typed in a field is kept through a touch on the board, a turn of the screen or a reload,
   and so is a list of teams that haven't been added yet. Half a score isn't kept, and Escape drops
   what's being typed in a card's editor.
@@ -108,9 +118,10 @@ doesn't count.
 - If the browser can't save, the page says so, and changes last until it's closed.
 
 The claims are in site/src/rules, and verdict.stet has what "Nothing to fix" means. They're about
-calls that return, so that the checks never panic is only tested. They stop at the report and the
-trial, and none is about what's drawn or how a finding is worded. Page tests read back the verdict,
-findings, figures, tables and wires, and try dragging, touch, undo, files and two tabs at once.
+calls that return, so that the checks never panic is only tested. They stop at the report, the
+verdict and the trial, and none is about what's drawn or how it's worded. Page tests read back the
+verdict, findings, figures, tables and wires, and try dragging, touch, the keyboard, undo, files and
+two tabs at once.
 
 ## What was decided where the brief is silent
 
@@ -149,8 +160,8 @@ findings, figures, tables and wires, and try dragging, touch, undo, files and tw
 ## The code
 
 In site/src, rules/ has the rules as plain functions, starting from plan.stet. A file that ends in
-_claims.stet is only for proofs. desk.stet holds the saved tournament, board/ draws the diagram, and
-panel/ is the side panel.
+_claims.stet is only for proofs. desk.stet holds the saved tournament and the shelf of replaced ones,
+board/ draws the diagram, and panel/ is the side panel.
 
 It uses Stet's look, icons, dialogs, menus, tabs, toasts, tooltips, shortcuts, file button, panes,
 data tables, undo, gestures and zoom buttons. These parts were left:
@@ -158,3 +169,5 @@ data tables, undo, gestures and zoom buttons. These parts were left:
   points to extra/gestures for a canvas, and the board uses that.
 - extra/sortable, for moving cards. It lays out and slides its own rows, and the wires need to know
   where every card is.
+- widgets/combobox, for the wiring lists. They show a wire and not typed text, so they're the menus'
+  Select, where typing also finds an option.

@@ -1,4 +1,5 @@
-// The tournament that's being worked on. It's saved in the browser, and only changed through here.
+// The tournament that's being worked on, and the shelf of those that were replaced. They're saved
+// in the browser, and only changed through here.
 import json
 import storage
 import extra/undo
@@ -133,7 +134,9 @@ fn save(after: Tournament, how: Arrival) -> ignorable Bool {
   }
 
   match how {
-    :edited => if @shelved.has_failed and not @saved.has_failed { @shelved.change(_ => {}) }
+    :edited => if @shelved.has_failed and not @saved.has_failed {
+      @shelved.change(_ => {})
+    }
     :opened => @shelved.change(it => it.put(shown))
     :unshelved => {
       @shelved.change(it => it.put(shown, taken: copy after))
