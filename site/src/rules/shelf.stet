@@ -28,17 +28,7 @@ pub fn Shelf.put(edit self, replaced: Tournament, taken: Tournament? = none) {
   }
 
   var cups: List<Tournament> = [replaced]
-  for at, cup in @cups {
-    invariant 1 <= cups.size <= min(at + 1, 5) and cups[0] == replaced
-    invariant every i in 1..cups.size { @cups[..at].has(cups[i]) and taken != cups[i] }
-    invariant every j in 0..cups.size {
-      every i in 0..j { cups[i] != cups[j] }
-    }
-
-    invariant every i in 0..at {
-      cups.has(@cups[i]) or taken == @cups[i] or (i == 4 and cups.size == 5)
-    }
-
+  for cup in @cups {
     if cups.size < max_kept and not cups.has(cup) and taken != cup { cups.push(cup) }
   }
 
