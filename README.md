@@ -13,6 +13,13 @@ experimental, and it has only been tried in Chromium.
     stet test           # runs the tests, most of the page's in Chromium
     stet release        # writes the site to site/dist
 
+## An open question
+
+**May a group's game start after a match that the group feeds?** Case 3 of the ticket "Carry results
+into a main round" gives a game in Main 1 the time 22:00, while the semi-finals are that afternoon.
+The brief says that no match feeds an earlier one, and the ticket doesn't lift that, so this time is
+refused. The rest of the case holds, and all of it does in Placement, which feeds no card.
+
 ## Using it
 
 It opens on a 14-team cup with a few mistakes to fix. **New or open** has other formats, an empty
@@ -28,6 +35,28 @@ board, and the tournaments that you've replaced.
 - **Teams** gives each team's games, and lights up its paths.
 - **Times** fills in a timetable and shows the rest on each wire. **Timetable** prints it.
 - **Trial** plays the tournament out. Click a team in a match to let it win.
+
+## Carrying results over
+
+In a main round (mellemrunde), teams that go on together keep their result and don't meet again.
+Tick **Carry results over** in a group's editor, or start from the format **Main round**. It's off in
+new groups and in all that was saved before it existed, and matches don't have it.
+
+With it on, the game between two slots is *carried* just when both are wired straight from places of
+one earlier group. Every other game is played, even if the teams met longer ago, come from one match,
+or a slot is empty. This follows the wires as they change.
+
+- **Games.** A carried game is in no count of games, nor in the timetable or its CSV.
+- **Rematches.** It's no rematch, and never makes another one early. So two teams that come straight
+  into a carrying group don't count, and going on to a group with nothing to play isn't playing on.
+  All the teams of a carrying group are rivals afterwards.
+- **Times.** It has no time, court or score of its own. The change that makes a game carried removes
+  them, and one Undo brings them back. A game that stops being carried starts with none.
+- **A group with nothing to play** is decided once its teams are known. Rest on the wires out of it
+  counts from the last game of the nearest earlier group that has games to play.
+- **Trial.** A carried game has the result that its two teams had in the earlier group, and shows it
+  as soon as that group is decided. It counts like any game in the group's table, and isn't counted
+  again in the final table.
 
 ## The rules that it keeps
 
@@ -145,9 +174,10 @@ two tabs at once.
 - A rematch is early if a team plays on after it, or if both come straight from their group. Other
   rematches are listed apart, and aren't faults, even in a last-round group or a card whose places
   aren't wired yet. Only groups make rivals.
-- A group is a single round robin, and results aren't carried into a later group. A win gives 2
-  points and a draw 1. Level teams are split by their games with each other (points, goal difference,
-  goals), then by goal difference and goals in all games, and last by slot. A match needs a winner.
+- A last whistle at midnight belongs to the day that ends, as in "Day 5, 24:00".
+- A group is a single round robin. A win gives 2 points and a draw 1. Level teams are split by their
+  games with each other (points, goal difference, goals), then by goal difference and goals in all
+  games, and last by slot. A match needs a winner.
 - A score belongs to a game's slots and not its teams, so changing an early result changes the final
   table at once, and swapping two teams leaves the scores where they are.
 - A game that starts after its feeder does, but before that's over, is allowed and reported.
