@@ -89,16 +89,21 @@ pub fn clock(minute: Int) -> Text {
   "{(minute % minutes_a_day / 60).zero_pad(2)}:{(minute % 60).zero_pad(2)}"
 }
 
+pub fn time(minute: Int) -> Text { on_day(minute / minutes_a_day + 1, clock(minute)) }
+
+// When something ends, midnight belongs to the day that's over.
+pub fn end_time(minute: Int) -> Text {
+  if minute % minutes_a_day == 0 { on_day(minute / minutes_a_day, "24:00") } else { time(minute) }
+}
+
 // Only a time after the first day says which day it's on.
-pub fn time(minute: Int) -> Text {
-  if minute < minutes_a_day {
-    clock(minute)
-  } else {
-    "Day {minute / minutes_a_day + 1}, {clock(minute)}"
-  }
+fn on_day(day: Int, time_of_day: Str) -> Text {
+  if day == 1 { time_of_day } else { "Day {day}, {time_of_day}" }
 }
 
 expect [0, 1, 2, 3, 10, 11, 12, 20].map(ordinal)
   == ["1st", "2nd", "3rd", "4th", "11th", "12th", "13th", "21st"]
 
 expect time(545) == "09:05" and time(1440 + 600) == "Day 2, 10:00"
+expect time(1440) == "Day 2, 00:00"
+expect [1439, 1440, 1441, 7200].map(end_time) == ["23:59", "24:00", "Day 2, 00:01", "Day 5, 24:00"]

@@ -129,6 +129,7 @@ test "a hall closes at midnight, and a game may end just then" {
   filled = starts(tab)
   expect filled.size == 12 and filled.all(start => start.ends_with("23:00"))
   expect filled.filter(start => start.starts_with("Day")).max() == "Day 5, 23:00"
+  expect summary(tab)[3] == "Day 5, 24:00"
   enter(tab, "Minutes a game", "61")
   tab.click("Redo all times")
   expect toast(tab) == too_short and starts(tab) == filled
