@@ -16,7 +16,9 @@ pub view Summary() {
     <div><dt>"Games"</dt><dd>"{desk.plan.game_count()}"</dd></div>
     <div><dt>"Games a team"</dt><dd>{words.range(@fewest, @most)}</dd></div>
     if @last_start is some(start) {
-      <div><dt>"Last whistle"</dt><dd>{words.end_time(start + desk.settings.game_minutes)}</dd></div>
+      <div>
+        <dt>"Last whistle"</dt><dd>{words.end_time(start + desk.settings.game_minutes)}</dd>
+      </div>
     }
     <div
       class="verdict"

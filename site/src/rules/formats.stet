@@ -7,6 +7,7 @@ import ./stage { Round, Stage }
 pub table Format | title: Str                 | summary: Str {
   four_groups    | "Four groups"              | "14 teams, 5 or 6 games each"
   two_groups     | "Two groups of seven"      | "14 teams, 7 or 8 games each"
+  main_round     | "Main round"               | "14 teams, 5 to 7 games each"
   knockout       | "Knockout for every place" | "8 teams, 3 games each"
   blank          | "An empty board"           | "Your teams, and nothing drawn"
 }
@@ -19,7 +20,7 @@ const towns: List<Text> = [
 // The plan has as many of these teams as it needs, and some towns from Jutland if they're too few.
 pub fn Format.plan(self, teams: [Text] = []) -> Plan {
   team_count = match self {
-    :four_groups | :two_groups => 14
+    :four_groups | :two_groups | :main_round => 14
     :knockout => 8
     :blank => if teams.is_empty() { 14 } else { teams.size }
   }
@@ -29,6 +30,7 @@ pub fn Format.plan(self, teams: [Text] = []) -> Plan {
   match self {
     :four_groups => draft.four_groups()
     :two_groups => draft.two_groups()
+    :main_round => draft.main_round()
     :knockout => draft.knockout()
     :blank => {}
   }
@@ -45,11 +47,16 @@ fn Draft.new(names: [Text]) -> Draft {
   Draft { plan }
 }
 
-fn Draft.four_groups(edit self) {
+fn Draft.groups_a_to_d(edit self) -> [List<Source>; 4] {
   a = @add("Group A", 1, numbered(1, 4))
   b = @add("Group B", 1, numbered(5, 8))
   c = @add("Group C", 1, numbered(9, 11))
   d = @add("Group D", 1, numbered(12, 14))
+  [a, b, c, d]
+}
+
+fn Draft.four_groups(edit self) {
+  [a, b, c, d] = @groups_a_to_d()
   @last_eight(2, [a[0], b[1], c[0], d[1], b[0], a[1], d[0], c[1]])
   e = @add("Group E", 2, [a[2], b[3], c[2]])
   f = @add("Group F", 2, [a[3], b[2], d[2]])
@@ -61,6 +68,16 @@ fn Draft.two_groups(edit self) {
   b = @add("Group B", 1, numbered(8, 14))
   @last_four("Semi-final", 2, [a[0], b[1], b[0], a[1]])
   for place in 2..7 { @decider(3, [a[place], b[place]]) }
+}
+
+fn Draft.main_round(edit self) {
+  [a, b, c, d] = @groups_a_to_d()
+  first = @add("Main 1", 2, [a[0], a[1], b[0], b[1]], carries: true)
+  second = @add("Main 2", 2, [c[0], c[1], d[0], d[1]], carries: true)
+  placement = @add("Placement", 2, [a[2], a[3], b[2], b[3], c[2], d[2]], carries: true)
+  @last_four("Semi-final", 3, [first[0], second[1], second[0], first[1]])
+  for place in 2..4 { @decider(3, [first[place], second[place]]) }
+  @rank(placement)
 }
 
 fn Draft.knockout(edit self) { @last_eight(1, numbered(1, 8)) }
@@ -93,17 +110,30 @@ fn Draft.decider(edit self, round: Round, entrants: [Source]) {
     else => "{@ranks_given + 1}th place"
   }
 
-  for outcome in @add(name, round, entrants) {
+  outcomes = @add(name, round, entrants)
+  @rank(outcomes)
+}
+
+// Gives these the next final places.
+fn Draft.rank(edit self, outcomes: [Source]) {
+  for outcome in outcomes {
     @wire(outcome, :rank(@ranks_given))
     @ranks_given += 1
   }
 }
 
 // Adds a stage with a seat for each entrant, and returns its places.
-fn Draft.add(edit self, name: Str, round: Round, entrants: [Source]) -> List<Source> {
+fn Draft.add(
+  edit self,
+  name: Str,
+  round: Round,
+  entrants: [Source],
+  carries: Bool = false,
+) -> List<Source> {
   id = @plan.stages.size + 1
   var stages = copy @plan.stages
   stages[id] = Stage(name, entrants.size, round, row: id)
+  if carries { stages[id].set_carrying(true) }
   @plan.set_stages(stages) catch _ { panic("a new stage has no wires to turn backward") }
   for seat, entrant in entrants { @wire(entrant, :seat(id, seat)) }
   @plan.places(id)

@@ -2,7 +2,7 @@ import ./formats { Format }
 import ./samples { id_of, random_plan }
 
 test "the ready-made formats have no loose ends" {
-  plan = each(Format.four_groups, Format.two_groups, Format.knockout).plan()
+  plan = each(Format.four_groups, Format.two_groups, Format.main_round, Format.knockout).plan()
   expect dangling(plan) == [] and unfilled(plan) == []
 }
 

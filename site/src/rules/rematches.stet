@@ -2,10 +2,11 @@
 //
 // It isn't enough that two seats of a stage can each be reached from the group. A wire carries one
 // team, so if every way there goes along the same wire, only one of the rivals can come.
+import ./carrying { has_games, is_carried, last_played }
 import ./plan { Plan, Source, StageId, Target }
 
-// A rematch is early unless its stage settles final places. Even that is early if both teams come
-// straight from their group.
+// A rematch is early if a team plays on after it, or if both teams come straight from their group.
+// A carried game is no rematch, and isn't playing on.
 pub data Rematch { group: StageId, stage: StageId, is_early: Bool }
 
 // How many of a group's teams can be in a stage at once. With `one`, they'd all have to come by
@@ -25,6 +26,7 @@ pub fn rematches(plan: Plan) -> List<Rematch> {
   }
 
   var found = List<Rematch>()
+  followed = followed_by_games(plan)
   groups = plan.in_order().filter(id => not plan.stages[id].is_match())
   for at, group in groups {
     invariant every it in found { is_described(plan, it) }
@@ -37,7 +39,7 @@ pub fn rematches(plan: Plan) -> List<Rematch> {
     }
 
     found.extend(meeting_places(plan, group).map(stage => {
-      Rematch { group, stage, is_early: is_early(plan, group, stage) }
+      Rematch { group, stage, is_early: followed.has(stage) or meet_straight(plan, group, stage) }
     }))
   }
 
@@ -48,14 +50,28 @@ spec fn is_described(plan: Plan, found: Rematch) -> Bool {
   plan.stages.has(found.stage) and found.is_early == would_be_early(plan, found.group, found.stage)
 }
 
-// A wire goes on from the stage to another, or two wires come to it straight from the group.
 pub spec fn would_be_early(plan: Plan, group: StageId, stage: StageId) -> Bool {
-  (any from, to in plan.wires { from is :place(of, _) and of == stage and to is :seat(_, _) })
-    or any a, _ in plan.wires {
-      any b, _ in plan.wires {
-        a != b and joins(plan, a, group, stage) and joins(plan, b, group, stage)
-      }
+  (any from, _ in plan.wires { plays_on(plan, from, stage) }) or play_straight(plan, group, stage)
+}
+
+// The wire takes a team that last played in this stage to one that has games to play.
+spec fn plays_on(plan: Plan, wire: Source, stage: StageId) -> Bool {
+  wire is :place(of, _)
+    and plan.wires.get(wire) is some(:seat(next, _))
+    and has_games(plan, next)
+    and last_played(plan, of) == stage
+}
+
+// Two wires come straight from the group, to a stage that doesn't carry their result over.
+spec fn play_straight(plan: Plan, group: StageId, stage: StageId) -> Bool {
+  any a, _ in plan.wires {
+    any b, _ in plan.wires {
+      a != b
+        and joins(plan, a, group, stage)
+        and joins(plan, b, group, stage)
+        and not plan.stages[stage].carries
     }
+  }
 }
 
 pub spec fn joins(plan: Plan, wire: Source, group: StageId, stage: StageId) -> Bool {
@@ -65,11 +81,26 @@ pub spec fn joins(plan: Plan, wire: Source, group: StageId, stage: StageId) -> B
     and id == stage
 }
 
-fn is_early(plan: Plan, group: StageId, stage: StageId) -> Bool {
-  claim result == would_be_early(plan, group, stage)
+// The stages after which some team has more to play.
+fn followed_by_games(plan: Plan) -> Set<StageId> {
+  claim every stage: StageId {
+    result.has(stage) == any from, _ in plan.wires { plays_on(plan, from, stage) }
+  }
 
-  plays_on = plan.places(stage).any(place => leads_to(plan, place) is not none)
-  plays_on or plan.places(group).count(place => leads_to(plan, place) == stage) >= 2
+  var followed = Set<StageId>()
+  for from, to in plan.wires {
+    (:place(of, _), :seat(next, _)) = (from, to) else continue
+    if not carrying.has_nothing_to_play(plan, next) { followed.add(last_played(plan, of)) }
+  }
+
+  followed
+}
+
+fn meet_straight(plan: Plan, group: StageId, stage: StageId) -> Bool {
+  claim result == play_straight(plan, group, stage)
+
+  not plan.stages[stage].carries
+    and plan.places(group).count(place => leads_to(plan, place) == stage) >= 2
 }
 
 fn leads_to(plan: Plan, from: Source) -> StageId? {
@@ -94,7 +125,33 @@ fn meeting_places(plan: Plan, group: StageId) -> List<StageId> {
   }
 
   prove every stage, reach in known { reach == :several or not could_meet(plan, group, stage) }
-  order.filter(stage => known[stage] == :several)
+  order.filter(stage => {
+    known[stage] == :several
+      and (not plan.stages[stage].carries or can_play(plan, feeders, group, known, stage))
+  })
+}
+
+// Whether two rivals can be in a carrying group at once, other than by places of one group.
+fn can_play(
+  plan: Plan,
+  feeders: Map<Target, Source>,
+  group: StageId,
+  known: Map<StageId, Reach>,
+  stage: StageId,
+) -> Bool {
+  proved require plan.stages.has(stage) and plan.stages[stage].carries
+  proved require every from, to in plan.wires { feeders.get(to) == from }
+  proved require every id, reach in known { describes(plan, group, id, reach) }
+  claim result or not could_meet(plan, group, stage)
+
+  var ways = List<(Source, StageId?)>()
+  for seat in 0..plan.stages[stage].size {
+    from = feeders.get(:seat(stage, seat)) else continue
+    wire = bottleneck(plan, group, known, from) else continue
+    ways.push((wire, carrying.group_of(plan, from)))
+  }
+
+  ways.any(a => ways.any(b => a.0 != b.0 and (a.1 is none or a.1 != b.1)))
 }
 
 fn reach_of(
@@ -145,13 +202,23 @@ fn bottleneck(plan: Plan, group: StageId, known: Map<StageId, Reach>, from: Sour
   }
 }
 
-// Two teams from the group can both get to the stage, without ever needing the same wire.
+// Two teams from the group can both get to the stage, without ever needing the same wire, and the
+// game between them there isn't carried.
 pub spec fn could_meet(plan: Plan, group: StageId, stage: StageId) -> Bool {
   any a: List<Source>, b: List<Source> {
     arrives(plan, group, a, stage)
       and arrives(plan, group, b, stage)
+      and play_each_other(plan, a[a.size - 1], b[b.size - 1])
       and every wire in a { not b.has(wire) }
   }
+}
+
+// The wires lead to seats of one stage, whose game is played.
+pub spec fn play_each_other(plan: Plan, a: Source, b: Source) -> Bool {
+  plan.wires.get(a) is some(:seat(id, home))
+    and plan.wires.get(b) is some(:seat(other, away))
+    and id == other
+    and not is_carried(plan, id, home, away)
 }
 
 spec fn describes(plan: Plan, group: StageId, stage: StageId, reach: Reach) -> Bool {

@@ -1,6 +1,6 @@
 import ./findings
 import ./formats { Format }
-import ./samples { id_of, random_plan }
+import ./samples { add_stage, carried_from, id_of, random_carrying_plan, random_plan }
 
 fn named(plan: Plan, is_early: Bool) -> List<Text> {
   found = rematches(plan).filter(rematch => rematch.is_early == is_early)
@@ -34,6 +34,26 @@ test "a placement match straight after the group is early" {
   expect named(plan, true) == ["Group A in 13th place"]
 }
 
+test "in the main round, rivals can meet only for the medals" {
+  plan = Format.main_round.plan()
+  expect Set.of(rematches(plan).map(it => plan.stages[it.stage].name)).keys()
+    == ["Final", "Bronze match"]
+}
+
+test "two teams that carry their result don't make a third's rematch early" {
+  plan = samples.with_play_off()
+  expect named(plan, true) == ["Group A in Play-off"] and named(plan, false) == ["Group A in Top"]
+}
+
+test "going on to a group with nothing to play isn't playing on, unless a game comes after that" {
+  var plan = samples.with_play_off()
+  add_stage(edit plan, "Idle", 4, [:place(3, 0), :place(3, 1), :place(3, 2)], carries: true)
+  expect named(plan, true) == ["Group A in Play-off"] and named(plan, false) == ["Group A in Top"]
+  add_stage(edit plan, "Final", 5, [:place(4, 0), :place(4, 1)])
+  expect named(plan, true) == ["Group A in Play-off", "Group A in Top", "Idle in Final"]
+  expect named(plan, false) == ["Group A in Final", "Top in Final"]
+}
+
 // A team in the middle of the tournament: the wire that it's on, and the stages that it has played
 // in since it left its group.
 data Rival { wire: Source, played: Int = 0 }
@@ -41,9 +61,12 @@ data Rival { wire: Source, played: Int = 0 }
 // What one set of results leads to, when it brings two rivals together.
 data Meeting { stage: StageId, came_straight: Bool, plays_on: Bool }
 
-fn next_stage(plan: Plan, rival: Rival) -> StageId? {
-  some(:seat(id, _)) = plan.wires.get(rival.wire) else return none
-  id
+// Whether the team on this wire could have another game that isn't carried.
+fn has_more_games(plan: Plan, wire: Source) -> Bool {
+  some(:seat(id, seat)) = plan.wires.get(wire) else return false
+  games = plan.stages[id].pairings().filter(game => game.has(seat))
+  games.any(game => carried_from(plan, id, game.home, game.away) is none)
+    or plan.places(id).any(place => has_more_games(plan, place))
 }
 
 // Every pair of places that two teams could take in a stage, after playing `a` and `b` stages.
@@ -67,15 +90,18 @@ fn outcomes(plan: Plan, stage: StageId, a: Int, b: Int) -> List<(Rival, Rival)> 
 // Moves two teams through the plan together, trying every result. It shares no code with the
 // search.
 fn add_meetings(plan: Plan, a: Rival, b: Rival, edit found: Set<Meeting>) {
-  first = next_stage(plan, a) else return
-  second = next_stage(plan, b) else return
+  some(:seat(first, home)) = plan.wires.get(a.wire) else return
+  some(:seat(second, away)) = plan.wires.get(b.wire) else return
   if first == second {
+    is_played = carried_from(plan, first, home, away) is none
     for (next_a, next_b) in outcomes(plan, first, a.played + 1, b.played + 1) {
-      found.add(Meeting {
-        stage: first,
-        came_straight: a.played == 0 and b.played == 0,
-        plays_on: next_stage(plan, next_a) is not none or next_stage(plan, next_b) is not none,
-      })
+      if is_played {
+        found.add(Meeting {
+          stage: first,
+          came_straight: a.played == 0 and b.played == 0,
+          plays_on: has_more_games(plan, next_a.wire) or has_more_games(plan, next_b.wire),
+        })
+      }
 
       add_meetings(plan, next_a, next_b, edit found)
     }
@@ -117,7 +143,7 @@ fn shown_rematches(plan: Plan, is_early: Bool) -> List<Rematch> {
 }
 
 test "meeting places agree with trying every result" (seed: u32) {
-  plan = random_plan(seed, cut_one_in: 12)
+  plan = each(random_plan(seed, cut_one_in: 12), random_carrying_plan(seed, cut_one_in: 12))
   for group, _ in plan.stages {
     expect Set.of(meeting_places(plan, group))
       == Set.of(meetings_after(plan, group).map(it => it.stage))
@@ -125,7 +151,7 @@ test "meeting places agree with trying every result" (seed: u32) {
 }
 
 test "the rematches that are shown, early or not, agree with trying every result" (seed: u32) {
-  plan = random_plan(seed, cut_one_in: 12)
+  plan = each(random_plan(seed, cut_one_in: 12), random_carrying_plan(seed, cut_one_in: 12))
   (shown, tried) =
     (shown_rematches(plan, true) + shown_rematches(plan, false), tried_rematches(plan))
   expect Set.of(shown) == tried and shown.size == tried.size

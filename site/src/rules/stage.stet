@@ -30,7 +30,9 @@ pub type Stage {
   pub readonly size: SeatCount,
   pub readonly bookings: Map<Pairing, Booking> = Map(),
   pub readonly scores: Map<Pairing, Score> = Map(),
+  pub readonly carries: Bool = false,  // Whether it carries results over, as carrying.stet says.
 }
+  claim not @carries or @size > 2
   claim every pairing, _ in @bookings { pairing.away < @size }
   claim every pairing, _ in @scores { pairing.away < @size }
 
@@ -95,6 +97,13 @@ pub fn Stage.resize(edit self, size: SeatCount) {
   @bookings.retain((pairing, _) => pairing.away < size)
   @scores.retain((pairing, _) => pairing.away < size)
   @size = size
+  @carries = @carries and size > 2
+}
+
+pub fn Stage.set_carrying(edit self, is_on: Bool) {
+  require @size > 2
+
+  @carries = is_on
 }
 
 // Gives a game a time and a court, or with none, takes them away.

@@ -1,4 +1,5 @@
 import ./samples { book }
+import ./shelf { Shelf }
 import ./stage { SeatCount, Stage }
 
 test "a tournament reads back as it was saved" {
@@ -53,4 +54,22 @@ test "a tournament can have 1,000 slots, and no more" {
   full = with_cards(500, 2)
   expect from_text(json.encode(full)) == full
   expect with_cards(143, 7).check_rules() fails Limit.seats
+}
+
+// The page wrote this before it could carry results. Group A's top two meet again in Group B.
+const saved_before_carrying = `{"name":"Cup","plan":{"teams":[[1,"Aars"],[2,"Nibe"],[3,"Skive"]],"stages":[[1,{"name":"Group A","round":1,"row":1,"size":3,"bookings":[],"scores":[]}],[2,{"name":"Group B","round":2,"row":2,"size":4,"bookings":[[{"home":0,"away":1},{"start":600,"court":2}]],"scores":[[{"home":0,"away":1},{"home":9,"away":7}]]}]],"wires":[[{"team":1},{"seat":[1,0]}],[{"team":2},{"seat":[1,1]}],[{"team":3},{"seat":[1,2]}],[{"place":[1,0]},{"seat":[2,0]}],[{"place":[1,1]},{"seat":[2,1]}]]},"rounds":3,"settings":{"games_wanted":5,"game_minutes":25,"rest_minutes":30,"changeover_minutes":5,"courts":3,"hall_opens":540,"hall_closes":1200}}`
+
+test "what was saved before opens with carrying off, and with nothing else changed" {
+  cup = from_text(saved_before_carrying) else panic("it keeps the rules")
+  expect cup.plan.stages.all((_, stage) => not stage.carries)
+  expect json.encode(cup).replace(`,"carries":false`, "") == saved_before_carrying
+
+  renamed = saved_before_carrying.replace("Cup", "Julecup")
+  expect json.try_decode<Shelf>("\{\"cups\":[{saved_before_carrying},{renamed}]}")?.cups
+    == [cup, Tournament { ..cup, name: "Julecup" }]
+}
+
+test "a saved tournament isn't read if a match carries results" {
+  saved = json.encode(Tournament("Cup", :knockout))
+  expect from_text(saved.replace(`"carries":false`, `"carries":true`)) is none
 }

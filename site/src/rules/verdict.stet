@@ -1,9 +1,10 @@
 // What "Nothing to fix" promises, said from the teams' side. findings.stet claims it. The times are
 // stated without the helpers that the checks and their claims use, so a slip in one would show.
+import ./carrying { has_games, is_last_played }
 import ./names
 import ./outlook { games_along, is_route }
 import ./plan { Plan, Source }
-import ./rematches { could_meet, joins }
+import ./rematches { could_meet, joins, play_each_other }
 import ./settings { Settings }
 import ./stage { Pairing, Stage }
 
@@ -25,9 +26,13 @@ pub spec fn no_rematch_is_early(plan: Plan) -> Bool {
     every id, _ in plan.stages {
       if rivals.size > 2 and could_meet(plan, group, id) {
         every from, to in plan.wires {
-          (if from is :place(of, _) and of == id { to is :rank(_) })
+          (if from is :place(of, _) and is_last_played(plan, of, id) and to is :seat(next, _) {
+            not has_games(plan, next)
+          })
             and every other, _ in plan.wires {
-              other == from or not (joins(plan, from, group, id) and joins(plan, other, group, id))
+              if other != from and joins(plan, from, group, id) and joins(plan, other, group, id) {
+                not play_each_other(plan, from, other)
+              }
             }
         }
       }
