@@ -9,6 +9,7 @@ import widgets/toasts
 import ./board/camera
 import ./commands
 import ./desk
+import ./rules/carrying
 import ./rules/edits { Edit }
 import ./rules/example
 import ./rules/formats { Format }
@@ -71,7 +72,7 @@ pub view OpenDialog(on.close) {
       <ul class="replaced">
         for at, cup in desk.replaced key at {
           teams = cup.plan.teams.size.with_noun("team", "teams")
-          games = cup.plan.game_count().with_noun("game", "games")
+          games = carrying.game_count(cup.plan).with_noun("game", "games")
           <li>
             <button class="plain" on.click={choose(:replace(cup), is_from_shelf: true)}>
               <b>{cup.name}</b>" "<small>"{teams}, {games}"</small>

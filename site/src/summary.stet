@@ -1,6 +1,7 @@
 // The tournament in a few figures, above the board.
 import ./desk
 import ./files { ShelfWarning }
+import ./rules/carrying
 import ./rules/rest
 import ./words
 
@@ -13,7 +14,7 @@ live verdict = desk.report.verdict_on(desk.plan)
 pub view Summary() {
   <dl class="summary">
     <div><dt>"Teams"</dt><dd>"{desk.plan.teams.size}"</dd></div>
-    <div><dt>"Games"</dt><dd>"{desk.plan.game_count()}"</dd></div>
+    <div><dt>"Games"</dt><dd>"{carrying.game_count(desk.plan)}"</dd></div>
     <div><dt>"Games a team"</dt><dd>{words.range(@fewest, @most)}</dd></div>
     if @last_start is some(start) {
       <div>

@@ -64,6 +64,34 @@ pub fn games_to_play(plan: Plan, id: StageId) -> List<Pairing> {
   plan.stages[id].pairings().filter(game => not carried.has(game.home, game.away))
 }
 
+pub fn game_count(plan: Plan) -> Int {
+  plan.stages.keys().sum(id => {
+    if plan.stages[id].carries {
+      games_to_play(plan, id).size
+    } else {
+      plan.stages[id].game_count()
+    }
+  })
+}
+
+// A seat plays each of the others once, even an empty one, unless that game is carried.
+pub spec fn games_in_seat(plan: Plan, id: StageId, seat: Int) -> Int {
+  stage = plan.stages.get(id) else return 0
+  stage.size - 1 - range_list(0, stage.size).count(other => is_carried(plan, id, seat, other))
+}
+
+pub fn count_games_in_seat(plan: Plan, id: StageId, seat: Int) -> Int {
+  claim result == games_in_seat(plan, id, seat)
+
+  (carried, size) = (Carryover(plan, id), plan.stages[id].size)
+  var games: Int = size - 1
+  for other in 0..size {
+    if carried.has(seat, other) { games -= 1 }
+  }
+
+  games
+}
+
 pub spec fn has_games(plan: Plan, id: StageId) -> Bool {
   plan.stages.get(id) is some(stage) and any game: Pairing {
     game.away < stage.size and not is_carried(plan, id, game.home, game.away)

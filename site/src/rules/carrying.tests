@@ -44,3 +44,8 @@ test "the random plans carry some of a group's games, all of them, and all of th
 
   expect kinds.size == 3
 }
+
+test "only the games that are played are counted" {
+  plans = [Format.main_round.plan(), samples.with_play_off(), samples.with_idle_groups()]
+  expect plans.map(game_count) == [45, 9, 7]
+}

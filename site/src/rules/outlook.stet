@@ -1,4 +1,5 @@
 // The fewest and the most games that a team could play, whatever the results.
+import ./carrying { games_in_seat }
 import ./loose_ends
 import ./plan { Plan, Source, StageId }
 
@@ -29,7 +30,7 @@ fn look_ahead(plan: Plan, known: Map<Source, Outlook>, from: Source) -> Outlook 
   proved require every source, outlook in known { is_exact(plan, source, outlook) }
   claim is_exact(plan, from, result)
 
-  some(:seat(id, _)) = plan.wires.get(from) else {
+  some(:seat(id, seat)) = plan.wires.get(from) else {
     end = Route { steps: [from], games: 0 }
     is_ranked = plan.wires.has(from)
     return Outlook {
@@ -43,19 +44,27 @@ fn look_ahead(plan: Plan, known: Map<Source, Outlook>, from: Source) -> Outlook 
   places = plan.places(id)
   quickest = places.min_by(place => known[place].shortest.games) else panic("a stage has places")
   slowest = places.max_by(place => known[place].longest.games) else panic("a stage has places")
-  games_here = plan.stages[id].size - 1
+  games_here = carrying.count_games_in_seat(plan, id, seat)
 
   Outlook {
     shortest: known[quickest].shortest.after(from, games_here),
     longest: known[slowest].longest.after(from, games_here),
-    shortest_finished: shortest_finish(plan, known, from, id),
+    shortest_finished: shortest_finish(plan, known, from, id, games_here),
     can_get_stuck: places.any(place => known[place].can_get_stuck),
   }
 }
 
 // The shortest finished route from a wire that leads into this stage.
-fn shortest_finish(plan: Plan, known: Map<Source, Outlook>, from: Source, id: StageId) -> Route? {
-  proved require plan.wires.get(from) is some(:seat(next, _)) and next == id
+fn shortest_finish(
+  plan: Plan,
+  known: Map<Source, Outlook>,
+  from: Source,
+  id: StageId,
+  games_here: Int,
+) -> Route? {
+  proved require plan.wires.get(from) is some(:seat(next, seat))
+    and next == id
+    and games_here == games_in_seat(plan, id, seat)
   proved require every source, outlook in known {
     is_shortest_finish(plan, source, outlook.shortest_finished)
   }
@@ -63,7 +72,7 @@ fn shortest_finish(plan: Plan, known: Map<Source, Outlook>, from: Source, id: St
   claim is_shortest_finish(plan, from, result)
 
   finished = plan.places(id).filter_map(place => known[place].shortest_finished)
-  (try finished.min_by(route => route.games)).after(from, plan.stages[id].size - 1)
+  (try finished.min_by(route => route.games)).after(from, games_here)
 }
 
 fn Route.after(self, step: Source, games: Int) -> Route {
@@ -113,11 +122,11 @@ pub spec fn is_route(plan: Plan, from: Source, steps: [Source]) -> Bool {
   of == id and 0 <= index < plan.stages[id].size and is_route(plan, steps[1], steps[1..])
 }
 
-// In each stage that it passes through, a team plays each of the others once.
+// In each stage that it passes through, a team plays the games of the seat that it comes to.
 pub spec fn games_along(plan: Plan, steps: [Source]) -> Int {
-  some(:place(id, _)) = steps.get(1) else return 0
-  stage = plan.stages.get(id) else return 0
-  stage.size - 1 + games_along(plan, steps[1..])
+  if steps.size < 2 { return 0 }
+  some(:seat(id, seat)) = plan.wires.get(steps[0]) else return 0
+  games_in_seat(plan, id, seat) + games_along(plan, steps[1..])
 }
 
 // Whatever the results, a team is never sent back to a round that it has already played in.

@@ -1,5 +1,5 @@
 import ./formats { Format }
-import ./samples { id_of, random_plan }
+import ./samples { carried_from, id_of, random_carrying_plan, random_plan }
 
 fn games(plan: Plan, team: Int) -> (Int, Int) {
   outlook = outlooks(plan)[:team(team)]
@@ -10,6 +10,8 @@ test "the formats give the games that their summaries say" {
   expect games(Format.four_groups.plan(), each(1..=8)) == (6, 6)
   expect games(Format.four_groups.plan(), 9) == (5, 5)
   expect games(Format.two_groups.plan(), 14) == (7, 8)
+  expect games(Format.main_round.plan(), 1) == (6, 7)
+  expect games(Format.main_round.plan(), 9) == (5, 7)
   expect games(Format.knockout.plan(), 8) == (3, 3)
   expect games(Format.blank.plan(), 1) == (0, 0)
 }
@@ -26,13 +28,16 @@ test "a dangling loser only strands the teams that could be it" {
 
 // Every way that it can end: the games played, and whether the team got a rank.
 fn endings(plan: Plan, from: Source) -> List<(Int, Bool)> {
-  some(:seat(id, _)) = plan.wires.get(from) else return [(0, plan.wires.has(from))]
-  opponents = plan.stages[id].pairings().count(game => game.has(0))
+  some(:seat(id, seat)) = plan.wires.get(from) else return [(0, plan.wires.has(from))]
+  opponents = plan.stages[id].pairings().count(game => {
+    game.has(seat) and carried_from(plan, id, game.home, game.away) is none
+  })
+
   plan.places(id).flat_map(place => endings(plan, place)).map(end => (end.0 + opponents, end.1))
 }
 
 test "outlooks agree with trying every route" (seed: u32) {
-  plan = random_plan(seed, cut_one_in: 8)
+  plan = each(random_plan(seed, cut_one_in: 8), random_carrying_plan(seed, cut_one_in: 8))
   for from, outlook in outlooks(plan) {
     ends = endings(plan, from)
     expect ends.map(end => end.0).min() == outlook.shortest.games

@@ -46,8 +46,6 @@ pub fn Plan.new() -> Plan { Plan {} }
 pub fn Plan.has_source(self, source: Source) -> Bool { is_source(@teams, @stages, source) }
 pub fn Plan.has_target(self, target: Target) -> Bool { is_target(@teams, @stages, target) }
 
-pub fn Plan.game_count(self) -> Int { @stages.values().sum(stage => stage.game_count()) }
-
 fn has_ends(teams: Teams, stages: Stages, from: Source, to: Target) -> Bool {
   is_source(teams, stages, from) and is_target(teams, stages, to)
 }
