@@ -4,8 +4,12 @@ import ./formats { Format }
 import ./samples { book, id_of, random_plan }
 
 test "nothing is found in a ready-made format, with or without times" {
-  (format, games_wanted) =
-    each((Format.four_groups, 5), (Format.two_groups, 7), (Format.knockout, 3))
+  (format, games_wanted) = each(
+    (Format.four_groups, 5),
+    (Format.two_groups, 7),
+    (Format.main_round, 5),
+    (Format.knockout, 3),
+  )
   settings = Settings { games_wanted }
   var plan = format.plan()
   expect report(plan, settings).count() == 0

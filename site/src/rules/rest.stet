@@ -1,24 +1,32 @@
 // Checks the breaks between a team's games.
+import ./carrying { last_played }
 import ./plan { Plan, Source, StageId }
 import ./settings { Settings }
 import ./stage { Minute, Pairing, Stage }
 
 // The least rest that a team could get on the wire from `from`, in minutes. Any team in a group
 // could take any place, so this counts from the group's last game, to the first game of the seat
-// that the wire fills. It's none unless both ends have a time.
+// that the wire fills. If the group has nothing to play, it counts from where its teams last
+// played. It's none unless both ends have a time.
 pub fn on_wire(plan: Plan, settings: Settings, from: Source) -> Int? {
   claim is_rest_on(plan, settings, from, result)
 
   :place(from_id, _) = from else return none
   some(:seat(to_id, seat)) = plan.wires.get(from) else return none
   (try first_start(plan.stages[to_id], seat))
-    - (try last_start(plan.stages[from_id]))
+    - (try last_start(plan.stages[last_played(plan, from_id)]))
     - settings.game_minutes
 }
 
 pub spec fn is_rest_on(plan: Plan, settings: Settings, from: Source, minutes: Int?) -> Bool {
   if from is :place(from_id, _) and plan.wires.get(from) is some(:seat(to_id, seat)) {
-    is_least_rest(plan.stages[from_id], plan.stages[to_id], seat, settings, minutes)
+    is_least_rest(
+      plan.stages[last_played(plan, from_id)],
+      plan.stages[to_id],
+      seat,
+      settings,
+      minutes,
+    )
   } else {
     minutes is none
   }
@@ -62,7 +70,7 @@ pub fn short_wires(plan: Plan, settings: Settings) -> List<Source> {
 pub spec fn is_short_wire(plan: Plan, settings: Settings, from: Source) -> Bool {
   from is :place(from_id, _)
     and plan.wires.get(from) is some(:seat(to_id, seat))
-    and not is_rested(plan.stages[from_id], plan.stages[to_id], seat, settings)
+    and not is_rested(plan.stages[last_played(plan, from_id)], plan.stages[to_id], seat, settings)
 }
 
 // Whichever game a team played in the one stage, it has its rest before every game in its new seat.

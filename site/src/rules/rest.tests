@@ -42,3 +42,14 @@ test "breaks inside a group are checked for each seat" {
   book(edit plan, "Group C", 930, seats: (1, 2))
   expect short_breaks(plan, usual) == [Break { stage: id_of(plan, "Group C"), seat: 1, minutes: 5 }]
 }
+
+test "rest is counted past groups that have nothing to play" {
+  var plan = samples.with_idle_groups()
+  (first, second) = (Source.place(id_of(plan, "Top"), 0), Source.place(id_of(plan, "Top"), 1))
+  book(edit plan, "Final", 1140)
+  expect on_wire(plan, usual, first) is none
+  book(edit plan, "Group A", 1100)
+  expect on_wire(plan, usual, first) == 15 and short_wires(plan, usual) == [first, second]
+  book(edit plan, "Final", 1155)
+  expect short_wires(plan, usual) == []
+}

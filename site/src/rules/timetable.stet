@@ -1,4 +1,5 @@
 // All the games in one list, and a way to give each of them a time and a court.
+import ./carrying { Carryover, is_carried }
 import ./plan { Plan, Source, StageId, Stages, Target }
 import ./settings { Settings }
 import ./stage { Booking, Court, Minute, Pairing, Stage, max_days, minutes_a_day }
@@ -11,17 +12,20 @@ pub fn Game.seats(self) -> [Target; 2] {
 
 pub fn Game.booking(self, plan: Plan) -> Booking? { plan.stages[@stage].bookings.get(@pairing) }
 
-// Any two seats of a stage have a game.
+// Any two seats of a stage have a game, unless it's carried.
 pub spec fn is_game(plan: Plan, game: Game) -> Bool {
-  plan.stages.get(game.stage) is some(stage) and game.pairing.away < stage.size
+  plan.stages.get(game.stage) is some(stage)
+    and game.pairing.away < stage.size
+    and not is_carried(plan, game.stage, game.pairing.home, game.pairing.away)
 }
 
 // The games in a good order to play them. The groups of a round take turns, a leg at a time, and
-// the last round goes from the bottom up so that it ends with the final.
+// the last round that has games goes from the bottom up so that it ends with the final.
 pub fn games(plan: Plan) -> List<Game> {
   claim every game: Game { result.has(game) == is_game(plan, game) }
 
-  last_round = plan.stages.values().map(stage => stage.round).max()
+  playing = plan.stages.keys().filter(id => not carrying.has_nothing_to_play(plan, id))
+  last_round = playing.map(id => plan.stages[id].round).max()
   var keyed = List<KeyedGame>()
   for id, stage in plan.stages {
     invariant every game: Game {
@@ -34,7 +38,7 @@ pub fn games(plan: Plan) -> List<Game> {
       Int(stage.row)
     }
 
-    keyed.extend(keyed_games(id, stage, row))
+    keyed.extend(keyed_games(plan, id, row))
   }
 
   keyed.sorted_by(entry => entry.0).map(entry => entry.1)
@@ -43,11 +47,13 @@ pub fn games(plan: Plan) -> List<Game> {
 // A game with its round, its leg and its row.
 type KeyedGame = ((Int, Int, Int), Game)
 
-fn keyed_games(id: StageId, stage: Stage, row: Int) -> List<KeyedGame> {
+fn keyed_games(plan: Plan, id: StageId, row: Int) -> List<KeyedGame> {
   claim every game: Game {
-    result.any(entry => entry.1 == game) == (game.stage == id and game.pairing.away < stage.size)
+    result.any(entry => entry.1 == game) == (game.stage == id and is_game(plan, game))
   }
 
+  stage = plan.stages[id]
+  carried = Carryover(plan, id)
   var keyed = List<KeyedGame>()
   legs = stage.legs()
   for leg, pairings in legs {
@@ -61,7 +67,7 @@ fn keyed_games(id: StageId, stage: Stage, row: Int) -> List<KeyedGame> {
     )
   }
 
-  keyed
+  keyed.filter(entry => not carried.has(entry.1.pairing.home, entry.1.pairing.away))
 }
 
 // Two games that are on one court at the same time.
@@ -152,7 +158,13 @@ pub fn without_times(plan: Plan) -> Stages {
 // throw-off, the courts go to the first games in the list whose teams are sure to be rested.
 pub fn with_times(plan: Plan, settings: Settings) -> Stages? {
   feeders = plan.feeders()
-  var draft = Draft { stages: without_times(plan), waiting: games(plan) }
+  var draft = Draft {
+    stages: without_times(plan),
+    waiting: games(plan),
+    game_counts: Map.of(plan.stages.keys(), id => (id, carrying.games_to_play(plan, id).size)),
+    last_played: Map.of(plan.stages.keys(), id => (id, carrying.last_played(plan, id))),
+  }
+
   for start in throw_offs(settings) {
     cutoff = start - settings.game_minutes - settings.rest_minutes
     for court in 1..=settings.courts {
@@ -183,7 +195,12 @@ fn throw_offs(settings: Settings) -> List<Minute> {
   starts
 }
 
-type Draft { stages: Stages, waiting: List<Game> }
+type Draft {
+  stages: Stages,
+  waiting: List<Game>,
+  game_counts: Map<StageId, Size>,
+  last_played: Map<StageId, StageId>,
+}
 
 // Whether every game that the team in this seat may have played started by `cutoff`. A seat with no
 // wire yet waits for all the earlier rounds, so that anything can still be wired to it.
@@ -196,12 +213,12 @@ fn Draft.is_rested(self, target: Target, feeder: Source?, cutoff: Int) -> Bool {
 
   match feeder {
     some(:team(_)) => true
-    some(:place(before, _)) => @has_started_all(before, cutoff)
+    some(:place(before, _)) => @has_started_all(@last_played[before], cutoff)
     none => @stages.all((before, it) => it.round >= stage.round or @has_started_all(before, cutoff))
   }
 }
 
 fn Draft.has_started_all(self, id: StageId, cutoff: Int) -> Bool {
   stage = @stages[id]
-  stage.bookings.size == stage.game_count() and stage.bookings.all((_, it) => it.start <= cutoff)
+  stage.bookings.size == @game_counts[id] and stage.bookings.all((_, it) => it.start <= cutoff)
 }

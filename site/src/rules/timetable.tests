@@ -1,7 +1,7 @@
 import ./chronology
 import ./formats { Format }
 import ./rest
-import ./samples { book, id_of, random_plan, with_random_times }
+import ./samples { add_stage, book, id_of, random_carrying_plan, random_plan, with_random_times }
 
 fn start_of(stages: Stages, plan: Plan, name: Str) -> Int {
   stages[id_of(plan, name)].bookings[stage.only_game].start
@@ -37,10 +37,12 @@ test "a game is only said to clash with another" (seed: u32) {
 }
 
 test "times that are filled in pass every check" (seed: u32, settings: Settings) {
-  var plan = random_plan(seed, cut_one_in: 10)
+  var plan = each(random_plan(seed, cut_one_in: 10), random_carrying_plan(seed, cut_one_in: 10))
   plan.set_stages(with_times(plan, settings) else return)
   expect rest.short_wires(plan, settings) == [] and rest.short_breaks(plan, settings) == []
   expect court_clashes(plan, settings) == [] and chronology.backward_pair(plan) is none
+  expect games(plan).size == carrying.game_count(plan)
+  expect plan.stages.values().sum(stage => stage.bookings.size) == games(plan).size
   for game in games(plan) {
     booking = game.booking(plan) else panic("every game has a time")
     expect booking.court <= settings.courts
@@ -54,4 +56,17 @@ test "no game starts after the final" {
   stages = with_times(plan, Settings { courts: each(1..=6) }) else panic("it fits")
   expect stages.values().filter_map(stage => rest.last_start(stage)).max()
     == start_of(stages, plan, "Final")
+}
+
+test "no room is left for carried games, but there's rest past groups with nothing to play" {
+  plan = samples.with_idle_groups()
+  stages = with_times(plan, Settings {}) else panic("it fits")
+  expect rest.last_start(stages[1]) == 11 * 60 and start_of(stages, plan, "Final") == 12 * 60
+}
+
+test "the final is still last if a later round has nothing to play" {
+  var plan = Format.main_round.plan()
+  lowest = plan.places(id_of(plan, "Placement"))
+  add_stage(edit plan, "Idle", 5, lowest, carries: true)
+  expect games(plan).last()?.stage == id_of(plan, "Final")
 }

@@ -1,6 +1,7 @@
 // What "Nothing to fix" promises, said from the teams' side. findings.stet claims it. The times are
-// stated without the helpers that the checks and their claims use, so a slip in one would show.
-import ./carrying { has_games, is_last_played }
+// stated without the helpers that the checks and their claims use, so a slip in one would show. All
+// that they share is what carrying means.
+import ./carrying { has_games, is_carried, is_last_played }
 import ./names
 import ./outlook { games_along, is_route }
 import ./plan { Plan, Source }
@@ -40,21 +41,27 @@ pub spec fn no_rematch_is_early(plan: Plan) -> Bool {
   }
 }
 
-// Every game has a time. A team has its whole break between any two of its games in a group, and
-// between any game of one stage and any of its games in the next.
+// Every game that's played has a time. A team has its whole break between any two of its games in a
+// group, and between any game of the stage where it last played and any of its games in the next.
 pub spec fn everyone_is_rested(plan: Plan, settings: Settings) -> Bool {
-  (every _, stage in plan.stages {
+  (every id, stage in plan.stages {
     every game: Pairing {
-      if game.away < stage.size { stage.bookings.has(game) }
+      if game.away < stage.size and not is_carried(plan, id, game.home, game.away) {
+        stage.bookings.has(game)
+      }
     }
   })
     and (every _, stage in plan.stages { rests_within(stage, settings) })
     and every from, to in plan.wires {
-      if from is :place(before, _) and to is :seat(after, seat) {
-        every _, played in plan.stages[before].bookings {
-          every game, next in plan.stages[after].bookings {
-            if game.home == seat or game.away == seat {
-              next.start - (played.start + settings.game_minutes) >= settings.rest_minutes
+      every last, earlier in plan.stages {
+        if from is :place(before, _)
+            and to is :seat(after, seat)
+            and is_last_played(plan, before, last) {
+          every _, played in earlier.bookings {
+            every game, next in plan.stages[after].bookings {
+              if game.home == seat or game.away == seat {
+                next.start - (played.start + settings.game_minutes) >= settings.rest_minutes
+              }
             }
           }
         }
