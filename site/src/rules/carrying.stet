@@ -149,3 +149,56 @@ pub spec fn is_last_played(plan: Plan, id: StageId, last: StageId) -> Bool {
     feeds(plan, before, id) and is_last_played(plan, before, last)
   }
 }
+
+// No carried game has a time, a court or a score of its own.
+pub spec fn carried_games_are_bare(plan: Plan) -> Bool {
+  every id, stage in plan.stages {
+    every game: Pairing {
+      if is_carried(plan, id, game.home, game.away) {
+        not stage.bookings.has(game) and not stage.scores.has(game)
+      }
+    }
+  }
+}
+
+pub fn has_leftovers(plan: Plan) -> Bool {
+  claim result != carried_games_are_bare(plan)
+
+  for id, stage in plan.stages {
+    if not stage.carries { continue }
+    carried = Carryover(plan, id)
+    if stage.bookings.any((game, _) => carried.has(game.home, game.away)) { return true }
+    if stage.scores.any((game, _) => carried.has(game.home, game.away)) { return true }
+  }
+
+  false
+}
+
+// Takes the time, the court and the score from each game that has become carried.
+pub fn clear_leftovers(edit plan: Plan) {
+  claim succeeds and every from: Source { plan.wires.get(from) == (old plan).wires.get(from) }
+  claim clears_just_carried(old plan, plan)
+
+  if not has_leftovers(plan) { return }
+  var stages = copy plan.stages
+  for id, edit stage in stages {
+    carried = Carryover(plan, id)
+    stage.clear_where(game => carried.has(game.home, game.away))
+  }
+
+  plan.set_stages(stages)
+}
+
+// A game that's carried afterward has no time, court or score, and any other has those that it had.
+pub spec fn clears_just_carried(before: Plan, after: Plan) -> Bool {
+  every id, was in before.stages {
+    after.stages.get(id) is some(now) and every game: Pairing {
+      if is_carried(after, id, game.home, game.away) {
+        not now.bookings.has(game) and not now.scores.has(game)
+      } else {
+        now.bookings.get(game) == was.bookings.get(game)
+          and now.scores.get(game) == was.scores.get(game)
+      }
+    }
+  }
+}

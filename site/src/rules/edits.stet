@@ -1,4 +1,5 @@
 // Every way to change a tournament. A change either happens in full or is refused.
+import ./carrying { Carryover }
 import ./chronology
 import ./drawing
 import ./formats { Format }
@@ -17,6 +18,7 @@ pub type Edit =
   | add_group(Round)
   | rename_stage(StageId, Text)
   | resize_stage(StageId, SeatCount)
+  | carry(StageId, is_on: Bool)
   | move_stage(StageId, round: Round, row: Int)
   | remove_stage(StageId)
   | add_round(after: Int)
@@ -51,8 +53,13 @@ pub fn apply(before: Tournament, change: Edit) -> Tournament {
   // out.
   claim if succeeds and change is :add_teams(_) { keeps_wires(before.plan, result.plan) }
 
+  claim if succeeds and change is :wire(_, _) | :cut(_) | :carry(_, _) {
+    carrying.clears_just_carried(before.plan, result.plan)
+  }
+
   var after = before
   make(edit after, change)
+  carrying.clear_leftovers(edit after.plan)
   after.check_rules()
   after
 }
@@ -71,6 +78,7 @@ fn make(edit cup: Tournament, change: Edit) {
     :add_group(round) => drawing.add_group(edit cup.plan, round)
     :rename_stage(id, name) => drawing.change_stage(edit cup.plan, id, stage => stage.name = name)
     :resize_stage(id, size) => drawing.resize(edit cup.plan, id, size)
+    :carry(id, is_on) => carry(edit cup.plan, id, is_on)
     :move_stage(id, round, row) => drawing.move(edit cup.plan, id, round, row)
     :remove_stage(id) => cup.plan.set_stages(cup.plan.stages.filter((other, _) => other != id))
     :add_round(after) => add_round(edit cup, after)
@@ -105,8 +113,14 @@ fn remove_round(edit cup: Tournament, round: Round) {
   drawing.shift_rounds(edit cup.plan, round, -1)
 }
 
+fn carry(edit plan: Plan, id: StageId, is_on: Bool) {
+  if (plan.stages.get(id) else fail Refusal.gone).is_match() { fail Limit.only_groups }
+  drawing.change_stage(edit plan, id, stage => stage.set_carrying(is_on))
+}
+
 fn change_game(edit plan: Plan, game: Game, change: fn(edit Stage)) {
   if not plan.has_target(:seat(game.stage, game.pairing.away)) { fail Refusal.gone }
+  if Carryover(plan, game.stage).has(game.pairing.home, game.pairing.away) { fail Limit.carried }
   drawing.change_stage(edit plan, game.stage, change)
 }
 

@@ -3,7 +3,7 @@ import random
 import ./findings
 import ./loose_ends
 import ./rest
-import ./samples { book, id_of, random_plan }
+import ./samples { book, carried_from, id_of, random_carrying_plan, random_plan }
 import ./settings { TimeOfDay }
 
 test "a wire that's dropped on a taken slot trades ends with the one that's there" {
@@ -147,7 +147,7 @@ fn random_edit(edit rng: random.Rng, cup: Tournament) -> Edit {
   }
 
   round: Round = rng.between(1, 4)
-  match rng.below(20) {
+  match rng.below(22) {
     0 => :cut(from)
     1 => :add_match(round)
     2 => :add_group(round)
@@ -162,6 +162,7 @@ fn random_edit(edit rng: random.Rng, cup: Tournament) -> Edit {
     11 => :play_out(rng.below(100), rng.chance(0.5))
     12 => :book(game, none)
     13..=15 => :book(game, Booking { start: rng.between(540, 720), court: 1 })
+    16..=17 => :carry(game.stage, rng.chance(0.7))
     else => :wire(from, to)
   }
 }
@@ -251,4 +252,48 @@ test "a game is filled in just when the hall is open long enough for it" (drawn:
   } else {
     expect outcome.starts_with("The hall isn't open long enough for one game.")
   }
+}
+
+test "a new group doesn't carry results, and a match can't" {
+  cup = after_all(Tournament("Cup", :blank), [:add_group(2), :add_match(2)])
+  expect not cup.plan.stages[1].carries and apply(cup, :carry(1, true)).plan.stages[1].carries
+  expect apply(cup, :carry(2, true)) fails Limit.only_groups
+  expect apply(cup, :carry(3, true)) fails Refusal.gone
+}
+
+test "a carried game can't be given a time or a score" {
+  cup = Tournament("Cup", :main_round)
+  game = Game { stage: id_of(cup.plan, "Main 1"), pairing: stage.only_game }
+  expect apply(cup, :book(game, Booking { start: 600, court: 1 })) fails Limit.carried
+  expect apply(cup, :score(game, Score { home: 2, away: 1 })) fails Limit.carried
+}
+
+test "any edit clears just the games that it makes carried, and can be saved" (seed: u32) {
+  set_time_limit(120s)
+  var rng = random.new(seed)
+  var cup = Tournament { ..Tournament("Cup", :blank), plan: random_carrying_plan(seed), rounds: 4 }
+  cup = after_all(cup, [:fill_times, :play_out(seed, false)])
+  for _ in 0..20 {
+    change = random_edit(edit rng, cup)
+    after = apply(cup, change) catch problem {
+      expect change is :book(_, _) or problem is not Limit(:carried)
+      continue
+    }
+
+    for id, now in after.plan.stages {
+      was = cup.plan.stages.get(id) else continue
+      for game in now.pairings() {
+        has = (now.bookings.get(game), now.scores.get(game))
+        if carried_from(after.plan, id, game.home, game.away) is not none {
+          expect has == (none, none)
+        } else if change is not :book(_, _) | :fill_times | :play_out(_, _) {
+          expect has == (was.bookings.get(game), was.scores.get(game))
+        }
+      }
+    }
+
+    cup = after
+  }
+
+  expect tournament.from_text(json.encode(cup)) == cup
 }

@@ -118,3 +118,9 @@ pub fn Stage.score(edit self, game: Pairing, score: Score?) {
 
   if score is some(new) { @scores[game] = new } else { _ = @scores.swap_remove(game) }
 }
+
+// Takes away the times, courts and scores of some games.
+pub fn Stage.clear_where(edit self, is_cleared: fn(Pairing) -> Bool) {
+  @bookings.retain((game, _) => not is_cleared(game))
+  @scores.retain((game, _) => not is_cleared(game))
+}

@@ -1,5 +1,6 @@
 // All that the page saves.
 import json { Json }
+import ./carrying
 import ./chronology
 import ./formats { Format }
 import ./names
@@ -34,6 +35,8 @@ pub table Limit | message: Str {
   seats         | "The groups and matches can have at most 1,000 slots in all."
   same_name     | "Two teams can't have the same name."
   blank_name    | "A name can't be blank."
+  carried       | "A carried game has no time, court or score of its own."
+  only_groups   | "Only a group can carry results over."
   hours         | "The hall isn't open long enough for one game. It must close by 24:00 on the day that it opens."
   week          | "The games don't fit in a week. Add courts, or keep the hall open for longer."
 }
@@ -52,6 +55,7 @@ pub spec fn is_sound(cup: Tournament) -> Bool {
       not names.is_blank(stage.name) and stage.round <= cup.rounds
     })
     and chronology.times_run_forward(plan)
+    and carrying.carried_games_are_bare(plan)
 }
 
 // Both an edit and saved text have to pass this, so neither lets in what the other refuses.
@@ -74,6 +78,7 @@ pub fn Tournament.check_rules(self) {
   // The round may have been removed in another tab.
   if stages.any((_, stage) => stage.round > @rounds) { fail Refusal.gone }
   if chronology.backward_pair(@plan) is some((from, to)) { fail Refusal.wrong_time(from, to) }
+  if carrying.has_leftovers(@plan) { fail Limit.carried }
 }
 
 // Reads a saved tournament. Reading its plan tests that plan's claims, so only the rest is tested

@@ -73,3 +73,11 @@ test "a saved tournament isn't read if a match carries results" {
   saved = json.encode(Tournament("Cup", :knockout))
   expect from_text(saved.replace(`"carries":false`, `"carries":true`)) is none
 }
+
+test "a saved tournament isn't read if a carried game has a time or a score" {
+  carried = saved_before_carrying.replace(`"size":4`, `"size":4,"carries":true`)
+  time = `[{"home":0,"away":1},{"start":600,"court":2}]`
+  score = `[{"home":0,"away":1},{"home":9,"away":7}]`
+  expect from_text(carried.replace(each(time, score), "")) is none
+  expect from_text(carried.replace(time, "").replace(score, "")) is not none
+}
