@@ -3,14 +3,15 @@ import fields
 import icons { Icon }
 import extra/data_table
 import ../desk
-import ../rules/plan { StageId, TeamId }
+import ../rules/plan { StageId }
 import ../rules/stage { Stage }
 import ../rules/standings
+import ../rules/trial
 
 pub view Results() {
   live stages = desk.plan.stages.values()
   live has_scores = @stages.any(stage => not stage.scores.is_empty())
-  live is_played = @stages.all(stage => standings.finishing_order(stage) is not none)
+  live is_played = desk.plan.stages.all((id, _) => trial.has_all_scores(desk.plan, id))
 
   <p>
     "Click a team in a match to let it win, or open a card to enter scores. Changes flow along the wires."
@@ -61,7 +62,7 @@ view FinalTable() {
 fn finish(rank: Int) -> Finish {
   team = desk.trial.table.get(rank)
     else return Finish { place: rank + 1, team: "Not settled", games: none, goals: "" }
-  lines = lines_of(team)
+  lines = desk.trial.lines_of(desk.plan, team)
   goals = "{lines.sum(line => line.scored)}–{lines.sum(line => line.conceded)}"
   Finish {
     place: rank + 1,
@@ -69,14 +70,6 @@ fn finish(rank: Int) -> Finish {
     games: lines.sum(line => line.played),
     goals,
   }
-}
-
-// The team's line in the table of each stage that it has been through.
-fn lines_of(team: TeamId) -> List<standings.Line> {
-  desk.trial.riders.filter_map((from, rider) => {
-    :place(id, index) = from else return none
-    if rider == team { standings.standings(desk.plan.stages[id])[index] } else { none }
-  })
 }
 
 data Standing { team: Text, points: Int, goals: Text, seat: Int }

@@ -119,6 +119,15 @@ pub fn Stage.score(edit self, game: Pairing, score: Score?) {
   if score is some(new) { @scores[game] = new } else { _ = @scores.swap_remove(game) }
 }
 
+// The score between two seats in either order, with the first one's goals as `home`.
+pub fn Stage.score_between(self, first: Int, second: Int) -> Score? {
+  require first >= 0 and second >= 0 and first != second
+
+  if first < second { return @scores.get(Pairing { home: first, away: second }) }
+  score = try @scores.get(Pairing { home: second, away: first })
+  Score { home: score.away, away: score.home }
+}
+
 // Takes away the times, courts and scores of some games.
 pub fn Stage.clear_where(edit self, is_cleared: fn(Pairing) -> Bool) {
   @bookings.retain((game, _) => not is_cleared(game))

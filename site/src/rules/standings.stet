@@ -9,7 +9,7 @@ pub data Line { seat: Int, played: Int = 0, points: Int = 0, scored: Int = 0, co
 pub fn standings(stage: Stage) -> List<Line> {
   claim is_order(stage, result.map(line => line.seat))
 
-  lines = List.filled_by(stage.size, seat => tally(stage, seat, _ => true))
+  lines = List.filled_by(stage.size, seat => line_of(stage, seat))
 
   lines.sorted_by(line => {
     mutual = tally(stage, line.seat, other => lines.get(other)?.points == line.points)
@@ -32,13 +32,18 @@ pub fn finishing_order(stage: Stage) -> List<Int>? {
     not is_decided(stage)
   }
 
-  if stage.scores.size < stage.game_count() or is_drawn_match(stage) { return none }
+  if stage.pairings().any(game => not stage.scores.has(game)) or is_drawn_match(stage) {
+    return none
+  }
+
   standings(stage).map(line => line.seat)
 }
 
 pub fn is_drawn_match(stage: Stage) -> Bool {
   stage.is_match() and stage.scores.any((_, score) => score.home == score.away)
 }
+
+pub fn line_of(stage: Stage, seat: Int) -> Line { tally(stage, seat, _ => true) }
 
 // Adds up one seat's games against the opponents that count.
 fn tally(stage: Stage, seat: Int, counts: fn(Int) -> Bool) -> Line {
@@ -65,7 +70,7 @@ fn Line.add(edit self, scored: Int, conceded: Int) {
 
 // There's a score for each pair of seats, and a match isn't drawn.
 pub spec fn is_decided(stage: Stage) -> Bool {
-  stage.scores.size >= stage.size * (stage.size - 1) / 2
+  (every game: Pairing { game.away >= stage.size or stage.scores.has(game) })
     and (stage.size > 2 or every _, score in stage.scores { score.home != score.away })
 }
 
@@ -75,7 +80,9 @@ pub spec fn is_order(stage: Stage, seats: [Int]) -> Bool {
     and (every seat in seats { 0 <= seat < stage.size })
     and (every seat in 0..stage.size { seats.has(seat) })
     and every j in 0..seats.size {
-      every i in 0..j { points_of(stage, seats[i]) >= points_of(stage, seats[j]) }
+      every i in 0..j {
+        seats[i] != seats[j] and points_of(stage, seats[i]) >= points_of(stage, seats[j])
+      }
     }
 }
 

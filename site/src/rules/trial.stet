@@ -1,10 +1,11 @@
 // Sends the teams along the wires by their trial results. A score belongs to a game's seats, so a
 // change to an early result flows all the way to the final table.
 import random
+import ./carrying { Carryover, Origin, is_carried, is_origin }
 import ./loose_ends { is_unfilled, is_wired }
 import ./outlook { round_of }
 import ./plan { Plan, Source, StageId, Stages, Target, TeamId }
-import ./stage { Score, Stage, only_game }
+import ./stage { Pairing, Score, Stage, only_game }
 import ./standings { is_decided, is_order }
 
 part trial_claims
@@ -17,6 +18,9 @@ pub data Trial {
   riders: Riders,
   // The seat that took each place, for the stages that are over.
   orders: Orders,
+  // Each stage with the scores that count in its table: its own, and the carried ones that are
+  // known.
+  sheets: Stages,
   // The team at each final rank that's settled.
   table: Map<Int, TeamId>,
 }
@@ -30,23 +34,55 @@ pub fn run(plan: Plan) -> Trial {
 
   feeders = plan.feeders()
   var field = Field(plan)
-  var riders = field.waiting, orders = Orders()
+  var riders = field.waiting, orders = Orders(), sheets = Stages()
   stages = plan.in_order()
   for at, id in stages {
     invariant has_known_riders(plan, riders, orders)
     invariant is_in_step(plan, field.waiting, riders, orders)
     invariant every over, _ in orders { stages[..at].has(over) }
-    invariant every done in 0..at { is_played_right(plan, riders, orders, stages[done]) }
+    invariant every done in 0..at { is_sheet_right(plan, sheets, orders, stages[done]) }
+    invariant every done in 0..at { is_played_right(plan, sheets, riders, orders, stages[done]) }
 
+    sheets[id] = sheet_of(plan, sheets, orders, id)
     wires_in = field.entrants(plan, feeders, id) else continue
-    order = standings.finishing_order(plan.stages[id]) else continue
+    order = standings.finishing_order(sheets[id]) else continue
     spec before = (riders, orders)
     field.play(edit riders, id, wires_in, order)
     orders[id] = order
-    proof one_more_stage(plan, before.0, before.1, riders, orders, id, wires_in)
+    proof one_more_stage(plan, sheets, before.0, before.1, riders, orders, id, wires_in)
   }
 
-  Trial { riders, orders, table: field.final_table(plan) }
+  Trial { riders, orders, sheets, table: field.final_table(plan) }
+}
+
+fn sheet_of(plan: Plan, sheets: Stages, orders: Orders, id: StageId) -> Stage {
+  claim is_sheet(plan, sheets, orders, id, result)
+
+  var sheet = plan.stages[id]
+  if not sheet.carries { return sheet }
+  carried = Carryover(plan, id)
+  for game in plan.stages[id].pairings() {
+    origin = carried.origin(game.home, game.away) else continue
+    sheet.score(game, earlier_score(sheets, orders, origin))
+  }
+
+  sheet
+}
+
+fn earlier_score(sheets: Stages, orders: Orders, origin: Origin) -> Score? {
+  claim is_earlier_score(sheets, orders, origin, result)
+
+  order = try orders.get(origin.group)
+  sheets[origin.group].score_between(order[origin.home], order[origin.away])
+}
+
+// What a team played in each stage that it has been through. A carried game is only in the line of
+// the group where it was played.
+pub fn Trial.lines_of(self, plan: Plan, team: TeamId) -> List<standings.Line> {
+  @riders.filter_map((from, rider) => {
+    :place(id, index) = from else return none
+    if rider == team { standings.line_of(plan.stages[id], @orders[id][index]) } else { none }
+  })
 }
 
 // The wire that each team is on now.
@@ -148,11 +184,18 @@ pub fn without_scores(plan: Plan) -> Stages {
   stages
 }
 
-// Makes up a score for each game that has none, and for each match that's drawn.
+// Whether there's nothing left to play in a stage.
+pub fn has_all_scores(plan: Plan, id: StageId) -> Bool {
+  stage = plan.stages[id]
+  carrying.games_to_play(plan, id).all(game => stage.scores.has(game))
+    and not standings.is_drawn_match(stage)
+}
+
+// Makes up a score for each game to be played that has none, and for each match that's drawn.
 pub fn played_out(plan: Plan, seed: Int) -> Stages {
   var rng = random.new(seed), stages = plan.stages
-  for _, edit stage in stages {
-    for pairing in stage.pairings() {
+  for id, edit stage in stages {
+    for pairing in carrying.games_to_play(plan, id) {
       while not stage.scores.has(pairing) or standings.is_drawn_match(stage) {
         stage.score(pairing, Score { home: rng.between(7, 18), away: rng.between(7, 18) })
       }

@@ -1,5 +1,5 @@
 import ./formats { Format }
-import ./samples { id_of, random_plan }
+import ./samples { carried_from, id_of, random_carrying_plan, random_plan }
 
 fn final_table(plan: Plan) -> List<TeamId?> {
   trial = run(plan)
@@ -56,4 +56,49 @@ test "playing out keeps the scores that were entered" {
   set_score(edit plan, 1, 0, 99)
   expect played_out(plan, 7)[1].scores[stage.only_game] == Score { home: 0, away: 99 }
   expect without_scores(plan) == Format.knockout.plan().stages
+}
+
+// Plays a whole plan by its teams and not its seats, remembering the last result of each two. It
+// returns the team at each rank, with its games, and its goals for and against.
+fn played_by_teams(plan: Plan) -> Map<Int, (TeamId, Int, Int, Int)> {
+  feeders = plan.feeders()
+  var riders = Map.of(plan.teams.keys(), id => (Source.team(id), id))
+  var latest = Map<(TeamId, TeamId), stage.Goals>(), log = List<(TeamId, Int, Int)>()
+  for id in plan.in_order() {
+    teams = plan.seats(id).map(seat => riders[feeders[seat]])
+    var sheet = copy plan.stages[id]
+    for game in sheet.pairings() {
+      (home, away) = (teams[game.home], teams[game.away])
+      if carried_from(plan, id, game.home, game.away) is none {
+        score = sheet.scores[game]
+        latest[(home, away)] = score.home
+        latest[(away, home)] = score.away
+        log.push((home, Int(score.home), Int(score.away)))
+        log.push((away, Int(score.away), Int(score.home)))
+      } else {
+        expect not sheet.scores.has(game)
+        sheet.score(game, Score { home: latest[(home, away)], away: latest[(away, home)] })
+      }
+    }
+
+    for place, line in standings.standings(sheet) { riders[:place(id, place)] = teams[line.seat] }
+  }
+
+  Map.of_pairs(List.filled_by(plan.teams.size, rank => {
+    team = riders[feeders[:rank(rank)]]
+    games = log.filter(it => it.0 == team)
+    (Int(rank), (team, Int(games.size), games.sum(it => it.1), games.sum(it => it.2)))
+  }))
+}
+
+test "carried results agree with remembering what each two teams last played" (seed: u32) {
+  var plan = each(random_carrying_plan(seed, cut_one_in: none), Format.main_round.plan())
+  plan.set_stages(played_out(plan, seed))
+  trial = run(plan)
+  for rank, expected in played_by_teams(plan) {
+    team = trial.table[rank]
+    lines = trial.lines_of(plan, team)
+    (scored, conceded) = (lines.sum(it => it.scored), lines.sum(it => it.conceded))
+    expect (team, lines.sum(it => it.played), scored, conceded) == expected
+  }
 }

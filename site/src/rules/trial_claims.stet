@@ -11,7 +11,10 @@ spec fn has_no_team_twice(table: Map<Int, TeamId>) -> Bool {
 // just the team that its wire brings.
 spec fn follows_the_wires(plan: Plan, trial: Trial) -> Bool {
   has_known_riders(plan, trial.riders, trial.orders)
-    and (every id, _ in plan.stages { is_played_right(plan, trial.riders, trial.orders, id) })
+    and (every id, _ in plan.stages { is_sheet_right(plan, trial.sheets, trial.orders, id) })
+    and (every id, _ in plan.stages {
+      is_played_right(plan, trial.sheets, trial.riders, trial.orders, id)
+    })
     and is_table_of(plan, trial.riders, trial.table)
 }
 
@@ -21,10 +24,56 @@ spec fn has_known_riders(plan: Plan, riders: Riders, orders: Orders) -> Bool {
   }
 }
 
+spec fn is_sheet_right(plan: Plan, sheets: Stages, orders: Orders, id: StageId) -> Bool {
+  sheets.get(id) is some(sheet) and is_sheet(plan, sheets, orders, id, sheet)
+}
+
+// A game that's played has its own score, and one that's carried has that of the earlier group.
+spec fn is_sheet(plan: Plan, sheets: Stages, orders: Orders, id: StageId, sheet: Stage) -> Bool {
+  sheet.size == plan.stages[id].size
+    and (every game: Pairing {
+      is_carried(plan, id, game.home, game.away)
+        or sheet.scores.get(game) == plan.stages[id].scores.get(game)
+    })
+    and every game: Pairing, origin: Origin {
+      if is_origin(plan, id, game.home, game.away, origin) {
+        is_earlier_score(sheets, orders, origin, sheet.scores.get(game))
+      }
+    }
+}
+
+// There's none until the group is over. Then each side has the goals that the team in its place
+// scored there against the other.
+spec fn is_earlier_score(sheets: Stages, orders: Orders, origin: Origin, score: Score?) -> Bool {
+  order = orders.get(origin.group) else return score is none
+  sheets.get(origin.group) is some(sheet)
+    and order.get(origin.home) is some(home)
+    and order.get(origin.away) is some(away)
+    and score?.home == goals(sheet, home, away)
+    and score?.away == goals(sheet, away, home)
+}
+
+// What the team in one seat scored against that in another.
+spec fn goals(sheet: Stage, seat: Int, against: Int) -> stage.Goals? {
+  if 0 <= seat < against {
+    sheet.scores.get(Pairing { home: seat, away: against })?.home
+  } else if 0 <= against < seat {
+    sheet.scores.get(Pairing { home: against, away: seat })?.away
+  } else {
+    none
+  }
+}
+
 // A stage is over once it has all of its teams and its scores. Each place then goes to the team in
 // the seat that took it.
-spec fn is_played_right(plan: Plan, riders: Riders, orders: Orders, id: StageId) -> Bool {
-  stage = plan.stages[id]
+spec fn is_played_right(
+  plan: Plan,
+  sheets: Stages,
+  riders: Riders,
+  orders: Orders,
+  id: StageId,
+) -> Bool {
+  stage = sheets.get(id) else return false
   order = orders.get(id) else return not (is_decided(stage) and has_everyone(plan, riders, id))
   is_decided(stage)
     and is_order(stage, order)
@@ -51,9 +100,15 @@ spec fn is_table_of(plan: Plan, riders: Riders, table: Map<Int, TeamId>) -> Bool
     }
 }
 
-// Nothing is loose, and every stage has its scores.
+// Nothing is loose, every game that's played has a score, and no match is drawn.
 spec fn is_ready_to_finish(plan: Plan) -> Bool {
-  is_wired(plan) and every _, stage in plan.stages { is_decided(stage) }
+  is_wired(plan) and every id, stage in plan.stages {
+    every game: Pairing {
+      if game.away < stage.size and not is_carried(plan, id, game.home, game.away) {
+        stage.scores.get(game) is some(score) and (stage.size > 2 or score.home != score.away)
+      }
+    }
+  }
 }
 
 // No rank is left without a team, and no team without a rank.
@@ -102,6 +157,7 @@ spec fn is_place_in(from: Source, id: StageId, size: Int) -> Bool {
 // Playing a stage gets that one right, and changes nothing for those that came before it.
 proof fn one_more_stage(
   plan: Plan,
+  sheets: Stages,
   before: Riders,
   old_orders: Orders,
   riders: Riders,
@@ -110,19 +166,20 @@ proof fn one_more_stage(
   wires_in: [Source],
 ) {
   require plan.stages.has(id)
-    and is_decided(plan.stages[id])
+    and sheets.get(id)?.size == plan.stages[id].size
+    and is_decided(sheets[id])
     and has_known_riders(plan, before, old_orders)
-  require orders.has(id) and is_order(plan.stages[id], orders[id])
+  require orders.has(id) and is_order(sheets[id], orders[id])
   require every other: StageId { other == id or orders.get(other) == old_orders.get(other) }
   require are_entrants(plan, before, id, wires_in)
     and has_moved(before, riders, id, wires_in, orders[id])
   claim has_known_riders(plan, riders, orders)
-  claim is_played_right(plan, riders, orders, id)
+  claim is_played_right(plan, sheets, riders, orders, id)
   claim every other, stage in plan.stages {
     if other != id
         and stage.round <= plan.stages[id].round
-        and is_played_right(plan, before, old_orders, other) {
-      is_played_right(plan, riders, orders, other)
+        and is_played_right(plan, sheets, before, old_orders, other) {
+      is_played_right(plan, sheets, riders, orders, other)
     }
   }
 
@@ -178,7 +235,7 @@ proof fn has_a_rider(plan: Plan, trial: Trial, from: Source) {
   }
 
   prove every seat in 0..plan.stages[id].size { not is_unfilled(plan, :seat(id, seat)) }
-  prove is_played_right(plan, trial.riders, trial.orders, id)
+  prove is_played_right(plan, trial.sheets, trial.riders, trial.orders, id)
   prove not is_unfilled(plan, :seat(id, trial.orders[id][index]))
 }
 
@@ -190,7 +247,7 @@ proof fn rider_finishes(plan: Plan, trial: Trial, from: Source, team: TeamId) {
 
   some(:seat(id, seat)) = plan.wires.get(from) else return
   has_a_rider(plan, trial, :place(id, 0))
-  prove is_played_right(plan, trial.riders, trial.orders, id)
+  prove is_played_right(plan, trial.sheets, trial.riders, trial.orders, id)
   prove trial.orders[id].has(seat)
   index = trial.orders[id].find(seat) else return
   rider_finishes(plan, trial, :place(id, index), team)
