@@ -16,6 +16,10 @@ pub view Help(on.close) {
         "Drag from a place, a winner or a loser to a later slot or to the final ranking, or click one and then the other. Dropping on a taken slot swaps the two if it can, and teams are swapped in the same way."
       </li>
       <li>
+        <b>"Carry. "</b>
+        "For a main round, tick Carry results over in a group's editor. Two teams that come straight from one earlier group then keep their result, and don't meet again. That game counts in the group's table, but has no time, and is neither a second game nor a rematch."
+      </li>
+      <li>
         <b>"Check. "</b>
         "Click a finding to see it on the board. A rematch is early if the teams play on afterward, or if they come straight from their group."
       </li>

@@ -27,3 +27,11 @@ pub fn pick(tab: BrowserTab, list: Str, option: Str) {
   tab.click(list)
   tab.click(role(:option, option))
 }
+
+pub fn enter_score(tab: BrowserTab, home: Str, away: Str, scored: Int, conceded: Int) {
+  tab.type("Goals for {home} against {away}", "{scored}")
+  tab.type("Goals for {away} against {home}", "{conceded}")
+  tab.press("enter")
+}
+
+pub fn rows(tab: BrowserTab) -> List<Text> { tab.texts(css(".side-panel tbody tr")) }

@@ -168,20 +168,10 @@
 .rest.short rect { fill: var(--destructive-fill); stroke: none }
 .rest.short text { fill: var(--destructive-foreground) }
 
-.flag {
-  position: absolute;
-  bottom: -13px;
-  left: 50%;
-  z-index: 1;
-  padding: 1px 8px;
-  border-radius: 99px;
-  translate: -50%;
-  font-size: 12.5px;
-  font-weight: 600;
-  pointer-events: none;
-  color: #432c00;
-  background: #ffc94d;
-}
+.stage .notes { position: absolute; bottom: -13px; left: 50%; z-index: 1; display: flex; gap: 3px; translate: -50%; pointer-events: none }
+.stage .notes span { padding: 1px 8px; border-radius: 99px; font-size: 12.5px; font-weight: 600; white-space: nowrap }
+.carries { color: var(--card); background: var(--hue) }
+.flag { color: #432c00; background: #ffc94d }
 
 .wire .grip { stroke: transparent; stroke-width: 12; pointer-events: stroke; cursor: pointer }
 .wire:hover .line { stroke-width: 4 }

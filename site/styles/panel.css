@@ -39,7 +39,8 @@
 
 .side-panel section:not(.check) { display: grid; grid-template-columns: minmax(0, 1fr); gap: 0.4rem }
 .field-grid { display: grid; grid-template-columns: repeat(2, minmax(0, 1fr)); gap: 0.6rem; align-items: end }
-.field-grid input, .field-grid select, .picker { width: 100%; min-width: 0 }
+.field-grid .whole-row { grid-column: 1 / -1 }
+.field-grid input:not([type="checkbox"]), .field-grid select, .picker { width: 100%; min-width: 0 }
 .wiring-list label { display: grid; grid-template-columns: 3.6rem minmax(0, 1fr); align-items: center }
 .wiring-list label > *, .inline-field > * { grid-column: auto }
 .picker > span { overflow: hidden; text-overflow: ellipsis; white-space: nowrap }
@@ -75,6 +76,9 @@
 .scoreline span { overflow: hidden; text-overflow: ellipsis; white-space: nowrap }
 .scoreline span:last-child { text-align: end }
 .scoreline input { padding-inline: 0; text-align: center; font-weight: 700 }
+.scoreline b { grid-column: span 2; text-align: center }
+.game-list .carried-game { gap: 0.1rem; border-style: dashed; background: none }
+.carried-game small { color: var(--muted-foreground) }
 .side-panel p.danger { color: var(--destructive) }
 
 .tight table { width: 100%; min-width: 0 !important; table-layout: auto }

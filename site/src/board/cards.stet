@@ -35,9 +35,12 @@ pub view StageCard(id: StageId, card: Card) {
     >
       <b>{stage.name}</b><small>{when(stage)}</small>
     </button>
-    if desk.report.rematches.any(found => found is :rematch(at, _) and at == id) {
-      <span class="flag">"Early rematch"</span>
-    }
+    <div class="notes">
+      if stage.carries { <span class="carries">"Carries results"</span> }
+      if desk.report.rematches.any(found => found is :rematch(at, _) and at == id) {
+        <span class="flag">"Early rematch"</span>
+      }
+    </div>
     <div class="seats">
       for index in 0..stage.size { <Seat target={:seat(id, index)}/> }
     </div>
@@ -92,7 +95,7 @@ view Seat(target: Target) {
 // A team's goals in a match, or its points in a group.
 fn tally(target: Target) -> Int? {
   :seat(id, seat) = target else return none
-  stage = try desk.plan.stages.get(id)
+  stage = try desk.trial.sheets.get(id)
   if stage.scores.is_empty() or not desk.has_all_teams(id) { return none }
   line = try standings.standings(stage).first_where(it => it.seat == seat)
   if stage.is_match() { line.scored } else { line.points }

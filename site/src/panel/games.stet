@@ -1,5 +1,6 @@
 // The games of one group or match, each with its time, its court and its trial score.
 import ../desk
+import ../rules/carrying { Carryover }
 import ../rules/plan { StageId }
 import ../rules/settings { TimeOfDay }
 import ../rules/stage { Booking, Goals, Score, Stage, max_courts, max_days, minutes_a_day }
@@ -11,25 +12,55 @@ import ./results { GroupTable }
 pub view Games(id: StageId, stage: Stage) {
   live can_play = desk.has_all_teams(id)
 
+  sheet = desk.trial.sheets.get(id) else return
+  carried = Carryover(desk.plan, id)
+
   <section>
     <h3>
       if stage.is_match() { "The game" } else { "Games" }
     </h3>
-    if not @can_play {
+    if carrying.has_nothing_to_play(desk.plan, id) {
+      <p>"Every game here is carried, so there's nothing to play."</p>
+    } else if not @can_play {
       <p>"Trial scores can be entered once the teams here are known."</p>
     }
     <ul class="game-list">
       for pairing in stage.pairings() key pairing {
-        <GameRow game={Game { stage: id, pairing }} can_play={@can_play}/>
+        game = Game { stage: id, pairing }
+        if carried.origin(pairing.home, pairing.away) is some(origin) {
+          <CarriedRow
+            game={game}
+            group={desk.plan.stages[origin.group].name}
+            score={sheet.scores.get(pairing)}
+          />
+        } else {
+          <GameRow game={game} can_play={@can_play}/>
+        }
       }
     </ul>
     if @can_play and standings.is_drawn_match(stage) {
       <p class="danger">"A match needs a winner. Add the goals from the shoot-out."</p>
     }
   </section>
-  if @can_play and not stage.is_match() and not stage.scores.is_empty() {
-    <section><h3>"Trial table"</h3><GroupTable id={id} stage={stage}/></section>
+  if @can_play and not stage.is_match() and not sheet.scores.is_empty() {
+    <section><h3>"Trial table"</h3><GroupTable id={id} stage={sheet}/></section>
   }
+}
+
+view CarriedRow(game: Game, group: Str, score: Score?) {
+  live home = desk.slot_name(game.stage, game.pairing.home)
+  live away = desk.slot_name(game.stage, game.pairing.away)
+
+  <li class="carried-game">
+    if score is some(goals) {
+      <div class="scoreline">
+        <span>{@home}</span><b>"{goals.home}–{goals.away}"</b><span>{@away}</span>
+      </div>
+    } else {
+      <span>"{@home} – {@away}"</span>
+    }
+    <small>"Carried from {group}"</small>
+  </li>
 }
 
 view GameRow(game: Game, can_play: Bool) {

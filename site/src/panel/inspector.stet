@@ -83,6 +83,14 @@ view Shape(id: StageId, stage: Stage) {
     </label>
     if not stage.is_match() {
       <label>"Size" <GroupSize id={id} size={stage.size}/></label>
+      <label class="whole-row">
+        <input
+          type="checkbox"
+          checked={stage.carries}
+          on.change={desk.change(:carry(id, checked))}
+        />
+        "Carry results over"
+      </label>
     }
   </div>
 }

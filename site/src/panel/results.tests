@@ -1,15 +1,7 @@
 import test_tabs { BrowserTab, css, open_tab }
-import ../helpers { is_lit, ranking, slots }
+import ../helpers { enter_score, is_lit, ranking, rows, slots }
 
 with test_tabs
-
-fn enter_score(tab: BrowserTab, home: Str, away: Str, scored: Int, conceded: Int) {
-  tab.type("Goals for {home} against {away}", "{scored}")
-  tab.type("Goals for {away} against {home}", "{conceded}")
-  tab.press("enter")
-}
-
-fn rows(tab: BrowserTab) -> List<Text> { tab.texts(css(".side-panel tbody tr")) }
 
 // Group C ends with Brovst, Aars and Sæby, in that order.
 fn play_group_c(tab: BrowserTab) {

@@ -32,7 +32,7 @@ pub view Times() {
       </label>
     </div>
     <p>
-      "A wire with times at both ends shows the least rest that any team could get on it. From a group, that's counted from the group's last game."
+      "A wire with times at both ends shows the least rest that any team could get on it. From a group, that's counted from the group's last game, or from an earlier group's if it has nothing to play."
     </p>
   </section>
   <section>
