@@ -1,7 +1,7 @@
 // Which games are carried over from an earlier group, and so aren't played. That isn't saved, but
 // follows from the wires.
-import ./plan { Plan, Source, StageId, Target }
-import ./stage { Pairing }
+import ./plan { Plan, Source, StageId, Stages, Target }
+import ./stage { Pairing, Stage }
 
 // Where a carried game comes from: a group, and the places that its two teams took there.
 pub data Origin { group: StageId, home: Int, away: Int }
@@ -37,6 +37,13 @@ pub fn Carryover.new(plan: Plan, id: StageId) -> Carryover {
   if not plan.stages[id].carries { return Carryover {} }
   var places = Map<Int, (StageId, Int)>()
   for from, to in plan.wires {
+    invariant every seat: Int, group: StageId, index: Int {
+      (places.get(seat) == (group, index))
+        == (plan.wires.get(:place(group, index)) == Target.seat(id, seat)
+          and plan.stages[group].size > 2
+          and not _rest.has(:place(group, index)))
+    }
+
     if to is :seat(of, seat) and of == id and from is :place(_, index) {
       if group_of(plan, from) is some(group) { places[seat] = (group, index) }
     }
@@ -76,6 +83,8 @@ pub fn game_count(plan: Plan) -> Int {
 
 // A seat plays each of the others once, even an empty one, unless that game is carried.
 pub spec fn games_in_seat(plan: Plan, id: StageId, seat: Int) -> Int {
+  opaque
+
   stage = plan.stages.get(id) else return 0
   stage.size - 1 - range_list(0, stage.size).count(other => is_carried(plan, id, seat, other))
 }
@@ -86,6 +95,8 @@ pub fn count_games_in_seat(plan: Plan, id: StageId, seat: Int) -> Int {
   (carried, size) = (Carryover(plan, id), plan.stages[id].size)
   var games: Int = size - 1
   for other in 0..size {
+    invariant games == size - 1 - range_list(0, other).count(it => is_carried(plan, id, seat, it))
+
     if carried.has(seat, other) { games -= 1 }
   }
 
@@ -131,23 +142,24 @@ pub fn has_nothing_to_play(plan: Plan, id: StageId) -> Bool {
 
 // Where the teams that leave a stage last played: there, or if it has nothing to play, in the
 // nearest group before it that has.
-pub fn last_played(plan: Plan, id: StageId) -> StageId {
+pub spec fn last_played(plan: Plan, id: StageId) -> StageId {
+  opaque
+
+  claim if plan.stages.has(id) { plan.stages.has(result) }
+  decreases plan.stages.get(id)?.round else 0
+
+  if has_games(plan, id) { return id }
+  before = plan.stages.keys().first_where(it => feeds(plan, it, id)) else return id
+  last_played(plan, before)
+}
+
+pub fn find_last_played(plan: Plan, id: StageId) -> StageId {
   require plan.stages.has(id)
-  claim plan.stages.has(result)
-  claim every last: StageId { is_last_played(plan, id, last) == (last == result) }
+  claim result == last_played(plan, id) and has_games(plan, result)
   claim terminates
   decreases plan.stages[id].round
 
-  if sole_origin(plan, id) is some(group) { last_played(plan, group) } else { id }
-}
-
-pub spec fn is_last_played(plan: Plan, id: StageId, last: StageId) -> Bool {
-  decreases plan.stages.get(id)?.round else 0
-
-  if has_games(plan, id) { return last == id }
-  any before: StageId {
-    feeds(plan, before, id) and is_last_played(plan, before, last)
-  }
+  if sole_origin(plan, id) is some(group) { find_last_played(plan, group) } else { id }
 }
 
 // No carried game has a time, a court or a score of its own.
@@ -180,25 +192,74 @@ pub fn clear_leftovers(edit plan: Plan) {
   claim clears_just_carried(old plan, plan)
 
   if not has_leftovers(plan) { return }
-  var stages = copy plan.stages
-  for id, edit stage in stages {
-    carried = Carryover(plan, id)
-    stage.clear_where(game => carried.has(game.home, game.away))
+  var stages = Stages()
+  for id, _ in plan.stages {
+    invariant every it: StageId {
+      stages.has(it) == (plan.stages.has(it) and not _rest.has(it))
+    }
+
+    invariant every it, stage in stages {
+      is_cleared(plan, it, plan.stages[it], stage) and has_same_shape(plan.stages[it], stage)
+    }
+
+    stages[id] = cleared(plan, id)
+  }
+
+  spec before = plan
+  prove every id, stage in stages {
+    every game, booking in stage.bookings { plan.stages[id].bookings.get(game) == booking }
   }
 
   plan.set_stages(stages)
+  proof carry_alike(before, plan)
+}
+
+proof fn carry_alike(before: Plan, after: Plan) {
+  require every from: Source { after.wires.get(from) == before.wires.get(from) }
+  require every id, was in before.stages {
+    after.stages.get(id) is some(now)
+      and has_same_shape(was, now)
+      and is_cleared(before, id, was, now)
+  }
+
+  claim clears_just_carried(before, after)
+
+  prove every id: StageId, home: Int, away: Int, origin: Origin {
+    is_origin(after, id, home, away, origin) == is_origin(before, id, home, away, origin)
+  }
+
+  prove every id: StageId, home: Int, away: Int {
+    is_carried(after, id, home, away) == is_carried(before, id, home, away)
+  }
+}
+
+fn cleared(plan: Plan, id: StageId) -> Stage {
+  claim is_cleared(plan, id, plan.stages[id], result) and has_same_shape(plan.stages[id], result)
+
+  carried = Carryover(plan, id)
+  var stage = plan.stages[id]
+  stage.clear_where(game => carried.has(game.home, game.away))
+  stage
+}
+
+spec fn has_same_shape(was: Stage, now: Stage) -> Bool {
+  now.size == was.size and now.round == was.round and now.carries == was.carries
 }
 
 // A game that's carried afterward has no time, court or score, and any other has those that it had.
 pub spec fn clears_just_carried(before: Plan, after: Plan) -> Bool {
   every id, was in before.stages {
-    after.stages.get(id) is some(now) and every game: Pairing {
-      if is_carried(after, id, game.home, game.away) {
-        not now.bookings.has(game) and not now.scores.has(game)
-      } else {
-        now.bookings.get(game) == was.bookings.get(game)
-          and now.scores.get(game) == was.scores.get(game)
-      }
+    after.stages.get(id) is some(now) and is_cleared(after, id, was, now)
+  }
+}
+
+spec fn is_cleared(plan: Plan, id: StageId, was: Stage, now: Stage) -> Bool {
+  every game: Pairing {
+    if is_carried(plan, id, game.home, game.away) {
+      not now.bookings.has(game) and not now.scores.has(game)
+    } else {
+      now.bookings.get(game) == was.bookings.get(game)
+        and now.scores.get(game) == was.scores.get(game)
     }
   }
 }

@@ -25,7 +25,7 @@ test "the games to play agree with looking at each game's two wires" (seed: u32)
 
 test "teams last played in the nearest group that has games" {
   plan = samples.with_idle_groups()
-  expect plan.in_order().map(id => plan.stages[last_played(plan, id)].name)
+  expect plan.in_order().map(id => plan.stages[find_last_played(plan, id)].name)
     == ["Group A", "Group A", "Group A", "Final"]
 }
 

@@ -53,6 +53,7 @@ pub fn apply(before: Tournament, change: Edit) -> Tournament {
   // out.
   claim if succeeds and change is :add_teams(_) { keeps_wires(before.plan, result.plan) }
 
+  // Rewiring, or switching carrying, costs no game its time or score unless it ends up carried.
   claim if succeeds and change is :wire(_, _) | :cut(_) | :carry(_, _) {
     carrying.clears_just_carried(before.plan, result.plan)
   }

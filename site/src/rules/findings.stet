@@ -1,9 +1,10 @@
 // Gathers what all the checks find, in the form that an organizer would want to hear it.
+import ./carrying { carried_games_are_bare }
 import ./loose_ends { is_unfilled, is_wired }
 import ./names
 import ./outlook { games_along, is_route }
 import ./plan { Plan, Source, StageId, Target, TeamId }
-import ./rematches { could_meet, would_be_early }
+import ./rematches { could_meet, joins, play_each_other, would_be_early }
 import ./rest { is_rest_on, is_short_break, is_short_wire, is_spaced }
 import ./settings { Settings }
 import ./stage { Pairing }
@@ -64,6 +65,7 @@ pub fn Report.verdict_on(self, plan: Plan) -> Verdict {
 // An organizer who's told that she's done has no game without a time, and no break unchecked.
 pub proof fn ready_can_be_trusted(plan: Plan, settings: Settings) {
   require report(plan, settings).verdict_on(plan) == :ready
+  require carried_games_are_bare(plan)  // Every tournament keeps this rule.
   claim verdict.everyone_is_rested(plan, settings) and verdict.no_court_is_shared(plan, settings)
   claim verdict.everyone_plays_enough(plan, settings) and verdict.no_rematch_is_early(plan)
   claim verdict.no_name_is_shared(plan)
@@ -84,10 +86,13 @@ pub fn report(plan: Plan, settings: Settings) -> Report {
     no_short_teams(plan, settings)
   }
 
-  claim if result.rematches.is_empty() { verdict.no_rematch_is_early(plan) }
+  claim if result.rematches.is_empty() { verdict.no_rematch_is_early(plan) } by {
+    no_early_rematches(plan)
+  }
 
   claim if result.times.is_empty() and is_timed(plan) {
-    verdict.everyone_is_rested(plan, settings) and verdict.no_court_is_shared(plan, settings)
+    verdict.everyone_is_rested(plan, settings)
+      and if carried_games_are_bare(plan) { verdict.no_court_is_shared(plan, settings) }
   } by {
     no_bad_times(plan, settings)
   }

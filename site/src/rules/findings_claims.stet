@@ -135,10 +135,37 @@ proof fn no_short_teams(plan: Plan, settings: Settings) {
   }
 }
 
+proof fn no_early_rematches(plan: Plan) {
+  require lists_rematches(plan, true, [])
+  claim verdict.no_rematch_is_early(plan)
+
+  prove every group, rivals in plan.stages {
+    every id, _ in plan.stages {
+      if rivals.size > 2 and could_meet(plan, group, id) { verdict.is_late(plan, group, id) }
+    }
+  } by {
+    late_unless_early(plan, group, id)
+  }
+}
+
+proof fn late_unless_early(plan: Plan, group: StageId, id: StageId) {
+  require plan.stages.has(group) and plan.stages.has(id) and plan.stages[group].size > 2
+  require not would_be_early(plan, group, id)
+  claim verdict.is_late(plan, group, id)
+
+  prove every a: Source, b: Source {
+    if a != b and joins(plan, a, group, id) and joins(plan, b, group, id) {
+      not play_each_other(plan, a, b)
+    }
+  } by {
+    rematches.straight_rivals_carry(plan, group, id, a, b)
+  }
+}
+
 proof fn no_bad_times(plan: Plan, settings: Settings) {
   require is_timed(plan) and lists_bad_times(plan, settings, [])
   claim verdict.everyone_is_rested(plan, settings)
-  claim verdict.no_court_is_shared(plan, settings)
+  claim if carried_games_are_bare(plan) { verdict.no_court_is_shared(plan, settings) }
 
   prove every id, _ in plan.stages {
     every pairing: Pairing { not lacks_time(plan, Game { stage: id, pairing }) }

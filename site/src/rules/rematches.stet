@@ -2,7 +2,7 @@
 //
 // It isn't enough that two seats of a stage can each be reached from the group. A wire carries one
 // team, so if every way there goes along the same wire, only one of the rivals can come.
-import ./carrying { has_games, is_carried, last_played }
+import ./carrying { Origin, has_games, is_carried, last_played }
 import ./plan { Plan, Source, StageId, Target }
 
 // A rematch is early if a team plays on after it, or if both teams come straight from their group.
@@ -89,8 +89,15 @@ fn followed_by_games(plan: Plan) -> Set<StageId> {
 
   var followed = Set<StageId>()
   for from, to in plan.wires {
+    invariant every stage: StageId {
+      followed.has(stage)
+        == any wire, _ in plan.wires { not _rest.has(wire) and plays_on(plan, wire, stage) }
+    }
+
     (:place(of, _), :seat(next, _)) = (from, to) else continue
-    if not carrying.has_nothing_to_play(plan, next) { followed.add(last_played(plan, of)) }
+    if not carrying.has_nothing_to_play(plan, next) {
+      followed.add(carrying.find_last_played(plan, of))
+    }
   }
 
   followed
@@ -125,10 +132,20 @@ fn meeting_places(plan: Plan, group: StageId) -> List<StageId> {
   }
 
   prove every stage, reach in known { reach == :several or not could_meet(plan, group, stage) }
-  order.filter(stage => {
-    known[stage] == :several
-      and (not plan.stages[stage].carries or can_play(plan, feeders, group, known, stage))
-  })
+  var found = List<StageId>()
+  for at, stage in order {
+    invariant every id in found { plan.stages.has(id) }
+    invariant every done in 0..at {
+      found.has(order[done]) or not could_meet(plan, group, order[done])
+    }
+
+    if known[stage] != :several { continue }
+    if not plan.stages[stage].carries or can_play(plan, feeders, group, known, stage) {
+      found.push(stage)
+    }
+  }
+
+  found
 }
 
 // Whether two rivals can be in a carrying group at once, other than by places of one group.
@@ -144,11 +161,34 @@ fn can_play(
   proved require every id, reach in known { describes(plan, group, id, reach) }
   claim result or not could_meet(plan, group, stage)
 
+  // For each seat that a rival can reach, the wire that it can't avoid and the group that it's
+  // from.
   var ways = List<(Source, StageId?)>()
   for seat in 0..plan.stages[stage].size {
+    invariant every trail: List<Source> {
+      if arrives(plan, group, trail, stage)
+          and plan.wires.get(trail[trail.size - 1]) is some(:seat(_, index))
+          and index < seat {
+        any way in ways {
+          trail.has(way.0) and way.1 == carrying.group_of(plan, trail[trail.size - 1])
+        }
+      }
+    }
+
     from = feeders.get(:seat(stage, seat)) else continue
     wire = bottleneck(plan, group, known, from) else continue
     ways.push((wire, carrying.group_of(plan, from)))
+  }
+
+  prove every origin: StageId, a: Source, b: Source {
+    if a != b
+        and joins(plan, a, origin, stage)
+        and joins(plan, b, origin, stage)
+        and plan.stages[origin].size > 2 {
+      not play_each_other(plan, a, b)
+    }
+  } by {
+    straight_rivals_carry(plan, origin, stage, a, b)
   }
 
   ways.any(a => ways.any(b => a.0 != b.0 and (a.1 is none or a.1 != b.1)))
@@ -219,6 +259,22 @@ pub spec fn play_each_other(plan: Plan, a: Source, b: Source) -> Bool {
     and plan.wires.get(b) is some(:seat(other, away))
     and id == other
     and not is_carried(plan, id, home, away)
+}
+
+pub proof fn straight_rivals_carry(
+  plan: Plan,
+  group: StageId,
+  stage: StageId,
+  a: Source,
+  b: Source,
+) {
+  require a != b and joins(plan, a, group, stage) and joins(plan, b, group, stage)
+  require plan.stages[group].size > 2 and plan.stages[stage].carries
+  claim not play_each_other(plan, a, b)
+
+  (:place(_, first), :place(_, second)) = (a, b) else return
+  (some(:seat(_, home)), some(:seat(_, away))) = (plan.wires.get(a), plan.wires.get(b)) else return
+  prove carrying.is_origin(plan, stage, home, away, Origin { group, home: first, away: second })
 }
 
 spec fn describes(plan: Plan, group: StageId, stage: StageId, reach: Reach) -> Bool {

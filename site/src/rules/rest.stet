@@ -14,7 +14,7 @@ pub fn on_wire(plan: Plan, settings: Settings, from: Source) -> Int? {
   :place(from_id, _) = from else return none
   some(:seat(to_id, seat)) = plan.wires.get(from) else return none
   (try first_start(plan.stages[to_id], seat))
-    - (try last_start(plan.stages[last_played(plan, from_id)]))
+    - (try last_start(plan.stages[carrying.find_last_played(plan, from_id)]))
     - settings.game_minutes
 }
 

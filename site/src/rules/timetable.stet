@@ -109,7 +109,7 @@ pub fn court_clashes(plan: Plan, settings: Settings) -> List<(Game, Game)> {
 }
 
 spec fn is_booked(plan: Plan, game: Game, booking: Booking) -> Bool {
-  plan.stages.get(game.stage) is some(stage) and stage.bookings.get(game.pairing) == booking
+  is_game(plan, game) and plan.stages[game.stage].bookings.get(game.pairing) == booking
 }
 
 // The games that have times, court by court, and each court's from first to last.
@@ -162,7 +162,7 @@ pub fn with_times(plan: Plan, settings: Settings) -> Stages? {
     stages: without_times(plan),
     waiting: games(plan),
     game_counts: Map.of(plan.stages.keys(), id => (id, carrying.games_to_play(plan, id).size)),
-    last_played: Map.of(plan.stages.keys(), id => (id, carrying.last_played(plan, id))),
+    last_played: Map.of(plan.stages.keys(), id => (id, carrying.find_last_played(plan, id))),
   }
 
   for start in throw_offs(settings) {

@@ -40,15 +40,27 @@ pub fn run(plan: Plan) -> Trial {
     invariant has_known_riders(plan, riders, orders)
     invariant is_in_step(plan, field.waiting, riders, orders)
     invariant every over, _ in orders { stages[..at].has(over) }
-    invariant every done in 0..at { is_sheet_right(plan, sheets, orders, stages[done]) }
+    invariant are_sheets_right(plan, sheets, orders)
+    invariant every seen, _ in sheets { stages[..at].has(seen) }
     invariant every done in 0..at { is_played_right(plan, sheets, riders, orders, stages[done]) }
 
+    prove every done in 0..at {
+      stages[done] != id
+        and plan.stages.has(stages[done])
+        and plan.stages[stages[done]].round <= plan.stages[id].round
+    }
+
+    spec earlier = sheets
     sheets[id] = sheet_of(plan, sheets, orders, id)
+    proof one_more_sheet(plan, earlier, orders, sheets, orders, id)
+    proof others_stay_played(plan, earlier, sheets, riders, orders, id)
+    prove every done in 0..at { is_played_right(plan, sheets, riders, orders, stages[done]) }
     wires_in = field.entrants(plan, feeders, id) else continue
     order = standings.finishing_order(sheets[id]) else continue
     spec before = (riders, orders)
     field.play(edit riders, id, wires_in, order)
     orders[id] = order
+    proof one_more_sheet(plan, sheets, before.1, sheets, orders, id)
     proof one_more_stage(plan, sheets, before.0, before.1, riders, orders, id, wires_in)
   }
 
@@ -61,7 +73,11 @@ fn sheet_of(plan: Plan, sheets: Stages, orders: Orders, id: StageId) -> Stage {
   var sheet = plan.stages[id]
   if not sheet.carries { return sheet }
   carried = Carryover(plan, id)
-  for game in plan.stages[id].pairings() {
+  games = sheet.pairings()
+  for at, game in games {
+    invariant keeps_own_scores(plan, id, sheet)
+    invariant every done in games[..at] { has_carried_score(plan, sheets, orders, id, sheet, done) }
+
     origin = carried.origin(game.home, game.away) else continue
     sheet.score(game, earlier_score(sheets, orders, origin))
   }

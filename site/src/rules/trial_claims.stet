@@ -11,7 +11,7 @@ spec fn has_no_team_twice(table: Map<Int, TeamId>) -> Bool {
 // just the team that its wire brings.
 spec fn follows_the_wires(plan: Plan, trial: Trial) -> Bool {
   has_known_riders(plan, trial.riders, trial.orders)
-    and (every id, _ in plan.stages { is_sheet_right(plan, trial.sheets, trial.orders, id) })
+    and are_sheets_right(plan, trial.sheets, trial.orders)
     and (every id, _ in plan.stages {
       is_played_right(plan, trial.sheets, trial.riders, trial.orders, id)
     })
@@ -24,22 +24,38 @@ spec fn has_known_riders(plan: Plan, riders: Riders, orders: Orders) -> Bool {
   }
 }
 
-spec fn is_sheet_right(plan: Plan, sheets: Stages, orders: Orders, id: StageId) -> Bool {
-  sheets.get(id) is some(sheet) and is_sheet(plan, sheets, orders, id, sheet)
+spec fn are_sheets_right(plan: Plan, sheets: Stages, orders: Orders) -> Bool {
+  every id, sheet in sheets {
+    plan.stages.has(id) and is_sheet(plan, sheets, orders, id, sheet)
+  }
 }
 
 // A game that's played has its own score, and one that's carried has that of the earlier group.
 spec fn is_sheet(plan: Plan, sheets: Stages, orders: Orders, id: StageId, sheet: Stage) -> Bool {
-  sheet.size == plan.stages[id].size
-    and (every game: Pairing {
-      is_carried(plan, id, game.home, game.away)
-        or sheet.scores.get(game) == plan.stages[id].scores.get(game)
-    })
-    and every game: Pairing, origin: Origin {
-      if is_origin(plan, id, game.home, game.away, origin) {
-        is_earlier_score(sheets, orders, origin, sheet.scores.get(game))
-      }
+  keeps_own_scores(plan, id, sheet)
+    and every game: Pairing { has_carried_score(plan, sheets, orders, id, sheet, game) }
+}
+
+spec fn keeps_own_scores(plan: Plan, id: StageId, sheet: Stage) -> Bool {
+  sheet.size == plan.stages[id].size and every game: Pairing {
+    is_carried(plan, id, game.home, game.away)
+      or sheet.scores.get(game) == plan.stages[id].scores.get(game)
+  }
+}
+
+spec fn has_carried_score(
+  plan: Plan,
+  sheets: Stages,
+  orders: Orders,
+  id: StageId,
+  sheet: Stage,
+  game: Pairing,
+) -> Bool {
+  every origin: Origin {
+    if is_origin(plan, id, game.home, game.away, origin) {
+      is_earlier_score(sheets, orders, origin, sheet.scores.get(game))
     }
+  }
 }
 
 // There's none until the group is over. Then each side has the goals that the team in its place
@@ -61,6 +77,44 @@ spec fn goals(sheet: Stage, seat: Int, against: Int) -> stage.Goals? {
     sheet.scores.get(Pairing { home: against, away: seat })?.away
   } else {
     none
+  }
+}
+
+// The same from the teams' side. Once a team has come by a carried game's wire, the game has a
+// score: the goals between the two seats that those very teams had in the earlier group.
+pub proof fn teams_keep_their_result(
+  plan: Plan,
+  trial: Trial,
+  id: StageId,
+  game: Pairing,
+  origin: Origin,
+) {
+  require follows_the_wires(plan, trial) and is_origin(plan, id, game.home, game.away, origin)
+  require trial.riders.has(:place(origin.group, origin.home))
+  claim trial.sheets[id].scores.get(game) is some(score) and any home: Int, away: Int {
+    hold_one_team(plan, trial.riders, :seat(origin.group, home), :seat(id, game.home))
+      and hold_one_team(plan, trial.riders, :seat(origin.group, away), :seat(id, game.away))
+      and goals(trial.sheets[origin.group], home, away) == score.home
+      and goals(trial.sheets[origin.group], away, home) == score.away
+  }
+
+  prove trial.sheets.has(id) and is_sheet(plan, trial.sheets, trial.orders, id, trial.sheets[id])
+  prove is_played_right(plan, trial.sheets, trial.riders, trial.orders, origin.group)
+
+  (first, second) =
+    (trial.orders[origin.group][origin.home], trial.orders[origin.group][origin.away])
+  prove is_earlier_score(trial.sheets, trial.orders, origin, trial.sheets[id].scores.get(game))
+  prove first != second and goals(trial.sheets[origin.group], first, second) is not none
+  goes_on_by_its_place(plan, trial, origin.group, origin.home, :seat(id, game.home))
+  goes_on_by_its_place(plan, trial, origin.group, origin.away, :seat(id, game.away))
+}
+
+spec fn hold_one_team(plan: Plan, riders: Riders, first: Target, second: Target) -> Bool {
+  any a: Source, b: Source {
+    plan.wires.get(a) == first
+      and plan.wires.get(b) == second
+      and riders.has(a)
+      and riders.get(a) == riders.get(b)
   }
 }
 
@@ -154,6 +208,71 @@ spec fn is_place_in(from: Source, id: StageId, size: Int) -> Bool {
   from is :place(of, index) and of == id and 0 <= index < size
 }
 
+proof fn goes_on_by_its_place(plan: Plan, trial: Trial, id: StageId, index: Int, next: Target) {
+  require is_played_right(plan, trial.sheets, trial.riders, trial.orders, id)
+    and trial.orders.has(id)
+  require plan.wires.get(:place(id, index)) == next
+    and trial.sheets[id].size == plan.stages[id].size
+  claim hold_one_team(plan, trial.riders, :seat(id, trial.orders[id][index]), next)
+
+  prove any from, to in plan.wires {
+    to == Target.seat(id, trial.orders[id][index]) and trial.riders.has(from)
+  }
+}
+
+// A sheet goes only by earlier rounds, so what happens in one stage leaves those up to its round
+// right.
+proof fn one_more_sheet(
+  plan: Plan,
+  old_sheets: Stages,
+  old_orders: Orders,
+  sheets: Stages,
+  orders: Orders,
+  id: StageId,
+) {
+  require plan.stages.has(id) and sheets.has(id)
+  require is_sheet(plan, old_sheets, old_orders, id, sheets[id])
+  require every other: StageId {
+    other == id
+      or (identical(sheets.get(other), old_sheets.get(other))
+        and orders.get(other) == old_orders.get(other))
+  }
+
+  require are_sheets_right(plan, old_sheets, old_orders)
+  require every other, _ in old_sheets {
+    plan.stages.get(other) is some(stage) and stage.round <= plan.stages[id].round
+  }
+
+  claim are_sheets_right(plan, sheets, orders)
+
+  prove every other, sheet in sheets { is_sheet(plan, old_sheets, old_orders, other, sheet) }
+  prove every other, _ in sheets {
+    every home: Int, away: Int, origin: Origin {
+      if is_origin(plan, other, home, away, origin) { origin.group != id }
+    }
+  }
+}
+
+// A new sheet changes nothing about how the other stages were played.
+proof fn others_stay_played(
+  plan: Plan,
+  old_sheets: Stages,
+  sheets: Stages,
+  riders: Riders,
+  orders: Orders,
+  id: StageId,
+) {
+  require every other: StageId {
+    other == id or identical(sheets.get(other), old_sheets.get(other))
+  }
+
+  claim every other, _ in plan.stages {
+    if other != id and is_played_right(plan, old_sheets, riders, orders, other) {
+      is_played_right(plan, sheets, riders, orders, other)
+    }
+  }
+}
+
 // Playing a stage gets that one right, and changes nothing for those that came before it.
 proof fn one_more_stage(
   plan: Plan,
@@ -236,7 +355,25 @@ proof fn has_a_rider(plan: Plan, trial: Trial, from: Source) {
 
   prove every seat in 0..plan.stages[id].size { not is_unfilled(plan, :seat(id, seat)) }
   prove is_played_right(plan, trial.sheets, trial.riders, trial.orders, id)
+  sheet_is_decided(plan, trial, id)
   prove not is_unfilled(plan, :seat(id, trial.orders[id][index]))
+}
+
+// Once a stage's teams are known, the groups that they come from have all their scores to carry.
+proof fn sheet_is_decided(plan: Plan, trial: Trial, id: StageId) {
+  require is_ready_to_finish(plan) and follows_the_wires(plan, trial) and plan.stages.has(id)
+  require every from, to in plan.wires {
+    if to is :seat(of, _) and of == id { trial.riders.has(from) }
+  }
+
+  claim trial.sheets.get(id) is some(sheet) and is_decided(sheet)
+
+  prove trial.sheets.has(id) and is_sheet(plan, trial.sheets, trial.orders, id, trial.sheets[id])
+  prove every game: Pairing, origin: Origin {
+    if is_origin(plan, id, game.home, game.away, origin) { trial.sheets[id].scores.has(game) }
+  } by {
+    teams_keep_their_result(plan, trial, id, game, origin)
+  }
 }
 
 proof fn rider_finishes(plan: Plan, trial: Trial, from: Source, team: TeamId) {

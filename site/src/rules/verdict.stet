@@ -1,10 +1,10 @@
 // What "Nothing to fix" promises, said from the teams' side. findings.stet claims it. The times are
 // stated without the helpers that the checks and their claims use, so a slip in one would show. All
 // that they share is what carrying means.
-import ./carrying { has_games, is_carried, is_last_played }
+import ./carrying { has_games, is_carried, last_played }
 import ./names
 import ./outlook { games_along, is_route }
-import ./plan { Plan, Source }
+import ./plan { Plan, Source, StageId }
 import ./rematches { could_meet, joins, play_each_other }
 import ./settings { Settings }
 import ./stage { Pairing, Stage }
@@ -25,19 +25,21 @@ pub spec fn everyone_plays_enough(plan: Plan, settings: Settings) -> Bool {
 pub spec fn no_rematch_is_early(plan: Plan) -> Bool {
   every group, rivals in plan.stages {
     every id, _ in plan.stages {
-      if rivals.size > 2 and could_meet(plan, group, id) {
-        every from, to in plan.wires {
-          (if from is :place(of, _) and is_last_played(plan, of, id) and to is :seat(next, _) {
-            not has_games(plan, next)
-          })
-            and every other, _ in plan.wires {
-              if other != from and joins(plan, from, group, id) and joins(plan, other, group, id) {
-                not play_each_other(plan, from, other)
-              }
-            }
+      if rivals.size > 2 and could_meet(plan, group, id) { is_late(plan, group, id) }
+    }
+  }
+}
+
+pub spec fn is_late(plan: Plan, group: StageId, id: StageId) -> Bool {
+  every from, to in plan.wires {
+    (if from is :place(of, _) and last_played(plan, of) == id and to is :seat(next, _) {
+      not has_games(plan, next)
+    })
+      and every other, _ in plan.wires {
+        if other != from and joins(plan, from, group, id) and joins(plan, other, group, id) {
+          not play_each_other(plan, from, other)
         }
       }
-    }
   }
 }
 
@@ -53,15 +55,11 @@ pub spec fn everyone_is_rested(plan: Plan, settings: Settings) -> Bool {
   })
     and (every _, stage in plan.stages { rests_within(stage, settings) })
     and every from, to in plan.wires {
-      every last, earlier in plan.stages {
-        if from is :place(before, _)
-            and to is :seat(after, seat)
-            and is_last_played(plan, before, last) {
-          every _, played in earlier.bookings {
-            every game, next in plan.stages[after].bookings {
-              if game.home == seat or game.away == seat {
-                next.start - (played.start + settings.game_minutes) >= settings.rest_minutes
-              }
+      if from is :place(before, _) and to is :seat(after, seat) {
+        every _, played in plan.stages[last_played(plan, before)].bookings {
+          every game, next in plan.stages[after].bookings {
+            if game.home == seat or game.away == seat {
+              next.start - (played.start + settings.game_minutes) >= settings.rest_minutes
             }
           }
         }
