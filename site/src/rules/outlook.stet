@@ -45,6 +45,13 @@ fn look_ahead(plan: Plan, known: Map<Source, Outlook>, from: Source) -> Outlook 
   quickest = places.min_by(place => known[place].shortest.games) else panic("a stage has places")
   slowest = places.max_by(place => known[place].longest.games) else panic("a stage has places")
   games_here = carrying.count_games_in_seat(plan, id, seat)
+  prove every steps: List<Source> {
+    if is_route(plan, from, steps) {
+      places.has(steps[1])
+        and is_route(plan, steps[1], steps[1..])
+        and games_along(plan, steps) == games_here + games_along(plan, steps[1..])
+    }
+  }
 
   Outlook {
     shortest: known[quickest].shortest.after(from, games_here),
