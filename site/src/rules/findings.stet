@@ -203,7 +203,6 @@ pub fn rematches_where(plan: Plan, is_early: Bool) -> List<Finding> {
     if it.is_early == is_early { names_rematch(listed, it.group, it.stage) }
   } by {
     prove all.has(rematches.Rematch { group: it.group, stage: it.stage, is_early })
-    prove listed.has(:rematch(it.stage, groups[it.stage]))
   }
 
   listed

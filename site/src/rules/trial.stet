@@ -154,6 +154,7 @@ fn Field.play(edit self, edit riders: Riders, id: StageId, wires_in: [Source], o
   }
 
   for index, seat in order {
+    // The places so far have their teams.
     invariant has_moved(old riders, riders, id, wires_in, order[..index])
     invariant every from, team in @waiting { riders.get(from) == team }
 

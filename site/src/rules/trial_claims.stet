@@ -321,8 +321,6 @@ proof fn one_more_stage(
   prove every seat in 0..plan.stages[id].size {
     plan.wires.get(wires_in[seat]) == Target.seat(id, seat) and riders.has(wires_in[seat])
   }
-
-  prove has_everyone(plan, riders, id)
 }
 
 proof fn everyone_finishes(plan: Plan, trial: Trial) {
