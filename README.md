@@ -82,20 +82,34 @@ you're drawing, one may lead nowhere, and the page then reports it.
   change, and the check is proved to refuse just the tournaments that break it.
 
 **Rest is checked along every wire, whichever team travels it.** Any team in a group could take any
-place, so its rest is counted from the end of the group's last game.
+place, so its rest is counted from the end of the group's last game. Past a group with nothing to
+play, the games before a wire are those of the nearest earlier group that has some.
 - Proved: the report lists a wire exactly when some timed game before it and some timed game of its
   slot are too close together, and the minutes are the least rest between two such games. The same
   goes for a slot's games inside a group.
-- Proved: once any game has a time, the report lists just the games that have none. If two games
-  overlap on a court, it reports a clash.
+- Proved: once any game has a time, the report lists just the games to be played that have none. If
+  two games overlap on a court, it reports a clash.
 - Only tested: which clashes are listed when there are several, that a game never clashes with
   itself, and that filled-in times pass all these checks and keep to the hall's hours.
 
+**A carried game is never scheduled or counted again, and has the result that its teams had.**
+- Proved: a game is carried just when the rule above says so, and the list of games that the
+  timetable is made from has just the others.
+- No carried game has a time, court or score of its own. That's checked on every change and whenever
+  a tournament is read, and the check is proved to be exact.
+- Proved: making or cutting a wire, or switching carrying, clears the games that end up carried, and
+  leaves every other game's time, court and score as they were.
+- Proved: once the earlier group is decided, a carried game has the goals that those two teams had
+  against each other there, and until then it has no score.
+- Only tested: what other edits leave alone, the tournament's count of games, the CSV, that the final
+  table counts each game once, and that "Play it out" scores every game that's played.
+
 **"Nothing to fix" can be trusted.** It's proved that with that verdict:
 - Every team gets enough games and a final place, whatever the results.
-- Group rivals can meet again only where nobody plays on, and never straight from their group.
-- Every game has a time, every break on a wire or in a group is long enough, and no court has two
-  games at once.
+- Group rivals can play each other again only where nobody plays on, and never straight from their
+  group.
+- Every game that's played has a time, every break on a wire or in a group is long enough, and no
+  court has two games at once.
 - No two cards have one name.
 
 It's also proved that "Wiring is fine, rest not checked" is the verdict just when nothing is found
@@ -105,24 +119,24 @@ once, with the right count, is only tested.
 
 **Games and rematches.**
 - Proved: a team's fewest and most games are exact. Some path has each, and no path has fewer or
-  more. An empty slot counts as an opponent, and a path that stops at a loose end counts its games
-  up to there.
+  more. A carried game doesn't count, an empty slot counts as an opponent, and a path that stops at a
+  loose end counts its games up to there.
 - Proved: a team is reported exactly when it could reach the final ranking with too few games, even
   while other wires are loose, and the number given is the fewest that it could finish with.
 - Proved: no edit changes the games that were asked for, or any other setting, except changing them
   or opening a file, the example or a replaced tournament. So a ready-made format is held to the
   organizer's number.
-- Proved: every card where two teams from one group could meet is listed, among the early rematches
-  if it's early and among the others if it isn't.
+- Proved: every card where two teams from one group could play each other is listed, among the early
+  rematches if it's early and among the others if it isn't.
 - Only tested: that no impossible rematch is listed. The test compares both lists with trying every
   result, on random formats of up to 7 teams.
 
 **Trial results flow to the final table.**
-- Proved: a card is played once it has all of its teams and scores, and a match isn't drawn. Each of
-  its teams takes one place, and none is behind a team with fewer points. Each rank gets just the
-  team that its wire brings, and no team is in the table twice.
-- Proved: once nothing is loose and every card is decided, every rank has a team and every team a
-  rank.
+- Proved: a card is decided once it has all of its teams and scores, and a match isn't drawn. Each of
+  its teams takes one place, and none is behind a team with fewer points, carried ones included. Each
+  rank gets just the team that its wire brings, and no team is in the table twice.
+- Proved: once nothing is loose, every game that's played has a score and no match is drawn, every
+  rank has a team and every team a rank.
 - Only tested: how teams that are level on points are split, against a plain ranking, and the games,
   goals and points that the tables show.
 
@@ -174,6 +188,8 @@ two tabs at once.
 - A rematch is early if a team plays on after it, or if both come straight from their group. Other
   rematches are listed apart, and aren't faults, even in a last-round group or a card whose places
   aren't wired yet. Only groups make rivals.
+- A path may take any place in a group, even in one with nothing to play. So the path that **Teams**
+  gives as an example may name places that the carried results would rule out together.
 - A last whistle at midnight belongs to the day that ends, as in "Day 5, 24:00".
 - A group is a single round robin. A win gives 2 points and a draw 1. Level teams are split by their
   games with each other (points, goal difference, goals), then by goal difference and goals in all
