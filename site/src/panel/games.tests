@@ -302,3 +302,14 @@ test "teams and their rest pass through groups with nothing to play" {
   fill_times(tab, button: "Redo all times")
   expect rest_findings(tab) == []
 }
+
+test "the keyboard switches carrying and undoes it, and Delete there doesn't remove the card" {
+  tab = open_main_round()
+  tab.click("Edit Main 1")
+  tab.press_in("Carry results over", "space")
+  expect summary(tab)[1] == "47"
+  tab.press("control+z")
+  expect summary(tab)[1] == "45"
+  tab.press("delete")
+  expect tab.is_visible("Edit Main 1")
+}

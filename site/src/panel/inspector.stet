@@ -84,10 +84,12 @@ view Shape(id: StageId, stage: Stage) {
     if not stage.is_match() {
       <label>"Size" <GroupSize id={id} size={stage.size}/></label>
       <label class="whole-row">
+        // As in any field, Delete mustn't reach the shortcut that removes the card.
         <input
           type="checkbox"
           checked={stage.carries}
           on.change={desk.change(:carry(id, checked))}
+          on.keydown={if event.key == "Delete" { event.stop_propagation() }}
         />
         "Carry results over"
       </label>
