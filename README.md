@@ -13,13 +13,6 @@ experimental, and it has only been tried in Chromium.
     stet test           # runs the tests, most of the page's in Chromium
     stet release        # writes the site to site/dist
 
-## An open question
-
-**May a group's game start after a match that the group feeds?** Case 3 of the ticket "Carry results
-into a main round" gives a game in Main 1 the time 22:00, while the semi-finals are that afternoon.
-The brief says that no match feeds an earlier one, and the ticket doesn't lift that, so this time is
-refused. The rest of the case holds, and all of it does in Placement, which feeds no card.
-
 ## Using it
 
 It opens on a 14-team cup with a few mistakes to fix. **New or open** has other formats, an empty
@@ -33,7 +26,8 @@ board, and the tournaments that you've replaced.
 - **Tab** goes through the board's controls, and pans each into view at the same zoom.
 - **Checks** lists what's wrong. Click a finding to see it on the board.
 - **Teams** gives each team's games, and lights up its paths.
-- **Times** fills in a timetable and shows the rest on each wire. **Timetable** prints it.
+- **Times** fills in a timetable, delays games, and shows the rest on each wire. **Timetable** prints
+  it.
 - **Trial** plays the tournament out. Click a team in a match to let it win.
 
 ## Carrying results over
@@ -57,6 +51,24 @@ or a slot is empty. This follows the wires as they change.
 - **Trial.** A carried game has the result that its two teams had in the earlier group, and shows it
   as soon as that group is decided. It counts like any game in the group's table, and isn't counted
   again in the final table.
+
+## Running late
+
+When a court runs late, or for a lunch break, use **Running late** in **Times**. Choose a court or all
+of them, a day, a time and from 1 to 180 whole minutes, and press **Delay games**. The button is off
+while no game has a time.
+
+- Every game on that court that starts on that day, at or after that time, starts just that many
+  minutes later. Other games stay, and no court, score, wire or setting changes.
+- The page says how many moved, and one Undo takes them all back. If no game matches, it says so, and
+  there's nothing to undo.
+- A moved game may run past closing time, or into the next day. A short rest or a clash on a court
+  that comes of it is allowed, and reported.
+- Nothing moves, and the page says why, if the time or the minutes are missing or invalid, or if a
+  game would start after Day 7.
+- The same goes if a moved game would start no earlier than a game that it feeds, on another court or
+  the next day, since no match feeds an earlier one. Delay that later game first, or all courts.
+- The new times are saved, but the form's choices aren't.
 
 ## The rules that it keeps
 

@@ -164,7 +164,6 @@ test "a game against an empty slot is played, and loses its time when the wire c
   expect summary(tab)[3] == "22:25"
 }
 
-// This is the open question in README.md.
 test "a game that's no longer carried still can't start after a match that its group feeds" {
   set_time_limit(120s)
   tab = open_main_round()
