@@ -1,6 +1,7 @@
 // Every way to change a tournament. A change either happens in full or is refused.
 import ./carrying { Carryover }
 import ./chronology
+import ./delays { Delay }
 import ./drawing
 import ./formats { Format }
 import ./loose_ends
@@ -30,6 +31,7 @@ pub type Edit =
   | settings(Settings)
   | book(Game, Booking?)
   | fill_times
+  | delay(Delay)
   | clear_times
   | score(Game, Score?)
   | play_out(seed: Int, is_again: Bool)
@@ -92,6 +94,7 @@ fn make(edit cup: Tournament, change: Edit) {
     :book(game, booking) =>
       change_game(edit cup.plan, game, stage => stage.book(game.pairing, booking))
     :fill_times => fill_times(edit cup.plan, cup.settings)
+    :delay(delay) => delays.delay_games(edit cup.plan, delay)
     :clear_times => cup.plan.set_stages(timetable.without_times(cup.plan))
     :score(game, score) =>
       change_game(edit cup.plan, game, stage => stage.score(game.pairing, score))

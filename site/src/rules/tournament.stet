@@ -39,6 +39,7 @@ pub table Limit | message: Str {
   only_groups   | "Only a group can carry results over."
   hours         | "The hall isn't open long enough for one game. It must close by 24:00 on the day that it opens."
   week          | "The games don't fit in a week. Add courts, or keep the hall open for longer."
+  last_day      | "No games were moved, since one would start after Day 7."
 }
 
 // The rules that a tournament keeps, besides the claims on its Plan.
