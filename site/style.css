@@ -10,6 +10,13 @@
 .app > main { display: grid; grid-template: minmax(0, 1fr) / minmax(0, 1fr) }
 .toasts { --toasts-inset: auto 1rem 4rem auto }
 
+/* In their usual corner, toasts would cover the form that they're about. */
+.app:has(.running-late) .toasts { --toasts-inset: auto 22rem 4rem auto }
+
+@media (width < 900px) {
+  .app:has(.running-late) .toasts { --toasts-inset: 6.75rem auto auto 1rem }
+}
+
 /* The top bar */
 
 .top { display: flex; align-items: center; gap: 0.25rem; padding: 0.45rem 1rem; color: #fff; background: #12305a }

@@ -28,6 +28,10 @@ pub view Help(on.close) {
         "Fill in a timetable, or set games by hand. A wire can never lead to an earlier game."
       </li>
       <li>
+        <b>"Delay. "</b>
+        "When a court runs late, or for a break, use Running late in Times. Choose a court or all of them, a day, a time and the minutes, and that day's games from that time on start that much later. One Undo takes it all back. Nothing moves if a game would start after Day 7, or no earlier than a game that it feeds."
+      </li>
+      <li>
         <b>"Try. "</b>
         "Trial results flow to the final table. A win gives 2 points and a draw 1. Level teams are split by their own games, then by goal difference and goals, and last by their slots."
       </li>

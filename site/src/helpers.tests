@@ -22,6 +22,12 @@ pub fn is_lit(tab: BrowserTab, wire: Str) -> Bool {
   tab.count(css(".wire.lit[data-from='{wire}']")) == 1
 }
 
+// Opens one of the side panel's tabs, even from a card's editor.
+pub fn show(tab: BrowserTab, panel: Str) {
+  if tab.is_visible("Back") { tab.click("Back") }
+  tab.click(css("[role=tab]", text: panel))
+}
+
 // Picks from one of the lists that change wires, with the pointer.
 pub fn pick(tab: BrowserTab, list: Str, option: Str) {
   tab.click(list)

@@ -90,7 +90,7 @@ pub view TimeField(time: TimeOfDay?, is_closing: Bool = false, on.set: TimeOfDay
 }
 
 // Reads "9:30", the Danish "9.30", "930" or just "9".
-fn read_time(text: Str, is_closing: Bool = false) -> TimeOfDay? {
+pub fn read_time(text: Str, is_closing: Bool = false) -> TimeOfDay? {
   spelled = text.trim().replace(".", ":").replace(",", ":")
   (hours, minutes) = match spelled.split(':').list() {
     [digits] if digits.size <= 2 => (try digits.parse_digits(10), 0)

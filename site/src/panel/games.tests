@@ -1,7 +1,7 @@
 // Carrying results over, as it shows on the page.
 import json
 import test_tabs { BrowserTab, css, open_blank_tab, open_tab }
-import ../helpers { enter_score, findings, pick, ranking, rows, slots, summary, toast }
+import ../helpers { enter_score, findings, pick, ranking, rows, show, slots, summary, toast }
 import ../rules/formats { Format }
 import ../rules/plan { Plan }
 import ../rules/samples
@@ -24,11 +24,6 @@ fn open_plan(plan: Plan) -> BrowserTab {
   tab.store(:local, "tournament", json.encode(cup))
   tab.visit("/")
   tab
-}
-
-fn show(tab: BrowserTab, panel: Str) {
-  if tab.is_visible("Back") { tab.click("Back") }
-  tab.click(css("[role=tab]", text: panel))
 }
 
 fn fill_times(tab: BrowserTab, button: Str = "Fill in times") {

@@ -6,6 +6,7 @@ import ../rules/settings { Settings }
 import ../rules/stage { max_courts }
 import ../rules/timetable
 import ./fields { TimeField }
+import ./running_late { RunningLate }
 
 pub view Times() {
   live now = desk.settings
@@ -78,6 +79,7 @@ pub view Times() {
     <button disabled={not @has_times} on.click={desk.change(:clear_times)}>"Clear times"</button>
   </div>
   <p>"To set one game's time or court, click its card."</p>
+  <RunningLate/>
 }
 
 fn set(settings: Settings) { desk.change(:settings(settings)) }
