@@ -190,6 +190,7 @@ pub fn has_leftovers(plan: Plan) -> Bool {
 pub fn clear_leftovers(edit plan: Plan) {
   claim succeeds and every from: Source { plan.wires.get(from) == (old plan).wires.get(from) }
   claim clears_just_carried(old plan, plan)
+  claim if carried_games_are_bare(old plan) { identical(plan, old plan) }
 
   if not has_leftovers(plan) { return }
   var stages = Stages()

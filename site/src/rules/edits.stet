@@ -60,6 +60,13 @@ pub fn apply(before: Tournament, change: Edit) -> Tournament {
     carrying.clears_just_carried(before.plan, result.plan)
   }
 
+  // A delay moves all the games that were chosen, by its minutes, and changes nothing else.
+  claim if succeeds and change is :delay(delay) and tournament.is_sound(before) {
+    delays.moves_just_chosen(delay, before.plan, result.plan)
+      and result.name == before.name
+      and result.rounds == before.rounds
+  }
+
   var after = before
   make(edit after, change)
   carrying.clear_leftovers(edit after.plan)
