@@ -1,4 +1,5 @@
 // Moving the rest of a day's games later, on one court or on all of them.
+import ./carrying { Origin, carried_games_are_bare, is_origin }
 import ./plan { Plan, Source, StageId, Stages }
 import ./settings { TimeOfDay }
 import ./stage { Booking, Court, Minute, Pairing, Stage, max_days, minutes_a_day }
@@ -87,6 +88,9 @@ pub fn delay_games(edit plan: Plan, delay: Delay) {
     }
   }
 
+  // A carried game still has no time, so there's nothing to clear after a delay.
+  claim if carried_games_are_bare(old plan) { carried_games_are_bare(plan) }
+
   var stages = Stages()
   for id, stage in plan.stages {
     invariant every it: StageId {
@@ -105,6 +109,9 @@ pub fn delay_games(edit plan: Plan, delay: Delay) {
   }
 
   plan.set_stages(stages)
+  prove every id: StageId, home: Int, away: Int, origin: Origin {
+    is_origin(plan, id, home, away, origin) == is_origin(old plan, id, home, away, origin)
+  }
 }
 
 fn delayed(stage: Stage, delay: Delay) -> Stage {
