@@ -68,7 +68,7 @@ while no game has a time.
   game would start after Day 7.
 - The same goes if a moved game would start no earlier than a game that it feeds, on another court or
   the next day, since no match feeds an earlier one. Delay that later game first, or all courts.
-- The new times are saved, but the form's choices aren't.
+- The new times are saved. The form's choices last only while **Times** is shown.
 
 ## The rules that it keeps
 
@@ -115,6 +115,15 @@ play, the games before a wire are those of the nearest earlier group that has so
   against each other there, and until then it has no score.
 - Only tested: what other edits leave alone, the tournament's count of games, the CSV, that the final
   table counts each game once, and that "Play it out" scores every game that's played.
+
+**A delay moves just the chosen games, all by the same minutes, and is never half made.**
+- Proved: after a delay, each chosen game starts exactly that much later, and every other game starts
+  when it did or still has no time. No court, score, wire, name or setting changes.
+- Proved: moving the games fails, with none moved, just when one would start after Day 7 or a wire's
+  times would run backward. The result then goes through the check that every change does, which
+  covers whole paths.
+- Only tested: reading the form, the number of games that the page reports, that nothing else gets a
+  delay refused, and that one Undo takes it all back.
 
 **"Nothing to fix" can be trusted.** It's proved that with that verdict:
 - Every team gets enough games and a final place, whatever the results.
@@ -167,8 +176,8 @@ tournaments. Only the first of these points is proved, and the rest are tested.
   it but one that's chosen, or the fifth when a sixth comes.
 - Whatever you replace by opening something is put on that list, and is there after a reload.
 - What's typed in a field is kept through a touch on the board, a turn of the screen or a reload,
-  and so is a list of teams that haven't been added yet. Half a score isn't kept, and Escape drops
-  what's being typed in a card's editor.
+  and so is a list of teams that haven't been added yet. Half a score isn't kept, a reload empties
+  **Running late**, and Escape drops what's being typed in a card's editor.
 - A tab that has missed another's change saves nothing over it. It says so, and catches up.
 - If the browser can't save, the page says so, and changes last until it's closed.
 
