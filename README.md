@@ -72,14 +72,17 @@ while no game has a time.
 
 ## The rules that it keeps
 
+The proofs are about the rules behind the page, and "The limits of the proofs" below says where they
+stop.
+
 **Every group place, winner and loser leads to exactly one later slot or final ranking.** While
 you're drawing, one may lead nowhere, and the page then reports it.
 - Proved: nothing ever leads to two places, no slot or rank gets two wires, and both ends of every
   wire exist. A saved or opened tournament is checked for this as it's read.
-- Proved: the report names just the teams and outcomes that lead nowhere, and the path check finds
-  nothing exactly when they, and every slot and rank, have their wires.
-- Only tested: which empty slots and ranks it lists, and that no team is wrongly said to risk a
-  loose end. While a wire is missing, no check gets a tick.
+- Proved: the report names every team and outcome that leads nowhere, and no others. **Every team has
+  a path** passes exactly when no wire is missing.
+- Only tested: which empty slots and ranks are listed, that no team is wrongly said to risk a loose
+  end, and that no check gets a tick while a wire is missing.
 
 **No wire changes unless you choose to change something.**
 - Proved: adding teams leaves all that was there wired as it was, and a team that was taken out stays
@@ -94,34 +97,33 @@ you're drawing, one may lead nowhere, and the page then reports it.
   change, and the check is proved to refuse just the tournaments that break it.
 
 **Rest is checked along every wire, whichever team travels it.** Any team in a group could take any
-place, so its rest is counted from the end of the group's last game. Past a group with nothing to
-play, the games before a wire are those of the nearest earlier group that has some.
-- Proved: the report lists a wire exactly when some timed game before it and some timed game of its
-  slot are too close together, and the minutes are the least rest between two such games. The same
-  goes for a slot's games inside a group.
-- Proved: once any game has a time, the report lists just the games to be played that have none. If
-  two games overlap on a court, it reports a clash.
+place, so its rest is counted from the end of the group's last game. If the group has nothing to
+play, it's counted from the nearest earlier group that has games.
+- Proved: among the games that have times, every break that's too short is reported, on a wire or
+  inside a group, and no other is. The minutes given are the least rest that a team could get there.
+- Proved: once any game has a time, the report lists just the games that still need one. If two
+  games overlap on a court, it reports a clash.
 - Only tested: which clashes are listed when there are several, that a game never clashes with
   itself, and that filled-in times pass all these checks and keep to the hall's hours.
 
 **A carried game is never scheduled or counted again, and has the result that its teams had.**
-- Proved: a game is carried just when the rule above says so, and the list of games that the
-  timetable is made from has just the others.
+- Proved: a game is carried just when "Carrying results over" says so. The timetable is made from a
+  list that has all the other games, and no carried one.
 - No carried game has a time, court or score of its own. That's checked on every change and whenever
   a tournament is read, and the check is proved to be exact.
 - Proved: making or cutting a wire, or switching carrying, clears the games that end up carried, and
   leaves every other game's time, court and score as they were.
 - Proved: once the earlier group is decided, a carried game has the goals that those two teams had
   against each other there, and until then it has no score.
-- Only tested: what other edits leave alone, the tournament's count of games, the CSV, that the final
-  table counts each game once, and that "Play it out" scores every game that's played.
+- Only tested: what other edits leave alone, the tournament's count of games, the CSV, that the
+  timetable and the final table have each game just once, and that "Play it out" scores every game
+  that's played.
 
 **A delay moves just the chosen games, all by the same minutes, and is never half made.**
 - Proved: after a delay, each chosen game starts exactly that much later, and every other game starts
   when it did or still has no time. No court, score, wire, name or setting changes.
-- Proved: moving the games fails, with none moved, just when one would start after Day 7 or a wire's
-  times would run backward. The result then goes through the check that every change does, which
-  covers whole paths.
+- Proved: the whole delay is refused if a game would start after Day 7, or no earlier than a game
+  that it feeds.
 - Only tested: reading the form, the number of games that the page reports, that nothing else gets a
   delay refused, and that one Undo takes it all back.
 
@@ -133,10 +135,13 @@ play, the games before a wire are those of the nearest earlier group that has so
   court has two games at once.
 - No two cards have one name.
 
+It doesn't mean that the games fit the hall. One may be outside the hall's hours, or on a court that
+the hall doesn't have. Nor does it rule out a rematch of two teams that met only in a match.
+
 It's also proved that "Wiring is fine, rest not checked" is the verdict just when nothing is found
-and no game has a time, and that the promises about games and rematches hold then too. Two cards are
-proved to be reported together just when they have the same name. That each shared name is listed
-once, with the right count, is only tested.
+and no game has a time. The promises about games and rematches hold then too. Two cards are proved to
+be reported together just when they have the same name. That each shared name is listed once, with
+the right count, is only tested.
 
 **Games and rematches.**
 - Proved: a team's fewest and most games are exact. Some path has each, and no path has fewer or
@@ -144,48 +149,53 @@ once, with the right count, is only tested.
   loose end counts its games up to there.
 - Proved: a team is reported exactly when it could reach the final ranking with too few games, even
   while other wires are loose, and the number given is the fewest that it could finish with.
-- Proved: no edit changes the games that were asked for, or any other setting, except changing them
-  or opening a file, the example or a replaced tournament. So a ready-made format is held to the
-  organizer's number.
+- Proved: your settings, such as the games that everyone should get, change only when you change them
+  or open a file, the example or a replaced tournament. So a ready-made format is held to your number.
 - Proved: every card where two teams from one group could play each other is listed, among the early
   rematches if it's early and among the others if it isn't.
 - Only tested: that no impossible rematch is listed. The test compares both lists with trying every
   result, on random formats of up to 7 teams.
 
 **Trial results flow to the final table.**
-- Proved: a card is decided once it has all of its teams and scores, and a match isn't drawn. Each of
-  its teams takes one place, and none is behind a team with fewer points, carried ones included. Each
-  rank gets just the team that its wire brings, and no team is in the table twice.
-- Proved: once nothing is loose, every game that's played has a score and no match is drawn, every
-  rank has a team and every team a rank.
-- Only tested: how teams that are level on points are split, against a plain ranking, and the games,
-  goals and points that the tables show.
+- Proved: a card is decided once it has all of its teams and scores, unless it's a drawn match. Each
+  of its teams takes one place, and none is behind a team with fewer points, carried ones included.
+  Each rank gets just the team that its wire brings, and no team is in the table twice.
+- Proved: every team has a rank, and every rank a team, as soon as no wire is missing, every game
+  has its score and no match is drawn.
+- Only tested: how teams that are level on points are split, and the games, goals and points that
+  the tables show.
 
-**A file can't hold what an edit would refuse.** A tournament has at most 1,000 slots and 64 teams,
-no two with one name, and neither it, a team nor a card has a blank name. Space around a name
-doesn't count.
-- These are checked on every change and whenever saved text or a file is read, by the check that
-  also covers times. It's proved that neither lets a breach through, that the check refuses nothing
-  else, and that text which decodes to a sound tournament is read.
-- Only tested: what counts as blank or as the same name, and that each edit does what was asked.
-  Page tests also check after every event that a reload would read back what's shown.
+**A file can't hold what an edit would refuse.** A tournament has at most 1,000 slots and 64 teams.
+No two teams have one name, and no name is blank. Space around a name doesn't count.
+- These rules are checked on every change, and whenever a tournament is opened. The same check
+  covers times along a path and carried games. It's proved to refuse every tournament that breaks
+  one of its rules, and no other.
+- A file of over 1 MB is refused without being read. It's tested that the tournament with the most
+  games is smaller than that.
+- Only tested: what counts as blank or as the same name, and that a reload reads back what's shown.
 
-**Work isn't lost,** except by a browser that's killed, or from the end of a full list of replaced
-tournaments. Only the first of these points is proved, and the rest are tested.
-- That list has at most five, and no two alike. One that's put on it comes first, and no other leaves
-  it but one that's chosen, or the fifth when a sixth comes.
-- Whatever you replace by opening something is put on that list, and is there after a reload.
+**Work isn't lost,** except by a browser that's killed, or from the list of replaced tournaments,
+which keeps only five. Only the first of these points is proved, and the rest are tested.
+- That list has at most five, and no two alike. One that's put on it comes first. Another leaves it
+  only when it's chosen, or when it's the fifth and a sixth comes.
+- Whatever you replace by opening something is put on that list, and is there after a reload. The
+  oldest is last. Formats that you only looked at count too, so six openings in a row can push your
+  own work off.
 - What's typed in a field is kept through a touch on the board, a turn of the screen or a reload,
   and so is a list of teams that haven't been added yet. Half a score isn't kept, a reload empties
   **Running late**, and Escape drops what's being typed in a card's editor.
 - A tab that has missed another's change saves nothing over it. It says so, and catches up.
 - If the browser can't save, the page says so, and changes last until it's closed.
 
-The claims are in site/src/rules, and verdict.stet has what "Nothing to fix" means. They're about
-calls that return, so that the checks never panic is only tested. They stop at the report, the
-verdict and the trial, and none is about what's drawn or how it's worded. Page tests read back the
-verdict, findings, figures, tables and wires, and try dragging, touch, the keyboard, undo, files and
-two tabs at once.
+**The limits of the proofs.** They cover the changes to a tournament, the report, the verdict and the
+trial, as far as is said above. These are only tested:
+- What's drawn and how it's worded. Page tests read back the verdict, findings, figures, tables and
+  wires.
+- That a click, a drag, a touch or a key makes the change that you meant.
+- Undo, saving, files and two tabs at once.
+- That the checks never crash.
+
+The claims are in site/src/rules, and verdict.stet has what "Nothing to fix" means.
 
 ## What was decided where the brief is silent
 
