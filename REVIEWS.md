@@ -62,3 +62,78 @@ Each of these was seen. README.md allows it or is silent, but it could hurt an o
    of Groups C and D among them, where Group A has 6. The CSV takes the rows that are found.
 10. **A damaged list of replaced tournaments shows as empty,** with no message and no download.
 11. **While Times is open, messages cover "Cancel" in New or open,** at 1280 by 800. Escape still works.
+
+## 2027-01-09, a second review, at 251501b
+
+Two more small bugs were found. The first needs a full storage, and Undo mends the second. The code is
+the same as in the review above, so its two bugs are still open.
+
+### What was tried
+
+All of it was on the built page in Chromium, where the review above hadn't looked. Touch was emulated.
+A real phone, a screen reader and other browsers weren't tried.
+
+- Touch, on phones and tablets from 320 pixels wide: taps, drags, pinches, long presses and scrolled
+  lists. In 12 sessions of 70 random gestures, nothing panicked, no wire broke a rule, and no pinch or
+  cancelled drag changed anything. Undo and Redo retraced all 156 changes, and a reload showed the same.
+- A storage that's full, freed again or blocked, in one tab and in two. Closing or leaving the page with
+  a name half typed kept the name.
+- Killing the browser 1, 8 and 70 seconds after a change. Only the last kept it, as README.md allows.
+- Delete and Backspace in dialogs, menus and lists, Ctrl+Z after its button has gone, and a drag that's
+  broken by a key, the right button or the window's edge.
+- Double clicks, and bad entries in scores, settings and times.
+- Files with a byte-order mark, with Windows line ends or from before carrying, which all opened.
+  Other encodings, and a file that holds its text twice, were refused.
+- Printing the timetable in dark mode and in landscape, and printing the board.
+
+### Bugs
+
+"Main round, timed" means the same as above.
+
+1. **A tab that couldn't save is never told of another tab's change, and Undo then loses its work.**
+   - Input: choose **Main round**, and fill the site's local storage under some other key. Fill in times,
+     and delay all courts from 12:30 by 45 minutes. The page says that it couldn't save, and the last
+     whistle is 18:40. In a second tab, rename the tournament to "Cup", which fits. In the first tab,
+     press Undo twice, and then Redo twice.
+   - Right answer: 18:40 again, as happens with no second tab, or else word of the other tab's change.
+     README.md says that unsaved "changes last until it's closed", and that a tab that has missed
+     another's change "says so, and catches up".
+   - What it did: the second Undo silently put "Cup" in its place, and turned off both Undo and Redo.
+     The timed tournament isn't in **New or open** either.
+   - If she makes room and goes on editing instead, the first tab still saves no edit and doesn't
+     catch up. It says only "Your changes couldn't be saved on this device."
+2. **A double click on "Play the rest" replaces the scores that she typed with random ones.**
+   - Input: Main round, timed. In Group A, enter Skagen 31, Thisted 29. In **Trial**, double-click
+     **Play the rest**.
+   - Right answer: 31–29 stays, and the other games get scores. That's what the button offered.
+   - What it did: the second click landed on "Play it again", and the game became 17–9, with no
+     message. The final table is full either way, so nothing shows that it happened. One Undo brings
+     31–29 back.
+
+### For the owner to decide
+
+Each of these was seen, and none is in the list above.
+
+1. **Changing teams by removing and adding them cuts the wires to the ranking.** On Main round, remove
+   Hobro and add Viborg, and "6th in Placement" leads nowhere. Remove all 14 and paste her own list, and
+   all 14 ranks are empty. Checks lists them, but nothing says why. Renaming the teams avoids it.
+2. **"Nothing to fix" allows an instant rematch after a match.** In **Knockout for every place**, with 3
+   games wanted, drag the loser of Quarter 1 to slot 2 of Semi-final 1, and fill in times. The same two
+   teams are sure to meet twice running, and **No early rematches** has its tick.
+3. **"Nothing to fix" allows a loser above its winner.** On Main round, timed, drag the loser of Final
+   to 1st overall.
+4. **A wire stays in hand when she goes to Trial.** On Main round, timed and played out, click "Loser" on
+   Semi-final 1, open **Trial**, and click the first team in Final, as that panel tells her to. It swaps
+   two wires, so the loser goes to the final. The page says "Swapped", and is still green.
+5. **In a full storage, opening a smaller format saves over her tournament.** The warning that the list
+   couldn't be kept comes afterward. If she leaves then, her tournament is gone.
+6. **The changeover isn't checked.** On Main round, timed, set 30 minutes a game. Games then follow each
+   other on a court with none of the 5 minutes between them, and it's "Nothing to fix".
+7. **Printing the board cuts off the final and the ranking.** That's from a window of 1440 by 900, on A4
+   in landscape. The side panel is printed in their place.
+8. **A timetable that's been searched prints as if it were whole.** With "Final" in the search, the sheet
+   has 4 of the 45 games under the usual heading, and doesn't show the search.
+9. **Delete in a round's menu removes the card that's open,** with no message. Click the title of Final,
+   open the menu **Round 2**, and press Delete.
+10. **On a phone, the verdict runs off the screen.** At 360 pixels wide, with a last whistle on Day 2,
+    about half of it shows until the pane is scrolled sideways.
