@@ -1,5 +1,5 @@
 import test_tabs { BrowserTab, css, open_blank_tab, open_tab, role }
-import ./helpers { findings, ranking, slots, summary }
+import ./helpers { findings, open, ranking, replaced, replaced_at, slots, summary }
 import ./rules/stage { Booking, Score, Stage }
 
 with test_tabs
@@ -142,21 +142,6 @@ test "the tournament with the most games is small enough to be opened once it's 
 
 const with_8 = "Limfjord Cup 8 teams, 12 games"
 const with_14 = "Limfjord Cup 14 teams, 39 games"
-
-fn open(tab: BrowserTab, choice: Str) {
-  tab.click("New or open")
-  tab.click(choice)
-}
-
-// The button for a replaced tournament, counting from 1.
-fn replaced_at(position: Int) -> Text { css(".replaced li:nth-child({position}) button") }
-
-fn replaced(tab: BrowserTab) -> List<Text> {
-  tab.click("New or open")
-  listed = tab.texts(css(".replaced li"))
-  tab.click("Cancel")
-  listed
-}
 
 test "what was replaced is listed after a reload, and opens whole" {
   set_time_limit(120s)

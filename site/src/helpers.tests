@@ -1,5 +1,5 @@
 // Steps and questions that several files of page tests share.
-import test_tabs { BrowserTab, css, role }
+import test_tabs { BrowserTab, css, open_tab, role, wait }
 
 // What's written in the slots of a group or a match.
 pub fn slots(tab: BrowserTab, stage: Str) -> List<Text> {
@@ -41,3 +41,43 @@ pub fn enter_score(tab: BrowserTab, home: Str, away: Str, scored: Int, conceded:
 }
 
 pub fn rows(tab: BrowserTab) -> List<Text> { tab.texts(css(".side-panel tbody tr")) }
+
+// Chooses something in New or open.
+pub fn open(tab: BrowserTab, choice: Str) {
+  tab.click("New or open")
+  tab.click(choice)
+}
+
+// The button for a replaced tournament, counting from 1.
+pub fn replaced_at(position: Int) -> Text { css(".replaced li:nth-child({position}) button") }
+
+pub fn replaced(tab: BrowserTab) -> List<Text> {
+  tab.click("New or open")
+  listed = tab.texts(css(".replaced li"))
+  tab.press("escape")  // A toast may lie over Cancel.
+  listed
+}
+
+pub fn last_whistle(tab: BrowserTab) -> Text { summary(tab)[3] }
+
+pub fn open_timed_main_round() -> BrowserTab {
+  tab = open_tab("/")
+  open(tab, "Main round")
+  show(tab, "Times")
+  tab.click("Fill in times")
+  expect last_whistle(tab) == "17:55"
+  tab
+}
+
+// Fills in Running late and sends it, and returns what the page says.
+pub fn delay(tab: BrowserTab, court: Str, time: Str, minutes: Str, day: Str = "Day 1") -> Text {
+  wait(10s)  // An earlier toast mustn't pass for the answer.
+  expect toast(tab) == ""
+  show(tab, "Times")
+  tab.type("Court", court)
+  tab.type("Day", day)
+  tab.type("From time", time)
+  tab.type("Minutes later", minutes)
+  tab.click("Delay games")
+  toast(tab)
+}

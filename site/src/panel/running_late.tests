@@ -1,32 +1,11 @@
-import test_tabs { BrowserTab, css, open_tab, wait }
-import ../helpers { findings, rows, show, summary, toast }
+import test_tabs { BrowserTab, css, open_tab }
+import ../helpers {
+  delay, findings, last_whistle, open_timed_main_round, rows, show, summary, toast,
+}
 
 with test_tabs
 
 const final = "Winner of Semi-final 1 – Winner of Semi-final 2"
-
-fn open_timed_main_round() -> BrowserTab {
-  tab = open_tab("/")
-  tab.click("New or open")
-  tab.click("Main round")
-  show(tab, "Times")
-  tab.click("Fill in times")
-  expect last_whistle(tab) == "17:55"
-  tab
-}
-
-// Fills in the form and sends it, and returns what the page says.
-fn delay(tab: BrowserTab, court: Str, time: Str, minutes: Str, day: Str = "Day 1") -> Text {
-  wait(10s)  // An earlier toast mustn't pass for the answer.
-  expect toast(tab) == ""
-  show(tab, "Times")
-  tab.type("Court", court)
-  tab.type("Day", day)
-  tab.type("From time", time)
-  tab.type("Minutes later", minutes)
-  tab.click("Delay games")
-  toast(tab)
-}
 
 fn set_final(tab: BrowserTab, day: Str, time: Str) {
   tab.click("Edit Final")
@@ -34,8 +13,6 @@ fn set_final(tab: BrowserTab, day: Str, time: Str) {
   tab.type("Time of {final}", time)
   tab.press("enter")
 }
-
-fn last_whistle(tab: BrowserTab) -> Text { summary(tab)[3] }
 
 // The times that these cards show on the board.
 fn starts(tab: BrowserTab, cards: [Str]) -> List<Text> {
