@@ -1,5 +1,8 @@
 import test_tabs { BrowserTab, css, open_blank_tab, open_tab, role }
-import ./helpers { findings, open, ranking, replaced, replaced_at, slots, summary }
+import ./helpers {
+  delay, findings, last_whistle, open, open_timed_main_round, ranking, replaced, replaced_at, slots,
+  summary, toast,
+}
 import ./rules/stage { Booking, Score, Stage }
 
 with test_tabs
@@ -234,4 +237,20 @@ test "a larger tournament is chosen from the list in a browser that's nearly ful
   open(tab, replaced_at(1))
   tab.reload()
   expect summary(tab)[0] == "14" and replaced(tab) == [with_8]
+}
+
+test "a file that's just what's shown is already open, and Undo is left as it was" {
+  set_time_limit(120s)
+  tab = open_timed_main_round()
+  _ = delay(tab, "All courts", "12:30", "45")
+  tab.click("Download")
+  tab.add_file("copy.json", "application/json", tab.downloads()[0].body)
+  tab.click("Edit Final")
+  tab.click("New or open")
+  tab.type(css("input[type=file]"), "copy.json")
+  expect toast(tab) == "That's already open." and not tab.has_text(css(".toast"), "Undo")
+  expect last_whistle(tab) == "18:40" and replaced(tab) == [with_14]
+  expect tab.value("Name") == "Final"
+  tab.click("Undo")
+  expect last_whistle(tab) == "17:55"
 }
