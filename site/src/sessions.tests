@@ -1,0 +1,104 @@
+// Random sessions of opening, editing and undoing. Each edit gives the tournament a new name, so
+// the list's words for a tournament are enough to tell it from all the others.
+import json
+import random { Rng }
+import test_tabs { BrowserTab, css, open_tab, wait }
+import ./helpers { open, replaced, replaced_at, summary, toast }
+import ./rules/formats { Format }
+import ./rules/tournament { Tournament }
+
+with test_tabs
+
+type Deed = rename(Text) | format(Format) | example | file | listed(Int) | undo | redo | reload
+
+// What she can see of her work.
+data Sight { shown: Text, list: List<Text>, can_undo: Bool, can_redo: Bool }
+
+fn shown(tab: BrowserTab) -> Text {
+  figures = summary(tab)
+  "{tab.value("Tournament's name")} {figures[0]} teams, {figures[1]} games"
+}
+
+fn look(tab: BrowserTab) -> Sight {
+  Sight {
+    shown: shown(tab),
+    list: replaced(tab),
+    can_undo: tab.is_enabled("Undo"),
+    can_redo: tab.is_enabled("Redo"),
+  }
+}
+
+fn start_session() -> BrowserTab {
+  tab = open_tab("/")
+  tab.add_file("cup.json", "application/json", json.encode(Tournament("Filed", :knockout)).bytes)
+  tab
+}
+
+fn draw_deed(edit rng: Rng, sight: Sight, number: Int) -> Deed {
+  var deeds: List<Deed> = [
+    :rename("Cup {number}"),
+    :format(:knockout),
+    :format(:main_round),
+    :format(:two_groups),
+    rng.choice([Deed.example, :file, :reload]) else panic("there are three"),
+  ]
+  if not sight.list.is_empty() {
+    deeds += [:listed(1), :listed(1 + rng.below(sight.list.size))]
+  }
+
+  if sight.can_undo { deeds += [:undo, :undo] }
+  if sight.can_redo { deeds += [:redo, :redo] }
+  deeds[rng.below(deeds.size)]
+}
+
+// Returns what the page says to it.
+fn carry_out(tab: BrowserTab, deed: Deed) -> ignorable Text {
+  if toast(tab) != "" { wait(10s) }
+  match deed {
+    :rename(name) => {
+      tab.type("Tournament's name", name)
+      tab.press("enter")
+    }
+    :format(format) => open(tab, format.title)
+    :example => open(tab, "Open the example")
+    :file => {
+      tab.click("New or open")
+      tab.type(css("input[type=file]"), "cup.json")
+    }
+    :listed(position) => open(tab, replaced_at(position))
+    :undo => tab.click("Undo")
+    :redo => tab.click("Redo")
+    :reload => tab.reload()
+  }
+
+  toast(tab)
+}
+
+fn is_opening(deed: Deed) -> Bool { deed is :format(_) | :example | :file | :listed(_) }
+
+test "an opening either changes nothing and says so, or offers an Undo that does as it says" {
+  set_time_limit(180s)
+  var rng = random.new(each(1, 2))
+  tab = start_session()
+  for number in 0..15 {
+    deed = draw_deed(edit rng, look(tab), number)
+    if not is_opening(deed) {
+      carry_out(tab, deed)
+      continue
+    }
+
+    // The second time, it's most often what's shown.
+    for _ in 0..2 {
+      before = look(tab)
+      said = carry_out(tab, deed)
+      if shown(tab) == before.shown {
+        expect said == "That's already open." and look(tab) == before
+      } else {
+        expect said == "Opened. Undo brings back what you had."
+        carry_out(tab, :undo)
+        expect shown(tab) == before.shown
+        if rng.chance(0.7) { carry_out(tab, :redo) }
+      }
+    }
+  }
+}
