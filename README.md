@@ -205,6 +205,8 @@ The claims are in site/src/rules, and verdict.stet has what "Nothing to fix" mea
   first, and identical ones once. The list outlasts a reload. Choosing one opens it whole, takes it
   off the list, and puts the one that it replaces on. Undoing that choice trades the two back. If
   the browser can't keep the list, the page says so.
+- Opening a file, a format, the example or a listed tournament that's just what's shown says "That's
+  already open." It changes nothing, not even the list or what Undo and Redo would do.
 - A browser that's killed can lose the last minute of changes.
 - Cards may share a name, but each shared name is a finding. It counts in the verdict, and holds
   back no other check's tick. Two teams can't share one.

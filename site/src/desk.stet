@@ -94,7 +94,13 @@ pub fn change(wanted: Edit, is_from_shelf: Bool = false) -> ignorable Bool {
     :edited
   }
 
-  if not save(after, how) { return false }
+  is_already_open = how != :edited and before == after
+  if not save(after, if is_already_open { :edited } else { how }) { return false }
+  if is_already_open {
+    toasts.show("That's already open.")
+    return false
+  }
+
   if before != after {
     @history.record(Step { cup: before, arrival: @arrival })
     @arrival = how

@@ -22,8 +22,8 @@ pub fn save() {
 }
 
 fn start_over(change: Edit, is_from_shelf: Bool = false) {
-  commands.run(:let_go)
   if not desk.change(change, is_from_shelf: is_from_shelf) { return }
+  commands.run(:let_go)
   camera.show_all()
   toasts.show("Opened. Undo brings back what you had.")
 }

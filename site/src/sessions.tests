@@ -90,6 +90,7 @@ test "an opening either changes nothing and says so, or offers an Undo that does
     // The second time, it's most often what's shown.
     for _ in 0..2 {
       before = look(tab)
+      if deed is :listed(position) and position > before.list.size { break }
       said = carry_out(tab, deed)
       if shown(tab) == before.shown {
         expect said == "That's already open." and look(tab) == before
