@@ -1,7 +1,7 @@
 import test_tabs { BrowserTab, css, open_blank_tab, open_tab, role }
 import ./helpers {
-  delay, findings, last_whistle, open, open_timed_main_round, ranking, replaced, replaced_at, slots,
-  summary, toast,
+  delay, findings, last_whistle, open, open_timed_main_round, ranking, replaced, replaced_at, show,
+  slots, summary, toast,
 }
 import ./rules/stage { Booking, Score, Stage }
 
@@ -145,6 +145,7 @@ test "the tournament with the most games is small enough to be opened once it's 
 
 const with_8 = "Limfjord Cup 8 teams, 12 games"
 const with_14 = "Limfjord Cup 14 teams, 39 games"
+const with_45 = "Limfjord Cup 14 teams, 45 games"
 
 test "what was replaced is listed after a reload, and opens whole" {
   set_time_limit(120s)
@@ -253,4 +254,54 @@ test "a file that's just what's shown is already open, and Undo is left as it wa
   expect tab.value("Name") == "Final"
   tab.click("Undo")
   expect last_whistle(tab) == "17:55"
+}
+
+test "looking through the formats leaves her tournament first on the list" {
+  set_time_limit(120s)
+  tab = open_timed_main_round()
+  tab.type("Tournament's name", "Julecup")
+  for title in [
+    "Four groups",
+    "Two groups of seven",
+    "Knockout for every place",
+    "An empty board",
+    "Main round",
+    "Four groups",
+  ] {
+    open(tab, title)
+  }
+
+  tab.reload()
+  expect replaced(tab) == ["Julecup 14 teams, 45 games", with_14]
+  open(tab, replaced_at(1))
+  expect last_whistle(tab) == "17:55"
+}
+
+test "a format with one new name is her work, even once the same format is chosen again" {
+  set_time_limit(120s)
+  tab = open_tab("/")
+  open(tab, "Main round")
+  show(tab, "Teams")
+  tab.type("Name of Nykøbing", "Viborg")
+  open(tab, "Main round")
+  expect toast(tab) == "That's already open."
+  open(tab, "Knockout for every place")
+  open(tab, "Two groups of seven")
+  expect replaced(tab) == [with_45, with_14]
+  open(tab, replaced_at(1))
+  expect slots(tab, "Group D")[2] == "Viborg"
+}
+
+test "undoing and redoing formats lists none of them" {
+  set_time_limit(120s)
+  tab = open_tab("/")
+  open(tab, "Knockout for every place")
+  open(tab, "Main round")
+  expect replaced(tab) == [with_14]
+  for (button, figures) in [
+    ("Undo", "8 12"), ("Undo", "14 39"), ("Redo", "8 12"), ("Redo", "14 45"),
+  ] {
+    tab.click(button)
+    expect summary(tab)[..2].join(" ") == figures and replaced(tab) == [with_14]
+  }
 }
