@@ -103,3 +103,43 @@ test "an opening either changes nothing and says so, or offers an Undo that does
     }
   }
 }
+
+test "only her work goes on the list or pushes any off, and the dialog says which it is" {
+  set_time_limit(180s)
+  var rng = random.new(each(3, 4, 5))
+  tab = start_session()
+
+  // Whether each tournament that Undo and Redo can reach is her work, and which of them is shown.
+  var is_work: List<Bool> = [true], at = 0
+  var before = look(tab)
+  for number in 0..30 {
+    was_work = copy is_work[at]
+    deed = draw_deed(edit rng, before, number)
+    carry_out(tab, deed)
+    after = look(tab)
+    match deed {
+      :undo => at -= 1
+      :redo => at += 1
+      :reload => (is_work, at) = ([true], 0)
+      else => if after.shown != before.shown {
+        is_work = is_work[..at + 1] + [deed is not :format(_)]
+        at += 1
+        if was_work and is_opening(deed) { expect after.list.first() == before.shown }
+      }
+    }
+
+    for cup in after.list {
+      expect before.list.has(cup) or (was_work and cup == before.shown)
+    }
+
+    for place, cup in before.list {
+      is_back_as_work = is_work[at] and cup == after.shown
+      expect after.list.has(cup) or is_back_as_work or (was_work and place == 4)
+    }
+
+    tab.click("New or open")
+    expect tab.has_text(css("dialog"), "which is then listed here") == is_work[at]
+    tab.press("escape")
+    before = after
+  }
+}
