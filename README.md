@@ -178,9 +178,11 @@ No two teams have one name, and no name is blank. Space around a name doesn't co
 which keeps only five. Only the first of these points is proved, and the rest are tested.
 - That list has at most five, and no two alike. One that's put on it comes first. Another leaves it
   only when it's chosen, or when it's the fifth and a sixth comes.
-- Whatever you replace by opening something is put on that list, and is there after a reload. The
-  oldest is last. Formats that you only looked at count too, so six openings in a row can push your
-  own work off.
+- Any work that you replace by opening something is put on that list, and is there after a reload.
+  The oldest is last. A file and the example count as your work.
+- A format that you've opened and not changed isn't put on the list, and pushes nothing off it. Any
+  edit makes it your work, even of a name, unless you undo that edit. Only the tab that opened it can
+  tell, so after a reload, or in another tab, an untouched format counts as your work too.
 - What's typed in a field is kept through a touch on the board, a turn of the screen or a reload,
   and so is a list of teams that haven't been added yet. Half a score isn't kept, a reload empties
   **Running late**, and Escape drops what's being typed in a card's editor.
@@ -203,8 +205,8 @@ The claims are in site/src/rules, and verdict.stet has what "Nothing to fix" mea
   and isn't green. Missing times are no finding while there are none at all.
 - **New or open** lists the last five tournaments that were replaced by opening something, newest
   first, and identical ones once. The list outlasts a reload. Choosing one opens it whole, takes it
-  off the list, and puts the one that it replaces on. Undoing that choice trades the two back. If
-  the browser can't keep the list, the page says so.
+  off the list, and puts the one that it replaces on, unless that's an untouched format. Undoing that
+  choice trades the two back. If the browser can't keep the list, the page says so.
 - Opening a file, a format, the example or a listed tournament that's just what's shown says "That's
   already open." It changes nothing, not even the list or what Undo and Redo would do.
 - A browser that's killed can lose the last minute of changes.

@@ -14,9 +14,15 @@ import ./rules/tournament { Limit, Tournament, from_text }
 import ./rules/trial { run }
 import ./words
 
-// How a tournament came to be on the desk, which decides what happens to the one before it.
-type Arrival = edited | opened | unshelved
+// How a tournament came to be on the desk, which decides what happens to it and to the one before
+// it. Where the page can't tell, it counts as edited.
+type Arrival = edited | opened | from_format | unshelved
 type Step { cup: Tournament, arrival: Arrival }
+
+// A format that hasn't been changed is nobody's work, and has no place on the shelf.
+fn Step.work(self) -> Tournament? {
+  if @arrival == :from_format { none } else { @cup }
+}
 
 var history = undo.History<Step>.new(max_steps: 200)
 var arrival = Arrival.edited
@@ -25,7 +31,7 @@ live saved = storage.slot(
   "tournament",
   example.limfjord_cup(),
   from_text: from_text,
-  on.outside_change: @history.clear(),
+  on.outside_change: forget_steps(),
 )
 
 live shelved = storage.slot("replaced tournaments", Shelf(), shows_notice: false)
@@ -41,6 +47,7 @@ pub live late_rematches = findings.rematches_where(@plan, is_early: false)
 pub live trial = run(@plan)
 pub live is_save_unreadable = @saved.is_unreadable
 pub live is_shelf_unsaved = @shelved.has_failed
+pub live is_untouched_format = @arrival == :from_format
 pub live can_undo = @history.can_undo()
 pub live can_redo = @history.can_redo()
 
@@ -72,8 +79,8 @@ pub fn slot_name(id: StageId, seat: Int) -> Text {
 // A stage's scores only count, and only show, once all of its teams are known.
 pub fn has_all_teams(id: StageId) -> Bool { @plan.seats(id).all(seat => team_at(seat) is not none) }
 
-// Makes the change as one step that can be undone, or says why not and returns false. A
-// tournament that's replaced goes on the shelf.
+// Makes the change as one step that can be undone, or says why not and returns false. Work
+// that's replaced goes on the shelf.
 pub fn change(wanted: Edit, is_from_shelf: Bool = false) -> ignorable Bool {
   before = copy @current
   after = edits.apply(before, wanted) catch problem {
@@ -86,16 +93,17 @@ pub fn change(wanted: Edit, is_from_shelf: Bool = false) -> ignorable Bool {
     return false
   }
 
-  how: Arrival = if is_from_shelf {
-    :unshelved
-  } else if wanted is :use_format(_) | :replace(_) {
-    :opened
-  } else {
-    :edited
+  how: Arrival = match wanted {
+    :use_format(_) => :from_format
+    :replace(_) => if is_from_shelf { :unshelved } else { :opened }
+    else => :edited
   }
 
   is_already_open = how != :edited and before == after
-  if not save(after, if is_already_open { :edited } else { how }) { return false }
+  if not save(Step { cup: after, arrival: how }, if is_already_open { :edited } else { how }) {
+    return false
+  }
+
   if is_already_open {
     toasts.show("That's already open.")
     return false
@@ -113,24 +121,30 @@ pub fn change(wanted: Edit, is_from_shelf: Bool = false) -> ignorable Bool {
 pub fn undo_change() {
   var step = Step { cup: @current, arrival: @arrival }
   if not @history.undo(edit step) { return }
-  save(step.cup, if @arrival == :unshelved { :unshelved } else { :edited })
-  @arrival = step.arrival
+  if save(step, if @arrival == :unshelved { :unshelved } else { :edited }) {
+    @arrival = step.arrival
+  }
 }
 
 pub fn redo_change() {
   var step = Step { cup: @current, arrival: @arrival }
   if not @history.redo(edit step) { return }
-  save(step.cup, step.arrival)
-  @arrival = step.arrival
+  if save(step, step.arrival) { @arrival = step.arrival }
+}
+
+// The steps that led here say nothing of what another tab has saved.
+fn forget_steps() {
+  @history.clear()
+  @arrival = :edited
 }
 
 // A tab that was frozen may have missed what another saved. Then it only catches up, since the
 // change was made to a tournament that's no longer there.
-fn save(after: Tournament, how: Arrival) -> ignorable Bool {
-  shown = copy @current
+fn save(next: Step, how: Arrival) -> Bool {
+  shown = Step { cup: @current, arrival: @arrival }
   is_up_to_date = @saved.change(newest => {
-    is_same = newest == shown
-    if is_same { newest = copy after }
+    is_same = newest == shown.cup
+    if is_same { newest = copy next.cup }
     is_same
   })
 
@@ -143,12 +157,12 @@ fn save(after: Tournament, how: Arrival) -> ignorable Bool {
     :edited => if @shelved.has_failed and not @saved.has_failed {
       @shelved.change(_ => {})
     }
-    :opened => @shelved.change(it => it.put(shown))
+    :opened | :from_format => @shelved.change(it => it.put(shown.work()))
     :unshelved => {
-      @shelved.change(it => it.put(shown, taken: copy after))
+      @shelved.change(it => it.put(shown.work(), taken: next.work()))
 
       // A browser that's nearly full may only have room for it now that it's off the shelf.
-      if @saved.has_failed { @saved.set(after) }
+      if @saved.has_failed { @saved.set(next.cup) }
     }
   }
 

@@ -82,8 +82,13 @@ pub view OpenDialog(on.close) {
       </ul>
     }
     <p class="muted">
-      "What you open takes the place of {desk.current.name}, which is then listed here"
-      if not desk.is_shelf_unsaved { ", even after a reload" }
+      "What you open takes the place of {desk.current.name}, "
+      if desk.is_untouched_format {
+        "which won't be listed, since it's a format that you haven't changed"
+      } else {
+        "which is then listed here"
+        if not desk.is_shelf_unsaved { ", even after a reload" }
+      }
       ". The list has only the last five, so download any that you want to keep for good."
     </p>
     <ShelfWarning/>

@@ -153,6 +153,7 @@ test "what was replaced is listed after a reload, and opens whole" {
   expect replaced(tab) == []
   tab.type("Tournament's name", "Julecup")
   open(tab, "Knockout for every place")
+  tab.click("Add a last round")
   open(tab, "Two groups of seven")
   tab.reload()
   expect replaced(tab) == ["Julecup 8 teams, 12 games", "Julecup 14 teams, 39 games"]
@@ -188,6 +189,7 @@ test "one that's chosen from the list goes back on it at Undo, and comes off aga
   set_time_limit(120s)
   tab = open_tab("/")
   open(tab, "Knockout for every place")
+  tab.click("Add a last round")
   open(tab, replaced_at(1))
   tab.click("Add a last round")
   tab.click("Undo")
@@ -198,8 +200,7 @@ test "one that's chosen from the list goes back on it at Undo, and comes off aga
   expect summary(tab)[0] == "14" and replaced(tab) == [with_8]
 
   // Undoing a format lists nothing, and redoing it replaces what's there once more.
-  tab.click("Undo")
-  tab.click("Undo")
+  for _ in 0..3 { tab.click("Undo") }
   expect summary(tab)[0] == "14" and replaced(tab) == [with_14]
   tab.click("Redo")
   tab.reload()
@@ -231,6 +232,7 @@ test "a larger tournament is chosen from the list in a browser that's nearly ful
   set_time_limit(120s)
   tab = open_tab("/")
   open(tab, "Knockout for every place")
+  tab.click("Add a last round")
 
   // Chromium has room for 5 Mi characters. The example is over 3,000 longer than the knockout.
   used = ["tournament", "replaced tournaments"].sum(key => tab.stored(:local, key)?.size else 0)
@@ -304,4 +306,31 @@ test "undoing and redoing formats lists none of them" {
     tab.click(button)
     expect summary(tab)[..2].join(" ") == figures and replaced(tab) == [with_14]
   }
+}
+
+test "a format is untouched again once its edit is undone, but not once another tab has edited it" {
+  set_time_limit(120s)
+  tab = open_tab("/")
+  open(tab, "Knockout for every place")
+  tab.click("Add a last round")
+  tab.click("Undo")
+  open(tab, "Main round")
+  expect replaced(tab) == [with_14]
+  open_tab("/").click("Add a last round")
+  open(tab, "Four groups")
+  expect replaced(tab) == [with_45, with_14]
+}
+
+test "her work stays on the list when Undo brings back a format that's just like it" {
+  set_time_limit(120s)
+  tab = open_tab("/")
+  open(tab, "Main round")
+  tab.type("Tournament's name", "Julecup")
+  open(tab, "Four groups")
+  open(tab, "Main round")
+  open(tab, replaced_at(2))
+  expect replaced(tab) == ["Julecup 14 teams, 45 games"]
+  tab.click("Undo")
+  open(tab, "Four groups")
+  expect replaced(tab) == [with_14, "Julecup 14 teams, 45 games"]
 }

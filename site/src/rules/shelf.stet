@@ -16,18 +16,19 @@ pub Shelf is Json
 
 pub fn Shelf.new() -> Shelf { Shelf {} }
 
-// Puts a tournament on, in exchange for any that's `taken`. The oldest goes if there's no room.
-pub fn Shelf.put(edit self, replaced: Tournament, taken: Tournament? = none) {
-  claim @cups.first() == replaced
-  claim every cup in @cups { cup == replaced or ((old @cups).has(cup) and taken != cup) }
+// Puts any tournament on, in exchange for any that's `taken`. The oldest goes if there's no room.
+pub fn Shelf.put(edit self, replaced: Tournament?, taken: Tournament? = none) {
+  claim replaced is none or @cups.first() == replaced
+  claim every cup in @cups { replaced == cup or ((old @cups).has(cup) and taken != cup) }
 
   // No other work is lost, except the fifth when a sixth comes.
   claim every at in 0..old @cups.size {
     cup = (old @cups)[at]
-    @cups.has(cup) or taken == cup or (at == 4 and @cups.size == 5)
+    @cups.has(cup) or taken == cup or (replaced is not none and at == 4 and @cups.size == 5)
   }
 
-  var cups: List<Tournament> = [replaced]
+  var cups = List<Tournament>()
+  if replaced is some(cup) { cups.push(cup) }
   for cup in @cups {
     if cups.size < max_kept and not cups.has(cup) and taken != cup { cups.push(cup) }
   }

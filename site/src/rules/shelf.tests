@@ -21,6 +21,14 @@ test "an exchange pushes nothing off a full shelf" {
   expect names_on(shelf) == "A F E D B"
 }
 
+test "one can be taken off with none put on" {
+  var shelf = shelf_after("A B C D E")
+  shelf.put(none)
+  expect names_on(shelf) == "E D C B A"
+  shelf.put(none, taken: named("C"))
+  expect names_on(shelf) == "E D B A"
+}
+
 test "tournaments that differ by just a wire or a setting are all kept, and read back whole" {
   var shelf = shelf_after("A"), cup = named("A")
   cup.plan.cut(:team(1))
