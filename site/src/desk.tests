@@ -1,5 +1,8 @@
 import test_tabs { BrowserTab, css, open_tab }
-import ./helpers { slots, toast }
+import ./helpers {
+  delay, fill_storage, last_whistle, make_room, open, rename, replaced, replaced_at, show, slots,
+  toast,
+}
 
 with test_tabs
 
@@ -71,4 +74,49 @@ test "while the browser can't save, changes still add up and can be undone" {
   tab.set_storage_full(false)
   tab.click("Redo")
   expect stored(tab).contains("Match 3")
+}
+
+const unsaved_notice = "Your changes couldn't be saved on this device."
+const example_row = "Limfjord Cup 14 teams, 39 games"
+const timed_row = "Limfjord Cup 14 teams, 45 games"
+
+// A tab whose times couldn't be saved, after another tab has saved the name "Cup".
+fn tab_with_unsaved_times() -> BrowserTab {
+  tab = open_tab("/")
+  open(tab, "Main round")
+  fill_storage(tab, 500)
+  show(tab, "Times")
+  tab.click("Fill in times")
+  _ = delay(tab, "All courts", "12:30", "45")
+  expect last_whistle(tab) == "18:40" and tab.has_text(css("body"), unsaved_notice)
+  rename(open_tab("/"), "Cup")
+  expect stored(tab).contains(`"name":"Cup"`)
+  tab
+}
+
+test "Undo in a tab that couldn't save catches up with another tab, and lists the unsaved work" {
+  set_time_limit(120s)
+  tab = tab_with_unsaved_times()
+  tab.click("Undo")
+  expect toast(tab).starts_with("This was changed in another tab.")
+  expect tab.value("Tournament's name") == "Cup" and not tab.is_visible("Last whistle")
+  expect replaced(tab) == [timed_row, example_row]
+  expect tab.has_text(css(".work"), "This browser couldn't keep the list")
+  make_room(tab)
+  open(tab, replaced_at(1))
+  tab.reload()
+  expect last_whistle(tab) == "18:40"
+  expect replaced(tab) == ["Cup 14 teams, 45 games", example_row]
+}
+
+test "a tab that couldn't save catches up with another tab, and saves again once there's room" {
+  set_time_limit(120s)
+  tab = tab_with_unsaved_times()
+  make_room(tab)
+  rename(tab, "Too late")
+  expect toast(tab).starts_with("This was changed in another tab.")
+  expect tab.value("Tournament's name") == "Cup" and not tab.has_text(css("body"), unsaved_notice)
+  rename(tab, "Julecup")
+  tab.reload()
+  expect tab.value("Tournament's name") == "Julecup" and replaced(tab) == [timed_row, example_row]
 }

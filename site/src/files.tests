@@ -1,6 +1,6 @@
 import test_tabs { BrowserTab, css, open_blank_tab, open_tab, role }
 import ./helpers {
-  delay, findings, last_whistle, open, open_timed_main_round, ranking, replaced, replaced_at, show,
+  delay, fill_storage, findings, last_whistle, open, open_timed_main_round, ranking, replaced, replaced_at, show,
   slots, summary, toast,
 }
 import ./rules/stage { Booking, Score, Stage }
@@ -234,9 +234,8 @@ test "a larger tournament is chosen from the list in a browser that's nearly ful
   open(tab, "Knockout for every place")
   tab.click("Add a last round")
 
-  // Chromium has room for 5 Mi characters. The example is over 3,000 longer than the knockout.
-  used = ["tournament", "replaced tournaments"].sum(key => tab.stored(:local, key)?.size else 0)
-  tab.store(:local, "ballast", "x".repeat(5 * 1024 * 1024 - used - 1500))
+  // The example is over 3,000 characters longer than the knockout.
+  fill_storage(tab, 1500)
   open(tab, replaced_at(1))
   tab.reload()
   expect summary(tab)[0] == "14" and replaced(tab) == [with_8]

@@ -81,3 +81,16 @@ pub fn delay(tab: BrowserTab, court: Str, time: Str, minutes: Str, day: Str = "D
   tab.click("Delay games")
   toast(tab)
 }
+
+// Leaves room for about this many more characters. Chromium has room for 5 Mi.
+pub fn fill_storage(tab: BrowserTab, room: Int) {
+  used = ["tournament", "replaced tournaments"].sum(key => tab.stored(:local, key)?.size else 0)
+  tab.store(:local, "ballast", "x".repeat(5 * 1024 * 1024 - used - room))
+}
+
+pub fn make_room(tab: BrowserTab) { tab.store(:local, "ballast", none) }
+
+pub fn rename(tab: BrowserTab, name: Str) {
+  tab.type("Tournament's name", name)
+  tab.press("enter")
+}

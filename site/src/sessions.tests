@@ -3,7 +3,7 @@
 import json
 import random { Rng }
 import test_tabs { BrowserTab, css, open_tab, wait }
-import ./helpers { open, replaced, replaced_at, summary, toast }
+import ./helpers { open, rename, replaced, replaced_at, summary, toast }
 import ./rules/formats { Format }
 import ./rules/tournament { Tournament }
 
@@ -55,10 +55,7 @@ fn draw_deed(edit rng: Rng, sight: Sight, number: Int) -> Deed {
 fn carry_out(tab: BrowserTab, deed: Deed) -> ignorable Text {
   if toast(tab) != "" { wait(10s) }
   match deed {
-    :rename(name) => {
-      tab.type("Tournament's name", name)
-      tab.press("enter")
-    }
+    :rename(name) => rename(tab, name)
     :format(format) => open(tab, format.title)
     :example => open(tab, "Open the example")
     :file => {
