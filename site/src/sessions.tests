@@ -140,3 +140,55 @@ test "only her work goes on the list or pushes any off, and the dialog says whic
     before = after
   }
 }
+
+// Two tabs of one browser. `known` has the saved text that each last caught up with, and `work` has
+// what she has made, and hasn't edited or undone since.
+type Pair { tabs: List<BrowserTab>, known: List<Text?>, work: List<Text> = [] }
+
+fn Pair.saved(self) -> Text? { @tabs[0].stored(:local, "tournament") }
+
+fn Pair.act(edit self, actor: Int, deed: Deed) {
+  (tab, other) = (copy @tabs[actor], copy @tabs[1 - actor])
+  (before, other_before, saved_before) = (shown(tab), shown(other), @saved())
+  is_behind = @known[actor] != saved_before
+  expect carry_out(tab, deed).starts_with("This was changed in another tab.") == is_behind
+  if is_behind {
+    expect @saved() == saved_before
+  } else if not is_opening(deed) {
+    @work.retain(cup => cup != before)
+    if deed is :rename(_) { @work.push(shown(tab)) }
+  }
+
+  @known[actor] = @saved()
+  if shown(other) != other_before { @known[1 - actor] = @saved() }
+  @expect_no_loss()
+}
+
+fn Pair.expect_no_loss(edit self) {
+  lists = @tabs.map(tab => replaced(tab))
+  found = @tabs.map(tab => shown(tab)) + lists[0] + lists[1]
+
+  // A full list may have pushed some off.
+  if lists.any(list => list.size == 5) { @work.retain(cup => found.has(cup)) }
+  expect @work.filter(cup => not found.has(cup)) == []
+}
+
+test "two tabs that can't always save lose no work, and save all of it once there's room" {
+  set_time_limit(180s)
+  var rng = random.new(each(1, 2, 3, 4))
+  var pair = Pair { tabs: [start_session(), start_session()], known: [none, none] }
+  for number in 0..16 {
+    actor = rng.below(2)
+    tab = copy pair.tabs[actor]
+    tab.set_storage_full(rng.chance(0.5))
+    deed = draw_deed(edit rng, look(tab), number)
+
+    // A reload drops what isn't saved, as the page has warned.
+    pair.act(actor, if deed == :reload or rng.chance(0.3) { :rename("Cup {number}") } else { deed })
+  }
+
+  for tab in pair.tabs { tab.set_storage_full(false) }
+  for number, actor in [0, 0, 1, 1, 0] { pair.act(actor, :rename("Last {number}")) }
+  for tab in pair.tabs { tab.reload() }
+  pair.expect_no_loss()
+}
