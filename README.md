@@ -186,8 +186,13 @@ which keeps only five. Only the first of these points is proved, and the rest ar
 - What's typed in a field is kept through a touch on the board, a turn of the screen or a reload,
   and so is a list of teams that haven't been added yet. Half a score isn't kept, a reload empties
   **Running late**, and Escape drops what's being typed in a card's editor.
-- A tab that has missed another's change saves nothing over it. It says so, and catches up.
-- If the browser can't save, the page says so, and changes last until it's closed.
+- A tab that has missed another's change saves nothing over it. By your next edit, Undo, Redo or
+  opening, it says so and catches up, and doesn't make that change. If it had work that it couldn't
+  save, that goes first on the list.
+- If the browser can't save the tournament or the list, the page says so, and changes last until it's
+  closed or reloaded. Once there's room, the next change saves both, and adds to what other tabs have
+  listed. In a full storage, opening something smaller can save over your tournament although the
+  list can't be kept, so heed that warning before you leave.
 
 **The limits of the proofs.** They cover the changes to a tournament, the report, the verdict and the
 trial, as far as is said above. These are only tested:

@@ -24,17 +24,28 @@ fn Step.work(self) -> Tournament? {
   if @arrival == :from_format { none } else { @cup }
 }
 
+// What goes on the shelf, and what comes off it.
+type Trade { put: Tournament?, taken: Tournament? = none }
+
+const tournament_key = "tournament"
+const shelf_key = "replaced tournaments"
+
 var history = undo.History<Step>.new(max_steps: 200)
 var arrival = Arrival.edited
 
+// A slot whose save has failed keeps its own value, and no longer follows other tabs. So these are
+// the saved text that the tournament couldn't replace, and the trades that the saved shelf lacks.
+var text_at_failure: Text? = none
+var unsaved_trades: List<Trade> = []
+
 live saved = storage.slot(
-  "tournament",
+  tournament_key,
   example.limfjord_cup(),
   from_text: from_text,
   on.outside_change: forget_steps(),
 )
 
-live shelved = storage.slot("replaced tournaments", Shelf(), shows_notice: false)
+live shelved = storage.slot(shelf_key, Shelf(), shows_notice: false)
 
 pub live replaced = @shelved.value.cups
 pub live current = @saved.value
@@ -56,7 +67,7 @@ tested claim from_text(json.encode(@current)) == @current
 
 // The last saved text that couldn't be read. The slot sets it aside when it saves over it.
 pub fn unread_text() -> Text? {
-  Storage.get(:local, if @is_save_unreadable { "tournament" } else { "tournament.unread" })
+  Storage.get(:local, if @is_save_unreadable { tournament_key } else { "{tournament_key}.unread" })
 }
 
 // The team that the trial results have brought to a seat or a rank.
@@ -82,6 +93,7 @@ pub fn has_all_teams(id: StageId) -> Bool { @plan.seats(id).all(seat => team_at(
 // Makes the change as one step that can be undone, or says why not and returns false. Work
 // that's replaced goes on the shelf.
 pub fn change(wanted: Edit, is_from_shelf: Bool = false) -> ignorable Bool {
+  if catch_up() { return false }
   before = copy @current
   after = edits.apply(before, wanted) catch problem {
     message: Text = match problem {
@@ -99,16 +111,12 @@ pub fn change(wanted: Edit, is_from_shelf: Bool = false) -> ignorable Bool {
     else => :edited
   }
 
-  is_already_open = how != :edited and before == after
-  if not save(Step { cup: after, arrival: how }, if is_already_open { :edited } else { how }) {
-    return false
-  }
-
-  if is_already_open {
+  if how != :edited and before == after {
     toasts.show("That's already open.")
     return false
   }
 
+  save(Step { cup: after, arrival: how }, how)
   if before != after {
     @history.record(Step { cup: before, arrival: @arrival })
     @arrival = how
@@ -119,52 +127,82 @@ pub fn change(wanted: Edit, is_from_shelf: Bool = false) -> ignorable Bool {
 
 // One that came off the shelf goes back on, or a reload would lose it along with Redo.
 pub fn undo_change() {
-  var step = Step { cup: @current, arrival: @arrival }
-  if not @history.undo(edit step) { return }
-  if save(step, if @arrival == :unshelved { :unshelved } else { :edited }) {
-    @arrival = step.arrival
-  }
+  var step = shown()
+  if catch_up() or not @history.undo(edit step) { return }
+  save(step, if @arrival == :unshelved { :unshelved } else { :edited })
+  @arrival = step.arrival
 }
 
 pub fn redo_change() {
-  var step = Step { cup: @current, arrival: @arrival }
-  if not @history.redo(edit step) { return }
-  if save(step, step.arrival) { @arrival = step.arrival }
+  var step = shown()
+  if catch_up() or not @history.redo(edit step) { return }
+  save(step, step.arrival)
+  @arrival = step.arrival
 }
 
-// The steps that led here say nothing of what another tab has saved.
+fn shown() -> Step { Step { cup: @current, arrival: @arrival } }
+
+// A tab that was frozen, or that couldn't save, may have missed what another saved. Then this shows
+// that, says so and returns true, since a change would be to a tournament that's no longer there.
+fn catch_up() -> Bool {
+  mine = shown()
+  var advice = "Have a look, and try again."
+  if @saved.has_failed {
+    text = Storage.get(:local, tournament_key)
+    if text == @text_at_failure { return false }
+
+    // If it's gone or can't be read, there's nothing to show, and the next save sets it aside.
+    store(from_text(text else "") else return false)
+    forget_steps()
+    shelve(Trade { put: mine.work() })
+    if mine.work() is not none { advice = "What you couldn't save is listed in New or open." }
+  } else {
+    @saved.read_again()
+    if @current == mine.cup { return false }
+  }
+
+  toasts.show("This was changed in another tab. {advice}", kind: :warning)
+  true
+}
+
+// The steps that led here say nothing of what another tab has saved. What was taken off the shelf
+// has left the desk too, and that tab may have put it back.
 fn forget_steps() {
   @history.clear()
   @arrival = :edited
+  for edit trade in @unsaved_trades { trade.taken = none }
 }
 
-// A tab that was frozen may have missed what another saved. Then it only catches up, since the
-// change was made to a tournament that's no longer there.
-fn save(next: Step, how: Arrival) -> Bool {
-  shown = Step { cup: @current, arrival: @arrival }
-  is_up_to_date = @saved.change(newest => {
-    is_same = newest == shown.cup
-    if is_same { newest = copy next.cup }
-    is_same
-  })
-
-  if not is_up_to_date {
-    toasts.show("This was changed in another tab. Have a look, and try again.", kind: :warning)
-    return false
-  }
-
+fn save(next: Step, how: Arrival) {
+  replaced_work = shown().work()
+  store(next.cup)
   match how {
-    :edited => if @shelved.has_failed and not @saved.has_failed {
-      @shelved.change(_ => {})
-    }
-    :opened | :from_format => @shelved.change(it => it.put(shown.work()))
+    :edited => if not @saved.has_failed { save_trades() }
+    :opened | :from_format => shelve(Trade { put: replaced_work })
     :unshelved => {
-      @shelved.change(it => it.put(shown.work(), taken: next.work()))
+      shelve(Trade { put: replaced_work, taken: next.work() })
 
       // A browser that's nearly full may only have room for it now that it's off the shelf.
-      if @saved.has_failed { @saved.set(next.cup) }
+      if @saved.has_failed { store(next.cup) }
     }
   }
+}
 
-  true
+fn store(cup: Tournament) {
+  @saved.set(cup)
+  if @saved.has_failed { @text_at_failure = Storage.get(:local, tournament_key) }
+}
+
+fn shelve(trade: Trade) {
+  if trade != (Trade { put: none }) { @unsaved_trades.push(trade) }
+  save_trades()
+}
+
+// They're made on the shelf as it's saved now, so that what other tabs have put there stays.
+fn save_trades() {
+  if @unsaved_trades.is_empty() { return }
+  var newest = json.try_decode<Shelf>(Storage.get(:local, shelf_key) else "") else Shelf()
+  for trade in @unsaved_trades { newest.put(trade.put, taken: trade.taken) }
+  @shelved.set(newest)
+  if not @shelved.has_failed { @unsaved_trades = [] }
 }

@@ -120,3 +120,59 @@ test "a tab that couldn't save catches up with another tab, and saves again once
   tab.reload()
   expect tab.value("Tournament's name") == "Julecup" and replaced(tab) == [timed_row, example_row]
 }
+
+test "whatever a tab that couldn't save does next, its work is listed and the other tab's is kept" {
+  set_time_limit(120s)
+  tab = open_tab("/")
+  tab.click("Add a match to round 4")
+  tab.set_storage_full(true)
+  rename(tab, "Unsaved")
+  tab.click("Add a match to round 4")
+  tab.click("Undo")
+  tab.set_storage_full(false)
+  rename(open_tab("/"), "Cup")
+  theirs = stored(tab)
+  carry_out(tab, each(Deed.all))
+  expect toast(tab)
+    == "This was changed in another tab. What you couldn't save is listed in New or open."
+  expect stored(tab) == theirs and tab.value("Tournament's name") == "Cup"
+  expect tab.is_disabled("Undo") and tab.is_disabled("Redo")
+  tab.reload()
+  expect replaced(tab) == ["Unsaved 14 teams, 40 games"]
+}
+
+test "a list that couldn't be kept is added to the other tab's, and takes nothing off it" {
+  set_time_limit(120s)
+  (tab, other) = (open_tab("/"), open_tab("/"))
+  open(tab, "Main round")
+  rename(tab, "Julecup")
+  tab.set_storage_full(true)
+  open(tab, replaced_at(1))
+  rename(tab, "Unsaved")
+  tab.set_storage_full(false)
+
+  // The other tab takes the example off the list too, but then puts it back.
+  open(other, replaced_at(1))
+  open(other, "Two groups of seven")
+  rename(other, "Cup")
+  open(other, "Main round")
+  tab.click("Undo")
+  tab.reload()
+  expect replaced(tab) == [
+    "Unsaved 14 teams, 39 games",
+    "Julecup 14 teams, 45 games",
+    "Cup 14 teams, 51 games",
+    example_row,
+  ]
+}
+
+test "a tab that couldn't save just saves, if the room was made by clearing the storage" {
+  tab = open_tab("/")
+  rename(tab, "Cup")
+  tab.set_storage_full(true)
+  rename(tab, "Julecup")
+  tab.store(:local, "tournament", none)
+  tab.set_storage_full(false)
+  tab.click("Add a match to round 4")
+  expect stored(tab).contains("Julecup") and toast(tab) == ""
+}

@@ -1,7 +1,7 @@
 import test_tabs { BrowserTab, css, open_blank_tab, open_tab, role }
 import ./helpers {
-  delay, fill_storage, findings, last_whistle, open, open_timed_main_round, ranking, replaced, replaced_at, show,
-  slots, summary, toast,
+  delay, fill_storage, findings, last_whistle, open, open_timed_main_round, ranking, replaced,
+  replaced_at, show, slots, summary, toast,
 }
 import ./rules/stage { Booking, Score, Stage }
 

@@ -187,7 +187,7 @@ test "two tabs that can't always save lose no work, and save all of it once ther
     pair.act(actor, if deed == :reload or rng.chance(0.3) { :rename("Cup {number}") } else { deed })
   }
 
-  for tab in pair.tabs { tab.set_storage_full(false) }
+  pair.tabs[0].set_storage_full(false)
   for number, actor in [0, 0, 1, 1, 0] { pair.act(actor, :rename("Last {number}")) }
   for tab in pair.tabs { tab.reload() }
   pair.expect_no_loss()
