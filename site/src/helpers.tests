@@ -94,3 +94,10 @@ pub fn rename(tab: BrowserTab, name: Str) {
   tab.type("Tournament's name", name)
   tab.press("enter")
 }
+
+// Holds a key down through three repeats.
+pub fn hold(tab: BrowserTab, key: Str) {
+  tab.key_down(key)
+  for _ in 0..3 { tab.key_repeat(key) }
+  tab.key_up(key)
+}

@@ -1,5 +1,5 @@
 import test_tabs { css, open_tab }
-import ../helpers { ranking, slots, toast }
+import ../helpers { findings, hold, open_timed_main_round, ranking, show, slots, summary, toast }
 
 with test_tabs
 
@@ -119,4 +119,18 @@ test "a wire that's dropped on the side panel doesn't land on what's hidden unde
   tab.point_at("4th overall", 100.0, 10.0)
   tab.pointer_up()
   expect tab.is_disabled("Undo")
+}
+
+test "a held Delete cuts just the wire in hand, and a second press removes the card" {
+  set_time_limit(120s)
+  tab = open_timed_main_round()
+  show(tab, "Checks")
+  tab.click("Edit Final")
+  tab.click("Winner of Bronze match")
+  hold(tab, "delete")
+  expect summary(tab)[1] == "45" and tab.value("Name") == "Final"
+  tab.press("delete")
+  expect summary(tab)[1] == "44" and not tab.is_visible("Edit Final")
+  tab.click("Undo")
+  expect findings(tab) == ["Winner of Bronze match leads nowhere.", "Nothing leads to 3rd overall."]
 }
