@@ -23,6 +23,8 @@ board, and the tournaments that you've replaced.
 - **Wire** by dragging from a place to a slot, by clicking one and then the other, or from the lists
   in a card's editor. Dropping on a taken slot swaps the two wires, if neither would run backward.
   In those lists, and in that of a group's size, only Enter or a click chooses.
+- **Delete** cuts the wire in hand, or else removes the open card. One press does one of those,
+  however long it's held.
 - **Tab** goes through the board's controls, and pans each into view at the same zoom.
 - **Checks** lists what's wrong. Click a finding to see it on the board.
 - **Teams** gives each team's games, and lights up its paths.

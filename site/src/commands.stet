@@ -17,6 +17,11 @@ pub live all: List<Command<Action>> = [
   Command { id: :let_go, label: "Let go of a wire or a card", keys: "escape" },
 ]
 
+// Delete's meaning moves on from the wire to the card, so it acts only as it's first pressed.
+pub fn run_for_key(wanted: Action, key: KeyEvent) {
+  if not key.repeat or wanted is :undo | :redo | :let_go { run(wanted) }
+}
+
 pub fn run(wanted: Action) {
   held = hand.wire
   hand.let_go()
