@@ -1,5 +1,5 @@
 import test_tabs { BrowserTab, css, open_tab }
-import ../helpers { enter_score, is_lit, ranking, rows, slots }
+import ../helpers { enter_score, is_lit, open_timed_main_round, ranking, rows, show, slots }
 
 with test_tabs
 
@@ -79,4 +79,28 @@ test "a drawn match says that it needs a winner" {
   enter_score(tab, finalists[0], finalists[1], 20, 23)
   expect tab.texts(css("[aria-label='Final'] .seat b")) == ["20", "23"]
   expect ranking(tab)[..2] == finalists.reversed()
+}
+
+fn skagen_against_thisted(tab: BrowserTab) -> Text {
+  tab.click("Edit Group A")
+  score = "{tab.value("Goals for Skagen against Thisted")}–{tab.value("Goals for Thisted against Skagen")}"
+  show(tab, "Trial")
+  score
+}
+
+test "a double click on Play the rest keeps the score that was typed, and a later click plays again" {
+  set_time_limit(120s)
+  tab = open_timed_main_round()
+  tab.click("Edit Group A")
+  enter_score(tab, "Skagen", "Thisted", 31, 29)
+  show(tab, "Trial")
+  just_that_score = tab.stored(:local, "tournament")
+  tab.double_click("Play the rest")
+  expect skagen_against_thisted(tab) == "31–29"
+  expect rows(tab).size == 14 and not tab.is_visible("Not settled")
+  tab.click("Undo")
+  expect tab.stored(:local, "tournament") == just_that_score and tab.is_visible("Not settled")
+  tab.click("Redo")
+  tab.click("Play it again")
+  expect skagen_against_thisted(tab) != "31–29"
 }

@@ -164,3 +164,18 @@ test "Enter sends the form, two tabs' delays add up, and the help explains it" {
   tab.click("Help")
   expect tab.has_text(css("dialog"), "use Running late in Times")
 }
+
+test "a double click delays once, and a later click delays again" {
+  set_time_limit(120s)
+  tab = open_timed_main_round()
+  tab.type("From time", "12:30")
+  tab.type("Minutes later", "45")
+  tab.double_click("Delay games")
+  expect last_whistle(tab) == "18:40"
+  expect tab.texts(css(".toast", showing: "moved")) == ["27 games moved 45 min later. ×"]
+  tab.click("Undo")
+  expect last_whistle(tab) == "17:55"
+  tab.click("Redo")
+  tab.click("Delay games")
+  expect last_whistle(tab) == "19:25"
+}
