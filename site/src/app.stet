@@ -43,7 +43,9 @@ view Page() {
 
   <div
     class="app"
-    on.keydown={if @listener.press(event, commands.all) is some(id) { commands.run_for_key(id, event) }}
+    on.keydown={
+      if @listener.press(event, commands.all) is some(id) { commands.run_for_key(id, event) }
+    }
   >
     <TopBar/>
     <main>
