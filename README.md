@@ -25,6 +25,8 @@ board, and the tournaments that you've replaced.
   In those lists, and in that of a group's size, only Enter or a click chooses.
 - **Delete** cuts the wire in hand, or else removes the open card. One press does one of those,
   however long it's held.
+- **A double click** counts as one on **Delay games**, the button that plays the trial, a slot or a
+  rank, and **Carry results over**. Quick clicks all count on Undo, Redo and the buttons that add.
 - **Tab** goes through the board's controls, and pans each into view at the same zoom.
 - **Checks** lists what's wrong. Click a finding to see it on the board.
 - **Teams** gives each team's games, and lights up its paths.

@@ -1,5 +1,6 @@
 // The cards for groups, matches and final ranks.
 import ../desk
+import ../double_clicks
 import ../focus
 import ../rules/plan { Source, StageId, Target }
 import ../rules/stage { Stage, only_game }
@@ -85,7 +86,7 @@ view Seat(target: Target) {
     aria-description={@label}
     on.pointerdown={if @feeder is some(from) { hand.grab(event, :wire(from)) }}
     on.pointermove={}
-    on.click={if hand.is_click(event) { press_seat(target) }}
+    on.click={if hand.is_click(event) and not double_clicks.is_repeat(event) { press_seat(target) }}
   >
     <span>{@label}</span>
     if tally(target) is some(number) { <b>"{number}"</b> }

@@ -3,6 +3,7 @@ import icons { Icon }
 import ../board/hand
 import ../commands
 import ../desk
+import ../double_clicks
 import ../focus
 import ../rules/drawing
 import ../rules/loose_ends
@@ -88,6 +89,7 @@ view Shape(id: StageId, stage: Stage) {
         <input
           type="checkbox"
           checked={stage.carries}
+          on.click={double_clicks.count_as_one(event)}
           on.change={desk.change(:carry(id, checked))}
           on.keydown={if event.key == "Delete" { event.stop_propagation() }}
         />

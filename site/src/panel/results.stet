@@ -3,6 +3,7 @@ import fields
 import icons { Icon }
 import extra/data_table
 import ../desk
+import ../double_clicks
 import ../rules/plan { StageId }
 import ../rules/stage { Stage }
 import ../rules/standings
@@ -17,7 +18,11 @@ pub view Results() {
     "Click a team in a match to let it win, or open a card to enter scores. Changes flow along the wires."
   </p>
   <div class="row">
-    <button class="primary" disabled={@stages.is_empty()} on.click={play(is_again: @is_played)}>
+    <button
+      class="primary"
+      disabled={@stages.is_empty()}
+      on.click={if not double_clicks.is_repeat(event) { play(is_again: @is_played) }}
+    >
       <Icon name={icons.dices}/>
       if @is_played and @has_scores {
         "Play it again"

@@ -1,6 +1,7 @@
 // The form that delays the rest of a day's games.
 import widgets/toasts
 import ../desk
+import ../double_clicks
 import ../rules/delays { Day, Delay, DelayLength }
 import ../rules/stage { Court, max_courts, max_days }
 import ../rules/timetable
@@ -40,7 +41,12 @@ pub view RunningLate() {
           <input inputmode="numeric" autocomplete="off" placeholder="1–180" value={edit @minutes}/>
         </label>
       </div>
-      <button disabled={not timetable.has_times(desk.plan)}>"Delay games"</button>
+      <button
+        disabled={not timetable.has_times(desk.plan)}
+        on.click={double_clicks.count_as_one(event)}
+      >
+        "Delay games"
+      </button>
     </form>
   </section>
 }
