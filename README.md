@@ -29,9 +29,10 @@ board, and the tournaments that you've replaced.
   rank, and **Carry results over**. Quick clicks all count on Undo, Redo and the buttons that add.
 - **Tab** goes through the board's controls, and pans each into view at the same zoom.
 - **Checks** lists what's wrong. Click a finding to see it on the board.
-- **Teams** gives each team's games, and lights up its paths.
+- **Teams** gives each team's games, and lights up its paths. Removing a team removes the last rank
+  and its wire, so renaming is the way to replace a team.
 - **Times** fills in a timetable, delays games, and shows the rest on each wire. **Timetable** prints
-  it.
+  it. A timetable that's been searched prints and downloads only the rows found.
 - **Trial** plays the tournament out. Click a team in a match to let it win.
 
 ## Carrying results over
@@ -140,7 +141,8 @@ play, it's counted from the nearest earlier group that has games.
 - No two cards have one name.
 
 It doesn't mean that the games fit the hall. One may be outside the hall's hours, or on a court that
-the hall doesn't have. Nor does it rule out a rematch of two teams that met only in a match.
+the hall doesn't have. Nor does it rule out a rematch of two teams that met only in a match. It
+checks neither the changeover, nor that a winner ranks above its loser.
 
 It's also proved that "Wiring is fine, rest not checked" is the verdict just when nothing is found
 and no game has a time. The promises about games and rematches hold then too. Two cards are proved to
@@ -181,7 +183,7 @@ No two teams have one name, and no name is blank. Space around a name doesn't co
 **Work isn't lost,** except by a browser that's killed, or from the list of replaced tournaments,
 which keeps only five. Only the first of these points is proved, and the rest are tested.
 - That list has at most five, and no two alike. One that's put on it comes first. Another leaves it
-  only when it's chosen, or when it's the fifth and a sixth comes.
+  only when it's taken off to be opened, or when it's the fifth and a sixth comes.
 - Any work that you replace by opening something is put on that list, and is there after a reload.
   The oldest is last. A file and the example count as your work.
 - A format that you've opened and not changed isn't put on the list, and pushes nothing off it. Any
@@ -192,18 +194,24 @@ which keeps only five. Only the first of these points is proved, and the rest ar
   **Running late**, and Escape drops what's being typed in a card's editor.
 - A tab that has missed another's change saves nothing over it. By your next edit, Undo, Redo or
   opening, it says so and catches up, and doesn't make that change. If it had work that it couldn't
-  save, that goes first on the list.
+  save, that goes first on the list. Another tab's change ends Undo and Redo, so what you had undone
+  isn't kept.
 - If the browser can't save the tournament or the list, the page says so, and changes last until it's
   closed or reloaded. Once there's room, the next change saves both, and adds to what other tabs have
   listed. In a full storage, opening something smaller can save over your tournament although the
   list can't be kept, so heed that warning before you leave.
+
+**One press or double click never repeats a delay, or removes or rescores more than you asked for.**
+This is only tested, with a held Delete, a held Enter, and double clicks on the controls that can take
+work away.
 
 **The limits of the proofs.** They cover the changes to a tournament, the report, the verdict and the
 trial, as far as is said above. These are only tested:
 - What's drawn and how it's worded. Page tests read back the verdict, findings, figures, tables and
   wires.
 - That a click, a drag, a touch or a key makes the change that you meant.
-- Undo, saving, files and two tabs at once.
+- Undo, saving, files, two tabs at once, and which tournaments count as your work. Random sessions
+  try these together, with a storage that fills up.
 - That the checks never crash.
 
 The claims are in site/src/rules, and verdict.stet has what "Nothing to fix" means.
