@@ -173,6 +173,8 @@ fn forget_steps() {
   for edit trade in @unsaved_trades { trade.taken = none }
 }
 
+// This saves over whatever is there, so catch up first. `how` says what the shelf gains and loses,
+// which for an Undo isn't how `next` first arrived.
 fn save(next: Step, how: Arrival) {
   replaced_work = shown().work()
   store(next.cup)
@@ -194,7 +196,7 @@ fn store(cup: Tournament) {
 }
 
 fn shelve(trade: Trade) {
-  if trade != (Trade { put: none }) { @unsaved_trades.push(trade) }
+  if trade.put is not none or trade.taken is not none { @unsaved_trades.push(trade) }
   save_trades()
 }
 
