@@ -1,5 +1,5 @@
 import test_tabs { BrowserTab, css, open_tab, wait }
-import ./helpers { pick, ranking, summary }
+import ./helpers { holds, open, pick, ranking, show, summary }
 
 with test_tabs
 
@@ -16,12 +16,7 @@ test "the example is drawn with its teams, its later slots and its wires" {
 
 fn is_all_in_sight(tab: BrowserTab) -> Bool {
   frame = tab.bounding_box(css(".board"))
-  tab.bounding_boxes(css(".stage, .rank")).all(box => {
-    frame.x <= box.x
-      and box.x + box.width <= frame.x + frame.width
-      and frame.y <= box.y
-      and box.y + box.height <= frame.y + frame.height
-  })
+  tab.bounding_boxes(css(".stage, .rank")).all(box => holds(frame, box))
 }
 
 test "wires are drawn from their places to their slots" {
@@ -58,7 +53,7 @@ test "on a phone, the panel is under the board and nothing spills" {
   expect tab.bounding_box(css(".side-panel")).y > tab.bounding_box(css(".board")).y
   expect is_all_in_sight(tab)
   for name in ["Checks", "Teams", "Times", "Trial"] {
-    tab.click(css("[role=tab]", text: name))
+    show(tab, name)
     expect not tab.overflows_horizontally(css("html, .top, .summary, .content"))
   }
 }
@@ -81,9 +76,8 @@ test "random clicking and typing never breaks the page" {
 test "the largest tournament can be drawn, timed and played" {
   set_time_limit(180s)
   tab = open_tab("/")
-  tab.click("New or open")
-  tab.click("An empty board")
-  tab.click(css("[role=tab]", text: "Teams"))
+  open(tab, "An empty board")
+  show(tab, "Teams")
   tab.focus("New teams, one to a line")
   tab.paste("New teams, one to a line", List.filled_by(50, at => "Hold {at}").join("\n"))
   tab.click("Add 50 teams")
@@ -93,11 +87,10 @@ test "the largest tournament can be drawn, timed and played" {
     pick(tab, "Size", "16 teams")
   }
 
-  tab.click("Back")
-  tab.click(css("[role=tab]", text: "Times"))
+  show(tab, "Times")
   tab.type("Courts", "12")
   tab.click("Fill in times")
-  tab.click(css("[role=tab]", text: "Trial"))
+  show(tab, "Trial")
   tab.click("Play it out")
   expect summary(tab)[..3] == ["64", "480", "15"] and tab.count(css(".taken")) == 64
   expect summary(tab)[3].starts_with("Day 2")

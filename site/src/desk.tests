@@ -1,7 +1,7 @@
 import test_tabs { BrowserTab, css, open_tab }
 import ./helpers {
-  delay, fill_storage, last_whistle, make_room, open, rename, replaced, replaced_at, show, slots,
-  toast,
+  delay, example_row, fill_storage, fill_times, last_whistle, main_round_row, make_room, open,
+  rename, replaced, replaced_at, show, slots, toast,
 }
 
 with test_tabs
@@ -31,17 +31,14 @@ fn carry_out(tab: BrowserTab, deed: Deed) {
     :undo => tab.click("Undo")
     :redo => tab.click("Redo")
     :change_a_setting => {
-      tab.click(css("[role=tab]", text: "Times"))
+      show(tab, "Times")
       tab.type("Courts", "5")
     }
     :remove_a_card => {
       tab.click("Edit Final")
       tab.click("Remove Final")
     }
-    :start_over => {
-      tab.click("New or open")
-      tab.click("Open the example")
-    }
+    :start_over => open(tab, "Open the example")
   }
 }
 
@@ -77,16 +74,13 @@ test "while the browser can't save, changes still add up and can be undone" {
 }
 
 const unsaved_notice = "Your changes couldn't be saved on this device."
-const example_row = "Limfjord Cup 14 teams, 39 games"
-const timed_row = "Limfjord Cup 14 teams, 45 games"
 
 // A tab whose times couldn't be saved, after another tab has saved the name "Cup".
 fn tab_with_unsaved_times() -> BrowserTab {
   tab = open_tab("/")
   open(tab, "Main round")
   fill_storage(tab, 500)
-  show(tab, "Times")
-  tab.click("Fill in times")
+  fill_times(tab)
   _ = delay(tab, "All courts", "12:30", "45")
   expect last_whistle(tab) == "18:40" and tab.has_text(css("body"), unsaved_notice)
   rename(open_tab("/"), "Cup")
@@ -100,7 +94,7 @@ test "Undo in a tab that couldn't save catches up with another tab, and lists th
   tab.click("Undo")
   expect toast(tab).starts_with("This was changed in another tab.")
   expect tab.value("Tournament's name") == "Cup" and not tab.is_visible("Last whistle")
-  expect replaced(tab) == [timed_row, example_row]
+  expect replaced(tab) == [main_round_row, example_row]
   expect tab.has_text(css(".work"), "This browser couldn't keep the list")
   make_room(tab)
   open(tab, replaced_at(1))
@@ -118,7 +112,8 @@ test "a tab that couldn't save catches up with another tab, and saves again once
   expect tab.value("Tournament's name") == "Cup" and not tab.has_text(css("body"), unsaved_notice)
   rename(tab, "Julecup")
   tab.reload()
-  expect tab.value("Tournament's name") == "Julecup" and replaced(tab) == [timed_row, example_row]
+  expect tab.value("Tournament's name") == "Julecup"
+    and replaced(tab) == [main_round_row, example_row]
 }
 
 test "whatever a tab that couldn't save does next, its work is listed and the other tab's is kept" {

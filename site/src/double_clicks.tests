@@ -1,6 +1,5 @@
-import json
-import test_tabs { BrowserTab, css, open_blank_tab, wait }
-import ./helpers { hold, show }
+import test_tabs { BrowserTab, css, wait }
+import ./helpers { hold, show, start_with }
 import ./rules/edits
 import ./rules/tournament { Tournament }
 
@@ -21,9 +20,7 @@ const focused = css(":focus")
 
 fn open_played_main_round() -> BrowserTab {
   timed = edits.apply(Tournament("Cup", :main_round), :fill_times)
-  tab = open_blank_tab()
-  tab.store(:local, "tournament", json.encode(edits.apply(timed, :play_out(1, false))))
-  tab.visit("/")
+  tab = start_with(edits.apply(timed, :play_out(1, false)))
   tab.set_frame_rate(4)
   tab
 }

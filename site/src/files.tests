@@ -1,7 +1,8 @@
-import test_tabs { BrowserTab, css, open_blank_tab, open_tab, role }
+import test_tabs { BrowserTab, css, open_tab, role }
 import ./helpers {
-  delay, fill_storage, findings, last_whistle, open, open_timed_main_round, ranking, replaced,
-  replaced_at, show, slots, summary, toast,
+  delay, example_row, fill_storage, findings, knockout_row, last_whistle, main_round_row, open,
+  open_file, open_timed_main_round, ranking, replaced, replaced_at, show, slots, start_with_text,
+  summary, toast,
 }
 import ./rules/stage { Booking, Score, Stage }
 
@@ -9,11 +10,10 @@ with test_tabs
 
 test "a format keeps the teams' names, and can be undone" {
   tab = open_tab("/")
-  tab.click(css("[role=tab]", text: "Teams"))
+  show(tab, "Teams")
   tab.click("Remove Skagen")
   tab.type("Name of Hobro", "Viborg")
-  tab.click("New or open")
-  tab.click("Two groups of seven")
+  open(tab, "Two groups of seven")
   expect summary(tab) == ["14", "51", "7–8", "Wiring is fine, rest not checked"]
   expect slots(tab, "Group A")[0] == "Viborg" and slots(tab, "Group B")[6] == "Skagen"
   tab.click("Undo")
@@ -22,18 +22,16 @@ test "a format keeps the teams' names, and can be undone" {
 
 test "a format is held to the games that were asked for" {
   tab = open_tab("/")
-  tab.click(css("[role=tab]", text: "Teams"))
+  show(tab, "Teams")
   tab.type("Games that everyone should get", "7")
-  tab.click("New or open")
-  tab.click("Four groups")
+  open(tab, "Four groups")
   expect summary(tab) == ["14", "39", "5–6", "2 to fix"]
   expect tab.value("Games that everyone should get") == "7"
 }
 
 test "a small tournament is drawn from an empty board" {
   tab = open_tab("/")
-  tab.click("New or open")
-  tab.click("An empty board")
+  open(tab, "An empty board")
   expect findings(tab)
     == ["14 teams have nowhere to start.", "Nothing leads to 14 of the final places."]
   tab.click("Add a group to round 1")
@@ -78,9 +76,7 @@ test "saved text with two teams of one name isn't read, but is once they differ"
   home.click("Download")
   saved = home.downloads()[0].text()
 
-  tab = open_blank_tab(browser: "hall")
-  tab.store(:local, "tournament", saved.replace("Hobro", "Skagen"))
-  tab.visit("/")
+  tab = start_with_text(saved.replace("Hobro", "Skagen"), browser: "hall")
   expect slots(tab, "Group A")[..2] == ["Skagen", "Hobro"] and tab.count(css(".alert")) == 1
   tab.store(:local, "tournament", saved.replace("Hobro", "Viborg"))
   tab.reload()
@@ -88,9 +84,7 @@ test "saved text with two teams of one name isn't read, but is once they differ"
 }
 
 test "saved text that can't be read gives the example, and says so" {
-  tab = open_blank_tab()
-  tab.store(:local, "tournament", "\{oops")
-  tab.visit("/")
+  tab = start_with_text("\{oops")
   expect summary(tab)[0] == "14"
   expect tab.texts(css(".alert")) == [
     "What was saved in this browser couldn't be read, so this is the example. You can download it from New or open.",
@@ -98,9 +92,7 @@ test "saved text that can't be read gives the example, and says so" {
 }
 
 test "saved text that can't be read can still be downloaded after the example has been changed" {
-  tab = open_blank_tab()
-  tab.store(:local, "tournament", "\{oops")
-  tab.visit("/")
+  tab = start_with_text("\{oops")
   tab.click("Add a match to round 4")
   tab.click("New or open")
   tab.click("Download what couldn't be read")
@@ -120,9 +112,7 @@ test "whatever was saved is either shown or offered as it was, before and after 
   sound = json.encode(tournament.Tournament("Cup", :knockout))
   text = each(sound, sound[..500], sound.replace("Hobro", "Skagen"), sound.replace("plan", "draw"))
   expected = if text == sound { none } else { some(text) }
-  tab = open_blank_tab()
-  tab.store(:local, "tournament", text)
-  tab.visit("/")
+  tab = start_with_text(text)
   expect rescued(tab) == expected
   tab.click("Add a last round")
   tab.reload()
@@ -142,10 +132,6 @@ test "the tournament with the most games is small enough to be opened once it's 
   // A fifth is left for the wires and the names.
   expect json.encode(cup).size < max_file_size * 4 / 5
 }
-
-const with_8 = "Limfjord Cup 8 teams, 12 games"
-const with_14 = "Limfjord Cup 14 teams, 39 games"
-const with_45 = "Limfjord Cup 14 teams, 45 games"
 
 test "what was replaced is listed after a reload, and opens whole" {
   set_time_limit(120s)
@@ -168,12 +154,11 @@ test "a file and the example replace too, and identical tournaments are listed o
   text = json.encode(tournament.Tournament("Påskecup", :knockout))
   tab.add_file("cup.json", "application/json", text.bytes)
   for _ in 0..2 {
-    tab.click("New or open")
-    tab.type(css("input[type=file]"), "cup.json")
+    open_file(tab, "cup.json")
     open(tab, "Open the example")
   }
 
-  expect replaced(tab) == ["Påskecup 8 teams, 12 games", with_14]
+  expect replaced(tab) == ["Påskecup 8 teams, 12 games", example_row]
 }
 
 test "two tabs add to one list" {
@@ -182,7 +167,7 @@ test "two tabs add to one list" {
   second.click("New or open")
   open(first, "Knockout for every place")
   second.click("An empty board")
-  expect replaced(first) == [with_8, with_14]
+  expect replaced(first) == [knockout_row, example_row]
 }
 
 test "one that's chosen from the list goes back on it at Undo, and comes off again at Redo" {
@@ -193,18 +178,18 @@ test "one that's chosen from the list goes back on it at Undo, and comes off aga
   open(tab, replaced_at(1))
   tab.click("Add a last round")
   tab.click("Undo")
-  expect replaced(tab) == [with_8]
+  expect replaced(tab) == [knockout_row]
   tab.click("Undo")
-  expect summary(tab)[0] == "8" and replaced(tab) == [with_14]
+  expect summary(tab)[0] == "8" and replaced(tab) == [example_row]
   tab.click("Redo")
-  expect summary(tab)[0] == "14" and replaced(tab) == [with_8]
+  expect summary(tab)[0] == "14" and replaced(tab) == [knockout_row]
 
   // Undoing a format lists nothing, and redoing it replaces what's there once more.
   for _ in 0..3 { tab.click("Undo") }
-  expect summary(tab)[0] == "14" and replaced(tab) == [with_14]
+  expect summary(tab)[0] == "14" and replaced(tab) == [example_row]
   tab.click("Redo")
   tab.reload()
-  expect summary(tab)[0] == "8" and replaced(tab) == [with_14]
+  expect summary(tab)[0] == "8" and replaced(tab) == [example_row]
 }
 
 test "the page says when the list can't be kept, and keeps it once there's room" {
@@ -216,7 +201,7 @@ test "the page says when the list can't be kept, and keeps it once there's room"
   expect tab.has_text(css(".work"), warning)
   tab.click("New or open")
   expect tab.has_text(css("dialog"), warning) and not tab.has_text(css("dialog"), "after a reload")
-  expect tab.texts(css(".replaced li")) == [with_14]
+  expect tab.texts(css(".replaced li")) == [example_row]
   tab.click("Cancel")
 
   tab.set_storage_full(false)
@@ -224,7 +209,7 @@ test "the page says when the list can't be kept, and keeps it once there's room"
   expect not tab.has_text(css(".work"), warning)
   tab.reload()
   tab.click("New or open")
-  expect tab.texts(css(".replaced li")) == [with_14]
+  expect tab.texts(css(".replaced li")) == [example_row]
   expect tab.has_text(css("dialog"), "which is then listed here, even after a reload.")
 }
 
@@ -238,7 +223,7 @@ test "a larger tournament is chosen from the list in a browser that's nearly ful
   fill_storage(tab, 1500)
   open(tab, replaced_at(1))
   tab.reload()
-  expect summary(tab)[0] == "14" and replaced(tab) == [with_8]
+  expect summary(tab)[0] == "14" and replaced(tab) == [knockout_row]
 }
 
 test "a file that's just what's shown is already open, and Undo is left as it was" {
@@ -248,10 +233,9 @@ test "a file that's just what's shown is already open, and Undo is left as it wa
   tab.click("Download")
   tab.add_file("copy.json", "application/json", tab.downloads()[0].body)
   tab.click("Edit Final")
-  tab.click("New or open")
-  tab.type(css("input[type=file]"), "copy.json")
+  open_file(tab, "copy.json")
   expect toast(tab) == "That's already open." and not tab.has_text(css(".toast"), "Undo")
-  expect last_whistle(tab) == "18:40" and replaced(tab) == [with_14]
+  expect last_whistle(tab) == "18:40" and replaced(tab) == [example_row]
   expect tab.value("Name") == "Final"
   tab.click("Undo")
   expect last_whistle(tab) == "17:55"
@@ -273,7 +257,7 @@ test "looking through the formats leaves her tournament first on the list" {
   }
 
   tab.reload()
-  expect replaced(tab) == ["Julecup 14 teams, 45 games", with_14]
+  expect replaced(tab) == ["Julecup 14 teams, 45 games", example_row]
   open(tab, replaced_at(1))
   expect last_whistle(tab) == "17:55"
 }
@@ -288,7 +272,7 @@ test "a format with one new name is her work, even once the same format is chose
   expect toast(tab) == "That's already open."
   open(tab, "Knockout for every place")
   open(tab, "Two groups of seven")
-  expect replaced(tab) == [with_45, with_14]
+  expect replaced(tab) == [main_round_row, example_row]
   open(tab, replaced_at(1))
   expect slots(tab, "Group D")[2] == "Viborg"
 }
@@ -298,12 +282,12 @@ test "undoing and redoing formats lists none of them" {
   tab = open_tab("/")
   open(tab, "Knockout for every place")
   open(tab, "Main round")
-  expect replaced(tab) == [with_14]
+  expect replaced(tab) == [example_row]
   for (button, figures) in [
     ("Undo", "8 12"), ("Undo", "14 39"), ("Redo", "8 12"), ("Redo", "14 45"),
   ] {
     tab.click(button)
-    expect summary(tab)[..2].join(" ") == figures and replaced(tab) == [with_14]
+    expect summary(tab)[..2].join(" ") == figures and replaced(tab) == [example_row]
   }
 }
 
@@ -314,10 +298,10 @@ test "a format is untouched again once its edit is undone, but not once another 
   tab.click("Add a last round")
   tab.click("Undo")
   open(tab, "Main round")
-  expect replaced(tab) == [with_14]
+  expect replaced(tab) == [example_row]
   open_tab("/").click("Add a last round")
   open(tab, "Four groups")
-  expect replaced(tab) == [with_45, with_14]
+  expect replaced(tab) == [main_round_row, example_row]
 }
 
 test "her work stays on the list when Undo brings back a format that's just like it" {
@@ -331,5 +315,5 @@ test "her work stays on the list when Undo brings back a format that's just like
   expect replaced(tab) == ["Julecup 14 teams, 45 games"]
   tab.click("Undo")
   open(tab, "Four groups")
-  expect replaced(tab) == [with_14, "Julecup 14 teams, 45 games"]
+  expect replaced(tab) == [example_row, "Julecup 14 teams, 45 games"]
 }

@@ -1,5 +1,22 @@
 // Steps and questions that several files of page tests share.
-import test_tabs { BrowserTab, css, open_tab, role, wait }
+import json
+import test_tabs { BoundingBox, BrowserTab, css, open_blank_tab, open_tab, role, wait }
+import ./rules/tournament { Tournament }
+
+// How "Recently replaced" lists the example and two of the formats.
+pub const example_row = "Limfjord Cup 14 teams, 39 games"
+pub const knockout_row = "Limfjord Cup 8 teams, 12 games"
+pub const main_round_row = "Limfjord Cup 14 teams, 45 games"
+
+// Visits the page in a browser that has this saved.
+pub fn start_with(cup: Tournament) -> BrowserTab { start_with_text(json.encode(cup)) }
+
+pub fn start_with_text(saved: Str, browser: Str = "tab") -> BrowserTab {
+  tab = open_blank_tab(browser: browser)
+  tab.store(:local, "tournament", saved)
+  tab.visit("/")
+  tab
+}
 
 // What's written in the slots of a group or a match.
 pub fn slots(tab: BrowserTab, stage: Str) -> List<Text> {
@@ -15,6 +32,12 @@ pub fn toast(tab: BrowserTab) -> Text {
 
 pub fn findings(tab: BrowserTab) -> List<Text> { tab.texts(css(".check .findings li")) }
 
+// Goes to Checks for them.
+pub fn rest_findings(tab: BrowserTab) -> List<Text> {
+  show(tab, "Checks")
+  tab.texts(css("[aria-label='Rest and courts'] li"))
+}
+
 // The figures above the board, and then the verdict.
 pub fn summary(tab: BrowserTab) -> List<Text> { tab.texts(css(".summary dd")) }
 
@@ -22,10 +45,19 @@ pub fn is_lit(tab: BrowserTab, wire: Str) -> Bool {
   tab.count(css(".wire.lit[data-from='{wire}']")) == 1
 }
 
+pub fn holds(outer: BoundingBox, inner: BoundingBox) -> Bool {
+  outer.x <= inner.x
+    and inner.x + inner.width <= outer.x + outer.width
+    and outer.y <= inner.y
+    and inner.y + inner.height <= outer.y + outer.height
+}
+
+pub fn side_tab(panel: Str) -> Text { css("[role=tab]", text: panel) }
+
 // Opens one of the side panel's tabs, even from a card's editor.
 pub fn show(tab: BrowserTab, panel: Str) {
   if tab.is_visible("Back") { tab.click("Back") }
-  tab.click(css("[role=tab]", text: panel))
+  tab.click(side_tab(panel))
 }
 
 // Picks from one of the lists that change wires, with the pointer.
@@ -34,10 +66,15 @@ pub fn pick(tab: BrowserTab, list: Str, option: Str) {
   tab.click(role(:option, option))
 }
 
+// Types in a field, and presses Enter.
+pub fn enter(tab: BrowserTab, field: Str, text: Str) {
+  tab.type(field, text)
+  tab.press("enter")
+}
+
 pub fn enter_score(tab: BrowserTab, home: Str, away: Str, scored: Int, conceded: Int) {
   tab.type("Goals for {home} against {away}", "{scored}")
-  tab.type("Goals for {away} against {home}", "{conceded}")
-  tab.press("enter")
+  enter(tab, "Goals for {away} against {home}", "{conceded}")
 }
 
 pub fn rows(tab: BrowserTab) -> List<Text> { tab.texts(css(".side-panel tbody tr")) }
@@ -46,6 +83,12 @@ pub fn rows(tab: BrowserTab) -> List<Text> { tab.texts(css(".side-panel tbody tr
 pub fn open(tab: BrowserTab, choice: Str) {
   tab.click("New or open")
   tab.click(choice)
+}
+
+// Opens a file that `add_file` has given the tab.
+pub fn open_file(tab: BrowserTab, name: Str) {
+  tab.click("New or open")
+  tab.type(css("input[type=file]"), name)
 }
 
 // The button for a replaced tournament, counting from 1.
@@ -60,11 +103,15 @@ pub fn replaced(tab: BrowserTab) -> List<Text> {
 
 pub fn last_whistle(tab: BrowserTab) -> Text { summary(tab)[3] }
 
+pub fn fill_times(tab: BrowserTab, button: Str = "Fill in times") {
+  show(tab, "Times")
+  tab.click(button)
+}
+
 pub fn open_timed_main_round() -> BrowserTab {
   tab = open_tab("/")
   open(tab, "Main round")
-  show(tab, "Times")
-  tab.click("Fill in times")
+  fill_times(tab)
   expect last_whistle(tab) == "17:55"
   tab
 }
@@ -90,10 +137,7 @@ pub fn fill_storage(tab: BrowserTab, room: Int) {
 
 pub fn make_room(tab: BrowserTab) { tab.store(:local, "ballast", none) }
 
-pub fn rename(tab: BrowserTab, name: Str) {
-  tab.type("Tournament's name", name)
-  tab.press("enter")
-}
+pub fn rename(tab: BrowserTab, name: Str) { enter(tab, "Tournament's name", name) }
 
 // Holds a key down through three repeats.
 pub fn hold(tab: BrowserTab, key: Str) {

@@ -1,10 +1,11 @@
 import test_tabs { css, open_tab, wait }
+import ./helpers { show }
 
 with test_tabs
 
 test "the timetable lists every game by time and court, without trial teams" {
   tab = open_tab("/")
-  tab.click(css("[role=tab]", text: "Trial"))
+  show(tab, "Trial")
   tab.click("Play it out")
   tab.click("Timetable")
   expect tab.texts(css("dialog tbody tr"))[..4] == [

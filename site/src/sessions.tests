@@ -3,7 +3,7 @@
 import json
 import random { Rng }
 import test_tabs { BrowserTab, css, open_tab, wait }
-import ./helpers { open, rename, replaced, replaced_at, summary, toast }
+import ./helpers { open, open_file, rename, replaced, replaced_at, summary, toast }
 import ./rules/formats { Format }
 import ./rules/tournament { Tournament }
 
@@ -58,10 +58,7 @@ fn carry_out(tab: BrowserTab, deed: Deed) -> ignorable Text {
     :rename(name) => rename(tab, name)
     :format(format) => open(tab, format.title)
     :example => open(tab, "Open the example")
-    :file => {
-      tab.click("New or open")
-      tab.type(css("input[type=file]"), "cup.json")
-    }
+    :file => open_file(tab, "cup.json")
     :listed(position) => open(tab, replaced_at(position))
     :undo => tab.click("Undo")
     :redo => tab.click("Redo")

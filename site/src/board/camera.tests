@@ -1,13 +1,7 @@
-import test_tabs { BoundingBox, BrowserTab, css, open_tab }
+import test_tabs { BrowserTab, css, open_tab }
+import ../helpers { holds, open }
 
 with test_tabs
-
-fn holds(outer: BoundingBox, inner: BoundingBox) -> Bool {
-  outer.x <= inner.x
-    and inner.x + inner.width <= outer.x + outer.width
-    and outer.y <= inner.y
-    and inner.y + inner.height <= outer.y + outer.height
-}
 
 fn sheet_width(tab: BrowserTab) -> F64 { tab.bounding_box(css(".sheet")).width.round() }
 
@@ -30,8 +24,7 @@ test "every control on the board comes clear into view, forward and back, on any
   (width, height) = each((1280, 800), (390, 800))
   tab = open_tab("/")
   tab.resize(width, height)
-  tab.click("New or open")
-  tab.click("Knockout for every place")
+  open(tab, "Knockout for every place")
   tab.press_in("Winner of Quarter 1", "enter")
   for _ in 0..3 { tab.press_in("Zoom in", "enter") }
   (board, zoom) = (tab.bounding_box(css(".board")), sheet_width(tab))

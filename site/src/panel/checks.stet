@@ -104,7 +104,7 @@ view Findings(findings: [Finding]) {
         <button
           class="plain"
           aria-pressed={focus.subject == :finding(finding)}
-          on.click={show(finding)}
+          on.click={show_on_board(finding)}
         >
           {finding_text.sentence(desk.plan, finding)}
         </button>
@@ -114,7 +114,7 @@ view Findings(findings: [Finding]) {
 }
 
 // A loose end is also picked up, so that the next click can mend it.
-fn show(finding: Finding) {
+fn show_on_board(finding: Finding) {
   hand.let_go()
   camera.show_all()
   focus.toggle(:finding(finding))

@@ -1,5 +1,5 @@
 import test_tabs { BrowserTab, css, open_tab }
-import ../helpers { findings, is_lit, pick, ranking, summary }
+import ../helpers { enter, fill_times, findings, is_lit, open, pick, ranking, show, summary }
 
 with test_tabs
 
@@ -58,8 +58,7 @@ test "choosing a finding brings what it's about into sight, and marks it" {
 
 test "rematches for final places are listed apart" {
   tab = open_tab("/")
-  tab.click("New or open")
-  tab.click("Two groups of seven")
+  open(tab, "Two groups of seven")
   tab.click("Rematches for final places (2)")
   expect findings(tab) == []
     and tab.texts(css(".late li")) == [
@@ -70,19 +69,11 @@ test "rematches for final places are listed apart" {
 
 test "only the teams that could reach a loose end are counted as stranded" {
   tab = open_tab("/")
-  tab.click("New or open")
-  tab.click("Knockout for every place")
+  open(tab, "Knockout for every place")
   tab.click("Loser of Quarter 2")
   tab.click("Cut wire")
   expect tab.is_visible("2 of 8 teams could end up without a final place.")
   expect tab.texts(css(".check.passed")) == []
-}
-
-fn enter(tab: BrowserTab, panel: Str, field: Str, text: Str) {
-  tab.click(css("[role=tab]", text: panel))
-  tab.type(field, text)
-  tab.press("enter")
-  tab.click(css("[role=tab]", text: "Checks"))
 }
 
 // The verdict above the board, and then the checks that have failed.
@@ -93,12 +84,13 @@ fn verdict(tab: BrowserTab) -> List<Text> {
 test "each check alone is enough to take away Nothing to fix" {
   set_time_limit(120s)
   tab = open_tab("/")
-  tab.click("New or open")
-  tab.click("Two groups of seven")
+  open(tab, "Two groups of seven")
   expect verdict(tab) == [rest_unchecked]
 
   // Only the teams that miss the semi-finals play as few as 7 games, and any team could.
-  enter(tab, "Teams", "Games that everyone should get", "8")
+  show(tab, "Teams")
+  enter(tab, "Games that everyone should get", "8")
+  show(tab, "Checks")
   expect verdict(tab) == ["1 to fix", "Enough games"]
   tab.click("Undo")
   tab.drag("2nd in Group A", "Semi-final 1, slot 2")
@@ -109,24 +101,20 @@ test "each check alone is enough to take away Nothing to fix" {
   expect verdict(tab) == ["2 to fix", "Every team has a path"]
   tab.click("Undo")
 
-  tab.click(css("[role=tab]", text: "Times"))
-  tab.click("Fill in times")
-  tab.click(css("[role=tab]", text: "Checks"))
+  fill_times(tab)
+  show(tab, "Checks")
   expect verdict(tab) == ["Nothing to fix"] and tab.count(css(".check.passed")) == 4
   tab.click("Edit Final")
-  tab.type("Time of Winner of Semi-final 1 – Winner of Semi-final 2", "")
-  tab.press("enter")
+  enter(tab, "Time of Winner of Semi-final 1 – Winner of Semi-final 2", "")
   tab.click("Back")
   expect verdict(tab) == ["1 to fix", "Rest and courts"]
 }
 
 test "the verdict is only green while there are times" {
   tab = open_tab("/")
-  tab.click("New or open")
-  tab.click("Four groups")
+  open(tab, "Four groups")
   expect verdict(tab) == [rest_unchecked] and tab.count(css(".ready")) == 0 and findings(tab) == []
-  tab.click(css("[role=tab]", text: "Times"))
-  tab.click("Fill in times")
+  fill_times(tab)
   expect verdict(tab) == ["Nothing to fix"] and tab.count(css(".ready")) == 1
   tab.click("Clear times")
   expect verdict(tab) == [rest_unchecked] and tab.count(css(".ready")) == 0
@@ -145,11 +133,9 @@ test "cutting a wire that has too little rest doesn't pass the check of rest" {
 test "no check is ticked while any kind of wire is missing" {
   set_time_limit(120s)
   tab = open_tab("/")
-  tab.click("New or open")
-  tab.click("Four groups")
-  tab.click(css("[role=tab]", text: "Times"))
-  tab.click("Fill in times")
-  tab.click(css("[role=tab]", text: "Checks"))
+  open(tab, "Four groups")
+  fill_times(tab)
+  show(tab, "Checks")
   for (card, list, nothing) in [
     ("Group A", "Slot 1 is for", "Empty"),
     ("Group C", "3rd goes to", "Nowhere"),
@@ -169,14 +155,11 @@ test "two cards of one name are a finding, which leaves the other checks their t
   set_time_limit(120s)
   shared = "2 cards are named Quarter 1."
   tab = open_tab("/")
-  tab.click("New or open")
-  tab.click("Four groups")
-  tab.click(css("[role=tab]", text: "Times"))
-  tab.click("Fill in times")
+  open(tab, "Four groups")
+  fill_times(tab)
   tab.click("Edit Quarter 2")
   tab.type("Name", "Quarter 1")
-  tab.click("Back")
-  tab.click(css("[role=tab]", text: "Checks"))
+  show(tab, "Checks")
   for _ in 0..2 {
     expect verdict(tab) == ["1 to fix", "Every card has its own name"] and findings(tab) == [shared]
     expect tab.count(css(".check.passed")) == 4

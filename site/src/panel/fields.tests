@@ -1,6 +1,5 @@
-import json
-import test_tabs { BrowserTab, css, open_blank_tab, open_tab, wait }
-import ../helpers { ranking }
+import test_tabs { BrowserTab, css, open_tab, wait }
+import ../helpers { ranking, show, side_tab, start_with }
 import ../rules/edits
 import ../rules/example
 
@@ -38,7 +37,7 @@ test "a name is kept when the tablet is turned" {
 
 test "a list of new teams is kept while another part of the panel is looked at" {
   tab = open_tab("/")
-  tab.click(css("[role=tab]", text: "Teams"))
+  show(tab, "Teams")
   tab.type("New teams, one to a line", "Viborg\nIkast")
   tab.click("Edit Group A")
   tab.click("Back")
@@ -49,11 +48,7 @@ test "a list of new teams is kept while another part of the panel is looked at" 
 data Entry { opener: Text, field: Text, text: Text }
 
 fn entries() -> List<Entry> {
-  (card, teams, times) = (
-    css("[data-hue='3'] .title"),
-    css("[role=tab]", text: "Teams"),
-    css("[role=tab]", text: "Times"),
-  )
+  (card, teams, times) = (css("[data-hue='3'] .title"), side_tab("Teams"), side_tab("Times"))
   [
     Entry { opener: card, field: "Tournament's name", text: "Påskecup" },
     Entry { opener: card, field: "Name", text: "Pulje C" },
@@ -72,10 +67,7 @@ type Interruption = touch | turn | reload
 test "what's typed in any field is there at the next visit, whatever interrupted it" {
   set_time_limit(180s)
   interruption = each(Interruption.all)
-  tab = open_blank_tab()
-  played = edits.apply(example.limfjord_cup(), :play_out(1, false))
-  tab.store(:local, "tournament", json.encode(played))
-  tab.visit("/")
+  tab = start_with(edits.apply(example.limfjord_cup(), :play_out(1, false)))
   for entry in entries() {
     tab.click(entry.opener)
     tab.type(entry.field, entry.text)
@@ -99,7 +91,7 @@ test "each field for a name takes all of it, however long, and the page still fi
   name = "Håndboldklubben ".repeat(each(3, 20)) + "2"
   tab = open_tab("/")
   tab.resize(390, 800)
-  tab.click(css("[role=tab]", text: "Teams"))
+  show(tab, "Teams")
   for field in [Text("Tournament's name"), css(".teams li:first-child input"), "Name"] {
     if field == "Name" { tab.click("Edit Group A") }
     tab.type(field, "")

@@ -1,7 +1,9 @@
 // Carrying results over, as it shows on the page.
-import json
-import test_tabs { BrowserTab, css, open_blank_tab, open_tab }
-import ../helpers { enter_score, findings, pick, ranking, rows, show, slots, summary, toast }
+import test_tabs { BrowserTab, css, open_tab }
+import ../helpers {
+  enter, enter_score, fill_times, findings, open, open_file, pick, ranking, rest_findings, rows,
+  show, slots, start_with, summary, toast,
+}
 import ../rules/formats { Format }
 import ../rules/plan { Plan }
 import ../rules/samples
@@ -19,16 +21,7 @@ fn open_main_round() -> BrowserTab {
 }
 
 fn open_plan(plan: Plan) -> BrowserTab {
-  cup = Tournament { name: "Cup", plan, rounds: 4, settings: Settings { games_wanted: 3 } }
-  tab = open_blank_tab()
-  tab.store(:local, "tournament", json.encode(cup))
-  tab.visit("/")
-  tab
-}
-
-fn fill_times(tab: BrowserTab, button: Str = "Fill in times") {
-  show(tab, "Times")
-  tab.click(button)
+  start_with(Tournament { name: "Cup", plan, rounds: 4, settings: Settings { games_wanted: 3 } })
 }
 
 fn switch_carrying(tab: BrowserTab, group: Str) {
@@ -86,11 +79,9 @@ test "carrying outlasts a reload, a file and the list of replaced tournaments" {
 
   hall = open_tab("/", browser: "hall")
   hall.add_file(saved.name, "application/json", saved.body)
-  hall.click("New or open")
-  hall.type(css("input[type=file]"), saved.name)
+  open_file(hall, saved.name)
   expect summary(hall) == before
-  hall.click("New or open")
-  hall.click("An empty board")
+  open(hall, "An empty board")
   hall.reload()
   hall.click("New or open")
   expect hall.texts(css(".replaced li"))[0] == "Limfjord Cup 14 teams, 45 games"
@@ -150,8 +141,7 @@ test "a game against an empty slot is played, and loses its time when the wire c
   tab = open_main_round()
   fill_times(tab)
   before = summary(tab)
-  tab.type(empty_slot_2(tab, "Placement", "3rd in Group A"), "22:00")
-  tab.press("enter")
+  enter(tab, empty_slot_2(tab, "Placement", "3rd in Group A"), "22:00")
   expect summary(tab)[3] == "22:25"
   pick(tab, "Slot 2 is for", "4th in Group A")
   expect summary(tab) == before and before[1] == "45" and before[4] == "Nothing to fix"
@@ -165,12 +155,10 @@ test "a game that's no longer carried still can't start after a match that its g
   fill_times(tab)
   before = summary(tab)
   field = empty_slot_2(tab, "Main 1", "1st in Group A")
-  tab.type(field, "22:00")
-  tab.press("enter")
+  enter(tab, field, "22:00")
   expect toast(tab).starts_with("Main 1 can't feed Semi-final 1 unless that starts later.")
   expect summary(tab)[3] == before[3]
-  tab.type(field, "14:00")
-  tab.press("enter")
+  enter(tab, field, "14:00")
   expect tab.value(field) == "14:00"
   pick(tab, "Slot 2 is for", "2nd in Group A")
   expect summary(tab) == before
@@ -265,11 +253,6 @@ test "a team that comes by a play-off plays its rivals again" {
   expect late_rematches(tab) == ["Rivals from Group A could meet again in Top."]
 }
 
-fn rest_findings(tab: BrowserTab) -> List<Text> {
-  show(tab, "Checks")
-  tab.texts(css("[aria-label='Rest and courts'] li"))
-}
-
 test "teams and their rest pass through groups with nothing to play" {
   set_time_limit(120s)
   var plan = won_by_earlier_slots(samples.with_idle_groups(), [1])
@@ -290,8 +273,7 @@ test "teams and their rest pass through groups with nothing to play" {
   expect tab.is_visible("Every game here is carried, so there's nothing to play.")
   expect carried_games(tab).has("Team 1 20–10 Team 2 Carried from Middle")
   tab.click("Edit Final")
-  tab.type("Time of Team 1 – Team 2", "11:55")
-  tab.press("enter")
+  enter(tab, "Time of Team 1 – Team 2", "11:55")
   expect rest_findings(tab) == []
   fill_times(tab, button: "Redo all times")
   expect rest_findings(tab) == []

@@ -1,16 +1,14 @@
 import test_tabs { BrowserTab, css, open_tab }
-import ../helpers { findings, pick, ranking, slots, summary, toast }
+import ../helpers { enter, findings, pick, ranking, slots, summary, toast }
 
 with test_tabs
 
 test "a match is renamed, but not to nothing" {
   tab = open_tab("/")
   tab.click("Edit Final")
-  tab.type("Name", "  Guldkamp ")
-  tab.press("enter")
+  enter(tab, "Name", "  Guldkamp ")
   expect ranking(tab)[..2] == ["W Guldkamp", "L Guldkamp"]
-  tab.type("Name", " ")
-  tab.press("enter")
+  enter(tab, "Name", " ")
   expect tab.value("Name") == "Guldkamp"
 }
 

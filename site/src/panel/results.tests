@@ -1,5 +1,5 @@
 import test_tabs { BrowserTab, css, open_tab }
-import ../helpers { enter_score, is_lit, open_timed_main_round, ranking, rows, show, slots }
+import ../helpers { enter, enter_score, is_lit, open_timed_main_round, ranking, rows, show, slots }
 
 with test_tabs
 
@@ -27,8 +27,7 @@ test "a group's scores make its table, and send its teams on" {
 test "half a score counts for nothing, and isn't carried to another card" {
   tab = open_tab("/")
   play_group_c(tab)
-  tab.type("Goals for Aars against Brovst", "")
-  tab.press("enter")
+  enter(tab, "Goals for Aars against Brovst", "")
   expect slots(tab, "Quarter 2")[0] == "1st in Group C"
     and tab.value("Goals for Brovst against Aars") == "10"
   tab.click("Edit Group D")
@@ -39,15 +38,14 @@ test "the final table adds up a team's games and goals" {
   tab = open_tab("/")
   tab.drag("1st in Group C", "4th overall")
   play_group_c(tab)
-  tab.click("Back")
-  tab.click(css("[role=tab]", text: "Trial"))
+  show(tab, "Trial")
   expect rows(tab)[2..4] == ["3 Not settled", "4 Brovst 2 25–17"] and ranking(tab)[3] == "Brovst"
 }
 
 test "playing it out ranks everyone, and a click turns the final around" {
   tab = open_tab("/")
   tab.drag("Loser of Bronze match", "4th overall")
-  tab.click(css("[role=tab]", text: "Trial"))
+  show(tab, "Trial")
   tab.click("Play it out")
   before = ranking(tab)
   expect Set.of(before)
@@ -69,7 +67,7 @@ test "playing it out ranks everyone, and a click turns the final around" {
 
 test "a drawn match says that it needs a winner" {
   tab = open_tab("/")
-  tab.click(css("[role=tab]", text: "Trial"))
+  show(tab, "Trial")
   tab.click("Play it out")
   tab.click("Edit Final")
   finalists = slots(tab, "Final")

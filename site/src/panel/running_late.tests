@@ -1,6 +1,6 @@
 import test_tabs { BrowserTab, css, open_tab }
 import ../helpers {
-  delay, findings, last_whistle, open_timed_main_round, rows, show, summary, toast,
+  delay, enter, findings, last_whistle, open_timed_main_round, rows, show, summary, toast,
 }
 
 with test_tabs
@@ -10,8 +10,7 @@ const final = "Winner of Semi-final 1 – Winner of Semi-final 2"
 fn set_final(tab: BrowserTab, day: Str, time: Str) {
   tab.click("Edit Final")
   tab.type("Day of {final}", day)
-  tab.type("Time of {final}", time)
-  tab.press("enter")
+  enter(tab, "Time of {final}", time)
 }
 
 // The times that these cards show on the board.

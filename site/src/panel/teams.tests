@@ -1,12 +1,12 @@
 import test_tabs { BrowserTab, css, open_tab }
-import ../helpers { findings, is_lit, pick, ranking, slots, summary, toast }
+import ../helpers { enter, findings, is_lit, pick, ranking, show, slots, summary, toast }
 
 with test_tabs
 
 fn open_teams() -> BrowserTab {
   tab = open_tab("/")
   tab.drag("Loser of Bronze match", "4th overall")
-  tab.click(css("[role=tab]", text: "Teams"))
+  show(tab, "Teams")
   tab
 }
 
@@ -15,7 +15,7 @@ test "each team shows its games, and those that get too few are found" {
   expect tab.texts(css(".teams .games"))
     == List.filled(8, Text("6 games")) + List.filled(6, Text("5 games"))
   tab.type("Games that everyone should get", "6")
-  tab.click(css("[role=tab]", text: "Checks"))
+  show(tab, "Checks")
   expect findings(tab)[0]
     == "Aars, Sæby, Brovst, Hadsund, Hirtshals and Nykøbing could play only 5 games."
 }
@@ -23,7 +23,7 @@ test "each team shows its games, and those that get too few are found" {
 test "teams that could finish with too few games are still found while a wire is loose" {
   tab = open_teams()
   tab.type("Games that everyone should get", "6")
-  tab.click(css("[role=tab]", text: "Checks"))
+  show(tab, "Checks")
   tab.click("Winner of Final")
   tab.click("Cut wire")
   short = "Aars, Sæby, Brovst, Hadsund, Hirtshals and Nykøbing could play only 5 games."
@@ -59,22 +59,19 @@ test "a team that's removed frees its slot and the last rank, and a new one take
 
 test "a name that's taken is refused, and what was typed for new teams stays" {
   tab = open_teams()
-  tab.type("Name of Hobro", "Skagen")
-  tab.press("enter")
+  enter(tab, "Name of Hobro", "Skagen")
   expect toast(tab) == "Two teams can't have the same name."
     and tab.value("Name of Hobro") == "Hobro"
   tab.type("New teams, one to a line", "Viborg\nViborg")
   tab.click("Add 2 teams")
   expect summary(tab)[0] == "14" and tab.value("New teams, one to a line") == "Viborg\nViborg"
-  tab.type("Name of Hobro", "Hobro IK")
-  tab.press("enter")
+  enter(tab, "Name of Hobro", "Hobro IK")
   expect slots(tab, "Group A")[1] == "Hobro IK"
 }
 
 test "a club's long name isn't cut short" {
   tab = open_teams()
-  tab.type("Name of Skagen", "Bjerringbro-Silkeborg Håndbold U15 Drenge 1")
-  tab.press("enter")
+  enter(tab, "Name of Skagen", "Bjerringbro-Silkeborg Håndbold U15 Drenge 1")
   expect slots(tab, "Group A")[0] == "Bjerringbro-Silkeborg Håndbold U15 Drenge 1"
 }
 
@@ -82,11 +79,10 @@ test "a new team gets the slot that was emptied for it" {
   tab = open_tab("/")
   tab.click("Edit Group A")
   pick(tab, "Slot 2 is for", "Empty")
-  tab.click("Back")
-  tab.click(css("[role=tab]", text: "Teams"))
+  show(tab, "Teams")
   tab.type("New teams, one to a line", "Viborg")
   tab.click("Add team")
   expect slots(tab, "Group A") == ["Skagen", "Viborg", "Løgstør", "Thisted"]
-  tab.click(css("[role=tab]", text: "Checks"))
+  show(tab, "Checks")
   expect findings(tab)[0] == "Hobro has nowhere to start."
 }

@@ -1,5 +1,5 @@
 import test_tabs { BrowserTab, css, open_tab }
-import ../helpers { findings, summary, toast }
+import ../helpers { enter, findings, open, rest_findings, show, summary, toast }
 
 with test_tabs
 
@@ -8,20 +8,11 @@ const seventh = "Loser of 5–8 semi 1 – Loser of 5–8 semi 2"
 const too_short =
   "The hall isn't open long enough for one game. It must close by 24:00 on the day that it opens."
 
-fn enter(tab: BrowserTab, field: Str, text: Str) {
-  tab.type(field, text)
-  tab.press("enter")
-}
-
-fn time_findings(tab: BrowserTab) -> List<Text> {
-  tab.texts(css("[aria-label='Rest and courts'] li"))
-}
-
 fn rest_on(tab: BrowserTab, wire: Str) -> List<Text> { tab.texts(css(".rest[data-from='{wire}']")) }
 
 test "each wire shows its rest, counted from the last game of its group" {
   tab = open_tab("/")
-  tab.click(css("[role=tab]", text: "Times"))
+  show(tab, "Times")
 
   // Group C's last game is at 11:30, and Quarter 2 is at 13:00.
   expect rest_on(tab, "1st in Group C") == ["65′"] and tab.count(css(".rest")) == 36
@@ -34,13 +25,11 @@ test "a later time mends a short rest, and a court that's in use is found" {
   tab = open_tab("/")
   tab.click("Edit 7th place")
   enter(tab, "Time of {seventh}", "15.25")
-  tab.click("Back")
-  expect time_findings(tab) == []
+  expect rest_findings(tab) == []
   tab.click("Edit 7th place")
   enter(tab, "Time of {seventh}", "1620")
   tab.type("Court of {seventh}", "Court 1")
-  tab.click("Back")
-  expect time_findings(tab) == [
+  expect rest_findings(tab) == [
     "9th place (16:00) and 7th place (16:20) overlap on court 1.",
     "7th place (16:20) and Final (16:30) overlap on court 1.",
   ]
@@ -63,13 +52,12 @@ test "a game moves to another day, and can lose its time" {
   enter(tab, "Time of {seventh}", "9")
   expect summary(tab)[3] == "Day 2, 09:25"
   enter(tab, "Time of {seventh}", "")
-  tab.click("Back")
-  expect time_findings(tab) == ["1 game has no time, so the rest there isn't checked."]
+  expect rest_findings(tab) == ["1 game has no time, so the rest there isn't checked."]
 }
 
 test "times are filled in, cleared, or refused if they can't fit" {
   tab = open_tab("/")
-  tab.click(css("[role=tab]", text: "Times"))
+  show(tab, "Times")
   enter(tab, "Minutes of rest", "60")
   enter(tab, "Opens", "8:15")
   tab.click("Redo all times")
@@ -82,7 +70,7 @@ test "times are filled in, cleared, or refused if they can't fit" {
   enter(tab, "Closes", "8:40")
   tab.click("Fill in times")
   expect toast(tab).starts_with("The games don't fit in a week.")
-  tab.click(css("[role=tab]", text: "Checks"))
+  show(tab, "Checks")
   expect tab.is_visible("Add times to have the breaks checked.") and findings(tab).size == 4
 }
 
@@ -106,31 +94,29 @@ test "a team that plays twice running in its group is found" {
   tab.click("Edit Group C")
   enter(tab, "Time of Aars – Sæby", "10:00")
   tab.type("Court of Aars – Sæby", "Court 3")
-  tab.click("Back")
-  expect time_findings(tab)[1..] == ["Sæby gets 5 min of rest between games in Group C."]
+  expect rest_findings(tab)[1..] == ["Sæby gets 5 min of rest between games in Group C."]
 }
 
-fn starts(tab: BrowserTab) -> List<Text> { tab.texts(css(".stage .title small")) }
+fn all_starts(tab: BrowserTab) -> List<Text> { tab.texts(css(".stage .title small")) }
 
 test "a hall closes at midnight, and a game may end just then" {
   set_time_limit(120s)
   tab = open_tab("/")
-  tab.click("New or open")
-  tab.click("Knockout for every place")
-  tab.click(css("[role=tab]", text: "Times"))
+  open(tab, "Knockout for every place")
+  show(tab, "Times")
   enter(tab, "Minutes a game", "60")
   enter(tab, "Opens", "23:00")
   enter(tab, "Closes", each("0:00", "24:00"))
   expect tab.value("Closes") == "24:00"
   tab.reload()
-  tab.click(css("[role=tab]", text: "Times"))
+  show(tab, "Times")
   expect tab.value("Closes") == "24:00"
   tab.click("Fill in times")
-  filled = starts(tab)
+  filled = all_starts(tab)
   expect filled.size == 12 and filled.all(start => start.ends_with("23:00"))
   expect filled.filter(start => start.starts_with("Day")).max() == "Day 5, 23:00"
   expect summary(tab)[3] == "Day 5, 24:00"
   enter(tab, "Minutes a game", "61")
   tab.click("Redo all times")
-  expect toast(tab) == too_short and starts(tab) == filled
+  expect toast(tab) == too_short and all_starts(tab) == filled
 }
