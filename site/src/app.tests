@@ -1,5 +1,5 @@
 import test_tabs { BrowserTab, css, open_tab, wait }
-import ./helpers { holds, open, pick, ranking, show, summary }
+import ./helpers { figure, holds, last_whistle, open, pick, ranking, show }
 
 with test_tabs
 
@@ -92,6 +92,7 @@ test "the largest tournament can be drawn, timed and played" {
   tab.click("Fill in times")
   show(tab, "Trial")
   tab.click("Play it out")
-  expect summary(tab)[..3] == ["64", "480", "15"] and tab.count(css(".taken")) == 64
-  expect summary(tab)[3].starts_with("Day 2")
+  expect ["Teams", "Games", "Games a team"].map(label => figure(tab, label)) == ["64", "480", "15"]
+  expect tab.count(css(".taken")) == 64
+  expect last_whistle(tab).starts_with("Day 2")
 }

@@ -1,5 +1,5 @@
 import test_tabs { BrowserTab, open_tab }
-import ./helpers { hold, summary }
+import ./helpers { figure, hold }
 
 with test_tabs
 
@@ -25,8 +25,8 @@ test "Undo and Redo go on while their keys are held" {
   for _ in 0..5 { tab.click("Add a match to round 4") }
   tab.key_down("ctrl")
   hold(tab, "z")
-  expect summary(tab)[1] == "40"
+  expect figure(tab, "Games") == "40"
   tab.key_down("shift")
   hold(tab, "z")
-  expect summary(tab)[1] == "44"
+  expect figure(tab, "Games") == "44"
 }

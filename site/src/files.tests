@@ -1,8 +1,8 @@
 import test_tabs { BrowserTab, css, open_tab, role }
 import ./helpers {
-  delay, example_row, fill_storage, findings, knockout_row, last_whistle, main_round_row, open,
-  open_file, open_timed_main_round, ranking, replaced, replaced_at, show, slots, start_with_text,
-  summary, toast,
+  delay, example_row, figure, fill_storage, findings, knockout_row, last_whistle, main_round_row,
+  open, open_file, open_timed_main_round, ranking, replaced, replaced_at, show, slots,
+  start_with_text, summary, toast,
 }
 import ./rules/stage { Booking, Score, Stage }
 
@@ -17,7 +17,7 @@ test "a format keeps the teams' names, and can be undone" {
   expect summary(tab) == ["14", "51", "7–8", "Wiring is fine, rest not checked"]
   expect slots(tab, "Group A")[0] == "Viborg" and slots(tab, "Group B")[6] == "Skagen"
   tab.click("Undo")
-  expect summary(tab)[..2] == ["13", "39"]
+  expect figure(tab, "Teams") == "13" and figure(tab, "Games") == "39"
 }
 
 test "a format is held to the games that were asked for" {
@@ -85,7 +85,7 @@ test "saved text with two teams of one name isn't read, but is once they differ"
 
 test "saved text that can't be read gives the example, and says so" {
   tab = start_with_text("\{oops")
-  expect summary(tab)[0] == "14"
+  expect figure(tab, "Teams") == "14"
   expect tab.texts(css(".alert")) == [
     "What was saved in this browser couldn't be read, so this is the example. You can download it from New or open.",
   ]
@@ -180,16 +180,16 @@ test "one that's chosen from the list goes back on it at Undo, and comes off aga
   tab.click("Undo")
   expect replaced(tab) == [knockout_row]
   tab.click("Undo")
-  expect summary(tab)[0] == "8" and replaced(tab) == [example_row]
+  expect figure(tab, "Teams") == "8" and replaced(tab) == [example_row]
   tab.click("Redo")
-  expect summary(tab)[0] == "14" and replaced(tab) == [knockout_row]
+  expect figure(tab, "Teams") == "14" and replaced(tab) == [knockout_row]
 
   // Undoing a format lists nothing, and redoing it replaces what's there once more.
   for _ in 0..3 { tab.click("Undo") }
-  expect summary(tab)[0] == "14" and replaced(tab) == [example_row]
+  expect figure(tab, "Teams") == "14" and replaced(tab) == [example_row]
   tab.click("Redo")
   tab.reload()
-  expect summary(tab)[0] == "8" and replaced(tab) == [example_row]
+  expect figure(tab, "Teams") == "8" and replaced(tab) == [example_row]
 }
 
 test "the page says when the list can't be kept, and keeps it once there's room" {
@@ -223,7 +223,7 @@ test "a larger tournament is chosen from the list in a browser that's nearly ful
   fill_storage(tab, 1500)
   open(tab, replaced_at(1))
   tab.reload()
-  expect summary(tab)[0] == "14" and replaced(tab) == [knockout_row]
+  expect figure(tab, "Teams") == "14" and replaced(tab) == [knockout_row]
 }
 
 test "a file that's just what's shown is already open, and Undo is left as it was" {
@@ -283,11 +283,12 @@ test "undoing and redoing formats lists none of them" {
   open(tab, "Knockout for every place")
   open(tab, "Main round")
   expect replaced(tab) == [example_row]
-  for (button, figures) in [
-    ("Undo", "8 12"), ("Undo", "14 39"), ("Redo", "8 12"), ("Redo", "14 45"),
+  for (button, teams, games) in [
+    ("Undo", "8", "12"), ("Undo", "14", "39"), ("Redo", "8", "12"), ("Redo", "14", "45"),
   ] {
     tab.click(button)
-    expect summary(tab)[..2].join(" ") == figures and replaced(tab) == [example_row]
+    expect figure(tab, "Teams") == teams and figure(tab, "Games") == games
+    expect replaced(tab) == [example_row]
   }
 }
 

@@ -38,8 +38,17 @@ pub fn rest_findings(tab: BrowserTab) -> List<Text> {
   tab.texts(css("[aria-label='Rest and courts'] li"))
 }
 
-// The figures above the board, and then the verdict.
+// The figures above the board, and then the verdict. The last whistle is only there once there are
+// times, so compare the whole list, or else ask for one by its name.
 pub fn summary(tab: BrowserTab) -> List<Text> { tab.texts(css(".summary dd")) }
+
+pub fn figure(tab: BrowserTab, label: Str) -> Text {
+  at = tab.texts(css(".summary dt")).find(label) else panic("{label} isn't shown")
+  summary(tab)[at]
+}
+
+pub fn last_whistle(tab: BrowserTab) -> Text { figure(tab, "Last whistle") }
+pub fn verdict(tab: BrowserTab) -> Text { tab.texts(css(".verdict dd"))[0] }
 
 pub fn is_lit(tab: BrowserTab, wire: Str) -> Bool {
   tab.count(css(".wire.lit[data-from='{wire}']")) == 1
@@ -100,8 +109,6 @@ pub fn replaced(tab: BrowserTab) -> List<Text> {
   tab.press("escape")  // A toast may lie over Cancel.
   listed
 }
-
-pub fn last_whistle(tab: BrowserTab) -> Text { summary(tab)[3] }
 
 pub fn fill_times(tab: BrowserTab, button: Str = "Fill in times") {
   show(tab, "Times")

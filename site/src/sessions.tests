@@ -3,7 +3,7 @@
 import json
 import random { Rng }
 import test_tabs { BrowserTab, css, open_tab, wait }
-import ./helpers { open, open_file, rename, replaced, replaced_at, summary, toast }
+import ./helpers { figure, open, open_file, rename, replaced, replaced_at, toast }
 import ./rules/formats { Format }
 import ./rules/tournament { Tournament }
 
@@ -15,8 +15,8 @@ type Deed = rename(Text) | format(Format) | example | file | listed(Int) | undo 
 data Sight { shown: Text, list: List<Text>, can_undo: Bool, can_redo: Bool }
 
 fn shown(tab: BrowserTab) -> Text {
-  figures = summary(tab)
-  "{tab.value("Tournament's name")} {figures[0]} teams, {figures[1]} games"
+  (teams, games) = (figure(tab, "Teams"), figure(tab, "Games"))
+  "{tab.value("Tournament's name")} {teams} teams, {games} games"
 }
 
 fn look(tab: BrowserTab) -> Sight {

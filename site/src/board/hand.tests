@@ -1,5 +1,5 @@
 import test_tabs { css, open_tab }
-import ../helpers { findings, hold, open_timed_main_round, ranking, show, slots, summary, toast }
+import ../helpers { figure, findings, hold, open_timed_main_round, ranking, show, slots, toast }
 
 with test_tabs
 
@@ -128,9 +128,9 @@ test "a held Delete cuts just the wire in hand, and a second press removes the c
   tab.click("Edit Final")
   tab.click("Winner of Bronze match")
   hold(tab, "delete")
-  expect summary(tab)[1] == "45" and tab.value("Name") == "Final"
+  expect figure(tab, "Games") == "45" and tab.value("Name") == "Final"
   tab.press("delete")
-  expect summary(tab)[1] == "44" and not tab.is_visible("Edit Final")
+  expect figure(tab, "Games") == "44" and not tab.is_visible("Edit Final")
   tab.click("Undo")
   expect findings(tab) == ["Winner of Bronze match leads nowhere.", "Nothing leads to 3rd overall."]
 }

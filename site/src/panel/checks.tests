@@ -1,5 +1,7 @@
 import test_tabs { BrowserTab, css, open_tab }
-import ../helpers { enter, fill_times, findings, is_lit, open, pick, ranking, show, summary }
+import ../helpers {
+  enter, fill_times, findings, is_lit, open, pick, ranking, show, summary, verdict,
+}
 
 with test_tabs
 
@@ -76,48 +78,49 @@ test "only the teams that could reach a loose end are counted as stranded" {
   expect tab.texts(css(".check.passed")) == []
 }
 
-// The verdict above the board, and then the checks that have failed.
-fn verdict(tab: BrowserTab) -> List<Text> {
-  tab.texts(css(".verdict dd")) + tab.texts(css(".check.failed h3"))
+fn verdict_and_failures(tab: BrowserTab) -> List<Text> {
+  [verdict(tab)] + tab.texts(css(".check.failed h3"))
 }
 
 test "each check alone is enough to take away Nothing to fix" {
   set_time_limit(120s)
   tab = open_tab("/")
   open(tab, "Two groups of seven")
-  expect verdict(tab) == [rest_unchecked]
+  expect verdict_and_failures(tab) == [rest_unchecked]
 
   // Only the teams that miss the semi-finals play as few as 7 games, and any team could.
   show(tab, "Teams")
   enter(tab, "Games that everyone should get", "8")
   show(tab, "Checks")
-  expect verdict(tab) == ["1 to fix", "Enough games"]
+  expect verdict_and_failures(tab) == ["1 to fix", "Enough games"]
   tab.click("Undo")
   tab.drag("2nd in Group A", "Semi-final 1, slot 2")
-  expect verdict(tab) == ["2 to fix", "No early rematches"]
+  expect verdict_and_failures(tab) == ["2 to fix", "No early rematches"]
   tab.click("Undo")
   tab.click("Loser of Final")
   tab.click("Cut wire")
-  expect verdict(tab) == ["2 to fix", "Every team has a path"]
+  expect verdict_and_failures(tab) == ["2 to fix", "Every team has a path"]
   tab.click("Undo")
 
   fill_times(tab)
   show(tab, "Checks")
-  expect verdict(tab) == ["Nothing to fix"] and tab.count(css(".check.passed")) == 4
+  expect verdict_and_failures(tab) == ["Nothing to fix"] and tab.count(css(".check.passed")) == 4
   tab.click("Edit Final")
   enter(tab, "Time of Winner of Semi-final 1 – Winner of Semi-final 2", "")
   tab.click("Back")
-  expect verdict(tab) == ["1 to fix", "Rest and courts"]
+  expect verdict_and_failures(tab) == ["1 to fix", "Rest and courts"]
 }
 
 test "the verdict is only green while there are times" {
   tab = open_tab("/")
   open(tab, "Four groups")
-  expect verdict(tab) == [rest_unchecked] and tab.count(css(".ready")) == 0 and findings(tab) == []
+  expect verdict_and_failures(tab) == [rest_unchecked]
+    and tab.count(css(".ready")) == 0
+    and findings(tab) == []
   fill_times(tab)
-  expect verdict(tab) == ["Nothing to fix"] and tab.count(css(".ready")) == 1
+  expect verdict_and_failures(tab) == ["Nothing to fix"] and tab.count(css(".ready")) == 1
   tab.click("Clear times")
-  expect verdict(tab) == [rest_unchecked] and tab.count(css(".ready")) == 0
+  expect verdict_and_failures(tab) == [rest_unchecked] and tab.count(css(".ready")) == 0
   tab.resize(320, 700)
   expect not tab.overflows_horizontally(css("html, .summary"))
 }
@@ -161,7 +164,8 @@ test "two cards of one name are a finding, which leaves the other checks their t
   tab.type("Name", "Quarter 1")
   show(tab, "Checks")
   for _ in 0..2 {
-    expect verdict(tab) == ["1 to fix", "Every card has its own name"] and findings(tab) == [shared]
+    expect verdict_and_failures(tab) == ["1 to fix", "Every card has its own name"]
+      and findings(tab) == [shared]
     expect tab.count(css(".check.passed")) == 4
     tab.reload()
   }
@@ -173,5 +177,5 @@ test "two cards of one name are a finding, which leaves the other checks their t
   tab.click(css(".stage.lit + .stage.lit .title"))
   tab.type("Name", "quarter 1")
   tab.click("Back")
-  expect verdict(tab) == ["Nothing to fix"]
+  expect verdict_and_failures(tab) == ["Nothing to fix"]
 }

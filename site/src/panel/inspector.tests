@@ -1,5 +1,5 @@
 import test_tabs { BrowserTab, css, open_tab }
-import ../helpers { enter, findings, pick, ranking, slots, summary, toast }
+import ../helpers { enter, figure, findings, pick, ranking, slots, toast }
 
 with test_tabs
 
@@ -41,7 +41,7 @@ test "a smaller group lets go of its last team and its last place" {
   tab.click("Back")
   expect findings(tab)[0] == "Thisted has nowhere to start."
     and findings(tab).has("Group F has 1 empty slot.")
-  expect summary(tab)[1..3] == ["36", "0–6"]
+  expect figure(tab, "Games") == "36" and figure(tab, "Games a team") == "0–6"
 }
 
 // The cards of the last round, from the top down.

@@ -1,6 +1,6 @@
 import test_tabs { BrowserTab, css, open_tab }
 import ../helpers {
-  delay, enter, findings, last_whistle, open_timed_main_round, rows, show, summary, toast,
+  delay, enter, findings, last_whistle, open_timed_main_round, rows, show, toast, verdict,
 }
 
 with test_tabs
@@ -33,7 +33,7 @@ test "a lunch break moves the afternoon, as one step that's undone, saved and do
   expect tab.texts(css(".running-late option:checked")) == ["All courts", "Day 1"]
   expect delay(tab, "All courts", "12:30", "45") == "27 games moved 45 min later."
   expect starts(tab, ["Main 1", "Final"]) == ["from 13:15", "18:15"]
-  expect summary(tab)[3..] == ["18:40", "Nothing to fix"]
+  expect last_whistle(tab) == "18:40" and verdict(tab) == "Nothing to fix"
   after = listed_games(tab)
   expect after.any(game => game.starts_with("12:00") and game.ends_with("Hadsund Nykøbing"))
   tab.click("Undo")
@@ -55,7 +55,7 @@ test "a whole day moves past closing time, and keeps its results" {
   final_table = rows(tab)
   expect delay(tab, "All courts", "9:00", "180") == "45 games moved 180 min later."
   expect listed_games(tab)[0].starts_with("12:00") and tab.value("Closes") == "20:00"
-  expect summary(tab)[3..] == ["20:55", "Nothing to fix"]
+  expect last_whistle(tab) == "20:55" and verdict(tab) == "Nothing to fix"
   show(tab, "Trial")
   expect rows(tab) == final_table and final_table.size == 14
 }

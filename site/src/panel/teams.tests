@@ -1,5 +1,5 @@
 import test_tabs { BrowserTab, css, open_tab }
-import ../helpers { enter, findings, is_lit, pick, ranking, show, slots, summary, toast }
+import ../helpers { enter, figure, findings, is_lit, pick, ranking, show, slots, toast }
 
 with test_tabs
 
@@ -53,7 +53,7 @@ test "a team that's removed frees its slot and the last rank, and a new one take
   expect slots(tab, "Group A")[1] == "Empty" and ranking(tab).size == 13
   tab.type("New teams, one to a line", " Viborg \n\nIkast\n")
   tab.click("Add 2 teams")
-  expect slots(tab, "Group A")[1] == "Viborg" and summary(tab)[0] == "15"
+  expect slots(tab, "Group A")[1] == "Viborg" and figure(tab, "Teams") == "15"
   expect tab.texts("Follow Ikast") == ["0 games"] and tab.value("New teams, one to a line") == ""
 }
 
@@ -64,7 +64,7 @@ test "a name that's taken is refused, and what was typed for new teams stays" {
     and tab.value("Name of Hobro") == "Hobro"
   tab.type("New teams, one to a line", "Viborg\nViborg")
   tab.click("Add 2 teams")
-  expect summary(tab)[0] == "14" and tab.value("New teams, one to a line") == "Viborg\nViborg"
+  expect figure(tab, "Teams") == "14" and tab.value("New teams, one to a line") == "Viborg\nViborg"
   enter(tab, "Name of Hobro", "Hobro IK")
   expect slots(tab, "Group A")[1] == "Hobro IK"
 }

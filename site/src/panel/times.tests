@@ -1,5 +1,5 @@
 import test_tabs { BrowserTab, css, open_tab }
-import ../helpers { enter, findings, open, rest_findings, show, summary, toast }
+import ../helpers { enter, findings, last_whistle, open, rest_findings, show, toast }
 
 with test_tabs
 
@@ -17,7 +17,7 @@ test "each wire shows its rest, counted from the last game of its group" {
   // Group C's last game is at 11:30, and Quarter 2 is at 13:00.
   expect rest_on(tab, "1st in Group C") == ["65′"] and tab.count(css(".rest")) == 36
   enter(tab, "Minutes a game", "40")
-  expect rest_on(tab, "1st in Group C") == ["50′"] and summary(tab)[3] == "17:10"
+  expect rest_on(tab, "1st in Group C") == ["50′"] and last_whistle(tab) == "17:10"
   expect rest_on(tab, "Loser of 5–8 semi 2") == ["-10′"]
 }
 
@@ -50,7 +50,7 @@ test "a game moves to another day, and can lose its time" {
   tab.click("Edit 7th place")
   tab.type("Day of {seventh}", "Day 2")
   enter(tab, "Time of {seventh}", "9")
-  expect summary(tab)[3] == "Day 2, 09:25"
+  expect last_whistle(tab) == "Day 2, 09:25"
   enter(tab, "Time of {seventh}", "")
   expect rest_findings(tab) == ["1 game has no time, so the rest there isn't checked."]
 }
@@ -115,7 +115,7 @@ test "a hall closes at midnight, and a game may end just then" {
   filled = all_starts(tab)
   expect filled.size == 12 and filled.all(start => start.ends_with("23:00"))
   expect filled.filter(start => start.starts_with("Day")).max() == "Day 5, 23:00"
-  expect summary(tab)[3] == "Day 5, 24:00"
+  expect last_whistle(tab) == "Day 5, 24:00"
   enter(tab, "Minutes a game", "61")
   tab.click("Redo all times")
   expect toast(tab) == too_short and all_starts(tab) == filled

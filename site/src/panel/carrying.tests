@@ -1,13 +1,15 @@
 // Carrying results over, as it shows on the page.
 import test_tabs { BrowserTab, css, open_tab }
 import ../helpers {
-  enter, enter_score, fill_times, findings, open, open_file, pick, ranking, rest_findings, rows,
-  show, slots, start_with, summary, toast,
+  enter, enter_score, figure, fill_times, findings, last_whistle, open, open_file, pick, ranking,
+  rest_findings, rows, show, slots, start_with, summary, toast, verdict,
 }
+import ../rules/carrying
 import ../rules/formats { Format }
-import ../rules/plan { Plan }
+import ../rules/plan { Plan, StageId }
 import ../rules/samples
 import ../rules/settings { Settings }
+import ../rules/stage { Score }
 import ../rules/tournament { Tournament }
 
 with test_tabs
@@ -55,7 +57,7 @@ test "the main round has 45 games, and rematches only for the medals" {
   rivals = "Rivals from Group A, Group B, Group C, Group D, Main 1 or Main 2 could meet again"
   expect late_rematches(tab) == ["{rivals} in Final.", "{rivals} in Bronze match."]
   fill_times(tab)
-  expect summary(tab)[4] == "Nothing to fix"
+  expect verdict(tab) == "Nothing to fix"
 
   tab.click("Timetable")
   expect tab.count(css("dialog tbody tr")) == 45
@@ -113,14 +115,14 @@ test "turning carrying on takes the games' times, and only Undo brings them back
   tab = open_main_round()
   fill_times(tab)
   switch_carrying(tab, "Main 1")
-  expect summary(tab)[1] == "47" and games_of(tab, ["Skagen"]) == ["7–8 games"]
+  expect figure(tab, "Games") == "47" and games_of(tab, ["Skagen"]) == ["7–8 games"]
   expect checks(tab) == [rematch, untimed]
   fill_times(tab, button: "Redo all times")
   switch_carrying(tab, "Main 1")
-  expect summary(tab)[1] == "45" and summary(tab)[4] == "Nothing to fix"
+  expect figure(tab, "Games") == "45" and verdict(tab) == "Nothing to fix"
   tab.click("Undo")
   expect not tab.is_checked("Carry results over")
-  expect summary(tab)[1] == "47" and checks(tab) == [rematch]
+  expect figure(tab, "Games") == "47" and checks(tab) == [rematch]
   switch_carrying(tab, "Main 1")
   switch_carrying(tab, "Main 1")
   expect checks(tab) == [rematch, untimed]
@@ -130,7 +132,7 @@ test "turning carrying on takes the games' times, and only Undo brings them back
 fn empty_slot_2(tab: BrowserTab, group: Str, opponent: Str) -> Text {
   tab.click("Edit {group}")
   pick(tab, "Slot 2 is for", "Empty")
-  expect summary(tab)[1] == "46"
+  expect figure(tab, "Games") == "46"
   expect checks(tab).has("1 game has no time, so the rest there isn't checked.")
   tab.click("Edit {group}")
   "Time of {opponent} – Slot 2"
@@ -142,11 +144,12 @@ test "a game against an empty slot is played, and loses its time when the wire c
   fill_times(tab)
   before = summary(tab)
   enter(tab, empty_slot_2(tab, "Placement", "3rd in Group A"), "22:00")
-  expect summary(tab)[3] == "22:25"
+  expect last_whistle(tab) == "22:25"
   pick(tab, "Slot 2 is for", "4th in Group A")
-  expect summary(tab) == before and before[1] == "45" and before[4] == "Nothing to fix"
+  expect summary(tab) == before and figure(tab, "Games") == "45"
+  expect verdict(tab) == "Nothing to fix"
   tab.click("Undo")
-  expect summary(tab)[3] == "22:25"
+  expect last_whistle(tab) == "22:25"
 }
 
 test "a game that's no longer carried still can't start after a match that its group feeds" {
@@ -157,7 +160,7 @@ test "a game that's no longer carried still can't start after a match that its g
   field = empty_slot_2(tab, "Main 1", "1st in Group A")
   enter(tab, field, "22:00")
   expect toast(tab).starts_with("Main 1 can't feed Semi-final 1 unless that starts later.")
-  expect summary(tab)[3] == before[3]
+  expect last_whistle(tab) == "17:55"
   enter(tab, field, "14:00")
   expect tab.value(field) == "14:00"
   pick(tab, "Slot 2 is for", "2nd in Group A")
@@ -168,7 +171,7 @@ test "swapping two wires changes which games are carried" {
   set_time_limit(120s)
   tab = open_main_round()
   tab.drag("2nd in Group B", "Main 2, slot 2")
-  expect summary(tab)[1] == "47"
+  expect figure(tab, "Games") == "47"
   expect games_of(tab, ["Skagen", "Skive", "Aars", "Hadsund"])
     == ["6–7 games", "7–8 games", "6–7 games", "5–7 games"]
   expect checks(tab) == [
@@ -248,7 +251,7 @@ test "playing it out scores only the games that are played" {
 
 test "a team that comes by a play-off plays its rivals again" {
   tab = open_plan(samples.with_play_off())
-  expect summary(tab)[1..3] == ["9", "4–6"]
+  expect figure(tab, "Games") == "9" and figure(tab, "Games a team") == "4–6"
   expect findings(tab) == ["Rivals from Group A could meet again in Play-off."]
   expect late_rematches(tab) == ["Rivals from Group A could meet again in Top."]
 }
@@ -263,7 +266,7 @@ test "teams and their rest pass through groups with nothing to play" {
 
   samples.book(edit plan, "Final", 1140)
   tab = open_plan(plan)
-  expect summary(tab)[1] == "7" and slots(tab, "Final") == ["Team 1", "Team 2"]
+  expect figure(tab, "Games") == "7" and slots(tab, "Final") == ["Team 1", "Team 2"]
   expect rest_findings(tab) == [
     "1st in Top could get 15 min of rest before Final.",
     "2nd in Top could get 15 min of rest before Final.",
@@ -283,9 +286,9 @@ test "the keyboard switches carrying and undoes it, and Delete there doesn't rem
   tab = open_main_round()
   tab.click("Edit Main 1")
   tab.press_in("Carry results over", "space")
-  expect summary(tab)[1] == "47"
+  expect figure(tab, "Games") == "47"
   tab.press("control+z")
-  expect summary(tab)[1] == "45"
+  expect figure(tab, "Games") == "45"
   tab.press("delete")
   expect tab.is_visible("Edit Main 1")
 }
