@@ -1,5 +1,7 @@
 import test_tabs { BrowserTab, css, open_tab, wait }
-import ./helpers { figure, holds, last_whistle, open, pick, ranking, show }
+import ./helpers {
+  figure, fill_times, findings, holds, last_whistle, open, pick, ranking, show, verdict,
+}
 
 with test_tabs
 
@@ -12,6 +14,26 @@ test "the example is drawn with its teams, its later slots and its wires" {
   expect tab.count(css(".wire")) == 49
   expect tab.count(css(".wire.loser")) == 14
     and tab.count(css(".wire.loser[data-from^=Loser]")) == 14
+}
+
+// README.md gives these steps as its example.
+test "the example is mended, timed and played out" {
+  set_time_limit(120s)
+  tab = open_tab("/")
+  expect verdict(tab) == "5 to fix"
+  tab.drag("Loser of Bronze match", "4th overall")
+  expect verdict(tab) == "3 to fix"
+  tab.drag("Winner of Quarter 2", "Semi-final 1, slot 2")
+  expect verdict(tab) == "2 to fix"
+  expect findings(tab) == [
+    "Winner of Quarter 2 could get 5 min of rest before Semi-final 1.",
+    "Loser of 5–8 semi 2 could get 5 min of rest before 7th place.",
+  ]
+  fill_times(tab, button: "Redo all times")
+  expect verdict(tab) == "Nothing to fix" and last_whistle(tab) == "16:55"
+  show(tab, "Trial")
+  tab.click("Play it out")
+  expect tab.count(css(".rank .seat.team")) == 14 and Set.of(ranking(tab)).size == 14
 }
 
 fn is_all_in_sight(tab: BrowserTab) -> Bool {

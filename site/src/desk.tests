@@ -1,7 +1,7 @@
 import test_tabs { BrowserTab, css, open_tab }
 import ./helpers {
-  delay, example_row, fill_storage, fill_times, last_whistle, main_round_row, make_room, open,
-  rename, replaced, replaced_at, show, slots, toast,
+  delay, example_row, figure, fill_storage, fill_times, last_whistle, main_round_row, make_room,
+  open, rename, replaced, replaced_at, show, slots, toast,
 }
 
 with test_tabs
@@ -170,4 +170,34 @@ test "a tab that couldn't save just saves, if the room was made by clearing the 
   tab.set_storage_full(false)
   tab.click("Add a match to round 4")
   expect stored(tab).contains("Julecup") and toast(tab) == ""
+}
+
+test "a format that couldn't be saved isn't listed on catching up, but the work that it replaced is" {
+  set_time_limit(120s)
+  tab = open_tab("/")
+  tab.click("Add a match to round 4")
+  tab.set_storage_full(true)
+  open(tab, "Knockout for every place")
+  tab.set_storage_full(false)
+  rename(open_tab("/"), "Cup")
+  tab.click("Add a last round")
+  expect toast(tab) == "This was changed in another tab. Have a look, and try again."
+  expect tab.value("Tournament's name") == "Cup" and figure(tab, "Games") == "40"
+  expect replaced(tab) == ["Limfjord Cup 14 teams, 40 games"]
+}
+
+test "a tab that couldn't save just saves over text that can't be read, and sets that aside" {
+  set_time_limit(120s)
+  tab = open_tab("/")
+  rename(tab, "Cup")
+  tab.set_storage_full(true)
+  rename(tab, "Julecup")
+  tab.set_storage_full(false)
+  tab.store(:local, "tournament", "oops")
+  tab.click("Add a match to round 4")
+  expect toast(tab) == ""
+  tab.reload()
+  expect tab.value("Tournament's name") == "Julecup" and figure(tab, "Games") == "40"
+  open(tab, "Download what couldn't be read")
+  expect tab.downloads().map(file => file.text()) == ["oops"]
 }

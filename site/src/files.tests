@@ -318,3 +318,20 @@ test "her work stays on the list when Undo brings back a format that's just like
   open(tab, "Four groups")
   expect replaced(tab) == [example_row, "Julecup 14 teams, 45 games"]
 }
+
+test "an untouched format counts as her work after a reload, and the dialog says so" {
+  set_time_limit(120s)
+  start = "What you open takes the place of Limfjord Cup,"
+  tab = open_tab("/")
+  open(tab, "Knockout for every place")
+  tab.click("New or open")
+  expect tab.has_text(
+    css("dialog"),
+    "{start} which won't be listed, since it's a format that you haven't changed.",
+  )
+  tab.reload()
+  tab.click("New or open")
+  expect tab.has_text(css("dialog"), "{start} which is then listed here, even after a reload.")
+  tab.click("Main round")
+  expect replaced(tab) == [knockout_row, example_row]
+}

@@ -1,5 +1,5 @@
 import test_tabs { css, open_tab, wait }
-import ./helpers { show }
+import ./helpers { enter, open, show }
 
 with test_tabs
 
@@ -31,4 +31,20 @@ test "the games that are found can be downloaded, under the tournament's name" {
   expect file.name == "Påskecup timetable.csv"
   expect file.text().lines()[1..].map(line => line.cut(',').1)
     == ["09:30,2,Group C,Sæby,Brovst", "11:30,3,Group C,Aars,Brovst"]
+}
+
+test "games that have no time come last in the CSV, with no time or court" {
+  tab = open_tab("/")
+  open(tab, "Main round")
+  tab.click("Edit Final")
+  enter(tab, "Time of Winner of Semi-final 1 – Winner of Semi-final 2", "18:00")
+  tab.click("Timetable")
+  tab.click("CSV")
+  file = tab.downloads()[0]
+  expect file.body.starts_with("\u{feff}No.") and file.text().lines().size == 46
+  expect file.text().lines()[..3] == [
+    "No.,Time,Court,Group or match,Home,Away",
+    "1,18:00,1,Final,Winner of Semi-final 1,Winner of Semi-final 2",
+    "2,,,Group A,Skagen,Thisted",
+  ]
 }

@@ -1,5 +1,7 @@
 import test_tabs { css, open_tab }
-import ../helpers { figure, findings, hold, open_timed_main_round, ranking, show, slots, toast }
+import ../helpers {
+  figure, findings, hold, open, open_timed_main_round, ranking, show, slots, toast,
+}
 
 with test_tabs
 
@@ -46,6 +48,34 @@ test "dragging a team onto another swaps them" {
   tab.drag("Group A, slot 1", "Group C, slot 2")
   expect slots(tab, "Group A")[0] == "Sæby" and slots(tab, "Group C")[1] == "Skagen"
   expect toast(tab) == "Swapped. Sæby now goes to Group A, slot 1."
+}
+
+test "a wire that can't be swapped is left leading nowhere, and the page says so" {
+  tab = open_tab("/")
+  open(tab, "Knockout for every place")
+  tab.drag("Winner of Quarter 1", "1st overall")
+  expect toast(tab) == "Winner of Final now leads nowhere."
+  expect findings(tab)[..3] == [
+    "Winner of Final leads nowhere.",
+    "Semi-final 1 has 1 empty slot.",
+    "Skagen and Hobro could play only 1 game.",
+  ]
+}
+
+test "a card or a team that's dragged shows as its name at the pointer, until Escape" {
+  tab = open_tab("/")
+  for (piece, name, landing_lines) in [
+    ("Edit 9th place", "9th place", 1), ("Group A, slot 1", "Skagen", 0),
+  ] {
+    tab.hover(piece)
+    tab.pointer_down()
+    tab.point_at("Edit 7th place", 30.0, 10.0)
+    expect tab.texts(css(".carried")) == [name] and tab.count(css(".landing")) == landing_lines
+    expect tab.bounding_box(css(".carried")).overlaps(tab.bounding_box("Edit 7th place"))
+    tab.press("escape")
+    tab.pointer_up()
+    expect tab.count(css(".carried, .landing")) == 0 and tab.is_disabled("Undo")
+  }
 }
 
 test "a drag that's ended by Escape, or over nothing, changes nothing" {

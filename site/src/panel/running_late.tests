@@ -178,3 +178,18 @@ test "a double click delays once, and a later click delays again" {
   tab.click("Delay games")
   expect last_whistle(tab) == "19:25"
 }
+
+test "a game's editor and the form offer the same days and courts, and the last of each works" {
+  set_time_limit(120s)
+  days = List.filled_by(7, at => "Day {at + 1}")
+  courts = List.filled_by(12, at => "Court {at + 1}")
+  tab = open_timed_main_round()
+  expect tab.texts(css(".running-late option")) == [Text("All courts")] + courts + days
+  tab.click("Edit Final")
+  expect tab.texts(css(".when option")) == days + courts
+  tab.type("Day of {final}", "Day 7")
+  tab.type("Court of {final}", "Court 12")
+  expect last_whistle(tab) == "Day 7, 17:55"
+  expect delay(tab, "Court 12", "17.30", "180", day: "Day 7") == "1 game moved 180 min later."
+  expect last_whistle(tab) == "Day 7, 20:55"
+}
