@@ -204,7 +204,11 @@ fn shelve(trade: Trade) {
 fn save_trades() {
   if @unsaved_trades.is_empty() { return }
   var newest = json.try_decode<Shelf>(Storage.get(:local, shelf_key) else "") else Shelf()
-  for trade in @unsaved_trades { newest.put(trade.put, taken: trade.taken) }
+  for trade in @unsaved_trades {
+    if trade.taken is some(cup) { newest.take_off(cup) }
+    if trade.put is some(cup) { newest.put(cup) }
+  }
+
   @shelved.set(newest)
   if not @shelved.has_failed { @unsaved_trades = [] }
 }

@@ -16,22 +16,26 @@ pub Shelf is Json
 
 pub fn Shelf.new() -> Shelf { Shelf {} }
 
-// Puts any tournament on, in exchange for any that's `taken`. The oldest goes if there's no room.
-pub fn Shelf.put(edit self, replaced: Tournament?, taken: Tournament? = none) {
-  claim replaced is none or @cups.first() == replaced
-  claim every cup in @cups { replaced == cup or ((old @cups).has(cup) and taken != cup) }
+// The oldest goes if there's no room. So in an exchange, take the other off first.
+pub fn Shelf.put(edit self, replaced: Tournament) {
+  claim @cups.first() == replaced
+  claim every cup in @cups { cup == replaced or (old @cups).has(cup) }
 
   // No other work is lost, except the fifth when a sixth comes.
   claim every at in 0..old @cups.size {
-    cup = (old @cups)[at]
-    @cups.has(cup) or taken == cup or (replaced is not none and at == 4 and @cups.size == 5)
+    @cups.has((old @cups)[at]) or (at == 4 and @cups.size == 5)
   }
 
-  var cups = List<Tournament>()
-  if replaced is some(cup) { cups.push(cup) }
+  var cups: List<Tournament> = [replaced]
   for cup in @cups {
-    if cups.size < max_kept and not cups.has(cup) and taken != cup { cups.push(cup) }
+    if cups.size < max_kept and not cups.has(cup) { cups.push(cup) }
   }
 
   @cups = cups
+}
+
+pub fn Shelf.take_off(edit self, taken: Tournament) {
+  claim @cups == (old @cups).filter(cup => cup != taken)
+
+  @cups.retain(cup => cup != taken)
 }

@@ -15,17 +15,19 @@ test "the last five are kept, newest first, and one that comes again only moves 
 
 test "an exchange pushes nothing off a full shelf" {
   var shelf = shelf_after("A B C D E")
-  shelf.put(named("F"), taken: named("C"))
+  shelf.take_off(named("C"))
+  shelf.put(named("F"))
   expect names_on(shelf) == "F E D B A"
-  shelf.put(named("A"), taken: named("A"))
+  shelf.take_off(named("A"))
+  shelf.put(named("A"))
   expect names_on(shelf) == "A F E D B"
 }
 
 test "one can be taken off with none put on" {
   var shelf = shelf_after("A B C D E")
-  shelf.put(none)
+  shelf.take_off(named("F"))
   expect names_on(shelf) == "E D C B A"
-  shelf.put(none, taken: named("C"))
+  shelf.take_off(named("C"))
   expect names_on(shelf) == "E D B A"
 }
 
