@@ -9,11 +9,13 @@ import widgets/toasts
 import ./board/camera
 import ./commands
 import ./desk
+import ./history
 import ./rules/carrying
 import ./rules/edits { Edit }
 import ./rules/example
 import ./rules/formats { Format }
 import ./rules/tournament
+import ./saving
 
 const max_file_size = 1_000_000
 
@@ -29,7 +31,7 @@ fn start_over(change: Edit, is_from_shelf: Bool = false) {
 }
 
 pub view ShelfWarning() {
-  if desk.is_shelf_unsaved {
+  if saving.is_shelf_unsaved {
     <p class="alert warning" role="alert">
       "This browser couldn't keep the list of replaced tournaments. Before you leave the page, open and download any that you want to keep."
     </p>
@@ -38,7 +40,7 @@ pub view ShelfWarning() {
 
 pub view OpenDialog(on.close) {
   var problem: Text? = none
-  var unread = desk.unread_text()
+  var unread = saving.unread_text()
 
   fn choose(change: Edit, is_from_shelf: Bool = false) {
     start_over(change, is_from_shelf: is_from_shelf)
@@ -67,10 +69,10 @@ pub view OpenDialog(on.close) {
         </button>
       }
     </div>
-    if not desk.replaced.is_empty() {
+    if not saving.replaced.is_empty() {
       <h2>"Recently replaced"</h2>
       <ul class="replaced">
-        for at, cup in desk.replaced key at {
+        for at, cup in saving.replaced key at {
           teams = cup.plan.teams.size.with_noun("team", "teams")
           games = carrying.game_count(cup.plan).with_noun("game", "games")
           <li>
@@ -83,11 +85,11 @@ pub view OpenDialog(on.close) {
     }
     <p class="muted">
       "What you open takes the place of {desk.current.name}, "
-      if desk.is_untouched_format {
+      if history.arrival == :from_format {
         "which won't be listed, since it's a format that you haven't changed"
       } else {
         "which is then listed here"
-        if not desk.is_shelf_unsaved { ", even after a reload" }
+        if not saving.is_shelf_unsaved { ", even after a reload" }
       }
       ". The list has only the last five, so download any that you want to keep for good."
     </p>

@@ -3,6 +3,7 @@ import ./desk
 import ./files { ShelfWarning }
 import ./rules/carrying
 import ./rules/rest
+import ./saving
 import ./words
 
 live outlooks = desk.plan.teams.keys().map(id => desk.outlooks[:team(id)])
@@ -37,7 +38,7 @@ pub view Summary() {
       </dd>
     </div>
   </dl>
-  if desk.is_save_unreadable {
+  if saving.is_unreadable {
     <p class="alert warning" role="alert">
       "What was saved in this browser couldn't be read, so this is the example. "
       "You can download it from New or open."

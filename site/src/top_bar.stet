@@ -4,6 +4,7 @@ import ./commands
 import ./desk
 import ./files { OpenDialog }
 import ./help { Help }
+import ./history
 import ./panel/fields { NameField }
 import ./programme { Programme }
 
@@ -23,7 +24,7 @@ pub view TopBar() {
       class="ghost icon end"
       aria-label="Undo"
       data-tip="Undo"
-      disabled={not desk.can_undo}
+      disabled={not history.can_undo}
       on.click={commands.run(:undo)}
     >
       <Icon name={icons.undo_2}/>
@@ -32,7 +33,7 @@ pub view TopBar() {
       class="ghost icon"
       aria-label="Redo"
       data-tip="Redo"
-      disabled={not desk.can_redo}
+      disabled={not history.can_redo}
       on.click={commands.run(:redo)}
     >
       <Icon name={icons.redo_2}/>
