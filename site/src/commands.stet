@@ -1,7 +1,7 @@
 // The keyboard's shortcuts.
 import widgets/shortcuts { Command }
 import ./board/hand
-import ./desk
+import ./editing
 import ./focus
 
 pub type Action = undo | redo | cut_wire | remove_stage | let_go
@@ -26,12 +26,12 @@ pub fn run(wanted: Action) {
   held = hand.wire
   hand.let_go()
   match wanted {
-    :undo => desk.undo_change()
-    :redo => desk.redo_change()
-    :cut_wire => if held is some(from) { desk.change(:cut(from)) }
+    :undo => editing.undo_change()
+    :redo => editing.redo_change()
+    :cut_wire => if held is some(from) { editing.change(:cut(from)) }
     :remove_stage => if focus.subject is :stage(id) {
       focus.choose(:nothing)
-      desk.change(:remove_stage(id))
+      editing.change(:remove_stage(id))
     }
     :let_go => focus.choose(:nothing)
   }

@@ -9,9 +9,9 @@ import widgets/toasts
 import ./board/camera
 import ./commands
 import ./desk
+import ./editing { Opening }
 import ./history
 import ./rules/carrying
-import ./rules/edits { Edit }
 import ./rules/example
 import ./rules/formats { Format }
 import ./rules/tournament
@@ -23,8 +23,8 @@ pub fn save() {
   Files.download(File([json.encode(desk.current)], "{desk.current.name}.json"))
 }
 
-fn start_over(change: Edit, is_from_shelf: Bool = false) {
-  if not desk.change(change, is_from_shelf: is_from_shelf) { return }
+fn start_over(wanted: Opening) {
+  if not editing.open(wanted) { return }
   commands.run(:let_go)
   camera.show_all()
   toasts.show("Opened. Undo brings back what you had.")
@@ -42,8 +42,8 @@ pub view OpenDialog(on.close) {
   var problem: Text? = none
   var unread = saving.unread_text()
 
-  fn choose(change: Edit, is_from_shelf: Bool = false) {
-    start_over(change, is_from_shelf: is_from_shelf)
+  fn choose(wanted: Opening) {
+    start_over(wanted)
     on.close()
   }
 
@@ -52,7 +52,7 @@ pub view OpenDialog(on.close) {
 
     text = if Files.size(file) <= max_file_size { await Files.read_text(file) } else { none }
     if tournament.from_text(text else "") is some(found) {
-      start_over(:replace(found))
+      start_over(:whole(found))
       await on.close()
     } else {
       @problem = "{Files.name(file)} isn't a tournament that this page can open."
@@ -64,7 +64,7 @@ pub view OpenDialog(on.close) {
     <p>"It keeps your settings, and takes as many of your teams as it needs."</p>
     <div class="formats">
       for format in Format.all {
-        <button class="plain" aria-label={format.title} on.click={choose(:use_format(format))}>
+        <button class="plain" aria-label={format.title} on.click={choose(:format(format))}>
           <b>{format.title}</b><small>{format.summary}</small>
         </button>
       }
@@ -76,7 +76,7 @@ pub view OpenDialog(on.close) {
           teams = cup.plan.teams.size.with_noun("team", "teams")
           games = carrying.game_count(cup.plan).with_noun("game", "games")
           <li>
-            <button class="plain" on.click={choose(:replace(cup), is_from_shelf: true)}>
+            <button class="plain" on.click={choose(:shelved(cup))}>
               <b>{cup.name}</b>" "<small>"{teams}, {games}"</small>
             </button>
           </li>
@@ -103,7 +103,7 @@ pub view OpenDialog(on.close) {
       >
         <Icon name={icons.folder_open}/>"Open a file"
       </FileButton>
-      <button on.click={choose(:replace(example.limfjord_cup()))}>"Open the example"</button>
+      <button on.click={choose(:whole(example.limfjord_cup()))}>"Open the example"</button>
       if @unread is some(text) {
         <button on.click={Files.download(File([text], "Unread tournament.json"))}>
           "Download what couldn't be read"

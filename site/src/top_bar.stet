@@ -2,6 +2,7 @@
 import icons { Icon }
 import ./commands
 import ./desk
+import ./editing
 import ./files { OpenDialog }
 import ./help { Help }
 import ./history
@@ -18,7 +19,7 @@ pub view TopBar() {
     <NameField
       aria-label="Tournament's name"
       name={desk.current.name}
-      on.rename={desk.change(:rename(value))}
+      on.rename={editing.change(:rename(value))}
     />
     <button
       class="ghost icon end"

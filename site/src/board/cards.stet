@@ -1,6 +1,7 @@
 // The cards for groups, matches and final ranks.
 import ../desk
 import ../double_clicks
+import ../editing
 import ../focus
 import ../rules/plan { Source, StageId, Target }
 import ../rules/stage { Stage, only_game }
@@ -113,7 +114,7 @@ fn press_seat(target: Target) {
         return open(id)
       }
 
-      desk.change(:score(Game { stage: id, pairing: only_game }, trial.win_for(stage, seat)))
+      editing.change(:score(Game { stage: id, pairing: only_game }, trial.win_for(stage, seat)))
     }
     :rank(_) => if desk.team_at(target) is some(team) {
       focus.toggle(:team(team))

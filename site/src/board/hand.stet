@@ -3,6 +3,7 @@
 import extra/gestures
 import widgets/toasts
 import ../desk
+import ../editing
 import ../rules/plan { Source, StageId, Target }
 import ../words
 import ./camera
@@ -119,7 +120,7 @@ fn drop(piece: Grip, point: Point) {
     :wire(from) => if landing(from, point) is some(to) { connect(from, to) }
     :card(id) => {
       gap = camera.layout.gap_at(point, id)
-      desk.change(:move_stage(id, gap.round, gap.row))
+      editing.change(:move_stage(id, gap.round, gap.row))
     }
   }
 }
@@ -127,7 +128,7 @@ fn drop(piece: Grip, point: Point) {
 // Makes a wire, and says what became of one that it pushed out.
 pub fn connect(from: Source, to: Target) -> ignorable Bool {
   displaced = desk.feeders.get(to)
-  if not desk.change(:wire(from, to)) { return false }
+  if not editing.change(:wire(from, to)) { return false }
   if displaced is some(other) and other != from {
     name = words.source(desk.plan, other)
     if desk.plan.wires.get(other) is some(end) {

@@ -2,6 +2,7 @@
 import icons { Icon }
 import widgets/menus { Menu, MenuItem }
 import ../desk
+import ../editing
 import ../rules/stage { Round, max_rounds }
 import ./layout { column_x }
 
@@ -12,15 +13,15 @@ pub view RoundHeading(round: Round) {
   <Heading round={round}>
     <Menu class="ghost round">
       view label() { "Round {round}" <Icon name={icons.chevron_down}/> }
-      <MenuItem disabled={@is_full} on.click={desk.change(:add_round(round - 1))}>
+      <MenuItem disabled={@is_full} on.click={editing.change(:add_round(round - 1))}>
         "Add a round before"
       </MenuItem>
-      <MenuItem disabled={@is_full} on.click={desk.change(:add_round(round))}>
+      <MenuItem disabled={@is_full} on.click={editing.change(:add_round(round))}>
         "Add a round after"
       </MenuItem>
       <MenuItem
         disabled={not @is_empty or desk.current.rounds == 1}
-        on.click={desk.change(:remove_round(round))}
+        on.click={editing.change(:remove_round(round))}
       >
         "Remove this empty round"
       </MenuItem>
@@ -28,14 +29,14 @@ pub view RoundHeading(round: Round) {
     <button
       class="add"
       aria-label="Add a group to round {round}"
-      on.click={desk.change(:add_group(round))}
+      on.click={editing.change(:add_group(round))}
     >
       "+ Group"
     </button>
     <button
       class="add"
       aria-label="Add a match to round {round}"
-      on.click={desk.change(:add_match(round))}
+      on.click={editing.change(:add_match(round))}
     >
       "+ Match"
     </button>
@@ -60,7 +61,7 @@ pub view RankingHeading() {
       class="add"
       aria-label="Add a last round"
       disabled={@last == max_rounds}
-      on.click={desk.change(:add_round(@last))}
+      on.click={editing.change(:add_round(@last))}
     >
       "+ Round"
     </button>

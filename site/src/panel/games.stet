@@ -1,5 +1,6 @@
 // The games of one group or match, each with its time, its court and its trial score.
 import ../desk
+import ../editing
 import ../rules/carrying { Carryover }
 import ../rules/plan { StageId }
 import ../rules/settings { TimeOfDay }
@@ -96,7 +97,7 @@ view Scoreline(game: Game, home: Str, away: Str) {
     }
 
     @half = if whole is none { goals } else { (none, none) }
-    desk.change(:score(game, whole))
+    editing.change(:score(game, whole))
   }
 
   <div class="scoreline">
@@ -126,7 +127,7 @@ view When(game: Game, name: Str) {
   live day = if @booking is some(now) { now.start / minutes_a_day } else { @chosen_day }
   live time: TimeOfDay? = @booking.map(it => it.start % minutes_a_day)
 
-  fn book(wanted: Booking?) { desk.change(:book(game, wanted)) }
+  fn book(wanted: Booking?) { editing.change(:book(game, wanted)) }
 
   fn set_start(new_day: Int, new_time: TimeOfDay?) {
     @chosen_day = new_day

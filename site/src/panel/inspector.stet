@@ -4,6 +4,7 @@ import ../board/hand
 import ../commands
 import ../desk
 import ../double_clicks
+import ../editing
 import ../focus
 import ../rules/drawing
 import ../rules/loose_ends
@@ -25,7 +26,7 @@ pub view Inspector(id: StageId) {
     <NameField
       aria-label="Name"
       name={stage.name}
-      on.rename={desk.change(:rename_stage(id, value))}
+      on.rename={editing.change(:rename_stage(id, value))}
     />
     <button
       class="ghost icon"
@@ -68,7 +69,7 @@ view Shape(id: StageId, stage: Stage) {
       "Round"
       <select
         value={stage.round}
-        on.change={desk.change(:move_stage(id, value, desk.plan.stages.size))}
+        on.change={editing.change(:move_stage(id, value, desk.plan.stages.size))}
       >
         for round in 1..=desk.current.rounds { <option value="{round}">"Round {round}"</option> }
       </select>
@@ -77,7 +78,7 @@ view Shape(id: StageId, stage: Stage) {
       "Position"
       <select
         value={@column.find(id)}
-        on.change={if value is some(row) { desk.change(:move_stage(id, stage.round, row)) }}
+        on.change={if value is some(row) { editing.change(:move_stage(id, stage.round, row)) }}
       >
         for row in 0..@column.size { <option value="{row}">"{row + 1} of {@column.size}"</option> }
       </select>
@@ -90,7 +91,7 @@ view Shape(id: StageId, stage: Stage) {
           type="checkbox"
           checked={stage.carries}
           on.click={double_clicks.count_as_one(event)}
-          on.change={desk.change(:carry(id, checked))}
+          on.change={editing.change(:carry(id, checked))}
           on.keydown={if event.key == "Delete" { event.stop_propagation() }}
         />
         "Carry results over"
@@ -105,7 +106,7 @@ view GroupSize(id: StageId, size: Int) {
     label="Size"
     choices={group_sizes.map(it => Choice { label: "{it} teams" })}
     chosen={group_sizes.find(size)}
-    on.pick={if value is some(at) { desk.change(:resize_stage(id, group_sizes[at])) }}
+    on.pick={if value is some(at) { editing.change(:resize_stage(id, group_sizes[at])) }}
   />
 }
 
@@ -123,7 +124,7 @@ view ComesFrom(to: Target, label: Str) {
     if at is some(index) {
       hand.connect(@sources[index], to)
     } else if @feeder is some(from) {
-      desk.change(:cut(from))
+      editing.change(:cut(from))
     }
   }
 
@@ -144,7 +145,7 @@ view GoesTo(from: Source, label: Str) {
   })
 
   fn pick(at: Int?) {
-    if at is some(index) { hand.connect(from, @targets[index]) } else { desk.change(:cut(from)) }
+    if at is some(index) { hand.connect(from, @targets[index]) } else { editing.change(:cut(from)) }
   }
 
   <Picker

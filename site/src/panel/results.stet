@@ -4,6 +4,7 @@ import icons { Icon }
 import extra/data_table
 import ../desk
 import ../double_clicks
+import ../editing
 import ../rules/plan { StageId }
 import ../rules/stage { Stage }
 import ../rules/standings
@@ -32,7 +33,9 @@ pub view Results() {
         "Play it out"
       }
     </button>
-    <button disabled={not @has_scores} on.click={desk.change(:clear_scores)}>"Clear scores"</button>
+    <button disabled={not @has_scores} on.click={editing.change(:clear_scores)}>
+      "Clear scores"
+    </button>
   </div>
   <section>
     <h3>"Final table"</h3>
@@ -40,7 +43,7 @@ pub view Results() {
   </section>
 }
 
-fn play(is_again: Bool) { desk.change(:play_out(Random.below(1_000_000), is_again)) }
+fn play(is_again: Bool) { editing.change(:play_out(Random.below(1_000_000), is_again)) }
 
 data Finish { place: Int, team: Text, games: Int?, goals: Text }
 Finish is fields.Fields

@@ -2,6 +2,7 @@
 import widgets/toasts
 import ../desk
 import ../double_clicks
+import ../editing
 import ../rules/delays { Day, Delay, DelayLength }
 import ../rules/stage { Court, max_courts, max_days }
 import ../rules/timetable
@@ -58,7 +59,7 @@ fn delay_games(court: Court?, day: Day, typed_time: Str, typed_minutes: Str) {
     else return toasts.show("Enter a whole number of minutes from 1 to 180.", kind: :error)
   delay = Delay { court, day, from, minutes }
   count = delay.game_count(desk.plan)
-  if not desk.change(:delay(delay)) { return }
+  if not editing.change(:delay(delay)) { return }
   if count == 0 {
     toasts.show("No games to move.")
   } else {

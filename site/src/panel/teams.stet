@@ -4,6 +4,7 @@ import storage
 import unicode
 import ../board/hand
 import ../desk
+import ../editing
 import ../focus
 import ../rules/outlook { Route }
 import ../rules/plan { TeamId }
@@ -18,7 +19,7 @@ pub view Teams() {
     <input
       inputmode="numeric"
       value={desk.settings.games_wanted}
-      on.change={desk.change(:settings(Settings { ..desk.settings, games_wanted: value }))}
+      on.change={editing.change(:settings(Settings { ..desk.settings, games_wanted: value }))}
     />
   </label>
   if desk.plan.teams.is_empty() { <p>"There are no teams yet."</p> }
@@ -36,7 +37,7 @@ view Team(id: TeamId, name: Str) {
     <NameField
       aria-label="Name of {name}"
       name={name}
-      on.rename={desk.change(:rename_team(id, value))}
+      on.rename={editing.change(:rename_team(id, value))}
     />
     <button
       class="ghost small games"
@@ -78,7 +79,7 @@ fn follow(id: TeamId) {
 fn remove(id: TeamId) {
   hand.let_go()
   focus.choose(:nothing)
-  desk.change(:remove_team(id))
+  editing.change(:remove_team(id))
 }
 
 fn describe(route: Route) -> Text {
@@ -94,7 +95,7 @@ view NewTeams() {
   live names =
     @draft.value.lines().map(line => Text(unicode.trim(line))).filter(name => not name.is_empty())
 
-  <form on.submit={if desk.change(:add_teams(@names)) { @draft.set("") }}>
+  <form on.submit={if editing.change(:add_teams(@names)) { @draft.set("") }}>
     <label>
       "New teams, one to a line"
       <textarea rows="2" value={@draft.value} on.input={@draft.set(value)}></textarea>

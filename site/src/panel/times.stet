@@ -2,6 +2,7 @@
 import icons { Icon }
 import widgets/toasts
 import ../desk
+import ../editing
 import ../rules/settings { Settings }
 import ../rules/stage { max_courts }
 import ../rules/timetable
@@ -76,16 +77,16 @@ pub view Times() {
       <Icon name={icons.clock}/>
       if @has_times { "Redo all times" } else { "Fill in times" }
     </button>
-    <button disabled={not @has_times} on.click={desk.change(:clear_times)}>"Clear times"</button>
+    <button disabled={not @has_times} on.click={editing.change(:clear_times)}>"Clear times"</button>
   </div>
   <p>"To set one game's time or court, click its card."</p>
   <RunningLate/>
 }
 
-fn set(settings: Settings) { desk.change(:settings(settings)) }
+fn set(settings: Settings) { editing.change(:settings(settings)) }
 
 fn fill() {
-  if desk.change(:fill_times) {
+  if editing.change(:fill_times) {
     toasts.show("Every game has a time and a court.", kind: :success)
   }
 }
