@@ -11,9 +11,9 @@ import ./commands
 import ./desk
 import ./editing { Opening }
 import ./history
-import ./rules/carrying
 import ./rules/example
 import ./rules/formats { Format }
+import ./rules/game_counts
 import ./rules/tournament
 import ./saving
 
@@ -74,7 +74,7 @@ pub view OpenDialog(on.close) {
       <ul class="replaced">
         for at, cup in saving.replaced key at {
           teams = cup.plan.teams.size.with_noun("team", "teams")
-          games = carrying.game_count(cup.plan).with_noun("game", "games")
+          games = game_counts.total_to_play(cup.plan).with_noun("game", "games")
           <li>
             <button class="plain" on.click={choose(:shelved(cup))}>
               <b>{cup.name}</b>" "<small>"{teams}, {games}"</small>

@@ -1,7 +1,7 @@
 // The tournament in a few figures, above the board.
 import ./desk
 import ./files { ShelfWarning }
-import ./rules/carrying
+import ./rules/game_counts
 import ./rules/rest
 import ./saving
 import ./words
@@ -15,7 +15,7 @@ live verdict = desk.report.verdict_on(desk.plan)
 pub view Summary() {
   <dl class="summary">
     <div><dt>"Teams"</dt><dd>"{desk.plan.teams.size}"</dd></div>
-    <div><dt>"Games"</dt><dd>"{carrying.game_count(desk.plan)}"</dd></div>
+    <div><dt>"Games"</dt><dd>"{game_counts.total_to_play(desk.plan)}"</dd></div>
     <div><dt>"Games a team"</dt><dd>{words.range(@fewest, @most)}</dd></div>
     if @last_start is some(start) {
       <div>

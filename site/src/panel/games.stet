@@ -2,6 +2,7 @@
 import ../desk
 import ../editing
 import ../rules/carrying { Carryover }
+import ../rules/idle_groups
 import ../rules/plan { StageId }
 import ../rules/settings { TimeOfDay }
 import ../rules/stage { Booking, Goals, Score, Stage, max_courts, max_days, minutes_a_day }
@@ -20,7 +21,7 @@ pub view Games(id: StageId, stage: Stage) {
     <h3>
       if stage.is_match() { "The game" } else { "Games" }
     </h3>
-    if carrying.has_nothing_to_play(desk.plan, id) {
+    if idle_groups.has_nothing_to_play(desk.plan, id) {
       <p>"Every game here is carried, so there's nothing to play."</p>
     } else if not @can_play {
       <p>"Trial scores can be entered once the teams here are known."</p>

@@ -1,5 +1,6 @@
 // Moving the rest of a day's games later, on one court or on all of them.
-import ./carrying { Origin, carried_games_are_bare, is_origin }
+import ./carrying { Origin, is_origin }
+import ./leftovers { carried_games_are_bare }
 import ./plan { Plan, Source, StageId, Stages }
 import ./settings { TimeOfDay }
 import ./stage { Booking, Court, Minute, Pairing, Stage, max_days, minutes_a_day }

@@ -4,6 +4,7 @@ import ./chronology
 import ./delays { Delay }
 import ./drawing
 import ./formats { Format }
+import ./leftovers
 import ./loose_ends
 import ./plan { Plan, Refusal, Source, StageId, Target, TeamId }
 import ./settings { Settings }
@@ -57,7 +58,7 @@ pub fn apply(before: Tournament, change: Edit) -> Tournament {
 
   // Rewiring, or switching carrying, costs no game its time or score unless it ends up carried.
   claim if succeeds and change is :wire(_, _) | :cut(_) | :carry(_, _) {
-    carrying.clears_just_carried(before.plan, result.plan)
+    leftovers.clears_just_carried(before.plan, result.plan)
   }
 
   // A delay moves all the games that were chosen, by its minutes, and changes nothing else.
@@ -69,7 +70,7 @@ pub fn apply(before: Tournament, change: Edit) -> Tournament {
 
   var after = before
   make(edit after, change)
-  carrying.clear_leftovers(edit after.plan)
+  leftovers.clear_leftovers(edit after.plan)
   after.check_rules()
   after
 }

@@ -1,5 +1,5 @@
 // Gathers what all the checks find, in the form that an organizer would want to hear it.
-import ./carrying { carried_games_are_bare }
+import ./leftovers { carried_games_are_bare }
 import ./loose_ends { is_unfilled, is_wired }
 import ./names
 import ./outlook { games_along, is_route }

@@ -1,5 +1,5 @@
 // The fewest and the most games that a team could play, whatever the results.
-import ./carrying { games_in_seat }
+import ./game_counts { games_in_seat }
 import ./loose_ends
 import ./plan { Plan, Source, StageId }
 
@@ -44,7 +44,7 @@ fn look_ahead(plan: Plan, known: Map<Source, Outlook>, from: Source) -> Outlook 
   places = plan.places(id)
   quickest = places.min_by(place => known[place].shortest.games) else panic("a stage has places")
   slowest = places.max_by(place => known[place].longest.games) else panic("a stage has places")
-  games_here = carrying.count_games_in_seat(plan, id, seat)
+  games_here = game_counts.count_games_in_seat(plan, id, seat)
   prove every steps: List<Source> {
     if is_route(plan, from, steps) {
       places.has(steps[1])

@@ -2,7 +2,8 @@
 //
 // It isn't enough that two seats of a stage can each be reached from the group. A wire carries one
 // team, so if every way there goes along the same wire, only one of the rivals can come.
-import ./carrying { Origin, has_games, is_carried, last_played }
+import ./carrying { Origin, is_carried }
+import ./idle_groups { has_games, last_played }
 import ./plan { Plan, Source, StageId, Target }
 
 // A rematch is early if a team plays on after it, or if both teams come straight from their group.
@@ -95,8 +96,8 @@ fn followed_by_games(plan: Plan) -> Set<StageId> {
     }
 
     (:place(of, _), :seat(next, _)) = (from, to) else continue
-    if not carrying.has_nothing_to_play(plan, next) {
-      followed.add(carrying.find_last_played(plan, of))
+    if not idle_groups.has_nothing_to_play(plan, next) {
+      followed.add(idle_groups.find_last_played(plan, of))
     }
   }
 

@@ -1,5 +1,5 @@
 // Checks the breaks between a team's games.
-import ./carrying { last_played }
+import ./idle_groups { last_played }
 import ./plan { Plan, Source, StageId }
 import ./settings { Settings }
 import ./stage { Minute, Pairing, Stage }
@@ -14,7 +14,7 @@ pub fn on_wire(plan: Plan, settings: Settings, from: Source) -> Int? {
   :place(from_id, _) = from else return none
   some(:seat(to_id, seat)) = plan.wires.get(from) else return none
   (try first_start(plan.stages[to_id], seat))
-    - (try last_start(plan.stages[carrying.find_last_played(plan, from_id)]))
+    - (try last_start(plan.stages[idle_groups.find_last_played(plan, from_id)]))
     - settings.game_minutes
 }
 

@@ -48,7 +48,9 @@ pub const only_game = Pairing { home: 0, away: 1 }
 pub fn Pairing.has(self, seat: Int) -> Bool { @home == seat or @away == seat }
 
 pub fn Stage.is_match(self) -> Bool { @size == 2 }
-pub fn Stage.game_count(self) -> Int { @size * (@size - 1) / 2 }
+
+// This includes any that are carried. game_counts.stet counts the games that are played.
+pub fn Stage.pairing_count(self) -> Int { @size * (@size - 1) / 2 }
 
 // Every game, in legs in which no seat plays twice. This is the circle method: the seats of a
 // game add up to the same number throughout a leg, and the seat that's left over plays the last.

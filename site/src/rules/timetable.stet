@@ -1,5 +1,6 @@
 // All the games in one list, and a way to give each of them a time and a court.
 import ./carrying { Carryover, is_carried }
+import ./idle_groups
 import ./plan { Plan, Source, StageId, Stages, Target }
 import ./settings { Settings }
 import ./stage { Booking, Court, Minute, Pairing, Stage, max_days, minutes_a_day }
@@ -24,7 +25,7 @@ pub spec fn is_game(plan: Plan, game: Game) -> Bool {
 pub fn games(plan: Plan) -> List<Game> {
   claim every game: Game { result.has(game) == is_game(plan, game) }
 
-  playing = plan.stages.keys().filter(id => not carrying.has_nothing_to_play(plan, id))
+  playing = plan.stages.keys().filter(id => not idle_groups.has_nothing_to_play(plan, id))
   last_round = playing.map(id => plan.stages[id].round).max()
   var keyed = List<KeyedGame>()
   for id, stage in plan.stages {
@@ -162,7 +163,7 @@ pub fn with_times(plan: Plan, settings: Settings) -> Stages? {
     stages: without_times(plan),
     waiting: games(plan),
     game_counts: Map.of(plan.stages.keys(), id => (id, carrying.games_to_play(plan, id).size)),
-    last_played: Map.of(plan.stages.keys(), id => (id, carrying.find_last_played(plan, id))),
+    last_played: Map.of(plan.stages.keys(), id => (id, idle_groups.find_last_played(plan, id))),
   }
 
   for start in throw_offs(settings) {

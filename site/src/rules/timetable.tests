@@ -1,5 +1,6 @@
 import ./chronology
 import ./formats { Format }
+import ./game_counts
 import ./rest
 import ./samples { add_stage, book, id_of, random_carrying_plan, random_plan, with_random_times }
 
@@ -41,7 +42,7 @@ test "times that are filled in pass every check" (seed: u32, settings: Settings)
   plan.set_stages(with_times(plan, settings) else return)
   expect rest.short_wires(plan, settings) == [] and rest.short_breaks(plan, settings) == []
   expect court_clashes(plan, settings) == [] and chronology.backward_pair(plan) is none
-  expect games(plan).size == carrying.game_count(plan)
+  expect games(plan).size == game_counts.total_to_play(plan)
   expect plan.stages.values().sum(stage => stage.bookings.size) == games(plan).size
   for game in games(plan) {
     booking = game.booking(plan) else panic("every game has a time")

@@ -1,8 +1,8 @@
 // All that the page saves.
 import json { Json }
-import ./carrying
 import ./chronology
 import ./formats { Format }
+import ./leftovers
 import ./names
 import ./plan { Plan, Refusal }
 import ./settings { Settings }
@@ -56,7 +56,7 @@ pub spec fn is_sound(cup: Tournament) -> Bool {
       not names.is_blank(stage.name) and stage.round <= cup.rounds
     })
     and chronology.times_run_forward(plan)
-    and carrying.carried_games_are_bare(plan)
+    and leftovers.carried_games_are_bare(plan)
 }
 
 // Both an edit and saved text have to pass this, so neither lets in what the other refuses.
@@ -79,7 +79,7 @@ pub fn Tournament.check_rules(self) {
   // The round may have been removed in another tab.
   if stages.any((_, stage) => stage.round > @rounds) { fail Refusal.gone }
   if chronology.backward_pair(@plan) is some((from, to)) { fail Refusal.wrong_time(from, to) }
-  if carrying.has_leftovers(@plan) { fail Limit.carried }
+  if leftovers.has_leftovers(@plan) { fail Limit.carried }
 }
 
 // Reads a saved tournament. Reading its plan tests that plan's claims, so only the rest is tested

@@ -1,7 +1,8 @@
 // What "Nothing to fix" promises, said from the teams' side. findings.stet claims it. The times are
 // stated without the helpers that the checks and their claims use, so a slip in one would show. All
 // that they share is what carrying means.
-import ./carrying { has_games, is_carried, last_played }
+import ./carrying { is_carried }
+import ./idle_groups { has_games, last_played }
 import ./names
 import ./outlook { games_along, is_route }
 import ./plan { Plan, Source, StageId }
