@@ -26,7 +26,7 @@ test "Undo doesn't erase a change from another tab that this one missed" {
 
 type Deed = undo | redo | change_a_setting | remove_a_card | start_over
 
-fn carry_out(tab: BrowserTab, deed: Deed) {
+fn perform(tab: BrowserTab, deed: Deed) {
   match deed {
     :undo => tab.click("Undo")
     :redo => tab.click("Redo")
@@ -50,7 +50,7 @@ test "a tab that's behind saves nothing, but says so and catches up" {
   tab.click("Undo")
   miss_a_change(tab)
   theirs = stored(tab)
-  carry_out(tab, each(Deed.all))
+  perform(tab, each(Deed.all))
   expect stored(tab) == theirs and slots(tab, "Group A")[1] == "Viborg"
   expect tab.stored(:local, "replaced tournaments") is none
   expect toast(tab).starts_with("This was changed in another tab.")
@@ -127,7 +127,7 @@ test "whatever a tab that couldn't save does next, its work is listed and the ot
   tab.set_storage_full(false)
   rename(open_tab("/"), "Cup")
   theirs = stored(tab)
-  carry_out(tab, each(Deed.all))
+  perform(tab, each(Deed.all))
   expect toast(tab)
     == "This was changed in another tab. What you couldn't save is listed in New or open."
   expect stored(tab) == theirs and tab.value("Tournament's name") == "Cup"

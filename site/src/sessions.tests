@@ -52,7 +52,7 @@ fn draw_deed(edit rng: Rng, sight: Sight, number: Int) -> Deed {
 }
 
 // Returns what the page says to it.
-fn carry_out(tab: BrowserTab, deed: Deed) -> ignorable Text {
+fn perform(tab: BrowserTab, deed: Deed) -> ignorable Text {
   if toast(tab) != "" { wait(10s) }
   match deed {
     :rename(name) => rename(tab, name)
@@ -77,7 +77,7 @@ test "an opening either changes nothing and says so, or offers an Undo that does
   for number in 0..15 {
     deed = draw_deed(edit rng, look(tab), number)
     if not is_opening(deed) {
-      carry_out(tab, deed)
+      perform(tab, deed)
       continue
     }
 
@@ -85,14 +85,14 @@ test "an opening either changes nothing and says so, or offers an Undo that does
     for _ in 0..2 {
       before = look(tab)
       if deed is :listed(position) and position > before.list.size { break }
-      said = carry_out(tab, deed)
+      said = perform(tab, deed)
       if shown(tab) == before.shown {
         expect said == "That's already open." and look(tab) == before
       } else {
         expect said == "Opened. Undo brings back what you had."
-        carry_out(tab, :undo)
+        perform(tab, :undo)
         expect shown(tab) == before.shown
-        if rng.chance(0.7) { carry_out(tab, :redo) }
+        if rng.chance(0.7) { perform(tab, :redo) }
       }
     }
   }
@@ -109,7 +109,7 @@ test "only her work goes on the list or pushes any off, and the dialog says whic
   for number in 0..30 {
     was_work = copy is_work[at]
     deed = draw_deed(edit rng, before, number)
-    carry_out(tab, deed)
+    perform(tab, deed)
     after = look(tab)
     match deed {
       :undo => at -= 1
@@ -148,7 +148,7 @@ fn Pair.act(edit self, actor: Int, deed: Deed) {
   (tab, other) = (copy @tabs[actor], copy @tabs[1 - actor])
   (before, other_before, saved_before) = (shown(tab), shown(other), @saved())
   is_behind = @known[actor] != saved_before
-  expect carry_out(tab, deed).starts_with("This was changed in another tab.") == is_behind
+  expect perform(tab, deed).starts_with("This was changed in another tab.") == is_behind
   if is_behind {
     expect @saved() == saved_before
   } else if not is_opening(deed) {

@@ -144,7 +144,7 @@
 .in-hand path { stroke: var(--primary-text); stroke-width: 3.5; stroke-linecap: round }
 .in-hand circle { fill: var(--primary-text) }
 
-.carried {
+.dragged-name {
   position: absolute;
   padding: 4px 10px;
   border-radius: 99px;

@@ -160,7 +160,7 @@ pub view CardInHand() {
   gap = camera.layout.gap_at(pointer, id)
 
   <div class="landing" style.left="{column_x(gap.round)}px" style.top="{gap.y}px"></div>
-  <div class="carried" style.left="{pointer.x}px" style.top="{pointer.y}px">
+  <div class="dragged-name" style.left="{pointer.x}px" style.top="{pointer.y}px">
     {desk.plan.stages[id].name}
   </div>
 }

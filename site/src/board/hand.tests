@@ -70,11 +70,11 @@ test "a card or a team that's dragged shows as its name at the pointer, until Es
     tab.hover(piece)
     tab.pointer_down()
     tab.point_at("Edit 7th place", 30.0, 10.0)
-    expect tab.texts(css(".carried")) == [name] and tab.count(css(".landing")) == landing_lines
-    expect tab.bounding_box(css(".carried")).overlaps(tab.bounding_box("Edit 7th place"))
+    expect tab.texts(css(".dragged-name")) == [name] and tab.count(css(".landing")) == landing_lines
+    expect tab.bounding_box(css(".dragged-name")).overlaps(tab.bounding_box("Edit 7th place"))
     tab.press("escape")
     tab.pointer_up()
-    expect tab.count(css(".carried, .landing")) == 0 and tab.is_disabled("Undo")
+    expect tab.count(css(".dragged-name, .landing")) == 0 and tab.is_disabled("Undo")
   }
 }
 

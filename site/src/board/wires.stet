@@ -86,7 +86,7 @@ pub view LooseWire() {
       <circle cx={end.x} cy={end.y} r="5"/>
     </svg>
   } else {
-    <div class="carried" style.left="{pointer.x}px" style.top="{pointer.y}px">
+    <div class="dragged-name" style.left="{pointer.x}px" style.top="{pointer.y}px">
       {words.source(desk.plan, from)}
     </div>
   }

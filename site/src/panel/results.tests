@@ -24,7 +24,7 @@ test "a group's scores make its table, and send its teams on" {
     == "M1 65C9 65 9 13 18 13"
 }
 
-test "half a score counts for nothing, and isn't carried to another card" {
+test "half a score counts for nothing, and doesn't show in another card" {
   tab = open_tab("/")
   play_group_c(tab)
   enter(tab, "Goals for Aars against Brovst", "")

@@ -58,7 +58,7 @@ pub fn backward_pair(plan: Plan) -> (StageId, StageId)? {
   none
 }
 
-// Carries the latest start that's known at this stage on to the stages that it feeds.
+// Passes the latest start that's known at this stage on to the stages that it feeds.
 fn pass_on(plan: Plan, edit latest: Latest, id: StageId) -> (StageId, StageId)? {
   proved require plan.stages.has(id) and are_on_the_way(plan, latest)
   claim are_on_the_way(plan, latest)
@@ -81,7 +81,7 @@ fn pass_on(plan: Plan, edit latest: Latest, id: StageId) -> (StageId, StageId)? 
   places = plan.places(id)
   for at, place in places {
     invariant are_on_the_way(plan, latest) and latest_at(latest, id) == start
-    invariant every done in 0..at { carries(plan, latest, places[done], start) }
+    invariant every done in 0..at { wire_passes_on(plan, latest, places[done], start) }
     invariant every other, stage in plan.stages {
       latest_at(old latest, other) <= latest_at(latest, other)
         and if other != id and stage.round <= plan.stages[id].round {
@@ -115,16 +115,18 @@ spec fn are_on_the_way(plan: Plan, latest: Latest) -> Bool {
   }
 }
 
-// The stage's own games are counted, and each of its wires carries its latest start on.
+// The stage's own games are counted, and each of its wires passes its latest start on.
 spec fn is_passed_on(plan: Plan, latest: Latest, id: StageId) -> Bool {
   (every _, booking in plan.stages[id].bookings { booking.start <= latest_at(latest, id) })
     and every from, _ in plan.wires {
-      if from is :place(of, _) and of == id { carries(plan, latest, from, latest_at(latest, id)) }
+      if from is :place(of, _) and of == id {
+        wire_passes_on(plan, latest, from, latest_at(latest, id))
+      }
     }
 }
 
 // The next stage counts this start, and the games of the seat that's filled there are later.
-spec fn carries(plan: Plan, latest: Latest, from: Source, start: Int) -> Bool {
+spec fn wire_passes_on(plan: Plan, latest: Latest, from: Source, start: Int) -> Bool {
   some(:seat(next, seat)) = plan.wires.get(from) else return true
   start <= latest_at(latest, next) and every game, booking in plan.stages[next].bookings {
     if game.has(seat) { start < booking.start }
@@ -142,7 +144,7 @@ proof fn all_passed_on(plan: Plan, latest: Latest) {
   prove every first, _ in plan.stages {
     every from, _ in plan.wires {
       if from is :place(via, _) and could_reach(plan, first, via) {
-        carries(plan, latest, from, latest_at(latest, first))
+        wire_passes_on(plan, latest, from, latest_at(latest, first))
       }
     }
   } by {
