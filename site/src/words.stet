@@ -1,6 +1,7 @@
-// What the page calls things.
+// What the page calls things, and how it reads a time back.
+import ./rules/hall { TimeOfDay, day_of, time_of_day }
 import ./rules/plan { Plan, Refusal, Source, StageId, Target }
-import ./rules/stage { Stage, minutes_a_day }
+import ./rules/stage { Stage }
 
 // "1st" for index 0, and so on.
 pub fn ordinal(index: Int) -> Text {
@@ -85,20 +86,39 @@ pub fn refusal(plan: Plan, reason: Refusal) -> Text {
   }
 }
 
-pub fn clock(minute: Int) -> Text {
-  "{(minute % minutes_a_day / 60).zero_pad(2)}:{(minute % 60).zero_pad(2)}"
+pub fn day(index: Int) -> Text { "Day {index + 1}" }
+
+pub fn clock(minute: TimeOfDay) -> Text {
+  "{(minute / 60).zero_pad(2)}:{(minute % 60).zero_pad(2)}"
 }
 
-pub fn time(minute: Int) -> Text { on_day(minute / minutes_a_day + 1, clock(minute)) }
+// Reads what `clock` writes, and also "9:30", the Danish "9.30", "930" or just "9".
+pub fn read_time(text: Str, is_closing: Bool = false) -> TimeOfDay? {
+  spelled = text.trim().replace(".", ":").replace(",", ":")
+  (hours, minutes) = match spelled.split(':').list() {
+    [digits] if digits.size <= 2 => (try digits.parse_digits(10), 0)
+    [digits] if digits.size <= 4 => {
+      number = try digits.parse_digits(10)
+      (number / 100, number % 100)
+    }
+    [hour, minute] if minute.size == 2 => (try hour.parse_digits(10), try minute.parse_digits(10))
+    else => return none
+  }
+
+  if is_closing and hours == 24 and minutes == 0 { return 0 }
+  if hours < 24 and minutes < 60 { hours * 60 + minutes } else { none }
+}
+
+pub fn time(minute: Int) -> Text { on_day(day_of(minute), clock(time_of_day(minute))) }
 
 // When something ends, midnight belongs to the day that's over.
 pub fn end_time(minute: Int) -> Text {
-  if minute % minutes_a_day == 0 { on_day(minute / minutes_a_day, "24:00") } else { time(minute) }
+  if time_of_day(minute) == 0 { on_day(day_of(minute) - 1, "24:00") } else { time(minute) }
 }
 
 // Only a time after the first day says which day it's on.
-fn on_day(day: Int, time_of_day: Str) -> Text {
-  if day == 1 { time_of_day } else { "Day {day}, {time_of_day}" }
+fn on_day(index: Int, on_the_clock: Str) -> Text {
+  if index == 0 { on_the_clock } else { "{day(index)}, {on_the_clock}" }
 }
 
 expect [0, 1, 2, 3, 10, 11, 12, 20].map(ordinal)
@@ -107,3 +127,13 @@ expect [0, 1, 2, 3, 10, 11, 12, 20].map(ordinal)
 expect time(545) == "09:05" and time(1440 + 600) == "Day 2, 10:00"
 expect time(1440) == "Day 2, 00:00"
 expect [1439, 1440, 1441, 7200].map(end_time) == ["23:59", "24:00", "Day 2, 00:01", "Day 5, 24:00"]
+expect end_time(7 * 1440 + 20) == "Day 8, 00:20"
+
+expect read_time(each("9:30", "09.30", " 930", "0930")) == 570 and read_time("14") == 840
+expect read_time(each("24:00", "9:60", "9:3", "-1", "noon", "1:2:3", ":30", "12345")) is none
+expect read_time(each("24:00", "24", "2400", "24.00", "0:00"), is_closing: true) == 0
+expect read_time(each("24:01", "25:00"), is_closing: true) is none
+
+test "every time of day reads back as it's written" {
+  for minute in 0..1440 { expect read_time(clock(minute)) == minute }
+}

@@ -4,7 +4,7 @@ import browser
 import unicode
 import widgets/menus
 import widgets/toasts
-import ../rules/settings { TimeOfDay }
+import ../rules/hall { TimeOfDay, max_courts, max_days }
 import ../words
 
 // A field only reports its text when it's left, and says nothing if it's taken away first.
@@ -74,7 +74,7 @@ pub view TimeField(time: TimeOfDay?, is_closing: Bool = false, on.set: TimeOfDay
 
   fn enter(text: Str) {
     if text.is_blank() { return on.set(none) }
-    minute = read_time(text, is_closing: is_closing)
+    minute = words.read_time(text, is_closing: is_closing)
       else return toasts.show("Write a time as 9:30 or 1415.", kind: :error)
     on.set(minute)
   }
@@ -89,24 +89,11 @@ pub view TimeField(time: TimeOfDay?, is_closing: Bool = false, on.set: TimeOfDay
   />
 }
 
-// Reads "9:30", the Danish "9.30", "930" or just "9".
-pub fn read_time(text: Str, is_closing: Bool = false) -> TimeOfDay? {
-  spelled = text.trim().replace(".", ":").replace(",", ":")
-  (hours, minutes) = match spelled.split(':').list() {
-    [digits] if digits.size <= 2 => (try digits.parse_digits(10), 0)
-    [digits] if digits.size <= 4 => {
-      number = try digits.parse_digits(10)
-      (number / 100, number % 100)
-    }
-    [hour, minute] if minute.size == 2 => (try hour.parse_digits(10), try minute.parse_digits(10))
-    else => return none
-  }
-
-  if is_closing and hours == 24 and minutes == 0 { return 0 }
-  if hours < 24 and minutes < 60 { hours * 60 + minutes } else { none }
+// These two go in a <select>, whose value is then a Day or a Court.
+pub view DayOptions() {
+  for day in 0..max_days { <option value="{day}">{words.day(day)}</option> }
 }
 
-expect read_time(each("9:30", "09.30", " 930", "0930")) == 570 and read_time("14") == 840
-expect read_time(each("24:00", "9:60", "9:3", "-1", "noon", "1:2:3", ":30", "12345")) is none
-expect read_time(each("24:00", "24", "2400", "24.00", "0:00"), is_closing: true) == 0
-expect read_time(each("24:01", "25:00"), is_closing: true) is none
+pub view CourtOptions() {
+  for court in 1..=max_courts { <option value="{court}">"Court {court}"</option> }
+}

@@ -2,13 +2,13 @@
 import ../desk
 import ../editing
 import ../rules/carrying { Carryover }
+import ../rules/hall { Day, TimeOfDay }
 import ../rules/idle_groups
 import ../rules/plan { StageId }
-import ../rules/settings { TimeOfDay }
-import ../rules/stage { Booking, Goals, Score, Stage, max_courts, max_days, minutes_a_day }
+import ../rules/stage { Booking, Goals, Score, Stage }
 import ../rules/standings
 import ../rules/timetable { Game }
-import ./fields { TimeField }
+import ./fields { CourtOptions, DayOptions, TimeField }
 import ./results { GroupTable }
 
 pub view Games(id: StageId, stage: Stage) {
@@ -122,17 +122,17 @@ view Scoreline(game: Game, home: Str, away: Str) {
 // The day can be chosen before there's a time. Otherwise a game that follows one on the second day
 // could never be given a time, since any time on the first would run backward.
 view When(game: Game, name: Str) {
-  var chosen_day = 0
+  var chosen_day: Day = 0
 
   live booking = game.booking(desk.plan)
-  live day = if @booking is some(now) { now.start / minutes_a_day } else { @chosen_day }
-  live time: TimeOfDay? = @booking.map(it => it.start % minutes_a_day)
+  live day: Day = if @booking is some(now) { hall.day_of(now.start) } else { @chosen_day }
+  live time: TimeOfDay? = @booking.map(it => hall.time_of_day(it.start))
 
   fn book(wanted: Booking?) { editing.change(:book(game, wanted)) }
 
-  fn set_start(new_day: Int, new_time: TimeOfDay?) {
+  fn set_start(new_day: Day, new_time: TimeOfDay?) {
     @chosen_day = new_day
-    start = new_day * minutes_a_day + (new_time else return book(none))
+    start = hall.minute_at(new_day, new_time else return book(none))
     book(Booking {
       start,
       court: @booking?.court else timetable.free_court(desk.plan, desk.settings, start),
@@ -142,7 +142,7 @@ view When(game: Game, name: Str) {
   <div class="when">
     <TimeField aria-label="Time of {name}" time={@time} on.set={set_start(@day, value)}/>
     <select aria-label="Day of {name}" value={@day} on.change={set_start(value, @time)}>
-      for index in 0..max_days { <option value="{index}">"Day {index + 1}"</option> }
+      <DayOptions/>
     </select>
     if @booking is some(now) {
       <select
@@ -150,7 +150,7 @@ view When(game: Game, name: Str) {
         value={now.court}
         on.change={book(Booking { ..now, court: value })}
       >
-        for court in 1..=max_courts { <option value="{court}">"Court {court}"</option> }
+        <CourtOptions/>
       </select>
     }
   </div>

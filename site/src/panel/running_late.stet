@@ -3,10 +3,11 @@ import widgets/toasts
 import ../desk
 import ../double_clicks
 import ../editing
-import ../rules/delays { Day, Delay, DelayLength }
-import ../rules/stage { Court, max_courts, max_days }
+import ../rules/delays { Delay, DelayLength }
+import ../rules/hall { Court, Day }
 import ../rules/timetable
-import ./fields { read_time }
+import ../words
+import ./fields { CourtOptions, DayOptions }
 
 // The time and the minutes are kept as they're typed. A field that went back to its last good value
 // would repeat the last delay after a slip.
@@ -24,13 +25,13 @@ pub view RunningLate() {
           "Court"
           <select value={edit @court}>
             <option value="">"All courts"</option>
-            for number in 1..=max_courts { <option value="{number}">"Court {number}"</option> }
+            <CourtOptions/>
           </select>
         </label>
         <label>
           "Day"
           <select value={edit @day}>
-            for index in 0..max_days { <option value="{index}">"Day {index + 1}"</option> }
+            <DayOptions/>
           </select>
         </label>
         <label>
@@ -53,7 +54,7 @@ pub view RunningLate() {
 }
 
 fn delay_games(court: Court?, day: Day, typed_time: Str, typed_minutes: Str) {
-  from = read_time(typed_time)
+  from = words.read_time(typed_time)
     else return toasts.show("Write the time to delay from, as 9:30 or 1415.", kind: :error)
   minutes = read_minutes(typed_minutes)
     else return toasts.show("Enter a whole number of minutes from 1 to 180.", kind: :error)

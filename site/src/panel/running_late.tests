@@ -192,4 +192,6 @@ test "a game's editor and the form offer the same days and courts, and the last 
   expect last_whistle(tab) == "Day 7, 17:55"
   expect delay(tab, "Court 12", "17.30", "180", day: "Day 7") == "1 game moved 180 min later."
   expect last_whistle(tab) == "Day 7, 20:55"
+  tab.click("Edit Final")
+  expect tab.texts(css(".when option:checked")) == ["Day 7", "Court 12"]
 }

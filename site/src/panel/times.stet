@@ -3,8 +3,8 @@ import icons { Icon }
 import widgets/toasts
 import ../desk
 import ../editing
+import ../rules/hall { max_courts }
 import ../rules/settings { Settings }
-import ../rules/stage { max_courts }
 import ../rules/timetable
 import ./fields { TimeField }
 import ./running_late { RunningLate }

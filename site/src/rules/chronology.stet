@@ -1,8 +1,8 @@
 // A plan keeps times in order along each wire, but that says nothing across a stage that has no
 // time yet. This checks the order along whole paths.
+import ./hall { Minute }
 import ./plan { Plan, Source, StageId }
 import ./rest { first_start, last_start }
-import ./stage { Minute }
 
 // However many stages lie between, a team's games start later than all those of a stage that it
 // could have come from.

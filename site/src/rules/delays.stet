@@ -1,12 +1,11 @@
 // Moving the rest of a day's games later, on one court or on all of them.
 import ./carrying { Origin, is_origin }
+import ./hall { Court, Day, Minute, TimeOfDay }
 import ./leftovers { carried_games_are_bare }
 import ./plan { Plan, Source, StageId, Stages }
-import ./settings { TimeOfDay }
-import ./stage { Booking, Court, Minute, Pairing, Stage, max_days, minutes_a_day }
+import ./stage { Booking, Pairing, Stage }
 import ./tournament { Limit }
 
-pub type Day = Int where 0 <= it < max_days  // Days count from 0.
 pub type DelayLength = Int where 1 <= it <= 180
 
 // A court of none means all of them.
@@ -65,8 +64,8 @@ fn Delay.covers(self, booking: Booking) -> Bool {
   claim result == (new_start(self, booking) != booking.start)
 
   (@court is none or @court == booking.court)
-    and booking.start / minutes_a_day == @day
-    and booking.start % minutes_a_day >= @from
+    and hall.day_of(booking.start) == @day
+    and hall.time_of_day(booking.start) >= @from
 }
 
 pub fn Delay.game_count(self, plan: Plan) -> Int {

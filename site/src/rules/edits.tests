@@ -1,10 +1,10 @@
 import json
 import random
 import ./findings
+import ./hall { TimeOfDay }
 import ./loose_ends
 import ./rest
 import ./samples { book, carried_from, id_of, random_carrying_plan, random_plan }
-import ./settings { TimeOfDay }
 
 test "a wire that's dropped on a taken slot trades ends with the one that's there" {
   cup = Tournament("Cup", :knockout)

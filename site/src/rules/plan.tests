@@ -1,4 +1,5 @@
 import json
+import ./hall { Minute }
 import ./stage { Booking, Pairing, only_game }
 
 // Three teams, a group of three in round 1, and two matches in round 2.
@@ -11,7 +12,7 @@ fn small_plan() -> Plan {
   plan
 }
 
-fn book(edit plan: Plan, id: StageId, game: Pairing, start: stage.Minute) {
+fn book(edit plan: Plan, id: StageId, game: Pairing, start: Minute) {
   var stages = copy plan.stages
   stages[id].book(game, Booking { start, court: 1 })
   plan.set_stages(stages)

@@ -1,8 +1,9 @@
 // Checks the breaks between a team's games.
+import ./hall { Minute }
 import ./idle_groups { last_played }
 import ./plan { Plan, Source, StageId }
 import ./settings { Settings }
-import ./stage { Minute, Pairing, Stage }
+import ./stage { Pairing, Stage }
 
 // The least rest that a team could get on the wire from `from`, in minutes. Any team in a group
 // could take any place, so this counts from the group's last game, to the first game of the seat

@@ -1,8 +1,9 @@
 // Plans for the tests of other files.
 import random
+import ./hall { Court }
 import ./loose_ends
 import ./plan { Plan, Source, StageId }
-import ./stage { Booking, Court, Pairing, Round, Stage }
+import ./stage { Booking, Pairing, Round, Stage }
 
 pub fn id_of(plan: Plan, name: Str) -> StageId {
   plan.stages.keys().first_where(id => plan.stages[id].name == name) else panic("no stage {name}")

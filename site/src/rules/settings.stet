@@ -1,11 +1,10 @@
 // What the organizer asks of her format and her timetable.
 import json { Json }
-import ./stage { Court, minutes_a_day }
+import ./hall { Court, TimeOfDay, minutes_a_day }
 
 pub type GamesWanted = Int where 0 <= it <= 30, "Enter a number from 0 to 30."
 pub type GameLength = Int where 5 <= it <= 180, "Enter from 5 to 180 minutes."
 pub type Pause = Int where 0 <= it <= 600, "Enter from 0 to 600 minutes."
-pub type TimeOfDay = Int where 0 <= it < minutes_a_day
 
 pub data Settings is Json {
   games_wanted: GamesWanted = 5,

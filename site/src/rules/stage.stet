@@ -2,20 +2,14 @@
 // they leave by its places. So a match is just a stage with two seats, whose first place is its
 // winner.
 import json { Json }
+import ./hall { Court, Minute }
 
 pub const max_group_size = 16
 pub const max_rounds = 12
-pub const max_courts = 12
-pub const max_days = 7
-pub const minutes_a_day = 24 * 60
 
 pub type Round = Int where 1 <= it <= max_rounds
 pub type SeatCount = Int where 2 <= it <= max_group_size
-pub type Court = Int where 1 <= it <= max_courts
 pub type Goals = Int where 0 <= it <= 99, "Enter from 0 to 99 goals."
-
-// Minutes since midnight on the tournament's first day.
-pub type Minute = Int where 0 <= it < max_days * minutes_a_day
 
 // One game of a stage, between the teams in two of its seats. Seats and places count from 0.
 pub data Pairing is Json { home: Int, away: Int } where 0 <= home < away

@@ -1,9 +1,10 @@
 // All the games in one list, and a way to give each of them a time and a court.
 import ./carrying { Carryover, is_carried }
+import ./hall { Court, Minute, max_days }
 import ./idle_groups
 import ./plan { Plan, Source, StageId, Stages, Target }
 import ./settings { Settings }
-import ./stage { Booking, Court, Minute, Pairing, Stage, max_days, minutes_a_day }
+import ./stage { Booking, Pairing }
 
 pub data Game { stage: StageId, pairing: Pairing }
 
@@ -188,7 +189,7 @@ fn throw_offs(settings: Settings) -> List<Minute> {
   for day in 0..max_days {
     var time: Int = settings.hall_opens
     while settings.ends_in_time(time) {
-      starts.push(day * minutes_a_day + time)
+      starts.push(hall.minute_at(day, time))
       time += settings.game_minutes + settings.changeover_minutes
     }
   }

@@ -48,7 +48,7 @@ test "times that are filled in pass every check" (seed: u32, settings: Settings)
     booking = game.booking(plan) else panic("every game has a time")
     expect booking.court <= settings.courts
     closes = if settings.hall_closes == 0 { 24 * 60 } else { settings.hall_closes }
-    expect settings.hall_opens <= booking.start % minutes_a_day <= closes - settings.game_minutes
+    expect settings.hall_opens <= booking.start % 1440 <= closes - settings.game_minutes
   }
 }
 
