@@ -4,7 +4,9 @@ import ./board/hand
 import ./editing
 import ./focus
 
-pub type Action = undo | redo | cut_wire | remove_stage | let_go
+// Each of these first lets go of what's in hand. `dismiss` then also closes the open card, or stops
+// lighting up a team or a finding.
+pub type Action = undo | redo | cut_wire | remove_stage | dismiss
 
 pub live all: List<Command<Action>> = [
   Command { id: :undo, label: "Undo", keys: "mod+z" },
@@ -14,12 +16,13 @@ pub live all: List<Command<Action>> = [
     label: "Cut the wire in hand, or remove the chosen card",
     keys: "delete",
   },
-  Command { id: :let_go, label: "Let go of a wire or a card", keys: "escape" },
+  Command { id: :dismiss, label: "Let go of a wire or a card", keys: "escape" },
 ]
 
 // Delete's meaning moves on from the wire to the card, so it acts only as it's first pressed.
 pub fn run_for_key(wanted: Action, key: KeyEvent) {
-  if not key.repeat or wanted is :undo | :redo | :let_go { run(wanted) }
+  is_delete = wanted is :cut_wire | :remove_stage
+  if not (is_delete and key.repeat) { run(wanted) }
 }
 
 pub fn run(wanted: Action) {
@@ -33,6 +36,6 @@ pub fn run(wanted: Action) {
       focus.choose(:nothing)
       editing.change(:remove_stage(id))
     }
-    :let_go => focus.choose(:nothing)
+    :dismiss => focus.choose(:nothing)
   }
 }

@@ -25,7 +25,7 @@ pub fn save() {
 
 fn start_over(wanted: Opening) {
   if not editing.open(wanted) { return }
-  commands.run(:let_go)
+  commands.run(:dismiss)
   camera.show_all()
   toasts.show("Opened. Undo brings back what you had.")
 }

@@ -54,7 +54,7 @@ pub view Board() {
       class.wiring={hand.wire is not none}
       on.pointerdown={press(event)}
       on.pointermove={hand.move(event)}
-      on.pointerup={if hand.lift(event) { commands.run(:let_go) }}
+      on.pointerup={if hand.lift(event) { commands.run(:dismiss) }}
       on.pointercancel={hand.interrupt(event)}
       on.pointerleave={hand.leave()}
       on.wheel.prevent={camera.follow(gestures.wheel(event))}
@@ -65,7 +65,7 @@ pub view Board() {
     <buttons.Buttons
       can_zoom_in={camera.can_zoom_in}
       can_zoom_out={camera.can_zoom_out}
-      on.zoom={camera.zoom(value.sqrt())}
+      on.zoom={camera.press_zoom_button(value)}
     />
   </section>
 }

@@ -42,10 +42,14 @@ pub fn press_key(event: KeyEvent) {
   if motion.scale == 1.0 { follow(motion) } else { zoom(motion.scale) }
 }
 
+// The buttons ask to double or halve the scale. The square root makes that take two presses, for
+// finer steps. "Show all" asks for 0, whose square root is still 0.
+pub fn press_zoom_button(factor: F64) { zoom(factor.sqrt()) }
+
 pub fn show_all() { @chosen = none }
 
 // Zooms about the middle of the frame. Zooming out stops at the whole board.
-pub fn zoom(factor: F64) {
+fn zoom(factor: F64) {
   if @placement.scale * factor <= @fitted.scale { return show_all() }
   follow(Motion { x: @frame.0 / 2.0, y: @frame.1 / 2.0, scale: factor })
 }

@@ -32,7 +32,7 @@ pub view StageCard(id: StageId, card: Card) {
       class="plain title"
       aria-label="Edit {stage.name}"
       on.pointerdown={hand.grab(event, :card(id))}
-      on.pointermove={}
+      on.pointermove={}  // This keeps a click that slips, as `hand.grab` explains.
       on.click={if hand.is_click(event) { open(id) }}
     >
       <b>{stage.name}</b><small>{when(stage)}</small>
@@ -86,7 +86,7 @@ view Seat(target: Target) {
     aria-label={words.target(desk.plan, target)}
     aria-description={@label}
     on.pointerdown={if @feeder is some(from) { hand.grab(event, :wire(from)) }}
-    on.pointermove={}
+    on.pointermove={}  // This keeps a click that slips, as `hand.grab` explains.
     on.click={if hand.is_click(event) and not double_clicks.is_repeat(event) { press_seat(target) }}
   >
     <span>{@label}</span>
@@ -131,7 +131,7 @@ view Place(from: Source, label: Str) {
     aria-label={words.source(desk.plan, from)}
     aria-pressed={hand.wire == from}
     on.pointerdown={hand.grab(event, :wire(from))}
-    on.pointermove={}
+    on.pointermove={}  // This keeps a click that slips, as `hand.grab` explains.
     on.click={if hand.is_click(event) { hand.pick_up(from) }}
   >
     {label}

@@ -53,7 +53,9 @@ pub live card = if @dragged is some(:card(id)) and desk.plan.stages.has(id) {
   none
 }
 
-// A piece calls this at its own pointerdown, which then goes on to the board's `press`.
+// A piece calls this at its own pointerdown, which then goes on to the board's `press`. It also
+// needs an empty `on.pointermove`. An element that has both handlers holds the pointer from the
+// press on, so a click still counts if it slips just off the piece's edge.
 pub fn grab(event: PointerEvent, piece: Grip) {
   if event.button == 0 and @pointers.count() == 0 { @grip = piece }
 }

@@ -91,6 +91,21 @@ test "a drag that's ended by Escape, or over nothing, changes nothing" {
   expect tab.is_disabled("Undo") and tab.count(css(".wiring")) == 0 and toast(tab) == ""
 }
 
+test "a click that slips just off the edge of a title, a slot or a place still counts" {
+  (piece, outcome) = each(
+    ("Edit Final", Text("Remove Final")),
+    ("Final, slot 1", "Remove Final"),
+    ("Winner of Final", "Cut wire"),
+  )
+  tab = open_tab("/")
+  edge = tab.bounding_box(piece).height
+  tab.point_at(piece, 20.0, edge - 1.0)
+  tab.pointer_down()
+  tab.point_at(piece, 20.0, edge + 1.5)
+  tab.pointer_up()
+  expect tab.is_visible(outcome)
+}
+
 test "a finger draws a wire, unless it's interrupted or a second finger joins it" {
   tab = open_tab("/")
   tab.finger_down("Loser of Bronze match", 20.0, 8.0)

@@ -18,7 +18,7 @@ pub view Hint() {
             if from is :team(_) { "Take out" } else { "Cut wire" }
           </button>
         }
-        <button class="small" on.click={commands.run(:let_go)}>"Cancel"</button>
+        <button class="small" on.click={commands.run(:dismiss)}>"Cancel"</button>
       }
     </div>
   } else {

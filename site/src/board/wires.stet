@@ -51,7 +51,7 @@ view Wire(course: Course) {
       role="presentation"
       d={path}
       on.pointerdown={hand.grab(event, :wire(course.from))}
-      on.pointermove={}
+      on.pointermove={}  // This keeps a click that slips, as `hand.grab` explains.
       on.click={if hand.is_click(event) { hand.pick_up(course.from) }}
     />
   </g>

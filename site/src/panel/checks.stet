@@ -67,30 +67,25 @@ pub view Checks() {
   }
 }
 
+// A state's name is also its class, and what a screen reader says for its icon.
+table CheckState | icon: icons.Drawing {
+  failed         | icons.triangle_alert
+  waiting        | icons.ellipsis
+  passed         | icons.check
+}
+
 // A check is waiting if it has found nothing, but can't tell yet.
 view Check(title: Str, findings: [Finding], is_waiting: Bool = false, children: view()) {
-  live state: Literal = if not findings.is_empty() {
-    "failed"
+  live state: CheckState = if not findings.is_empty() {
+    :failed
   } else if is_waiting {
-    "waiting"
+    :waiting
   } else {
-    "passed"
+    :passed
   }
 
-  <section class="check {@state}" aria-label={title}>
-    <span class="mark" role="img" aria-label={@state}>
-      <Icon
-        name={
-          if not findings.is_empty() {
-            icons.triangle_alert
-          } else if is_waiting {
-            icons.ellipsis
-          } else {
-            icons.check
-          }
-        }
-      />
-    </span>
+  <section class="check {@state.name}" aria-label={title}>
+    <span class="mark" role="img" aria-label={@state.name}><Icon name={@state.icon}/></span>
     <h3>{title}</h3>
     <p>children()</p>
     <Findings findings={findings}/>

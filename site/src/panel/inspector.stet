@@ -9,7 +9,7 @@ import ../focus
 import ../rules/drawing
 import ../rules/loose_ends
 import ../rules/plan { Source, StageId, Target }
-import ../rules/stage { Stage, max_group_size }
+import ../rules/stage { Round, Stage, max_group_size }
 import ../words
 import ./fields { Choice, NameField, Picker }
 import ./games { Games }
@@ -64,13 +64,15 @@ pub view Inspector(id: StageId) {
 view Shape(id: StageId, stage: Stage) {
   live column = drawing.stages_in(desk.plan, stage.round)
 
+  fn move_to_bottom_of(round: Round) {
+    cards_above = drawing.stages_in(desk.plan, round).size
+    editing.change(:move_stage(id, round, cards_above))
+  }
+
   <div class="field-grid">
     <label>
       "Round"
-      <select
-        value={stage.round}
-        on.change={editing.change(:move_stage(id, value, desk.plan.stages.size))}
-      >
+      <select value={stage.round} on.change={move_to_bottom_of(value)}>
         for round in 1..=desk.current.rounds { <option value="{round}">"Round {round}"</option> }
       </select>
     </label>
