@@ -5,6 +5,7 @@ import ../rules/carrying { Carryover }
 import ../rules/hall { Day, TimeOfDay }
 import ../rules/idle_groups
 import ../rules/plan { StageId }
+import ../rules/scheduling
 import ../rules/stage { Booking, Goals, Score, Stage }
 import ../rules/standings
 import ../rules/timetable { Game }
@@ -135,7 +136,7 @@ view When(game: Game, name: Str) {
     start = hall.minute_at(new_day, new_time else return book(none))
     book(Booking {
       start,
-      court: @booking?.court else timetable.free_court(desk.plan, desk.settings, start),
+      court: @booking?.court else scheduling.free_court(desk.plan, desk.settings, start),
     })
   }
 

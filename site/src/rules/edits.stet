@@ -7,6 +7,7 @@ import ./formats { Format }
 import ./leftovers
 import ./loose_ends
 import ./plan { Plan, Refusal, Source, StageId, Target, TeamId }
+import ./scheduling
 import ./settings { Settings }
 import ./stage { Booking, Round, Score, SeatCount, Stage }
 import ./timetable { Game }
@@ -103,7 +104,7 @@ fn make(edit cup: Tournament, change: Edit) {
       change_game(edit cup.plan, game, stage => stage.book(game.pairing, booking))
     :fill_times => fill_times(edit cup.plan, cup.settings)
     :delay(delay) => delays.delay_games(edit cup.plan, delay)
-    :clear_times => cup.plan.set_stages(timetable.without_times(cup.plan))
+    :clear_times => cup.plan.set_stages(scheduling.without_times(cup.plan))
     :score(game, score) =>
       change_game(edit cup.plan, game, stage => stage.score(game.pairing, score))
     :play_out(seed, is_again) => play_out(edit cup.plan, seed, is_again)
@@ -138,7 +139,7 @@ fn change_game(edit plan: Plan, game: Game, change: fn(edit Stage)) {
 
 fn fill_times(edit plan: Plan, settings: Settings) {
   if not settings.ends_in_time(settings.hall_opens) { fail Limit.hours }
-  plan.set_stages(timetable.with_times(plan, settings) else fail Limit.week)
+  plan.set_stages(scheduling.with_times(plan, settings) else fail Limit.week)
 }
 
 fn play_out(edit plan: Plan, seed: Int, is_again: Bool) {

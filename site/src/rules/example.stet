@@ -1,8 +1,8 @@
 // What a first visit shows: a tournament that's nearly ready, with one of each kind of mistake to
 // find and mend.
 import ./plan { Plan, StageId }
+import ./scheduling
 import ./stage { Booking, only_game }
-import ./timetable
 import ./tournament { Tournament }
 
 pub fn limfjord_cup() -> Tournament {
@@ -19,7 +19,7 @@ fn add_mistakes(edit cup: Tournament) {
   plan.connect(:place(id_of(plan, "Quarter 3"), 0), :seat(id_of(plan, "Semi-final 1"), 1))
 
   // The 7th place match is too soon after one of the matches that feed it.
-  var stages = timetable.with_times(plan, cup.settings) else panic("the example fits in a day")
+  var stages = scheduling.with_times(plan, cup.settings) else panic("the example fits in a day")
   stages[id_of(plan, "7th place")].book(only_game, Booking { start: 15 * 60, court: 3 })
   plan.set_stages(stages)
 

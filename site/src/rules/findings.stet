@@ -1,4 +1,5 @@
 // Gathers what all the checks find, in the form that an organizer would want to hear it.
+import ./clashes { court_clashes, overlap }
 import ./leftovers { carried_games_are_bare }
 import ./loose_ends { is_unfilled, is_wired }
 import ./names
@@ -8,7 +9,7 @@ import ./rematches { could_meet, joins, play_each_other, would_be_early }
 import ./rest { is_rest_on, is_short_break, is_short_wire, is_spaced }
 import ./settings { Settings }
 import ./stage { Pairing }
-import ./timetable { Game, is_game, overlap }
+import ./timetable { Game, is_game }
 import ./verdict
 
 part findings_claims
@@ -222,11 +223,11 @@ fn times(plan: Plan, settings: Settings) -> List<Finding> {
   })
 
   found.extend(rest.short_breaks(plan, settings).map(it => Finding.short_break(it)))
-  clashes = timetable.court_clashes(plan, settings).map(((a, b)) => Finding.clash(a, b))
-  found.extend(clashes)
+  overlaps = court_clashes(plan, settings).map(((a, b)) => Finding.clash(a, b))
+  found.extend(overlaps)
   untimed = timetable.games(plan).filter(game => game.booking(plan) is none)
   if not untimed.is_empty() { found.push(:untimed(untimed)) }
-  prove if not clashes.is_empty() { found.has(clashes[0]) and clashes[0] is :clash(_, _) }
+  prove if not overlaps.is_empty() { found.has(overlaps[0]) and overlaps[0] is :clash(_, _) }
   found
 }
 

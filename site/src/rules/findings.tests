@@ -2,6 +2,7 @@ import random
 import ./example
 import ./formats { Format }
 import ./samples { book, id_of, random_plan }
+import ./scheduling
 
 test "nothing is found in a ready-made format, with or without times" {
   (format, games_wanted) = each(
@@ -13,7 +14,7 @@ test "nothing is found in a ready-made format, with or without times" {
   settings = Settings { games_wanted }
   var plan = format.plan()
   expect report(plan, settings).count() == 0
-  plan.set_stages(timetable.with_times(plan, settings) else panic("it fits"))
+  plan.set_stages(scheduling.with_times(plan, settings) else panic("it fits"))
   expect report(plan, settings).count() == 0
 }
 
