@@ -4,8 +4,9 @@ import widgets/toasts
 import ./history { Arrival, Step }
 import ./rules/edits { Edit }
 import ./rules/formats { Format }
+import ./rules/objections { Objection }
 import ./rules/plan { Refusal }
-import ./rules/tournament { Limit, Tournament }
+import ./rules/tournament { Tournament }
 import ./saving
 import ./words
 
@@ -50,7 +51,7 @@ fn apply_or_explain(cup: Tournament, wanted: Edit) -> Tournament? {
   edits.apply(cup, wanted) catch problem {
     message: Text = match problem {
       Refusal(refusal) => words.refusal(cup.plan, refusal)
-      Limit(limit) => limit.message
+      Objection(objection) => objection.message
     }
 
     toasts.show(message, kind: :error, duration: 8s)

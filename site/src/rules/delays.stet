@@ -2,9 +2,9 @@
 import ./carrying { Origin, is_origin }
 import ./hall { Court, Day, Minute, TimeOfDay }
 import ./leftovers { carried_games_are_bare }
+import ./objections { Objection }
 import ./plan { Plan, Source, StageId, Stages }
 import ./stage { Booking, Pairing, Stage }
-import ./tournament { Limit }
 
 pub type DelayLength = Int where 1 <= it <= 180
 
@@ -126,7 +126,7 @@ fn delayed(stage: Stage, delay: Delay) -> Stage {
     }
 
     if not delay.covers(booking) { continue }
-    start = Minute.of(booking.start + delay.minutes) else fail Limit.last_day
+    start = Minute.of(booking.start + delay.minutes) else fail Objection.delay_past_last_day
     moved.book(game, Booking { ..booking, start })
   }
 

@@ -1,7 +1,7 @@
 import random
 import ./edits { apply }
 import ./plan { Refusal, StageId }
-import ./samples { book, id_of, random_carrying_plan }
+import ./samples { book, random_carrying_plan }
 import ./timetable { Game }
 import ./tournament { Tournament }
 
@@ -34,7 +34,7 @@ test "a game moves if it starts on the day, on the court, and no earlier than th
 test "a game may start in the last minute of Day 7, and no later" {
   cup = knockout([("Quarter 1", 14400, 1), ("Final", 16730, 1)])
   expect apply(cup, by(29, day: 6)) == knockout([("Quarter 1", 14429, 1), ("Final", 16759, 1)])
-  expect apply(cup, by(30, day: 6)) fails Limit.last_day
+  expect apply(cup, by(30, day: 6)) fails Objection.delay_past_last_day
 }
 
 test "a game may pass the old time of one that it feeds, if that moves too" {
@@ -107,7 +107,7 @@ test "a delay does what a plain list of starts says, or is refused for a reason"
 
   expect delay.game_count(cup.plan) == count
   if starts.any((_, start) => start >= 7 * 1440) {
-    expect apply(cup, :delay(delay)) fails Limit.last_day
+    expect apply(cup, :delay(delay)) fails Objection.delay_past_last_day
   } else if not are_in_order(cup.plan, starts) {
     expect apply(cup, :delay(delay)) fails Refusal.wrong_time(_, _)
   } else {

@@ -6,12 +6,13 @@ import ./drawing
 import ./formats { Format }
 import ./leftovers
 import ./loose_ends
+import ./objections { Objection }
 import ./plan { Plan, Refusal, Source, StageId, Target, TeamId }
 import ./scheduling
 import ./settings { Settings }
 import ./stage { Booking, Round, Score, SeatCount, Stage }
 import ./timetable { Game }
-import ./tournament { Limit, Tournament, max_teams }
+import ./tournament { Tournament, max_teams }
 import ./trial
 
 pub type Edit =
@@ -116,30 +117,33 @@ fn make(edit cup: Tournament, change: Edit) {
 }
 
 fn add_round(edit cup: Tournament, after: Int) {
-  cup.rounds = Round.of(cup.rounds + 1) else fail Limit.rounds
+  cup.rounds = Round.of(cup.rounds + 1) else fail Objection.rounds_out_of_range
   drawing.shift_rounds(edit cup.plan, after, 1)
 }
 
 fn remove_round(edit cup: Tournament, round: Round) {
-  if cup.plan.stages.any((_, stage) => stage.round == round) { fail Limit.round_in_use }
-  cup.rounds = Round.of(cup.rounds - 1) else fail Limit.rounds
+  if cup.plan.stages.any((_, stage) => stage.round == round) { fail Objection.round_in_use }
+  cup.rounds = Round.of(cup.rounds - 1) else fail Objection.rounds_out_of_range
   drawing.shift_rounds(edit cup.plan, round, -1)
 }
 
 fn carry(edit plan: Plan, id: StageId, is_on: Bool) {
-  if (plan.stages.get(id) else fail Refusal.gone).is_match() { fail Limit.only_groups }
+  if (plan.stages.get(id) else fail Refusal.gone).is_match() { fail Objection.match_cannot_carry }
   drawing.change_stage(edit plan, id, stage => stage.set_carrying(is_on))
 }
 
 fn change_game(edit plan: Plan, game: Game, change: fn(edit Stage)) {
   if not plan.has_target(:seat(game.stage, game.pairing.away)) { fail Refusal.gone }
-  if Carryover(plan, game.stage).has(game.pairing.home, game.pairing.away) { fail Limit.carried }
+  if Carryover(plan, game.stage).has(game.pairing.home, game.pairing.away) {
+    fail Objection.game_is_carried
+  }
+
   drawing.change_stage(edit plan, game.stage, change)
 }
 
 fn fill_times(edit plan: Plan, settings: Settings) {
-  if not settings.ends_in_time(settings.hall_opens) { fail Limit.hours }
-  plan.set_stages(scheduling.with_times(plan, settings) else fail Limit.week)
+  if not settings.ends_in_time(settings.hall_opens) { fail Objection.fill_with_too_few_hours }
+  plan.set_stages(scheduling.with_times(plan, settings) else fail Objection.fill_past_last_day)
 }
 
 fn play_out(edit plan: Plan, seed: Int, is_again: Bool) {
@@ -152,7 +156,7 @@ fn add_teams(edit plan: Plan, names: [Text]) {
   claim keeps_wires(old plan, plan)
 
   // A long list is refused before the work of adding it.
-  if plan.teams.size + names.size > max_teams { fail Limit.teams }
+  if plan.teams.size + names.size > max_teams { fail Objection.too_many_teams }
   empty = loose_ends.unfilled(plan).filter(to => to is :seat(id, _) and plan.stages[id].round == 1)
   for at, name in names {
     id = drawing.unused_id(plan.teams)

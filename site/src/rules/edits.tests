@@ -96,8 +96,8 @@ test "a round is added between two others, and removed only while it's empty" {
   wider = apply(cup, :add_round(1))
   expect wider.rounds == 4 and columns(wider.plan)[3..5] == ["1: Quarter 4", "3: Semi-final 1"]
   expect apply(wider, :remove_round(2)) == cup
-  expect apply(wider, :remove_round(3)) fails Limit.round_in_use
-  expect after_all(cup, List.filled(10, Edit.add_round(0))) fails Limit.rounds
+  expect apply(wider, :remove_round(3)) fails Objection.round_in_use
+  expect after_all(cup, List.filled(10, Edit.add_round(0))) fails Objection.rounds_out_of_range
 }
 
 test "removing a match takes its four wires and no others" {
@@ -108,15 +108,15 @@ test "removing a match takes its four wires and no others" {
 test "the 64th team is added, and the 65th is refused" {
   full = apply(Tournament("Cup", :blank), :add_teams(List.filled_by(50, at => "Team {at}")))
   expect full.plan.teams.size == 64
-  expect apply(full, :add_teams(["One more"])) fails Limit.teams
+  expect apply(full, :add_teams(["One more"])) fails Objection.too_many_teams
 }
 
 test "no edit gives a blank name, or gives two teams one name" {
   cup = Tournament("Cup", :knockout)
   blank = each(Edit.rename(" "), :rename_team(1, ""), :rename_stage(1, " "), :add_teams([""]))
-  expect apply(cup, blank) fails Limit.blank_name
-  expect apply(cup, :rename_team(1, "Hobro ")) fails Limit.same_name
-  expect apply(cup, :add_teams(["Viborg", "Viborg"])) fails Limit.same_name
+  expect apply(cup, blank) fails Objection.blank_name
+  expect apply(cup, :rename_team(1, "Hobro ")) fails Objection.same_team_name
+  expect apply(cup, :add_teams(["Viborg", "Viborg"])) fails Objection.same_team_name
   expect apply(cup, :rename_team(2, "Hobro")) == cup
 }
 
@@ -235,7 +235,7 @@ test "an edit of names, times, scores, settings or the layout changes no wire" (
 // What filling in times does with a single match: when it starts, or else why it can't.
 fn fill_one_match(settings: Settings) -> Text {
   cup = apply(Tournament("Cup", :blank, settings: settings), :add_match(1))
-  filled = apply(cup, :fill_times) catch Limit(limit) { return limit.message }
+  filled = apply(cup, :fill_times) catch Objection(objection) { return objection.message }
   "Starts at {filled.plan.stages[1].bookings[stage.only_game].start}"
 }
 
@@ -257,15 +257,15 @@ test "a game is filled in just when the hall is open long enough for it" (drawn:
 test "a new group doesn't carry results, and a match can't" {
   cup = after_all(Tournament("Cup", :blank), [:add_group(2), :add_match(2)])
   expect not cup.plan.stages[1].carries and apply(cup, :carry(1, true)).plan.stages[1].carries
-  expect apply(cup, :carry(2, true)) fails Limit.only_groups
+  expect apply(cup, :carry(2, true)) fails Objection.match_cannot_carry
   expect apply(cup, :carry(3, true)) fails Refusal.gone
 }
 
 test "a carried game can't be given a time or a score" {
   cup = Tournament("Cup", :main_round)
   game = Game { stage: id_of(cup.plan, "Main 1"), pairing: stage.only_game }
-  expect apply(cup, :book(game, Booking { start: 600, court: 1 })) fails Limit.carried
-  expect apply(cup, :score(game, Score { home: 2, away: 1 })) fails Limit.carried
+  expect apply(cup, :book(game, Booking { start: 600, court: 1 })) fails Objection.game_is_carried
+  expect apply(cup, :score(game, Score { home: 2, away: 1 })) fails Objection.game_is_carried
 }
 
 test "any edit clears just the games that it makes carried, and can be saved" (seed: u32) {
@@ -276,7 +276,7 @@ test "any edit clears just the games that it makes carried, and can be saved" (s
   for _ in 0..20 {
     change = random_edit(edit rng, cup)
     after = apply(cup, change) catch problem {
-      expect change is :book(_, _) or problem is not Limit(:carried)
+      expect change is :book(_, _) or problem is not Objection(:game_is_carried)
       continue
     }
 

@@ -111,10 +111,11 @@ fn paths(plan: Plan) -> List<Finding> {
   claim lists_loose_ends(plan, result)
   claim result.is_empty() == is_wired(plan)
 
-  dangling(plan) + unfilled(plan)
+  findings_on_sources(plan) + findings_on_targets(plan)
 }
 
-fn dangling(plan: Plan) -> List<Finding> {
+// The teams and places that lead nowhere, gathered into one finding for the teams and one a stage.
+fn findings_on_sources(plan: Plan) -> List<Finding> {
   claim lists_loose_ends(plan, result)
   claim result.is_empty()
     == every from: Source { plan.wires.has(from) or not plan.has_source(from) }
@@ -139,7 +140,8 @@ fn dangling(plan: Plan) -> List<Finding> {
   found
 }
 
-fn unfilled(plan: Plan) -> List<Finding> {
+// The seats and ranks that nothing leads to, as one finding a stage and one for the ranks.
+fn findings_on_targets(plan: Plan) -> List<Finding> {
   claim every finding in result { finding is :empty_seats(_, _) | :empty_ranks(_) }
   claim result.is_empty() == every to: Target { not is_unfilled(plan, to) }
 

@@ -4,6 +4,7 @@ import ./chronology
 import ./formats { Format }
 import ./leftovers
 import ./names
+import ./objections { Objection }
 import ./plan { Plan, Refusal }
 import ./settings { Settings }
 import ./stage { Round }
@@ -25,21 +26,6 @@ pub fn Tournament.new(
   plan = format.plan(teams: teams)
   rounds = plan.stages.values().map(stage => stage.round).max() else 3
   Tournament { name, plan, rounds, settings }
-}
-
-// Why an edit can't be made, other than a wire that it would turn backward.
-pub table Limit | message: Str {
-  rounds        | "A tournament can have from 1 to 12 rounds."
-  round_in_use  | "Only an empty round can be removed."
-  teams         | "A tournament can have at most 64 teams."
-  seats         | "The groups and matches can have at most 1,000 slots in all."
-  same_name     | "Two teams can't have the same name."
-  blank_name    | "A name can't be blank."
-  carried       | "A carried game has no time, court or score of its own."
-  only_groups   | "Only a group can carry results over."
-  hours         | "The hall isn't open long enough for one game. It must close by 24:00 on the day that it opens."
-  week          | "The games don't fit in a week. Add courts, or keep the hall open for longer."
-  last_day      | "No games were moved, since one would start after Day 7."
 }
 
 // The rules that a tournament keeps, besides the claims on its Plan.
@@ -64,22 +50,22 @@ pub fn Tournament.check_rules(self) {
   claim succeeds == is_sound(self)
 
   (teams, stages) = (@plan.teams, @plan.stages)
-  if teams.size > max_teams { fail Limit.teams }
-  if stages.values().sum(stage => Int(stage.size)) > max_seats { fail Limit.seats }
+  if teams.size > max_teams { fail Objection.too_many_teams }
+  if stages.values().sum(stage => Int(stage.size)) > max_seats { fail Objection.too_many_seats }
   has_blank_name = names.is_blank(@name)
     or teams.any((_, name) => names.is_blank(name))
     or stages.any((_, stage) => names.is_blank(stage.name))
-  if has_blank_name { fail Limit.blank_name }
+  if has_blank_name { fail Objection.blank_name }
   for id, name in teams {
     if teams.any((other, taken) => other != id and names.are_same(name, taken)) {
-      fail Limit.same_name
+      fail Objection.same_team_name
     }
   }
 
   // The round may have been removed in another tab.
   if stages.any((_, stage) => stage.round > @rounds) { fail Refusal.gone }
   if chronology.backward_pair(@plan) is some((from, to)) { fail Refusal.wrong_time(from, to) }
-  if leftovers.has_leftovers(@plan) { fail Limit.carried }
+  if leftovers.has_leftovers(@plan) { fail Objection.game_is_carried }
 }
 
 // Reads a saved tournament. Reading its plan tests that plan's claims, so only the rest is tested

@@ -53,7 +53,7 @@ test "a file with thousands of groups isn't read" {
 test "a tournament can have 1,000 slots, and no more" {
   full = with_cards(500, 2)
   expect from_text(json.encode(full)) == full
-  expect with_cards(143, 7).check_rules() fails Limit.seats
+  expect with_cards(143, 7).check_rules() fails Objection.too_many_seats
 }
 
 // The page wrote this before it could carry results. Group A's top two meet again in Group B.
