@@ -1,7 +1,7 @@
 import test_tabs { BrowserTab, css, open_tab, role }
 import ./helpers {
   delay, example_row, figure, fill_storage, findings, knockout_row, last_whistle, main_round_row,
-  open, open_file, open_timed_main_round, ranking, replaced, replaced_at, show, slots,
+  open, open_file, open_timed_main_round, ranking, rename, replaced, replaced_at, show, slots,
   start_with_text, summary, toast,
 }
 import ./rules/stage { Booking, Score, Stage }
@@ -190,6 +190,22 @@ test "one that's chosen from the list goes back on it at Undo, and comes off aga
   tab.click("Redo")
   tab.reload()
   expect figure(tab, "Teams") == "8" and replaced(tab) == [example_row]
+}
+
+test "choosing from a full list pushes nothing off it, but opening a format does" {
+  set_time_limit(120s)
+  tab = open_tab("/")
+  for name in ["A", "B", "C", "D", "E"] {
+    rename(tab, name)
+    tab.click("Add a last round")
+    open(tab, "Knockout for every place")
+  }
+
+  rename(tab, "F")
+  open(tab, replaced_at(3))
+  expect replaced(tab).map(row => row[..1]) == ["F", "E", "D", "B", "A"]
+  open(tab, "Main round")
+  expect replaced(tab).map(row => row[..1]) == ["C", "F", "E", "D", "B"]
 }
 
 test "the page says when the list can't be kept, and keeps it once there's room" {
