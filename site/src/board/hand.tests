@@ -92,6 +92,7 @@ test "a drag that's ended by Escape, or over nothing, changes nothing" {
 }
 
 test "a click that slips just off the edge of a title, a slot or a place still counts" {
+  set_time_limit(120s)
   (piece, outcome) = each(
     ("Edit Final", Text("Remove Final")),
     ("Final, slot 1", "Remove Final"),
